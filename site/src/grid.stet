@@ -1,0 +1,37 @@
+// Everything about a face is kept on a square grid, row by row from the top. Whatever its size, the
+// grid covers -1 to 1 each way in "coin units", with y pointing down.
+
+// The number of cells along a side.
+pub type GridSize = Int where 2 <= it <= 2048
+
+// A coin is about 1.8 units across, which makes it 30 mm.
+pub const millimeters_per_unit = 16.5
+
+// Where the middle of a row or a column is.
+pub inline fn position_of(index: Int, size: Int) -> F32 { F32(2 * index + 1 - size) / F32(size) }
+
+// The row or column at a position, with a fraction.
+pub inline fn index_at(position: F32, size: Int) -> F32 { (position + 1.0) * F32(size) / 2.0 - 0.5 }
+
+// The rows or columns whose middles lie between two positions, as a start and an end.
+pub fn span(from: F32, to: F32, size: Int) -> (Int, Int) {
+  start = index_at(from, size).ceil().to_int_clamped(0, size)
+  (start, (index_at(to, size).floor() + 1.0).to_int_clamped(start, size))
+}
+
+// The grid as it's seen from behind, with left and right swapped.
+pub fn mirrored<T: Copy>(cells: [T], size: GridSize) -> List<T> {
+  require cells.size == size * size
+  claim result.size == cells.size
+  claim every y in 0..size {
+    every x in 0..size {
+      identical(result[y * size + x], cells[y * size + size - 1 - x])
+    }
+  }
+
+  List.filled_by(size * size, cell => cells[cell / size * size + size - 1 - cell % size])
+}
+
+expect mirrored([1, 2, 3, 4, 5, 6, 7, 8, 9], 3) == [3, 2, 1, 6, 5, 4, 9, 8, 7]
+expect span(-0.5, 0.8, 4) == (1, 4)
+expect span(-9.0, -8.0, 4) == (0, 0)
