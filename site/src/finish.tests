@@ -1,4 +1,3 @@
-import ./coin { Coin }
 import ./die { Die }
 import ./strike { Striking, strike }
 

@@ -99,3 +99,8 @@ fn lay_out(letters: [Char], widths: [Width], tightness: Tightness) -> Legend {
 
   Legend { slots, tightness }
 }
+
+pub fn fits(text: Str) -> Bool {
+  _ = fit(text) catch _ { return false }
+  true
+}

@@ -28,7 +28,9 @@ pub fn punch_for(character: Char) -> Punch? {
 
 fn capital_dashes(capital: Char) -> List<Dash>? {
   if alphabet.skeleton(capital) is some(drawing) { return letter_dashes(drawing) }
-  [base, mark] = unicode.nfd("{capital}").chars.list() else return none
+  var parts = List<Int>()
+  unicode.push_nfd_codes(edit parts, capital)
+  [base, mark] = parts.filter_map(code => Char.of(code)) else return none
   letter = letter_dashes(try alphabet.skeleton(base))
   (left, right) = extent(letter)
   accent = lines_of(try alphabet.accent(mark)).flat_map(line => inked(line, 0.8))

@@ -1,0 +1,16 @@
+// Everything that a person chooses about a coin. The same design always makes the same coin.
+import ./finish { Age }
+import ./legend
+import ./metal { Metal }
+import ./strike { Striking }
+
+// Only words that fit the rim can be part of a design.
+pub type Inscription = Text where legend.fits(it)
+
+pub data Design {
+  obverse_words: Inscription = "ALDRIC THE BOLD · KING OF VARN",
+  reverse_words: Inscription = "✠ BY SALT AND STONE WE STAND ✠",
+  metal: Metal = :gold,
+  striking: Striking = Striking {},
+  age: Age = Age { handled: 30 },
+}

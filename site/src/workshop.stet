@@ -1,0 +1,98 @@
+// Makes the coin that a design describes, and pictures of it. This runs as Wasm, in a worker.
+import shading { Vec2 }
+import ./coin { Coin, Side }
+import ./design { Design, Inscription }
+import ./die { Die }
+import ./edge { Facet }
+import ./finish { Spot, aging_of, finish }
+import ./grain { Grain, grain_of }
+import ./grid { GridSize }
+import ./legend
+import ./light
+import ./metal { colors_of }
+import ./pose { Frame, Lamp, Pose }
+import ./rim
+import ./strike { strike }
+
+// The coin in one pose. `pixels` are the lit face that's showing, which `frame` puts in the room.
+pub data Picture {
+  size: Int,
+  pixels: List<u8>,
+  frame: Frame,
+  facets: List<Facet>,
+  silhouette: List<Vec2>,
+}
+
+// What has been made for one side.
+data Bench { grain: List<Grain>, die: Die, spots: List<Spot> = [] }
+
+// A workshop keeps each stage of its work, and redoes only those that a change has spoiled. So
+// moving the lamp doesn't age the coin again, and aging it doesn't cut new dies.
+pub unique type Workshop {
+  size: GridSize,
+  design: Design,
+  obverse: Bench,
+  reverse: Bench,
+  fresh: Coin,
+  worn: Coin,
+}
+
+export fn Workshop.new(size: GridSize, design: Design) -> Workshop {
+  obverse = Bench { grain: grain_of(size, 1), die: obverse_die(design, size) }
+  reverse = Bench { grain: grain_of(size, 2), die: reverse_die(design, size) }
+  fresh = strike(obverse.die, reverse.die, design.striking)
+  var workshop = Workshop { size, design, obverse, reverse, fresh, worn: fresh }
+  workshop.age()
+  workshop
+}
+
+export fn Workshop.make(edit self, design: Design) {
+  before = replace(edit @design, design)
+  is_new_obverse = design.obverse_words != before.obverse_words
+  is_new_reverse = design.reverse_words != before.reverse_words
+  if is_new_obverse { @obverse.die = obverse_die(design, @size) }
+  if is_new_reverse { @reverse.die = reverse_die(design, @size) }
+  if is_new_obverse or is_new_reverse or design.striking != before.striking {
+    @fresh = strike(@obverse.die, @reverse.die, design.striking)
+  }
+
+  if design != before { @age() }
+}
+
+fn obverse_die(design: Design, size: GridSize) -> Die { lettered(Die(size), design.obverse_words) }
+
+fn reverse_die(design: Design, size: GridSize) -> Die { lettered(Die(size), design.reverse_words) }
+
+fn lettered(take blank: Die, words: Inscription) -> Die {
+  var die = blank
+  rim.engrave_border(edit die)
+  rim.engrave_legend(edit die, legend.fit(words) catch _ { panic("an Inscription always fits") })
+  die.soften(0.12)
+  die
+}
+
+fn Workshop.age(edit self) {
+  @worn = @fresh.worn(@design.age.handled * @design.metal.softness / 100)
+  aging = aging_of(@design.metal, @design.age)
+  @obverse.spots = finish(@fresh.obverse, @worn.obverse, @size, @obverse.grain, aging)
+  @reverse.spots = finish(@fresh.reverse, @worn.reverse, @size, @reverse.grain, aging)
+}
+
+fn Workshop.bench(self, side: Side) -> read Bench {
+  if side == :obverse { @obverse } else { @reverse }
+}
+
+export fn Workshop.picture(self, pose: Pose, lamp: Lamp) -> Picture {
+  side = pose.side_showing()
+  frame = pose.frame(side)
+  colors = colors_of(@design.metal)
+  outline = @design.striking.outline()
+  aging = aging_of(@design.metal, @design.age)
+  Picture {
+    size: @size,
+    pixels: light.lit_face(@bench(side).spots, @size, colors, light.room_for(frame, lamp)),
+    frame,
+    facets: edge.facets(outline, pose.frame(:obverse), lamp, colors, aging),
+    silhouette: edge.silhouette(outline, pose.frame(:obverse)),
+  }
+}
