@@ -2,12 +2,14 @@
 import ./finish { Age }
 import ./legend
 import ./metal { Metal }
+import ./portrait { Portrait }
 import ./strike { Striking }
 
 // Only words that fit the rim can be part of a design.
 pub type Inscription = Text where legend.fits(it)
 
 pub data Design {
+  portrait: Portrait = Portrait {},
   obverse_words: Inscription = "ALDRIC THE BOLD · KING OF VARN",
   reverse_words: Inscription = "✠ BY SALT AND STONE WE STAND ✠",
   metal: Metal = :gold,

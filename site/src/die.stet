@@ -74,6 +74,20 @@ pub fn Die.mound(edit self, drawing: Str, height: F32, dome: F32, spread: F32, b
   )
 }
 
+// Lowers a part of what's in relief by up to `depth`, easing in over `bevel`. Low relief is lowered
+// less, so that none of it sinks into the field.
+pub fn Die.hollow(edit self, drawing: Str, depth: F32, bevel: F32) {
+  width = bevel * @place.scale()
+  tallest: F32 = 5.0
+  shape = @patch_of(drawing, width)
+  for y in shape.top..shape.bottom {
+    for x in shape.left..shape.right {
+      easing = shading.smoothstep(0.0, width, shape.depths[shape.cell(x, y)])
+      @heights[y * @size + x] *= 1.0 - easing * depth / tallest
+    }
+  }
+}
+
 fn Die.patch_of(self, drawing: Str, bevel: F32) -> Patch {
   filled(lines_of(drawing).map(line => line.map(point => @place.of(point))), bevel, @size)
 }
@@ -105,8 +119,20 @@ pub fn Die.bead(edit self, at: Vec2, radius: F32, fullness: F32 = 0.8, blend: Bl
 }
 
 pub fn Die.stroke(edit self, nodes: [Node], fullness: F32, blend: Blend) {
-  placed = nodes.map(node => Node { at: @place.of(node.at), radius: node.radius * @place.scale() })
-  @apply(stroked(placed, @size), blend, (depth, _) => 200.0 * fullness * max(depth, 0.0))
+  @apply(@patch_along(nodes), blend, (depth, _) => 200.0 * fullness * max(depth, 0.0))
+}
+
+// A stroke with a flat top, as a letter's punch leaves.
+pub fn Die.bar(edit self, nodes: [Node], height: F32) {
+  width = 0.5 * @place.scale()
+  @apply(@patch_along(nodes), :merge, (depth, _) => height * rounded(depth / width))
+}
+
+fn Die.patch_along(self, nodes: [Node]) -> Patch {
+  stroked(
+    nodes.map(node => Node { at: @place.of(node.at), radius: node.radius * @place.scale() }),
+    @size,
+  )
 }
 
 // The value that's a fraction of the way through a list of evenly spaced ones.

@@ -87,7 +87,7 @@ fn add_normals(edit spots: [Spot], size: Int, grain: [Grain], aging: Aging) {
     spots[cell].height + 0.0009 * bumps
   })
 
-  per_width = F32(size) / 4.0
+  per_width = 0.8 * F32(size) / 4.0
   for cell in size..spots.size - size {
     if spots[cell].cover == 0.0 { continue }
     across = (skin[cell + 1] - skin[cell - 1]) * per_width

@@ -23,7 +23,7 @@ test "a new coin is clean all over" (metal: Metal) {
 }
 
 test "handling polishes the high points while tarnish gathers in the hollows" (metal: Metal) {
-  spots = finished(metal, Age { handled: 200 })
+  spots = finished(metal, Age { handled: 300 })
   expect spots[top].polish == 1.0
     and spots[furrow].polish == 0.0
     and spots[open_field].polish == 0.0

@@ -94,9 +94,10 @@ pub inline fn shade(spot: Spot, point: Vec3, light: F32, colors: Colors, room: R
   blur = 0.03 + 0.12 * spot.tarnish - 0.016 * spot.polish
   off_lamp = 1.0 - mirror.dot(to_lamp)
   bulb = falloff(off_lamp, blur) * 0.1 / (blur + 0.01)
-  glow = falloff(off_lamp, 0.5) * 1.05
-  from_lamp = (bulb + glow) * saturate(facing * 5.0) * (0.12 + 0.88 * light)
-  from_window = 0.4 * falloff(1.0 - mirror.dot(room.window), 0.22)
+  glow = 0.55 * falloff(off_lamp, 0.2) + 0.3 * smoothstep(0.42, 0.12, off_lamp)
+  from_lamp =
+    ((bulb + glow) * saturate(facing * 5.0) + 0.16 * facing * facing) * (0.2 + 0.8 * light)
+  from_window = 0.5 * falloff(1.0 - mirror.dot(room.window), 0.22)
   mirrored = (lamp_color * from_lamp + window_color * from_window + gray(0.025)) * openness
 
   // Tarnish and crust are dull, and scatter the light.
@@ -116,6 +117,6 @@ inline fn falloff(off: F32, width: F32) -> F32 {
 
 // Like film, this rolls bright light off toward white, and it allows for the screen's gamma.
 inline fn exposed(light: F32) -> F32 {
-  level = light * (1.5 + 1.6 * light)
+  level = light * (0.9 + 2.6 * light)
   (level / (1.0 + level)).sqrt()
 }

@@ -14,9 +14,9 @@ pub data Dash { from: Vec2, to: Vec2, radius: F32 }
 pub data Punch { width: Width, dashes: List<Dash> }
 
 const space_width = 30
-const thin: F32 = 4.2
-const thick: F32 = 9.5
-const serif_reach: F32 = 12.0
+const thin: F32 = 5.7
+const thick: F32 = 11.5
+const serif_reach: F32 = 12.5
 const small_capital_scale: F32 = 0.8
 
 // Returns none for a character that the mint can't stamp. A small letter is a small capital.

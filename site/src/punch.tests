@@ -34,8 +34,8 @@ test "all the ink of every punch is within its width" {
 }
 
 test "an I is as wide as its serifs, and a small one is narrower" {
-  expect punch('I').width == 33
-  expect punch('i').width == 27
+  expect punch('I').width == 37
+  expect punch('i').width == 31
 }
 
 test "an accent adds to its letter" {

@@ -15,7 +15,7 @@ const bead_count = 116
 
 pub fn engrave_border(edit die: Die) {
   for bead in 0..bead_count {
-    die.bead(direction(F32(tau) * F32(bead) / F32(bead_count)) * border_radius, 2.1, fullness: 1.0)
+    die.bead(direction(F32(tau) * F32(bead) / F32(bead_count)) * border_radius, 2.0, fullness: 0.75)
   }
 }
 
@@ -36,8 +36,7 @@ fn engrave_letter(edit die: Die, slot: Slot) {
       }
     })
 
-    // Thin strokes are steeper, so that they stand nearly as high as thick ones.
-    die.stroke(nodes, (1.3 + 0.07 * dash.radius) / nodes[0].radius, :merge)
+    die.bar(nodes, 1.5)
   }
 }
 

@@ -35,7 +35,7 @@ test "every punch is stamped inside its own slot, whether it's loose or narrowed
   }
 }
 
-test "the longest inscription keeps its letters apart" { expect_ink_in_slots("I".repeat(145)) }
+test "the longest inscription keeps its letters apart" { expect_ink_in_slots("I".repeat(128)) }
 
 test "letters read clockwise with their heads outward, and aren't mirrored" {
   var die = Die(400)

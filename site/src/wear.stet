@@ -18,14 +18,14 @@ const soft_depth = 600
 
 // How far a point sticks up. `surroundings` is the average height around it, which shelters it.
 pub fn exposure(height: Height, surroundings: Height) -> Int {
-  Int(height) - Int(surroundings) * 3 / 5
+  Int(height) - Int(surroundings) * 4 / 5
 }
 
 // The least exposure that the pad has come down to. It sinks fast at first, while a few points bear
 // all the rubbing, and then ever more slowly.
 fn reach(handling: Handling) -> Int {
   if handling == 0 { return Int(u16.max_value()) }
-  field_height * 2 / 5 - 700 + 560_000 / (handling + 90)
+  exposure(field_height, field_height) - 950 + 700_000 / (handling + 100)
 }
 
 // How much is lost from a point that sticks through the pad by `depth`.

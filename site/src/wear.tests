@@ -1,11 +1,11 @@
-// After 110 years the pad is at an exposure of 2900 + 560000 / 200 = 5700. Over a level field,
-// which gives 5400 of shelter, it therefore touches whatever is above 11100.
+// After 100 years the pad is at an exposure of 850 + 700000 / 200 = 4350. Over a level field,
+// which gives 7200 of shelter, it therefore touches whatever is above 11550.
 test worn_height {
-  9000, 9000, 110   => 9000
-  11100, 9000, 110  => 11100
-  11400, 9000, 110  => 11325
-  15000, 9000, 110  => 11400
-  15000, 15000, 110 => 14925
+  9000, 9000, 100   => 9000
+  11550, 9000, 100  => 11550
+  11850, 9000, 100  => 11775
+  15000, 9000, 100  => 11850
+  15000, 12500, 100 => 14650
   15000, 9000, 0    => 15000
   0, 9000, 1000     => 0
 }

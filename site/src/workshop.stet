@@ -1,5 +1,6 @@
 // Makes the coin that a design describes, and pictures of it. This runs as Wasm, in a worker.
 import shading { Vec2 }
+import ./bust { engrave_bust }
 import ./coin { Coin, Side }
 import ./design { Design, Inscription }
 import ./die { Die }
@@ -48,7 +49,8 @@ export fn Workshop.new(size: GridSize, design: Design) -> Workshop {
 
 export fn Workshop.make(edit self, design: Design) {
   before = replace(edit @design, design)
-  is_new_obverse = design.obverse_words != before.obverse_words
+  is_new_obverse =
+    design.portrait != before.portrait or design.obverse_words != before.obverse_words
   is_new_reverse = design.reverse_words != before.reverse_words
   if is_new_obverse { @obverse.die = obverse_die(design, @size) }
   if is_new_reverse { @reverse.die = reverse_die(design, @size) }
@@ -59,7 +61,12 @@ export fn Workshop.make(edit self, design: Design) {
   if design != before { @age() }
 }
 
-fn obverse_die(design: Design, size: GridSize) -> Die { lettered(Die(size), design.obverse_words) }
+fn obverse_die(design: Design, size: GridSize) -> Die {
+  var die = lettered(Die(size), design.obverse_words)
+  engrave_bust(edit die, design.portrait)
+  die.soften(0.15)
+  die
+}
 
 fn reverse_die(design: Design, size: GridSize) -> Die { lettered(Die(size), design.reverse_words) }
 

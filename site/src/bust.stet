@@ -1,0 +1,18 @@
+// Engraves a whole portrait, a layer at a time.
+import ./die { Die }
+import ./head
+import ./placement
+import ./portrait { Portrait }
+
+pub fn engrave_bust(edit die: Die, portrait: Portrait) {
+  filling = placement.at(2, -0.5, scale: 1.08)
+  place = if portrait.facing == :left { placement.flipped.holding(filling) } else { filling }
+  die.within(place, (edit turned) => engrave_facing_right(edit turned, portrait))
+}
+
+fn engrave_facing_right(edit die: Die, portrait: Portrait) {
+  head.model_head(edit die, portrait)
+  die.settle(1.0)
+  head.add_ear(edit die, portrait.kin)
+  if portrait.kin == :orc { head.add_tusk(edit die) }
+}

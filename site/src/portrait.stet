@@ -1,0 +1,41 @@
+// The features that a ruler's portrait is put together from.
+
+pub table Nose | title: Str {
+  straight     | "Straight"
+  hooked       | "Hooked"
+  snub         | "Snub"
+  broad        | "Broad"
+}
+
+pub table Chin | title: Str {
+  firm         | "Firm"
+  fine         | "Fine"
+  jutting      | "Jutting"
+  double       | "Double"
+}
+
+pub table Look | title: Str {
+  calm         | "Calm"
+  stern        | "Stern"
+  merry        | "Merry"
+  aged         | "Aged"
+}
+
+pub table Kin | title: Str {
+  human       | "Human"
+  elf         | "Elf"
+  orc         | "Orc"
+}
+
+pub table Facing | title: Str {
+  left           | "Left"
+  right          | "Right"
+}
+
+pub data Portrait {
+  kin: Kin = :human,
+  nose: Nose = :straight,
+  chin: Chin = :firm,
+  look: Look = :calm,
+  facing: Facing = :right,
+}
