@@ -1,5 +1,6 @@
 // Engraves a whole portrait, a layer at a time.
 import ./die { Die }
+import ./hair
 import ./head
 import ./placement
 import ./portrait { Portrait }
@@ -12,7 +13,10 @@ pub fn engrave_bust(edit die: Die, portrait: Portrait) {
 
 fn engrave_facing_right(edit die: Die, portrait: Portrait) {
   head.model_head(edit die, portrait)
+  hair.add_bulk(edit die, portrait.hair, portrait.beard)
   die.settle(1.0)
+  hair.dress_beard(edit die, portrait.beard)
+  hair.dress_hair(edit die, portrait.hair)
   head.add_ear(edit die, portrait.kin)
   if portrait.kin == :orc { head.add_tusk(edit die) }
 }

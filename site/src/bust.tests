@@ -1,6 +1,6 @@
 import shading { vec2 }
 import ./grid { mirrored, position_of }
-import ./portrait { Chin, Kin, Look, Nose }
+import ./portrait { Beard, Chin, Hair, Kin, Look, Nose }
 
 const size = 120
 
@@ -36,6 +36,8 @@ test "every choice of a feature shows" {
   expect are_all_different(Kin.all.map(kin => Portrait { kin }))
   expect are_all_different(Nose.all.map(nose => Portrait { nose }))
   expect are_all_different(Chin.all.map(chin => Portrait { chin }))
+  expect are_all_different(Hair.all.map(hair => Portrait { hair }))
+  expect are_all_different(Beard.all.map(beard => Portrait { beard }))
   expect are_all_different(Look.all.map(look => Portrait { look }))
 }
 

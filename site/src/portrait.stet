@@ -27,6 +27,23 @@ pub table Kin | title: Str {
   orc         | "Orc"
 }
 
+pub table Hair | title: Str {
+  bald         | "Bald"
+  cropped      | "Cropped"
+  curls        | "Curls"
+  long         | "Long"
+  bun          | "Bun"
+  braid        | "Braid"
+}
+
+pub table Beard | title: Str {
+  shaven        | "None"
+  mustache      | "Mustache"
+  short         | "Short"
+  curled        | "Curled"
+  long          | "Long"
+}
+
 pub table Facing | title: Str {
   left           | "Left"
   right          | "Right"
@@ -37,5 +54,7 @@ pub data Portrait {
   nose: Nose = :straight,
   chin: Chin = :firm,
   look: Look = :calm,
+  hair: Hair = :long,
+  beard: Beard = :short,
   facing: Facing = :right,
 }
