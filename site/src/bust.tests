@@ -1,6 +1,6 @@
 import shading { vec2 }
 import ./grid { mirrored, position_of }
-import ./portrait { Beard, Chin, Hair, Kin, Look, Nose }
+import ./portrait { Beard, Chin, Collar, Hair, Headwear, Kin, Look, Nose }
 
 const size = 120
 
@@ -38,6 +38,8 @@ test "every choice of a feature shows" {
   expect are_all_different(Chin.all.map(chin => Portrait { chin }))
   expect are_all_different(Hair.all.map(hair => Portrait { hair }))
   expect are_all_different(Beard.all.map(beard => Portrait { beard }))
+  expect are_all_different(Headwear.all.map(headwear => Portrait { headwear }))
+  expect are_all_different(Collar.all.map(collar => Portrait { collar }))
   expect are_all_different(Look.all.map(look => Portrait { look }))
 }
 

@@ -119,7 +119,7 @@ table ear_line(kin: Kin) -> Str {
 // The ear goes on after the hair, so that it shows through.
 pub fn add_ear(edit die: Die, kin: Kin) {
   rim = ear_line(kin)
-  die.plate("{rim} z", 0.3, bevel: 1.0, blend: :over(0.0))
+  die.plate("{rim} z", 0.3, bevel: 1.0, blend: :over(0.2))
   die.ridge(rim, [0.7, 1.3, 1.2, 1.2, 1.6], fullness: 0.6, blend: :over(0.35))
   die.ridge("-5,-5.4 -7.6,-2.6 -6.8,1.6 -4.4,4", [0.5, 1.0, 0.7], fullness: 0.6, blend: :add)
   die.bead(vec2(-3.6, 0), 2.4, fullness: 0.5, blend: :cut)
@@ -127,5 +127,5 @@ pub fn add_ear(edit die: Die, kin: Kin) {
 }
 
 pub fn add_tusk(edit die: Die) {
-  die.ridge("23.4,14.6 24.6,10.4 23.6,5.4", [1.9, 1.5, 0.3], fullness: 0.7, blend: :over(0.7))
+  die.ridge("22.6,15 23.4,9.6 20.4,3.6", [2.3, 1.9, 0.4], fullness: 0.7, blend: :over(0.8))
 }

@@ -44,6 +44,22 @@ pub table Beard | title: Str {
   long          | "Long"
 }
 
+pub table Headwear | title: Str {
+  bare             | "None"
+  diadem           | "Diadem"
+  laurel           | "Laurel"
+  crown            | "Crown"
+  rays             | "Rays"
+  helmet           | "Helmet"
+}
+
+pub table Collar | title: Str {
+  bare           | "None"
+  pearls         | "Pearls"
+  cloak          | "Cloak"
+  ruff           | "Ruff"
+}
+
 pub table Facing | title: Str {
   left           | "Left"
   right          | "Right"
@@ -56,5 +72,7 @@ pub data Portrait {
   look: Look = :calm,
   hair: Hair = :long,
   beard: Beard = :short,
+  headwear: Headwear = :crown,
+  collar: Collar = :cloak,
   facing: Facing = :right,
 }

@@ -1,0 +1,35 @@
+// Small punches that portraits and emblems share.
+import shading { vec2 }
+import ./curves { lines_of, stations }
+import ./die { Die }
+import ./placement { Placement }
+
+// A leaf 10 long, which grows from the origin along x.
+pub fn leaf(edit die: Die, place: Placement) {
+  die.within(place, (edit blade) => {
+    blade.plate("0,0! 4.6,-2.3 10,0! 4.6,2.3 z", 0.8, bevel: 1.5, blend: :over(0.8))
+    blade.groove("1,0 8.6,0", [0.45, 0.2], fullness: 0.7)
+  })
+}
+
+// Three lobes on a stalk, about 11 tall, which stand on the origin.
+pub fn trefoil(edit die: Die, place: Placement) {
+  die.within(place, (edit flower) => {
+    flower.on_both_sides(
+      (edit half) => half.ridge(
+        "0,0 2.6,-3.2 5.2,-2",
+        [1.2, 1.9, 2.1],
+        fullness: 0.6,
+        blend: :over(1.0),
+      )
+    )
+    flower.ridge("0,1 0,-11", [1.2, 1.7, 2.9, 0.5], fullness: 0.55, blend: :over(1.1))
+    flower.bead(vec2(0, -0.4), 1.6, blend: :over(1.3))
+  })
+}
+
+pub fn pearls(edit die: Die, line: Str, count: Int, radius: F32) {
+  for station in stations(lines_of(line)[0], count) {
+    die.bead(station.at, radius, fullness: 0.7, blend: :over(0.7))
+  }
+}
