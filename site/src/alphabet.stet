@@ -57,7 +57,7 @@ pub table skeleton(character: Char) -> Str? {
   '+'  => "0,50 56,50; 28,22 28,78"
   '!'  => "0,2 0,64; 0,94 0,94"
   '?'  => "0,17 20,0 41,21 20,50 18,66; 18,94 18,94"
-  '✠'  => "0,50 72,50; 36,14 36,86; 0,35 0,65; 72,35 72,65; 21,14 51,14; 21,86 51,86"
+  '✠'  => "0,50 92,50; 46,4 46,96; 0,42 0,58; 92,42 92,58; 30,2 62,2; 30,98 62,98"
   '★'  => "36,14 58,82! 0,40! 72,40! 14,82! 36,14; 36,52 36,52"
   else => none
 }

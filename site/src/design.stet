@@ -1,4 +1,5 @@
 // Everything that a person chooses about a coin. The same design always makes the same coin.
+import ./emblem { Emblem, Surround }
 import ./finish { Age }
 import ./legend
 import ./metal { Metal }
@@ -10,6 +11,8 @@ pub type Inscription = Text where legend.fits(it)
 
 pub data Design {
   portrait: Portrait = Portrait {},
+  emblem: Emblem = :castle,
+  surround: Surround = :ring,
   obverse_words: Inscription = "ALDRIC THE BOLD · KING OF VARN",
   reverse_words: Inscription = "✠ BY SALT AND STONE WE STAND ✠",
   metal: Metal = :gold,

@@ -44,6 +44,13 @@ pub fn Die.on_both_sides(edit self, engrave: fn(edit Die)) {
   @within(placement.flipped, engrave)
 }
 
+// Engraves a part a number of times, turned evenly round the origin.
+pub fn Die.around(edit self, count: Int, engrave: fn(edit Die)) {
+  for step in 0..count {
+    @within(placement.at(0, 0, turn: 360.0 * F32(step) / F32(count)), engrave)
+  }
+}
+
 // Makes what has been engraved so far the ground for what follows.
 pub fn Die.settle(edit self, smoothing: F32) { @ground = @softened(@heights, smoothing) }
 

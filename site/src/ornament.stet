@@ -33,3 +33,21 @@ pub fn pearls(edit die: Die, line: Str, count: Int, radius: F32) {
     die.bead(station.at, radius, fullness: 0.7, blend: :over(0.7))
   }
 }
+
+// A star of six points, 9 from its middle to each.
+pub fn star(edit die: Die, place: Placement) {
+  die.within(place, (edit whole) => {
+    whole.around(6, (edit point) => point.plate("0,2! -2.8,-3! 0,-9.5! 2.8,-3! z", 2.2, bevel: 2.6))
+  })
+}
+
+// Rows of waves, one below another, which reach as far to each side as is given.
+pub fn waves(edit die: Die, half_widths: [Int]) {
+  for row, half_width in half_widths {
+    knots = List.filled_by(
+      half_width / 2 + 1,
+      knot => "{4 * knot - half_width},{6 * row + 3 * (knot % 2)}",
+    )
+    die.ridge(knots.join(" "), [0.8, 1.9, 1.9, 1.9, 0.8], blend: :over(0.6))
+  }
+}

@@ -1,5 +1,6 @@
 // Makes the coin that a design describes, and pictures of it. This runs as Wasm, in a worker.
 import shading { Vec2 }
+import ./arms { engrave_arms }
 import ./bust { engrave_bust }
 import ./coin { Coin, Side }
 import ./design { Design, Inscription }
@@ -51,7 +52,9 @@ export fn Workshop.make(edit self, design: Design) {
   before = replace(edit @design, design)
   is_new_obverse =
     design.portrait != before.portrait or design.obverse_words != before.obverse_words
-  is_new_reverse = design.reverse_words != before.reverse_words
+  is_new_reverse = design.emblem != before.emblem
+    or design.surround != before.surround
+    or design.reverse_words != before.reverse_words
   if is_new_obverse { @obverse.die = obverse_die(design, @size) }
   if is_new_reverse { @reverse.die = reverse_die(design, @size) }
   if is_new_obverse or is_new_reverse or design.striking != before.striking {
@@ -68,7 +71,12 @@ fn obverse_die(design: Design, size: GridSize) -> Die {
   die
 }
 
-fn reverse_die(design: Design, size: GridSize) -> Die { lettered(Die(size), design.reverse_words) }
+fn reverse_die(design: Design, size: GridSize) -> Die {
+  var die = lettered(Die(size), design.reverse_words)
+  engrave_arms(edit die, design.emblem, design.surround)
+  die.soften(0.15)
+  die
+}
 
 fn lettered(take blank: Die, words: Inscription) -> Die {
   var die = blank

@@ -1,0 +1,19 @@
+import ./bust { reach_of }
+
+const size = 120
+
+fn engraved(emblem: Emblem, surround: Surround) -> List<F32> {
+  var die = Die(size)
+  engrave_arms(edit die, emblem, surround)
+  die.heights
+}
+
+test "every emblem fills the field, and stays clear of the inscription" {
+  expect 0.55 < reach_of(engraved(each(Emblem.all), each(Surround.all)), size) < 0.655
+}
+
+test "no two emblems or surrounds are the same" {
+  reliefs = Emblem.all.map(emblem => engraved(emblem, :open))
+    + Surround.all[1..].map(surround => engraved(:rose, surround))
+  expect reliefs.all(relief => reliefs.count(other => other == relief) == 1)
+}
