@@ -1,5 +1,7 @@
 // Engraves an emblem and its surround. Every emblem is drawn to fit in a circle of radius 58.
 import shading { vec2 }
+import ./beasts
+import ./birds
 import ./curves { lines_of, stations }
 import ./devices
 import ./die { Die }
@@ -27,6 +29,12 @@ table room_inside(surround: Surround) -> Placement {
 
 fn engrave_emblem(edit die: Die, emblem: Emblem) {
   match emblem {
+    :lion => beasts.lion(edit die)
+    :dragon => beasts.dragon(edit die)
+    :eagle => birds.eagle(edit die)
+    :owl => birds.owl(edit die)
+    :stag => beasts.stag(edit die)
+    :kraken => beasts.kraken(edit die)
     :castle => devices.castle(edit die)
     :ship => devices.ship(edit die)
     :oak => devices.oak(edit die)

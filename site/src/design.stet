@@ -11,7 +11,7 @@ pub type Inscription = Text where legend.fits(it)
 
 pub data Design {
   portrait: Portrait = Portrait {},
-  emblem: Emblem = :castle,
+  emblem: Emblem = :dragon,
   surround: Surround = :ring,
   obverse_words: Inscription = "ALDRIC THE BOLD · KING OF VARN",
   reverse_words: Inscription = "✠ BY SALT AND STONE WE STAND ✠",

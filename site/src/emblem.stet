@@ -2,6 +2,12 @@
 
 // `blazon` is how a catalog describes it.
 pub table Emblem | title: Str | blazon: Str {
+  lion           | "Lion"     | "a lion rampant"
+  dragon         | "Dragon"   | "a dragon with its wing raised"
+  eagle          | "Eagle"    | "an eagle displayed"
+  owl            | "Owl"      | "an owl on a branch"
+  stag           | "Stag"     | "a stag's head"
+  kraken         | "Kraken"   | "a kraken"
   castle         | "Castle"   | "a castle with three towers"
   ship           | "Ship"     | "a ship under sail"
   oak            | "Oak"      | "an oak with its roots"

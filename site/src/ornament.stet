@@ -51,3 +51,15 @@ pub fn waves(edit die: Die, half_widths: [Int]) {
     die.ridge(knots.join(" "), [0.8, 1.9, 1.9, 1.9, 0.8], blend: :over(0.6))
   }
 }
+
+// A leg, which ends in three claws that point along the x of `foot`.
+pub fn limb(edit die: Die, line: Str, radii: [F32], foot: Placement) {
+  die.ridge(line, radii, fullness: 0.62)
+  die.within(foot, (edit paw) => {
+    paw.ridge(
+      "-1,0 3,-3.6 7.6,-4.4; -1,0 5,0 9.4,0.6; -1,0 2.6,3.8 6.4,5.4",
+      [2.4, 2.3, 0.4],
+      fullness: 1.0,
+    )
+  })
+}
