@@ -1,11 +1,23 @@
 import site
+import ./design { Design }
+import ./panel { Panel }
 import ./stage { Stage }
 
 const config = site.Config { base: "./", wasm: ["site/src/workshop"] }
 
 view Page() {
-  <main class="dark">
-    <h1>"Coin of a Small Kingdom"</h1>
-    <Stage/>
-  </main>
+  var design = Design {}
+
+  <div class="page dark">
+    <header>
+      <hgroup>
+        <h1>"Coin of a Small Kingdom"</h1>
+        <p>"Strike money for a realm that never was, and then spend it for a few centuries."</p>
+      </hgroup>
+    </header>
+    <main>
+      <Stage design={@design}/>
+      <Panel design={edit @design}/>
+    </main>
+  </div>
 }

@@ -1,14 +1,25 @@
-import test_tabs { css, open_tab, wait }
+import test_tabs
+import ./helpers { choose, color_on, open_mint, sample }
 
 with test_tabs
 
 test "the page opens on both sides of a gold coin" {
-  tab = open_tab("/")
-  wait(1s)
+  tab = open_mint()
   for side in ["#obverse", "#reverse"] {
-    width = tab.bounding_box(css(side)).width
-    middle = tab.color_at(css(side), width / 2.0, width / 2.0)
-    expect middle.a == 255 and middle.r > middle.b + 30
-    expect tab.color_at(css(side), 2.0, 2.0).a == 0
+    field = color_on(tab, side, -0.55, -0.1)
+    expect field.a == 255 and field.r > field.b + 30
+    expect color_on(tab, side, -1.0, -1.0).a == 0
   }
+}
+
+test "a feature changes the obverse alone, and an emblem the reverse alone" {
+  tab = open_mint()
+  (obverse, reverse) = (sample(tab, "#obverse"), sample(tab, "#reverse"))
+  choose(tab, "Headwear", "Helmet")
+  helmeted = sample(tab, "#obverse")
+  expect helmeted != obverse and sample(tab, "#reverse") == reverse
+
+  tab.click("Emblem")
+  choose(tab, "Emblem", "Owl")
+  expect sample(tab, "#obverse") == helmeted and sample(tab, "#reverse") != reverse
 }

@@ -15,27 +15,12 @@ const pixels_per_unit = 370.0
 
 data Scene { design: Design, pose: Pose, lamp: Lamp }
 
-live scene = Scene { design: Design {}, pose: Pose { turn: -10, lean: -8 }, lamp: Lamp {} }
-
 fn pictures_of(edit workshop: Workshop, wanted: Scene) -> (Picture, Picture) {
   workshop.make(wanted.design)
   (
     workshop.picture(wanted.pose, wanted.lamp),
     workshop.picture(wanted.pose.turned_over(), wanted.lamp),
   )
-}
-
-// However fast the scene changes, the worker is only ever asked for the latest one.
-fn keep_painted() {
-  first = @scene.design
-  var workshop = await worker.keep(() => Workshop(grid_size, first)) else return
-  loop {
-    wanted = @scene
-    (obverse, reverse) = await workshop.run((edit it) => pictures_of(edit it, wanted))
-    paint_side(:obverse, obverse, wanted.lamp)
-    paint_side(:reverse, reverse, wanted.lamp)
-    await until @scene != wanted
-  }
 }
 
 fn paint_side(side: Side, picture: Picture, lamp: Lamp) {
@@ -46,8 +31,21 @@ fn paint_side(side: Side, picture: Picture, lamp: Lamp) {
   paint_coin(pen, picture, lamp, Spotlight { x: middle, y: middle, scale: pixels_per_unit })
 }
 
-pub view Stage() {
-  task paint { await keep_painted() }
+pub view Stage(design: Design) {
+  live scene = Scene { design, pose: Pose { turn: -10, lean: -8 }, lamp: Lamp {} }
+
+  // However fast the scene changes, the worker is only ever asked for the latest one.
+  task keep_painted {
+    first = @scene.design
+    var workshop = await worker.keep(() => Workshop(grid_size, first)) else return
+    loop {
+      wanted = @scene
+      (obverse, reverse) = await workshop.run((edit it) => pictures_of(edit it, wanted))
+      paint_side(:obverse, obverse, wanted.lamp)
+      paint_side(:reverse, reverse, wanted.lamp)
+      await until @scene != wanted
+    }
+  }
 
   <div class="stage">
     for side in Side.all {

@@ -1,0 +1,17 @@
+.panel {
+  padding: 0.35rem 1rem 1rem;
+  border: 1px solid var(--border);
+  border-radius: var(--radius);
+  background: var(--card);
+}
+
+.panel :global([role=tab]) {
+  flex: 1;
+  justify-content: center;
+}
+
+.choices {
+  display: grid;
+  gap: 0.8rem;
+  padding-top: 0.9rem;
+}
