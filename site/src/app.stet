@@ -1,4 +1,5 @@
 import site
+import ./wording { Refused }
 import ./design { Design }
 import ./panel { Panel }
 import ./stage { Stage }
@@ -7,6 +8,7 @@ const config = site.Config { base: "./", wasm: ["site/src/workshop"] }
 
 view Page() {
   var design = Design {}
+  var refused = Refused {}
 
   <div class="page dark">
     <header>
@@ -17,7 +19,7 @@ view Page() {
     </header>
     <main>
       <Stage design={@design}/>
-      <Panel design={edit @design}/>
+      <Panel design={edit @design} refused={edit @refused}/>
     </main>
   </div>
 }

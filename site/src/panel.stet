@@ -1,5 +1,6 @@
 // The choices, in the order that a coin is made and then spent.
 import widgets/tabs
+import ./wording { Refused, WordsField }
 import ./controls { Choice }
 import ./design { Design }
 import ./emblem { Emblem, Surround }
@@ -8,9 +9,10 @@ import ./portrait { Beard, Chin, Collar, Facing, Hair, Headwear, Kin, Look, Nose
 table Step | title: Str {
   head     | "Head"
   emblem   | "Emblem"
+  words    | "Words"
 }
 
-pub view Panel(edit design: Design) {
+pub view Panel(edit design: Design, edit refused: Refused) {
   var step = Step.head
 
   <aside class="panel" aria-label="Choices">
@@ -27,6 +29,7 @@ pub view Panel(edit design: Design) {
       match @step {
         :head => <HeadChoices head={edit @design.portrait}/>
         :emblem => <EmblemChoices design={edit @design}/>
+        :words => <Words design={edit @design} refused={edit @refused}/>
       }
     </tabs.Panel>
   </aside>
@@ -57,4 +60,22 @@ view EmblemChoices(edit design: Design) {
     title={it => it.title}
     chosen={edit @design.surround}
   />
+}
+
+view Words(edit design: Design, edit refused: Refused) {
+  <WordsField
+    id="obverse-words"
+    label="Round the head"
+    words={edit @design.obverse_words}
+    refused={edit @refused.obverse}
+  />
+  <WordsField
+    id="reverse-words"
+    label="Round the emblem"
+    words={edit @design.reverse_words}
+    refused={edit @refused.reverse}
+  />
+  <p class="muted">
+    "The mint has Latin letters with their accents, digits and a few stops. Small letters are struck as small capitals."
+  </p>
 }

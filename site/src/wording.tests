@@ -1,0 +1,66 @@
+import test_tabs { BrowserTab, TestColor, css }
+import ./helpers { color_on, open_mint, settle }
+
+with test_tabs
+
+const field = "Round the head"
+
+fn open_words() -> BrowserTab {
+  tab = open_mint()
+  tab.click("Words")
+  tab
+}
+
+// The text arrives all at once, since it's pasted.
+fn verdict_on(tab: BrowserTab, text: Str) -> List<Text> {
+  tab.press_in(field, "ctrl+a")
+  if text.is_empty() { tab.press("backspace") } else { tab.paste(field, text) }
+  settle()
+  tab.texts(css("#obverse-words-fit"))
+}
+
+// Colors from among the letters at the top of a side.
+fn lettering(tab: BrowserTab, canvas: Str) -> List<TestColor> {
+  List.filled_by(8, step => color_on(tab, canvas, 0.05 * F64(step - 4), -0.72))
+}
+
+test "the field says how the words were made to fit" {
+  tab = open_words()
+  expect verdict_on(tab, "") == ["The rim is blank."]
+  expect verdict_on(tab, "I".repeat(51)) == ["It fits at its full spacing."]
+  expect verdict_on(tab, "I".repeat(52)) == ["The spacing is tightened to fit."]
+  expect verdict_on(tab, "I".repeat(128)) == ["The letters are narrowed to 62% to fit."]
+}
+
+test "words go on their own side only" {
+  tab = open_words()
+  (obverse, reverse) = (lettering(tab, "#obverse"), lettering(tab, "#reverse"))
+  tab.type("Round the emblem", "Éowyn")
+  settle()
+  expect lettering(tab, "#obverse") == obverse and lettering(tab, "#reverse") != reverse
+}
+
+test "refused words stay in the field, even across steps, while the coin keeps its own" {
+  tab = open_words()
+  _ = verdict_on(tab, "REX")
+  before = lettering(tab, "#obverse")
+  expect verdict_on(tab, "W".repeat(60))
+    == ["Too long: the letters would overlap. The coin keeps “REX”."]
+  expect verdict_on(tab, "REX\u{200b}")
+    == ["The mint has no punch for the unseen character U+200B. The coin keeps “REX”."]
+  expect verdict_on(tab, "REX Ж") == ["The mint has no punch for “Ж”. The coin keeps “REX”."]
+  tab.click("Head")
+  tab.click("Words")
+  expect tab.value(field) == "REX Ж" and tab.attribute(field, "aria-invalid") == some("true")
+  expect lettering(tab, "#obverse") == before
+
+  expect verdict_on(tab, "REGINA") == ["It fits at its full spacing."]
+  expect lettering(tab, "#obverse") != before
+}
+
+test "an ornament is added after the words, and typing can go on" {
+  tab = open_words()
+  tab.type(field, "REX ")
+  tab.click("Round the head: add a star")
+  expect tab.value(field) == "REX ★" and tab.is_focused(field)
+}
