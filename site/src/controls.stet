@@ -19,3 +19,30 @@ pub view Choice<T: Equal + Owned + Copy>(
     </div>
   </fieldset>
 }
+
+// A slider, with what its value comes to in words.
+pub view Dial(
+  id: HtmlName,
+  label: Str,
+  reading: Str,
+  low: Int,
+  high: Int,
+  step: Int = 1,
+  setting: Int,
+  on.turn: Int,
+) {
+  <div class="dial">
+    <label for={id}>{label}</label>
+    <output for={id} aria-hidden="true">{reading}</output>
+    <input
+      id={id}
+      type="range"
+      min={low}
+      max={high}
+      step={step}
+      aria-valuetext={reading}
+      value={setting}
+      on.input={on.turn(value)}
+    />
+  </div>
+}

@@ -32,7 +32,8 @@ pub data Aging { staining: F32, crusting: F32, scuffing: F32 }
 pub fn aging_of(metal: Metal, age: Age) -> Aging {
   (handled, buried) = (F32(age.handled), F32(age.buried))
   Aging {
-    staining: metal.tarnishing * (handled / (handled + 70.0) + buried / 1500.0),
+    staining: metal.tarnishing
+      * (1.15 * handled / (handled + 110.0) + 0.8 * buried / (buried + 250.0)),
     crusting: metal.tarnishing * (buried / 500.0).sqrt(),
     scuffing: handled / (handled + 60.0),
   }
@@ -69,14 +70,15 @@ inline fn hollowness_of(below_near: F32, below_far: F32) -> F32 {
 
 // Tarnish spreads a thin film everywhere, gathers in hollows, and is rubbed from whatever wears.
 pub inline fn Aging.tarnish(self, hollowness: F32, polish: F32, marks: Grain) -> F32 {
-  film = 0.36 + 0.55 * marks.blotch + 0.18 * marks.speckle
-  saturate(@staining * ((film + 1.5 * hollowness) * (1.0 - 0.9 * polish) + 0.3 * marks.scratch))
+  film = 0.4 + 0.6 * marks.blotch + 0.22 * marks.speckle
+  saturate(@staining * ((film + 1.5 * hollowness) * (1.0 - 0.85 * polish) + 0.3 * marks.scratch))
 }
 
 // A crust starts in hollows and in patches, and spreads from those.
 pub inline fn Aging.crust(self, hollowness: F32, polish: F32, marks: Grain) -> F32 {
-  foothold = 0.55 * hollowness + 1.1 * marks.blotch + 0.3 * marks.speckle - 0.3 * polish
-  saturate(@crusting * 4.0) * smoothstep(0.0, 0.22, foothold + 0.55 * @crusting - 0.55)
+  foothold = 0.7 * hollowness + 0.9 * marks.blotch + 0.4 * marks.speckle - 0.25 * polish
+  saturate(@crusting * 4.0) * smoothstep(0.0, 0.6, foothold + 0.6 * @crusting - 0.42)
+    * (0.9 + 0.2 * marks.speckle)
 }
 
 // The light catches the grain as well as the relief, and less so where the metal is polished.

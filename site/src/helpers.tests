@@ -24,3 +24,8 @@ pub fn color_on(tab: BrowserTab, canvas: Str, x: F64, y: F64) -> TestColor {
 pub fn sample(tab: BrowserTab, canvas: Str) -> List<TestColor> {
   List.filled_by(9, step => color_on(tab, canvas, 0.03 * F64(step - 4), 0.13 * F64(step - 4)))
 }
+
+pub fn turn_dial(tab: BrowserTab, label: Str, value: Int) {
+  tab.type(label, "{value}")
+  settle()
+}

@@ -3,6 +3,7 @@ import widgets/tabs
 import ./wording { Refused, WordsField }
 import ./controls { Choice }
 import ./design { Design }
+import ./dials { AgeDials, StrikeDials }
 import ./emblem { Emblem, Surround }
 import ./portrait { Beard, Chin, Collar, Facing, Hair, Headwear, Kin, Look, Nose, Portrait }
 
@@ -10,6 +11,8 @@ table Step | title: Str {
   head     | "Head"
   emblem   | "Emblem"
   words    | "Words"
+  strike   | "Strike"
+  age      | "Age"
 }
 
 pub view Panel(edit design: Design, edit refused: Refused) {
@@ -30,6 +33,8 @@ pub view Panel(edit design: Design, edit refused: Refused) {
         :head => <HeadChoices head={edit @design.portrait}/>
         :emblem => <EmblemChoices design={edit @design}/>
         :words => <Words design={edit @design} refused={edit @refused}/>
+        :strike => <StrikeDials metal={edit @design.metal} striking={edit @design.striking}/>
+        :age => <AgeDials age={edit @design.age} clipping={edit @design.striking.clipping}/>
       }
     </tabs.Panel>
   </aside>
