@@ -7,7 +7,7 @@ test "the metal colors both sides" {
   tab = open_mint()
   tab.click("Strike")
   choose(tab, "Metal", "Silver")
-  for side in ["#obverse", "#reverse"] {
+  for side in ["#left", "#right"] {
     field = color_on(tab, side, -0.55, -0.1)
     expect (field.r - field.b).abs() < 30
   }
@@ -16,25 +16,25 @@ test "the metal colors both sides" {
 test "the dials say where the dies landed, and centering them brings the coin back" {
   tab = open_mint()
   tab.click("Strike")
-  centered = sample(tab, "#obverse")
+  centered = sample(tab, "#left")
   expect tab.is_disabled("Center the dies")
   turn_dial(tab, "Off center, across", -20)
   turn_dial(tab, "Off center, up or down", 30)
   expect tab.texts(css(".dial output")) == ["3.3 mm left", "5.0 mm down"]
-  expect sample(tab, "#obverse") != centered
+  expect sample(tab, "#left") != centered
 
   tab.click("Center the dies")
   settle()
-  expect tab.texts(css(".dial output")) == ["True", "True"] and sample(tab, "#obverse") == centered
+  expect tab.texts(css(".dial output")) == ["True", "True"] and sample(tab, "#left") == centered
 }
 
 test "the years darken the field, and turning them back undoes it all" {
   tab = open_mint()
   tab.click("Age")
-  (young, field) = (sample(tab, "#obverse"), color_on(tab, "#obverse", 0.47, 0.0))
+  (young, field) = (sample(tab, "#left"), color_on(tab, "#left", 0.47, 0.0))
   turn_dial(tab, "Passed from hand to hand", 400)
   expect tab.texts(css(".dial output")) == ["400 years", "Never", "Never"]
-  expect color_on(tab, "#obverse", 0.47, 0.0).g < field.g - 10
+  expect color_on(tab, "#left", 0.47, 0.0).g < field.g - 10
   turn_dial(tab, "Passed from hand to hand", 30)
-  expect sample(tab, "#obverse") == young
+  expect sample(tab, "#left") == young
 }

@@ -27,6 +27,15 @@ figcaption {
   text-transform: uppercase;
 }
 
+.notice {
+  position: absolute;
+  inset: 0;
+  align-content: center;
+  color: #c9a994;
+  font: italic 1.2rem var(--font-heading);
+  text-align: center;
+}
+
 /* On a narrow screen the coin stays in sight while the choices scroll beneath it. */
 @media (width < 60rem) {
   .stage {

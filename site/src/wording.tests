@@ -34,16 +34,16 @@ test "the field says how the words were made to fit" {
 
 test "words go on their own side only" {
   tab = open_words()
-  (obverse, reverse) = (lettering(tab, "#obverse"), lettering(tab, "#reverse"))
+  (obverse, reverse) = (lettering(tab, "#left"), lettering(tab, "#right"))
   tab.type("Round the emblem", "Éowyn")
   settle()
-  expect lettering(tab, "#obverse") == obverse and lettering(tab, "#reverse") != reverse
+  expect lettering(tab, "#left") == obverse and lettering(tab, "#right") != reverse
 }
 
 test "refused words stay in the field, even across steps, while the coin keeps its own" {
   tab = open_words()
   _ = verdict_on(tab, "REX")
-  before = lettering(tab, "#obverse")
+  before = lettering(tab, "#left")
   expect verdict_on(tab, "W".repeat(60))
     == ["Too long: the letters would overlap. The coin keeps “REX”."]
   expect verdict_on(tab, "REX\u{200b}")
@@ -52,10 +52,10 @@ test "refused words stay in the field, even across steps, while the coin keeps i
   tab.click("Head")
   tab.click("Words")
   expect tab.value(field) == "REX Ж" and tab.attribute(field, "aria-invalid") == some("true")
-  expect lettering(tab, "#obverse") == before
+  expect lettering(tab, "#left") == before
 
   expect verdict_on(tab, "REGINA") == ["It fits at its full spacing."]
-  expect lettering(tab, "#obverse") != before
+  expect lettering(tab, "#left") != before
 }
 
 test "an ornament is added after the words, and typing can go on" {
