@@ -2,6 +2,7 @@ import site
 import ./wording { Refused }
 import ./design { Design }
 import ./panel { Panel }
+import ./pose { Lamp, Pose }
 import ./stage { Stage }
 
 const config = site.Config { base: "./", wasm: ["site/src/workshop"] }
@@ -9,6 +10,8 @@ const config = site.Config { base: "./", wasm: ["site/src/workshop"] }
 view Page() {
   var design = Design {}
   var refused = Refused {}
+  var pose = Pose { turn: -8, lean: -6 }
+  var lamp = Lamp {}
 
   <div class="page dark">
     <header>
@@ -18,7 +21,7 @@ view Page() {
       </hgroup>
     </header>
     <main>
-      <Stage design={@design}/>
+      <Stage design={@design} pose={edit @pose} lamp={edit @lamp}/>
       <Panel design={edit @design} refused={edit @refused}/>
     </main>
   </div>

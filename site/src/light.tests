@@ -5,16 +5,17 @@ fn seen(spot: Spot, lamp: Lamp = Lamp {}, pose: Pose = Pose {}, metal: Metal = :
   shade(spot, vec3(0, 0, 0), 1.0, colors_of(metal), room_for(pose.frame(:obverse), lamp))
 }
 
-const from_the_right = Lamp { bearing: 90, elevation: 30 }
+// This is 46 degrees above the cloth.
+const from_the_right = Lamp { x: 1, y: 0 }
 
 test "a slope that faces the lamp is brighter than one that faces away" {
-  toward = seen(Spot { normal: vec3(0.5, 0, 0.866) }, lamp: from_the_right)
-  away = seen(Spot { normal: vec3(-0.5, 0, 0.866) }, lamp: from_the_right)
+  toward = seen(Spot { normal: vec3(0.375, 0, 0.927) }, lamp: from_the_right)
+  away = seen(Spot { normal: vec3(-0.375, 0, 0.927) }, lamp: from_the_right)
   expect toward.g > 0.95 and away.g < 0.7
 }
 
 test "the field flashes when it's tilted halfway to the lamp" {
-  expect seen(Spot {}, lamp: from_the_right, pose: Pose { turn: 30 }).g > 0.95
+  expect seen(Spot {}, lamp: from_the_right, pose: Pose { turn: 22 }).g > 0.95
   expect seen(Spot {}, lamp: from_the_right).g < 0.7
 }
 

@@ -9,6 +9,19 @@ pub data Pose { turn: F32 = 0.0, lean: F32 = 0.0 }
 // The same coin, seen after it has been turned over from left to right.
 pub fn Pose.turned_over(self) -> Pose { Pose { ..self, turn: @turn + 180.0 } }
 
+// It can be spun all the way round, but only leaned so far.
+pub fn Pose.tilted(self, turn: F32, lean: F32) -> Pose {
+  Pose {
+    turn: (@turn + turn + 180.0).floor_mod(360.0) - 180.0,
+    lean: (@lean + lean).clamp(-70.0, 70.0),
+  }
+}
+
+// The nearest pose in which it lies flat.
+pub fn Pose.flat(self) -> Pose {
+  Pose { turn: if @side_showing() == :obverse { 0.0 } else { -180.0 } }
+}
+
 // The directions, in the room, of a face's right, its bottom and its front.
 pub data Frame { across: Vec3, down: Vec3, out: Vec3 }
 
@@ -35,15 +48,13 @@ pub fn Frame.from_room(self, point: Vec3) -> Vec3 {
   vec3(point.dot(@across), point.dot(@down), point.dot(@out))
 }
 
-// The lamp's bearing is in degrees clockwise from the top, and its elevation is above the table.
-pub data Lamp { bearing: Bearing = 320, elevation: Elevation = 48 }
+// Where the lamp hangs over the cloth, from -1 to 1 each way. It hangs lower toward the corners.
+pub data Lamp { x: F32 = -0.5, y: F32 = -0.8 }
 
-pub type Bearing = Int where 0 <= it < 360
-pub type Elevation = Int where 10 <= it <= 90
+pub fn Lamp.new(x: F32, y: F32) -> Lamp { Lamp { x: x.clamp(-1.0, 1.0), y: y.clamp(-1.0, 1.0) } }
 
 pub fn Lamp.direction(self) -> Vec3 {
-  (bearing, elevation) = (F32(@bearing).to_radians(), F32(@elevation).to_radians())
-  vec3(bearing.sin() * elevation.cos(), -bearing.cos() * elevation.cos(), elevation.sin())
+  vec3(@x, @y, (2.1 - @x * @x - @y * @y).sqrt()).normalize_or_zero()
 }
 
 expect Pose { turn: 80 }.side_showing() == :obverse
@@ -51,4 +62,6 @@ expect Pose { turn: 80 }.side_showing() == :obverse
 
 expect Pose { turn: 20, lean: 30 }.frame(:obverse).out.x > 0.0
 expect Pose { turn: 20, lean: 30 }.frame(:obverse).out.y > 0.0
-expect Lamp { bearing: 90, elevation: 60 }.direction().x.is_near(0.5, 1e-5)
+expect Pose { turn: 170 }.tilted(20, 500) == Pose { turn: -170, lean: 70 }
+expect Lamp(0, 0).direction() == vec3(0, 0, 1)
+expect 0.2 < Lamp(9, -9).direction().z < 0.25

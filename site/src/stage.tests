@@ -1,0 +1,104 @@
+import math { tau }
+import test_tabs { BrowserTab, css, wait }
+import ./helpers { color_on, open_mint, sample, settle, turn_dial }
+
+with test_tabs
+
+fn has_metal(tab: BrowserTab, canvas: Str, x: F64, y: F64) -> Bool {
+  color_on(tab, canvas, x, y).a == 255
+}
+
+fn captions(tab: BrowserTab) -> List<Text> { tab.texts(css("figcaption")) }
+
+// Presses on the coin, and moves to the right by a fraction of the stage's width.
+fn start_drag(tab: BrowserTab, fraction: F64) {
+  tab.point_at(css(".coins"), 100.0, 100.0)
+  tab.pointer_down()
+  tab.point_at(css(".coins"), 100.0 + fraction * tab.bounding_box(css(".coins")).width, 100.0)
+}
+
+test "lying flat, the two sides of a clipped coin are mirror images" {
+  set_time_limit(120s)
+  tab = open_mint()
+  tab.click("Lay flat")
+  tab.click("Age")
+  turn_dial(tab, "Clipped at the edge", 40)
+  points = List.filled_by(
+    24,
+    step => (0.85 * (tau * F64(step) / 24.0).cos(), 0.85 * (tau * F64(step) / 24.0).sin()),
+  )
+  obverse = points.map(((x, y)) => has_metal(tab, "#left", x, y))
+  expect points.map(((x, y)) => has_metal(tab, "#right", -x, y)) == obverse
+  expect points.map(((x, y)) => has_metal(tab, "#right", x, y)) != obverse
+}
+
+test "dragging tilts both sides, and letting go leaves them there" {
+  tab = open_mint()
+  tab.click("Lay flat")
+  start_drag(tab, 0.2)
+  tab.pointer_up()
+  tab.point_at(css(".coins"), 500.0, 200.0)
+  settle()
+
+  // At 60 degrees, the coin looks half as wide and just as tall.
+  for canvas in ["#left", "#right"] {
+    expect has_metal(tab, canvas, 0.42, 0.0) and not has_metal(tab, canvas, 0.58, 0.0)
+    expect has_metal(tab, canvas, 0.0, 0.85)
+  }
+}
+
+test "a touch that's canceled stops tilting, and the next one starts afresh" {
+  tab = test_tabs.open_blank_tab()
+  tab.add_touch_screen()
+  tab.visit("/")
+  tab.finger_down(css(".coins"), 50.0, 100.0)
+  tab.finger_move(css(".coins"), 80.0, 100.0)
+  tab.cancel_touch()
+  tab.click("Lay flat")
+  tab.finger_down(css(".coins"), 700.0, 100.0)
+  tab.finger_up()
+  expect tab.is_disabled("Lay flat")
+}
+
+test "turning over swaps the sides, and a second press meanwhile is ignored" {
+  tab = open_mint()
+  tab.set_frame_rate(5)
+  obverse = sample(tab, "#left")
+  tab.click("Turn over")
+  wait(300ms)
+  tab.click("Turn over")
+  wait(2s)
+  expect captions(tab) == ["Reverse", "Obverse"] and sample(tab, "#right") == obverse
+}
+
+test "laying the coin flat stops it turning" {
+  tab = open_mint()
+  tab.click("Turn over")
+  wait(100ms)
+  tab.click("Lay flat")
+  settle()
+  expect captions(tab) == ["Obverse", "Reverse"] and tab.is_disabled("Lay flat")
+}
+
+test "the arrow keys tilt the coin" {
+  tab = open_mint()
+  tab.click("Lay flat")
+  tab.press_in(css(".coins"), "down")
+  expect tab.is_enabled("Lay flat")
+  tab.press_in(css(".coins"), "up")
+  expect tab.is_disabled("Lay flat")
+}
+
+test "the side of the coin that's nearer the lamp is the brighter" {
+  tab = open_mint()
+  tab.click("Lay flat")
+  tab.point_at(css(".lamp"), 15.0, 15.0)
+  tab.pointer_down()
+  stage = tab.bounding_box(css(".stage"))
+  for (fraction, toward) in [(0.15, -1.0), (0.85, 1.0)] {
+    tab.point_at(css(".stage"), stage.width * fraction, stage.height / 2.0)
+    settle()
+    expect color_on(tab, "#left", 0.56 * toward, 0.0).g
+      > color_on(tab, "#left", -0.56 * toward, 0.0).g + 10
+  }
+}
