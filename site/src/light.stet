@@ -3,6 +3,7 @@ import shading { Rgb, Vec3, gray, rgb, saturate, smoothstep, vec3 }
 import ./finish { Spot }
 import ./grid { position_of }
 import ./metal { Colors }
+import ./parallax { Dot }
 import ./pose { Frame, Lamp }
 
 // The lamp and the eye are near enough that a sheen moves across a flat field. These are in the
@@ -12,7 +13,7 @@ pub data Room { lamp: Vec3, eye: Vec3, window: Vec3 }
 const lamp_distance: F32 = 4.0
 const eye_distance: F32 = 4.5
 const lamp_color = rgb(1.0, 0.93, 0.82)
-const window_color = rgb(0.62, 0.72, 0.9)
+const window_color = rgb(0.74, 0.78, 0.9)
 
 pub fn room_for(frame: Frame, lamp: Lamp) -> Room {
   toward = lamp.direction()
@@ -21,14 +22,15 @@ pub fn room_for(frame: Frame, lamp: Lamp) -> Room {
     eye: frame.from_room(vec3(0, 0, eye_distance)),
 
     // A dim window opposite the lamp picks out the edges that face away from it.
-    window: frame.from_room(vec3(-toward.x, -toward.y, 0.15).normalize_or_zero()),
+    window: frame.from_room(vec3(-toward.x, -toward.y, 0.05).normalize_or_zero()),
   }
 }
 
 // Four bytes for each cell, which are red, green, blue and alpha.
 pub fn lit_face(spots: [Spot], size: Int, colors: Colors, room: Room) -> List<u8> {
-  var pixels = List.filled(size * size * 4, u8(0))
-  shadows = Shadows(spots, size, room)
+  heights = spots.map(spot => spot.height)
+  shadows = Shadows(heights, size, room)
+  var dots = List.filled(size * size, Dot { color: 0, height: 0 })
   for y in 0..size {
     for x in 0..size {
       cell = y * size + x
@@ -36,25 +38,29 @@ pub fn lit_face(spots: [Spot], size: Int, colors: Colors, room: Room) -> List<u8
       if spot.cover == 0.0 { continue }
       point = vec3(position_of(x, size), position_of(y, size), 0)
       color = shade(spot, point, shadows.light_at(cell), colors, room)
-      pixels[4 * cell] = to_byte(color.r)
-      pixels[4 * cell + 1] = to_byte(color.g)
-      pixels[4 * cell + 2] = to_byte(color.b)
-      pixels[4 * cell + 3] = to_byte(spot.cover)
+      dots[cell] = Dot { color: packed(color, spot.cover), height: spot.height }
     }
   }
 
+  var pixels = List<u8>()
+  for dot in parallax.seen_from(unit(room.eye), dots, size) { pixels.put_le32(dot.color) }
   pixels
+}
+
+inline fn packed(color: Rgb, alpha: F32) -> u32 {
+  (red, green, blue) = (u32(to_byte(color.r)), u32(to_byte(color.g)), u32(to_byte(color.b)))
+  red | (green << 8) | (blue << 16) | (u32(to_byte(alpha)) << 24)
 }
 
 pub inline fn to_byte(level: F32) -> u8 { u8((level * 255.0 + 0.5).to_int_clamped(0, 255)) }
 
 // A point is in shadow if the relief a little way toward the lamp stands above the lamp's ray.
-type Shadows { heights: List<F32>, probes: [Probe; 4] }
+type Shadows { heights: [F32], probes: [Probe; 4] }
 
 // `step` is from one cell to another, and `rise` is how far the ray has climbed by then.
 data Probe { step: Int, rise: F32, sharpness: F32 }
 
-fn Shadows.new(spots: [Spot], size: Int, room: Room) -> Shadows {
+fn Shadows.new(heights: [F32], size: Int, room: Room) -> Shadows {
   toward = room.lamp.xy().normalize_or_zero() * (F32(size) / 2.0)
   climb = room.lamp.z / max(room.lamp.xy().length(), 0.01)
   distances: [F32; 4] = [0.008, 0.018, 0.034, 0.06]
@@ -68,7 +74,7 @@ fn Shadows.new(spots: [Spot], size: Int, room: Room) -> Shadows {
     }
   }
 
-  Shadows { heights: spots.map(spot => spot.height), probes }
+  Shadows { heights, probes }
 }
 
 inline fn Shadows.light_at(self, cell: Int) -> F32 {
@@ -97,8 +103,9 @@ pub inline fn shade(spot: Spot, point: Vec3, light: F32, colors: Colors, room: R
   glow = 0.55 * falloff(off_lamp, 0.2) + 0.3 * smoothstep(0.42, 0.12, off_lamp)
   from_lamp =
     ((bulb + glow) * saturate(facing * 5.0) + 0.16 * facing * facing) * (0.2 + 0.8 * light)
-  from_window = 0.5 * falloff(1.0 - mirror.dot(room.window), 0.22)
-  mirrored = (lamp_color * from_lamp + window_color * from_window + gray(0.025)) * openness
+  from_window = 0.6 * falloff(1.0 - mirror.dot(room.window), 0.3)
+  from_room = 0.02 + 0.1 * falloff(1.0 - mirror.dot(to_eye), 1.2) * (1.0 - facing)
+  mirrored = (lamp_color * (from_lamp + from_room) + window_color * from_window) * openness
 
   // Tarnish and crust are dull, and scatter the light.
   scattered = lamp_color * (facing * light * 1.25) + gray(0.22 * openness)

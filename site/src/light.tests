@@ -26,11 +26,7 @@ test "gold is yellow, and tarnish is dark" {
 }
 
 test "a low lamp throws a wall's shadow to the far side only" {
-  spots = List.filled_by(200 * 200, cell => Spot {
-    cover: 1,
-    height: if cell % 200 == 100 { 0.1 } else { 0.05 },
-  })
-
-  shadows = Shadows(spots, 200, room_for(Pose {}.frame(:obverse), from_the_right))
+  heights = List.filled_by(200 * 200, cell => if cell % 200 == 100 { F32(0.1) } else { 0.05 })
+  shadows = Shadows(heights, 200, room_for(Pose {}.frame(:obverse), from_the_right))
   expect [90, 98, 100, 102].map(x => shadows.light_at(100 * 200 + x)) == [1.0, 0.0, 1.0, 1.0]
 }

@@ -65,7 +65,10 @@ footer {
   font-size: 0.82rem;
 }
 
-footer p { flex: 1 }
+footer p {
+  flex: 1;
+  margin: 0;
+}
 
 .notice {
   pointer-events: none;

@@ -1,0 +1,38 @@
+import shading { vec3 }
+
+const size = 200
+
+// A white block, 0.05 high, stands on a black field, from cell 90 to cell 109 each way.
+fn block_seen_from(to_eye: Vec3) -> List<Dot> {
+  dots = List.filled_by(size * size, cell => {
+    if 90 <= cell % size < 110 and 90 <= cell / size < 110 {
+      Dot { color: 0xffffffff, height: half_thickness + 0.05 }
+    } else {
+      Dot { color: 0xff000000, height: half_thickness }
+    }
+  })
+
+  seen_from(to_eye, dots, size)
+}
+
+// The first and the last of the columns and rows in which the block's top is seen.
+fn top_seen_from(to_eye: Vec3) -> (Int, Int, Int, Int) {
+  seen = block_seen_from(to_eye)
+  white = List.filled_by(size * size, cell => cell).filter(cell => seen[cell].color >= 0xfff00000)
+  (first, last) = (white[0], white[white.size - 1])
+  (first % size, last % size, first / size, last / size)
+}
+
+test "from straight above, nothing moves" {
+  expect top_seen_from(vec3(0, 0, 1)) == (90, 109, 90, 109)
+}
+
+test "at 45 degrees, the top of a block leans away from the eye by its height" {
+  expect top_seen_from(vec3(0.707, 0, 0.707)) == (85, 104, 90, 109)
+  expect top_seen_from(vec3(0, -0.707, 0.707)) == (90, 109, 95, 114)
+}
+
+test "the near side of the block leaves no gap" {
+  seen = block_seen_from(vec3(0.707, 0, 0.707))
+  expect seen[100 * size + 1..101 * size - 1].all(dot => dot.color >> 24 == 255)
+}
