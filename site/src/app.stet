@@ -1,6 +1,8 @@
 import site
 import ./wording { Refused }
+import ./card { Card }
 import ./design { Design }
+import ./easel { Scene, easel }
 import ./panel { Panel }
 import ./pose { Lamp, Pose }
 import ./stage { Stage }
@@ -12,6 +14,7 @@ view Page() {
   var refused = Refused {}
   var pose = Pose { turn: -8, lean: -6 }
   var lamp = Lamp {}
+  live canvases = easel(Scene { design: @design, pose: @pose, lamp: @lamp })
 
   <div class="page dark">
     <header>
@@ -21,8 +24,9 @@ view Page() {
       </hgroup>
     </header>
     <main>
-      <Stage design={@design} pose={edit @pose} lamp={edit @lamp}/>
+      <Stage progress={@canvases.progress} pose={edit @pose} lamp={edit @lamp}/>
       <Panel design={edit @design} refused={edit @refused}/>
+      <Card entry={@canvases.entry}/>
     </main>
   </div>
 }

@@ -1,10 +1,12 @@
 // Everything that a person chooses about a coin. The same design always makes the same coin.
+import ./coin { Side }
 import ./emblem { Emblem, Surround }
 import ./finish { Age }
-import ./legend
+import ./legend { Legend }
 import ./metal { Metal }
 import ./portrait { Portrait }
 import ./strike { Striking }
+import ./wear { Handling }
 
 // Only words that fit the rim can be part of a design.
 pub type Inscription = Text where legend.fits(it)
@@ -19,3 +21,10 @@ pub data Design {
   striking: Striking = Striking {},
   age: Age = Age { handled: 30 },
 }
+
+pub fn Design.legend(self, side: Side) -> Legend {
+  words = if side == :obverse { @obverse_words } else { @reverse_words }
+  legend.fit(words) catch _ { panic("an Inscription always fits") }
+}
+
+pub fn Design.handling(self) -> Handling { @age.handled * @metal.softness / 100 }

@@ -1,12 +1,15 @@
 // Keeps the stage's two canvases painted.
 import browser
 import worker
+import ./catalog { Entry, entry_for }
 import ./design { Design }
 import ./paint { Spotlight, paint_coin }
 import ./pose { Lamp, Pose }
 import ./workshop { Picture, Workshop }
 
 pub data Scene { design: Design, pose: Pose, lamp: Lamp }
+
+pub type Progress = starting | rough | sharp | failed
 
 pub const canvas_size = 800
 
@@ -20,22 +23,24 @@ const sharp_size = 740
 // still. Each has a worker of its own, which is only ever asked for the latest scene.
 pub helper easel(scene: Scene) {
   // What the canvases show.
-  pub var painted: Scene? = none
-  pub var is_sharp = false
-  pub var has_failed = false
+  var painted: Scene? = none
+  pub var entry: Entry? = none
+  pub var progress = Progress.starting
 
   task paint_roughly {
     first = scene.design
     var workshop = await worker.keep(() => Workshop(rough_size, first)) else {
-      @has_failed = true
+      @progress = :failed
       return
     }
 
     loop {
       wanted = scene
-      paint(await workshop.run((edit it) => both_sides(edit it, wanted)), wanted.lamp)
+      (pictures, assay) = await workshop.run((edit it) => (both_sides(edit it, wanted), it.assay()))
+      paint(pictures, wanted.lamp)
+      if @painted?.design != wanted.design { @entry = entry_for(wanted.design, assay) }
       @painted = wanted
-      @is_sharp = false
+      @progress = :rough
       await until scene != wanted
     }
   }
@@ -44,14 +49,14 @@ pub helper easel(scene: Scene) {
     first = scene.design
     var workshop = await worker.keep(() => Workshop(sharp_size, first)) else return
     loop {
-      await until @painted == scene and not @is_sharp
+      await until @painted == scene and @progress == :rough
       wanted = scene
       await sleep(120ms)
       if scene != wanted { continue }
       pictures = await workshop.run((edit it) => both_sides(edit it, wanted))
       if @painted == wanted {
         paint(pictures, wanted.lamp)
-        @is_sharp = true
+        @progress = :sharp
       }
     }
   }

@@ -2,18 +2,18 @@
 
 // `blazon` is how a catalog describes it.
 pub table Emblem | title: Str | blazon: Str {
-  lion           | "Lion"     | "a lion rampant"
-  dragon         | "Dragon"   | "a dragon with its wing raised"
-  eagle          | "Eagle"    | "an eagle displayed"
-  owl            | "Owl"      | "an owl on a branch"
-  stag           | "Stag"     | "a stag's head"
-  kraken         | "Kraken"   | "a kraken"
-  castle         | "Castle"   | "a castle with three towers"
-  ship           | "Ship"     | "a ship under sail"
-  oak            | "Oak"      | "an oak with its roots"
-  sun            | "Sun"      | "the sun in splendor"
-  rose           | "Rose"     | "a double rose"
-  keys           | "Keys"     | "two crossed keys"
+  lion           | "Lion"     | "A lion rampant"
+  dragon         | "Dragon"   | "A winged dragon"
+  eagle          | "Eagle"    | "An eagle displayed"
+  owl            | "Owl"      | "An owl on a branch"
+  stag           | "Stag"     | "A stag's head"
+  kraken         | "Kraken"   | "A kraken"
+  castle         | "Castle"   | "A castle with three towers"
+  ship           | "Ship"     | "A ship under sail"
+  oak            | "Oak"      | "An oak with its roots"
+  sun            | "Sun"      | "The sun in splendor"
+  rose           | "Rose"     | "A double rose"
+  keys           | "Keys"     | "Two crossed keys"
 }
 
 pub table Surround | title: Str | blazon: Str {

@@ -6,7 +6,7 @@ import ./legend { Legend, Slot, ring_length }
 import ./patch { Node }
 import ./punch { Dash, punch_for }
 
-pub const border_radius: F32 = 86.0
+const border_radius: F32 = 86.0
 
 // The letters stand on a circle, with their heads outward.
 const foot_radius: F32 = 66.5
@@ -40,7 +40,11 @@ fn engrave_letter(edit die: Die, slot: Slot) {
   }
 }
 
+pub fn middle_of(slot: Slot) -> Vec2 {
+  on_ring(F32(slot.start + slot.end) / 2.0, foot_radius + letter_height / 2.0)
+}
+
 // The point at a place on the legend's ring, and a distance from the middle.
-pub fn on_ring(place: F32, distance: F32) -> Vec2 {
+fn on_ring(place: F32, distance: F32) -> Vec2 {
   direction(F32(tau) * (place / F32(ring_length) + 0.25)) * distance
 }

@@ -25,7 +25,7 @@ figure { margin: 0 }
 canvas {
   display: block;
   width: 100%;
-  max-width: 70dvh;
+  max-width: max(20rem, 100dvh - 25rem);
   margin-inline: auto;
 }
 

@@ -4,7 +4,7 @@ import page
 import shading { Vec2, smoothstep, vec2 }
 import extra/gestures
 import ./design { Design }
-import ./easel { Scene, canvas_size }
+import ./easel { Progress, canvas_size }
 import ./pose { Lamp, Pose }
 
 // A drag across the whole stage turns the coin this many degrees.
@@ -12,8 +12,7 @@ const degrees_per_width = 300.0
 const degrees_per_key: F32 = 6.0
 const turning_milliseconds = 700.0
 
-pub view Stage(design: Design, edit pose: Pose, edit lamp: Lamp) {
-  live canvases = easel.easel(Scene { design, pose: @pose, lamp: @lamp })
+pub view Stage(progress: Progress, edit pose: Pose, edit lamp: Lamp) {
   var pointers = gestures.Pointers.new()
 
   fn tilt(by: Vec2) {
@@ -37,10 +36,10 @@ pub view Stage(design: Design, edit pose: Pose, edit lamp: Lamp) {
     from = @pose
     if not Window.matches_media("(prefers-reduced-motion: reduce)") {
       start = await Window.next_frame()
-      var progress = 0.0
-      while progress < 1.0 {
-        @pose = from.tilted(180.0 * smoothstep(0, 1, F32(progress)), 0)
-        progress = (await Window.next_frame() - start) / turning_milliseconds
+      var done = 0.0
+      while done < 1.0 {
+        @pose = from.tilted(180.0 * smoothstep(0, 1, F32(done)), 0)
+        done = (await Window.next_frame() - start) / turning_milliseconds
       }
     }
 
@@ -50,7 +49,7 @@ pub view Stage(design: Design, edit pose: Pose, edit lamp: Lamp) {
   <div
     id="stage"
     class="stage"
-    aria-busy={not @canvases.is_sharp}
+    aria-busy={progress is :starting | :rough}
     style.--lamp-x="{50.0 + 50.0 * @lamp.x}%"
     style.--lamp-y="{50.0 + 50.0 * @lamp.y}%"
   >
@@ -79,9 +78,9 @@ pub view Stage(design: Design, edit pose: Pose, edit lamp: Lamp) {
       </button>
     </footer>
     <LampHandle lamp={edit @lamp}/>
-    if @canvases.has_failed {
+    if progress == :failed {
       <p class="notice" role="alert">"The mint couldn't be loaded. Try reloading the page."</p>
-    } else if @canvases.painted is none {
+    } else if progress == :starting {
       <p class="notice">"Cutting the dies…"</p>
     }
   </div>

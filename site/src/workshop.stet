@@ -1,6 +1,7 @@
 // Makes the coin that a design describes, and pictures of it. This runs as Wasm, in a worker.
 import shading { Vec2 }
 import ./arms { engrave_arms }
+import ./assay { Assay, assay }
 import ./bust { engrave_bust }
 import ./coin { Coin, Side }
 import ./design { Design, Inscription }
@@ -9,7 +10,6 @@ import ./edge { Facet }
 import ./finish { Spot, aging_of, finish }
 import ./grain { Grain, grain_of }
 import ./grid { GridSize }
-import ./legend
 import ./light
 import ./metal { colors_of }
 import ./pose { Frame, Lamp, Pose }
@@ -40,8 +40,8 @@ pub unique type Workshop {
 }
 
 export fn Workshop.new(size: GridSize, design: Design) -> Workshop {
-  obverse = Bench { grain: grain_of(size, 1), die: obverse_die(design, size) }
-  reverse = Bench { grain: grain_of(size, 2), die: reverse_die(design, size) }
+  obverse = Bench { grain: grain_of(size, 1), die: cut_die(design, :obverse, size) }
+  reverse = Bench { grain: grain_of(size, 2), die: cut_die(design, :reverse, size) }
   fresh = strike(obverse.die, reverse.die, design.striking)
   var workshop = Workshop { size, design, obverse, reverse, fresh, worn: fresh }
   workshop.age()
@@ -55,8 +55,8 @@ export fn Workshop.make(edit self, design: Design) {
   is_new_reverse = design.emblem != before.emblem
     or design.surround != before.surround
     or design.reverse_words != before.reverse_words
-  if is_new_obverse { @obverse.die = obverse_die(design, @size) }
-  if is_new_reverse { @reverse.die = reverse_die(design, @size) }
+  if is_new_obverse { @obverse.die = cut_die(design, :obverse, @size) }
+  if is_new_reverse { @reverse.die = cut_die(design, :reverse, @size) }
   if is_new_obverse or is_new_reverse or design.striking != before.striking {
     @fresh = strike(@obverse.die, @reverse.die, design.striking)
   }
@@ -64,30 +64,21 @@ export fn Workshop.make(edit self, design: Design) {
   if design != before { @age() }
 }
 
-fn obverse_die(design: Design, size: GridSize) -> Die {
-  var die = lettered(Die(size), design.obverse_words)
-  engrave_bust(edit die, design.portrait)
-  die.soften(0.15)
-  die
-}
+fn cut_die(design: Design, side: Side, size: GridSize) -> Die {
+  var die = Die(size)
+  match side {
+    :obverse => engrave_bust(edit die, design.portrait)
+    :reverse => engrave_arms(edit die, design.emblem, design.surround)
+  }
 
-fn reverse_die(design: Design, size: GridSize) -> Die {
-  var die = lettered(Die(size), design.reverse_words)
-  engrave_arms(edit die, design.emblem, design.surround)
-  die.soften(0.15)
-  die
-}
-
-fn lettered(take blank: Die, words: Inscription) -> Die {
-  var die = blank
   rim.engrave_border(edit die)
-  rim.engrave_legend(edit die, legend.fit(words) catch _ { panic("an Inscription always fits") })
-  die.soften(0.12)
+  rim.engrave_legend(edit die, design.legend(side))
+  die.soften(0.17)
   die
 }
 
 fn Workshop.age(edit self) {
-  @worn = @fresh.worn(@design.age.handled * @design.metal.softness / 100)
+  @worn = @fresh.worn(@design.handling())
   aging = aging_of(@design.metal, @design.age)
   @obverse.spots = finish(@fresh.obverse, @worn.obverse, @size, @obverse.grain, aging)
   @reverse.spots = finish(@fresh.reverse, @worn.reverse, @size, @reverse.grain, aging)
@@ -111,3 +102,5 @@ export fn Workshop.picture(self, pose: Pose, lamp: Lamp) -> Picture {
     silhouette: edge.silhouette(outline, pose.frame(:obverse)),
   }
 }
+
+export fn Workshop.assay(self) -> Assay { assay(@fresh, @worn, @design.metal, @design.striking) }

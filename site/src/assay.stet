@@ -1,0 +1,36 @@
+// Weighs and measures a coin.
+import ./coin { Coin }
+import ./grid { millimeters_per_unit }
+import ./metal { Metal }
+import ./outline { Outline, direction_count }
+import ./strike { Striking }
+
+// `full_grams` is what it weighed before anyone had clipped or handled it.
+pub data Assay { grams: F64, full_grams: F64, millimeters: F64 }
+
+pub fn assay(fresh: Coin, worn: Coin, metal: Metal, striking: Striking) -> Assay {
+  (whole, clipped) = (Outline(striking.shape, striking.seed), striking.outline())
+  grams_per_volume = metal.density / 1000.0
+
+  // `fresh` has already been clipped, so what was cut off is reckoned from its area.
+  Assay {
+    grams: worn.volume() * grams_per_volume,
+    full_grams: fresh.volume() * grams_per_volume * area(whole) / area(clipped),
+    millimeters: widest(clipped) * millimeters_per_unit,
+  }
+}
+
+// This is in proportion to the area, which is all that's needed.
+fn area(outline: Outline) -> F64 { outline.radii.sum(radius => radius * radius) }
+
+fn widest(outline: Outline) -> F64 {
+  half_turn = direction_count / 2
+  var width = 0.0
+  for direction in 0..half_turn {
+    width = max(width, outline.radii[direction] + outline.radii[direction + half_turn])
+  }
+
+  width
+}
+
+pub fn Assay.percent_short(self) -> F64 { 100.0 * (1.0 - @grams / @full_grams) }
