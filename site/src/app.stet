@@ -1,9 +1,12 @@
+import icons { Icon }
 import site
+import widgets/toasts
 import ./wording { Refused }
 import ./card { Card }
+import ./darkroom { Darkroom }
 import ./design { Design }
 import ./easel { Scene, easel }
-import ./panel { Panel }
+import ./panel { Panel, Step }
 import ./pose { Lamp, Pose }
 import ./stage { Stage }
 
@@ -14,7 +17,18 @@ view Page() {
   var refused = Refused {}
   var pose = Pose { turn: -8, lean: -6 }
   var lamp = Lamp {}
-  live canvases = easel(Scene { design: @design, pose: @pose, lamp: @lamp })
+  var step = Step.head
+  var is_photographing = false
+  live scene = Scene { design: @design, pose: @pose, lamp: @lamp }
+  live canvases = easel(@scene)
+
+  // While any words are refused, the coin doesn't say what she wrote, so it mustn't leave the page.
+  fn is_ready() -> Bool {
+    if @refused == Refused {} { return true }
+    @step = :words
+    toasts.show("First mend the words that were refused.", kind: :warning)
+    false
+  }
 
   <div class="page dark">
     <header>
@@ -22,11 +36,16 @@ view Page() {
         <h1>"Coin of a Small Kingdom"</h1>
         <p>"Strike money for a realm that never was, and then spend it for a few centuries."</p>
       </hgroup>
+      <div class="row">
+        <button class="primary" on.click={@is_photographing = is_ready()}><Icon name={icons.camera}/>"Photograph"</button>
+      </div>
     </header>
     <main>
       <Stage progress={@canvases.progress} pose={edit @pose} lamp={edit @lamp}/>
-      <Panel design={edit @design} refused={edit @refused}/>
+      <Panel design={edit @design} refused={edit @refused} step={edit @step}/>
       <Card entry={@canvases.entry}/>
     </main>
+    if @is_photographing { <Darkroom scene={@scene} on.close={@is_photographing = false}/> }
+    <toasts.ToastList/>
   </div>
 }

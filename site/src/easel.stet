@@ -16,7 +16,7 @@ pub const canvas_size = 800
 // A canvas is a little larger than the coin's grid, to leave room for its shadow.
 const pixels_per_unit = 370.0
 
-const rough_size = 360
+pub const rough_size = 360
 const sharp_size = 740
 
 // A rough picture is quick enough to follow a drag, and a sharp one replaces it once the scene is

@@ -7,7 +7,7 @@ import ./dials { AgeDials, StrikeDials }
 import ./emblem { Emblem, Surround }
 import ./portrait { Beard, Chin, Collar, Facing, Hair, Headwear, Kin, Look, Nose, Portrait }
 
-table Step | title: Str {
+pub table Step | title: Str {
   head     | "Head"
   emblem   | "Emblem"
   words    | "Words"
@@ -15,9 +15,7 @@ table Step | title: Str {
   age      | "Age"
 }
 
-pub view Panel(edit design: Design, edit refused: Refused) {
-  var step = Step.head
-
+pub view Panel(edit design: Design, edit refused: Refused, edit step: Step) {
   <aside class="panel" aria-label="Choices">
     <tabs.Tabs
       id="steps"

@@ -22,6 +22,12 @@ pub fn Pose.flat(self) -> Pose {
   Pose { turn: if @side_showing() == :obverse { 0.0 } else { -180.0 } }
 }
 
+// The same tilt with the obverse in front, and never so steep that a face is hard to read.
+pub fn Pose.for_photograph(self) -> Pose {
+  turn = (@turn + 90.0).floor_mod(180.0) - 90.0
+  Pose { turn: turn.clamp(-30.0, 30.0), lean: @lean.clamp(-30.0, 30.0) }
+}
+
 // The directions, in the room, of a face's right, its bottom and its front.
 pub data Frame { across: Vec3, down: Vec3, out: Vec3 }
 
@@ -65,3 +71,4 @@ expect Pose { turn: 20, lean: 30 }.frame(:obverse).out.y > 0.0
 expect Pose { turn: 170 }.tilted(20, 500) == Pose { turn: -170, lean: 70 }
 expect Lamp(0, 0).direction() == vec3(0, 0, 1)
 expect 0.2 < Lamp(9, -9).direction().z < 0.25
+expect Pose { turn: 170, lean: 60 }.for_photograph() == Pose { turn: -10, lean: 30 }
