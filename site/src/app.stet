@@ -6,6 +6,7 @@ import ./card { Card }
 import ./darkroom { Darkroom }
 import ./design { Design }
 import ./easel { Scene, easel }
+import ./keeping
 import ./panel { Panel, Step }
 import ./pose { Lamp, Pose }
 import ./stage { Stage }
@@ -13,7 +14,7 @@ import ./stage { Stage }
 const config = site.Config { base: "./", wasm: ["site/src/workshop"] }
 
 view Page() {
-  var design = Design {}
+  var design = keeping.first_design()
   var refused = Refused {}
   var pose = Pose { turn: -8, lean: -6 }
   var lamp = Lamp {}
@@ -37,6 +38,7 @@ view Page() {
         <p>"Strike money for a realm that never was, and then spend it for a few centuries."</p>
       </hgroup>
       <div class="row">
+        <button class="ghost" on.click={if is_ready() { keeping.copy_link(@design) }}><Icon name={icons.link}/>"Copy link"</button>
         <button class="primary" on.click={@is_photographing = is_ready()}><Icon name={icons.camera}/>"Photograph"</button>
       </div>
     </header>
@@ -46,6 +48,7 @@ view Page() {
       <Card entry={@canvases.entry}/>
     </main>
     if @is_photographing { <Darkroom scene={@scene} on.close={@is_photographing = false}/> }
+    <keeping.Keeper design={@design}/>
     <toasts.ToastList/>
   </div>
 }

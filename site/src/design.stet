@@ -7,6 +7,7 @@ import ./metal { Metal }
 import ./portrait { Portrait }
 import ./strike { Striking }
 import ./wear { Handling }
+import json { Json }
 
 // Only words that fit the rim can be part of a design.
 pub type Inscription = Text where legend.fits(it)
@@ -21,6 +22,7 @@ pub data Design {
   striking: Striking = Striking {},
   age: Age = Age { handled: 30 },
 }
+pub Design is Json
 
 pub fn Design.legend(self, side: Side) -> Legend {
   words = if side == :obverse { @obverse_words } else { @reverse_words }

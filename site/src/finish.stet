@@ -6,11 +6,13 @@ import ./coin { Face }
 import ./grain { Grain }
 import ./metal { Metal }
 import ./strike { relief_scale }
+import json { Json }
 
 pub type Years = Int where 0 <= it <= 500
 
 // How long the coin was passed from hand to hand, and how long it then lay in the ground.
 pub data Age { handled: Years = 0, buried: Years = 0 }
+pub Age is Json
 
 // `height` is in coin units, and those after it run from 0 to 1.
 pub data Spot {

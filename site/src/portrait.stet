@@ -1,4 +1,5 @@
 // The features that a ruler's portrait is put together from.
+import json { Json }
 
 pub table Nose | title: Str {
   straight     | "Straight"
@@ -76,3 +77,4 @@ pub data Portrait {
   collar: Collar = :cloak,
   facing: Facing = :right,
 }
+pub Portrait is Json

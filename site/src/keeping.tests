@@ -1,0 +1,57 @@
+import test_tabs { BrowserTab, css, open_tab }
+import ./helpers { choose, open_mint, settle }
+
+with test_tabs
+
+fn entry(tab: BrowserTab) -> List<Text> { tab.texts(css(".entry h2, .entry dd")) }
+
+fn portrait(tab: BrowserTab) -> Text { tab.texts(css(".entry dd"))[1] }
+
+fn link_with(text: Str) -> Text { "/?coin={codec.base64_url(text.bytes)}" }
+
+test "the coin is still there after a reload" {
+  set_time_limit(120s)
+  tab = open_mint()
+  choose(tab, "Kin", "Orc")
+  tab.reload()
+  settle()
+  expect portrait(tab) == "Crowned bust of an orc facing right, with a short beard."
+}
+
+test "a copied link shows the same coin in another browser" {
+  set_time_limit(120s)
+  tab = open_mint()
+  choose(tab, "Headwear", "Rays")
+  tab.click("Words")
+  tab.type("Round the head", "Þ&✠")
+  tab.click("Copy link")
+  settle()
+  (_, query) = (tab.copied() else "").cut('?')
+  friend = open_tab("/?{query else ""}", browser: "friend")
+  settle()
+  expect entry(friend) == entry(tab) and entry(friend)[1] == "Þ&✠"
+}
+
+test "looking at a friend's coin leaves her own alone, and changing it makes it hers" {
+  set_time_limit(120s)
+  tab = open_mint()
+  choose(tab, "Kin", "Orc")
+  own = tab.stored(:local, "coin")
+  tab.visit(link_with(`{"portrait":{"kin":"elf"}}`))
+  settle()
+  expect portrait(tab).contains("elf") and own is not none and tab.stored(:local, "coin") == own
+
+  choose(tab, "Facing", "Left")
+  expect tab.address() == "/"
+  tab.reload()
+  settle()
+  expect portrait(tab) == "Crowned bust of an elf facing left, with a short beard."
+}
+
+test "a link can't bring in words that don't fit, or a dial that's past its end" {
+  set_time_limit(120s)
+  too_long = `{"obverse_words":"` + "W".repeat(60) + `"}`
+  tab = open_mint(each(link_with(too_long), link_with(`{"age":{"handled":9000}}`), "/?coin=x"))
+  expect tab.is_visible("That link is damaged, so its coin can't be shown.")
+  expect entry(tab)[1] == "ALDRIC THE BOLD · KING OF VARN" and entry(tab)[5] == "Extremely fine"
+}
