@@ -9,6 +9,7 @@ import ./easel { Scene, easel }
 import ./keeping
 import ./panel { Panel, Step }
 import ./pose { Lamp, Pose }
+import ./revisions { Revisions }
 import ./stage { Stage }
 
 const config = site.Config { base: "./", wasm: ["site/src/workshop"] }
@@ -38,6 +39,7 @@ view Page() {
         <p>"Strike money for a realm that never was, and then spend it for a few centuries."</p>
       </hgroup>
       <div class="row">
+        <Revisions design={edit @design} refused={edit @refused}/>
         <button class="ghost" on.click={if is_ready() { keeping.copy_link(@design) }}><Icon name={icons.link}/>"Copy link"</button>
         <button class="primary" on.click={@is_photographing = is_ready()}><Icon name={icons.camera}/>"Photograph"</button>
       </div>

@@ -1,0 +1,51 @@
+import test_tabs { BrowserTab, css, wait }
+import ./helpers { choose, open_mint, settle }
+
+with test_tabs
+
+fn entry(tab: BrowserTab) -> List<Text> {
+  settle()
+  tab.texts(css(".entry h2, .entry dd"))
+}
+
+test "a surprise can be undone, even straight after another change, and redone" {
+  set_time_limit(120s)
+  tab = open_mint()
+  expect tab.is_disabled("Undo") and tab.is_disabled("Redo")
+  tab.click("Orc")
+  tab.click("Surprise me")
+  surprising = entry(tab)
+  tab.click("Undo")
+  expect entry(tab)[2] == "Crowned bust of an orc facing right, with a short beard."
+  expect entry(tab) != surprising
+  tab.click("Redo")
+  expect entry(tab) == surprising and tab.is_disabled("Redo")
+}
+
+test "a drag of a dial is one step, and a new change ends Redo" {
+  set_time_limit(120s)
+  tab = open_mint()
+  tab.click("Age")
+  for years in ["100", "200", "300"] {
+    tab.type("Buried in a hoard", years)
+    wait(50ms)
+  }
+
+  tab.click("Undo")
+  expect tab.value("Buried in a hoard") == "0"
+    and tab.is_disabled("Undo")
+    and tab.is_enabled("Redo")
+  tab.type("Clipped at the edge", "5")
+  expect tab.is_disabled("Redo")
+  settle()
+  expect tab.is_disabled("Redo")
+}
+
+test "a surprise clears away words that were refused" {
+  set_time_limit(120s)
+  tab = open_mint()
+  tab.click("Words")
+  tab.type("Round the head", "Ж")
+  tab.click("Surprise me")
+  expect tab.value("Round the head").contains(" OF ") and tab.count(css("[aria-invalid=true]")) == 0
+}
