@@ -43,6 +43,64 @@ main {
 
 main > .panel { grid-area: 1 / 2 / 3 }
 
+/* A choice is a row of radio buttons, drawn as chips. */
+.choice {
+  display: block;
+  margin: 0;
+  padding: 0;
+  border: 0;
+}
+
+.choice legend {
+  margin-bottom: 0.3rem;
+  padding: 0;
+  color: var(--muted-foreground);
+  font-size: 0.8rem;
+  font-weight: 500;
+}
+
+.chips {
+  display: flex;
+  gap: 0.25rem;
+}
+
+.chips label {
+  position: relative;
+  display: block;
+  flex: auto;
+  padding: 0.35rem 0.2rem;
+  border: 1px solid var(--border);
+  border-radius: 6px;
+  font-size: 0.82rem;
+  font-weight: 400;
+  text-align: center;
+  cursor: pointer;
+}
+
+/* The radio button covers its chip unseen, so it still takes the clicks and the keys. */
+.chips input {
+  position: absolute;
+  inset: 0;
+  width: 100%;
+  height: 100%;
+  margin: 0;
+  opacity: 0;
+  cursor: inherit;
+}
+
+.chips label:hover { background: var(--muted) }
+
+.chips label:has(:checked) {
+  border-color: var(--gilt);
+  background: color-mix(in srgb, var(--gilt) 16%, transparent);
+  color: var(--gilt);
+}
+
+.chips label:has(:focus-visible) {
+  outline: 2px solid var(--ring);
+  outline-offset: 1px;
+}
+
 @media (width < 60rem) {
   :root { --gutter: 0.75rem }
 

@@ -5,6 +5,7 @@ import ./controls { Choice }
 import ./design { Design }
 import ./dials { AgeDials, StrikeDials }
 import ./emblem { Emblem, Surround }
+import ./gallery { Gallery }
 import ./portrait { Beard, Chin, Collar, Facing, Hair, Headwear, Kin, Look, Nose, Portrait }
 
 pub table Step | title: Str {
@@ -56,7 +57,7 @@ view HeadChoices(edit head: Portrait) {
 }
 
 view EmblemChoices(edit design: Design) {
-  <Choice name="Emblem" options={Emblem.all} title={it => it.title} chosen={edit @design.emblem}/>
+  <Gallery chosen={edit @design.emblem}/>
   <Choice
     name="Surround"
     options={Surround.all}
