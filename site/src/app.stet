@@ -46,7 +46,7 @@ view Page() {
     </header>
     <main>
       <Stage progress={@canvases.progress} pose={edit @pose} lamp={edit @lamp}/>
-      <Panel design={edit @design} refused={edit @refused} step={edit @step}/>
+      <Panel design={edit @design} refused={edit @refused} step={edit @step} section={@canvases.section}/>
       <Card entry={@canvases.entry}/>
     </main>
     if @is_photographing { <Darkroom scene={@scene} on.close={@is_photographing = false}/> }

@@ -4,9 +4,13 @@ import ./grid { millimeters_per_unit }
 import ./metal { Metal }
 import ./outline { Outline, direction_count }
 import ./strike { Striking }
+import ./wear { Height }
 
 // `full_grams` is what it weighed before anyone had clipped or handled it.
 pub data Assay { grams: F64, full_grams: F64, millimeters: F64 }
+
+// The heights along one row of the obverse, as it was struck and as it is now.
+pub data Section { fresh: List<Height>, worn: List<Height> }
 
 pub fn assay(fresh: Coin, worn: Coin, metal: Metal, striking: Striking) -> Assay {
   (whole, clipped) = (Outline(striking.shape, striking.seed), striking.outline())
@@ -34,3 +38,12 @@ fn widest(outline: Outline) -> F64 {
 }
 
 pub fn Assay.percent_short(self) -> F64 { 100.0 * (1.0 - @grams / @full_grams) }
+
+// The cut is at the level of the portrait's ear, wherever the dies have put that.
+pub fn section(fresh: Coin, worn: Coin, striking: Striking) -> Section {
+  start = fresh.size * (100 + striking.down) / 200 * fresh.size
+  Section {
+    fresh: fresh.obverse.heights[start..start + fresh.size],
+    worn: worn.obverse.heights[start..start + fresh.size],
+  }
+}

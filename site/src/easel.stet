@@ -1,6 +1,7 @@
 // Keeps the stage's two canvases painted.
 import browser
 import worker
+import ./assay { Section }
 import ./catalog { Entry, entry_for }
 import ./design { Design }
 import ./paint { Spotlight, paint_coin }
@@ -25,6 +26,7 @@ pub helper easel(scene: Scene) {
   // What the canvases show.
   var painted: Scene? = none
   pub var entry: Entry? = none
+  pub var section: Section? = none
   pub var progress = Progress.starting
 
   task paint_roughly {
@@ -36,9 +38,13 @@ pub helper easel(scene: Scene) {
 
     loop {
       wanted = scene
-      (pictures, assay) = await workshop.run((edit it) => (both_sides(edit it, wanted), it.assay()))
+      (pictures, assay, cut) = await workshop.run((edit it) => (both_sides(edit it, wanted), it.assay(), it.section()))
       paint(pictures, wanted.lamp)
-      if @painted?.design != wanted.design { @entry = entry_for(wanted.design, assay) }
+      if @painted?.design != wanted.design {
+        @entry = entry_for(wanted.design, assay)
+        @section = cut
+      }
+
       @painted = wanted
       @progress = :rough
       await until scene != wanted

@@ -1,6 +1,8 @@
 // The choices, in the order that a coin is made and then spent.
 import widgets/tabs
+import ./section { SectionDrawing }
 import ./wording { Refused, WordsField }
+import ./assay { Section }
 import ./controls { Choice }
 import ./design { Design }
 import ./dials { AgeDials, StrikeDials }
@@ -16,7 +18,7 @@ pub table Step | title: Str {
   age      | "Age"
 }
 
-pub view Panel(edit design: Design, edit refused: Refused, edit step: Step) {
+pub view Panel(edit design: Design, edit refused: Refused, edit step: Step, section: Section?) {
   <aside class="panel" aria-label="Choices">
     <tabs.Tabs
       id="steps"
@@ -33,7 +35,10 @@ pub view Panel(edit design: Design, edit refused: Refused, edit step: Step) {
         :emblem => <EmblemChoices design={edit @design}/>
         :words => <Words design={edit @design} refused={edit @refused}/>
         :strike => <StrikeDials metal={edit @design.metal} striking={edit @design.striking}/>
-        :age => <AgeDials age={edit @design.age} clipping={edit @design.striking.clipping}/>
+        :age => {
+          <AgeDials age={edit @design.age} clipping={edit @design.striking.clipping}/>
+          if section is some(cut) { <SectionDrawing section={cut}/> }
+        }
       }
     </tabs.Panel>
   </aside>

@@ -1,7 +1,7 @@
 // Makes the coin that a design describes, and pictures of it. This runs as Wasm, in a worker.
 import shading { Vec2 }
 import ./arms { engrave_arms }
-import ./assay { Assay, assay }
+import ./assay { Assay, Section, assay, section }
 import ./bust { engrave_bust }
 import ./coin { Coin, Side }
 import ./design { Design, Inscription }
@@ -104,3 +104,5 @@ export fn Workshop.picture(self, pose: Pose, lamp: Lamp) -> Picture {
 }
 
 export fn Workshop.assay(self) -> Assay { assay(@fresh, @worn, @design.metal, @design.striking) }
+
+export fn Workshop.section(self) -> Section { section(@fresh, @worn, @design.striking) }
