@@ -61,6 +61,7 @@ main > .panel { grid-area: 1 / 2 / 3 }
 
 .chips {
   display: flex;
+  flex-wrap: wrap;
   gap: 0.25rem;
 }
 
@@ -101,6 +102,12 @@ main > .panel { grid-area: 1 / 2 / 3 }
   outline-offset: 1px;
 }
 
+/* A tall window has room for the catalog entry under the choices. */
+@media (width >= 60rem) and (height >= 62rem) {
+  main > .stage { grid-area: 1 / 1 / 3 }
+  main > .panel { grid-area: 1 / 2 }
+}
+
 @media (width < 60rem) {
   :root { --gutter: 0.75rem }
 
@@ -109,4 +116,14 @@ main > .panel { grid-area: 1 / 2 / 3 }
     flex-direction: column;
     min-width: 0;
   }
+}
+
+@media (width < 30rem) {
+  .page > header .row {
+    --gap: 0.1rem;
+    flex: 1;
+    justify-content: space-between;
+  }
+
+  .page > header .optional { display: none }
 }

@@ -40,16 +40,31 @@ view Page() {
       </hgroup>
       <div class="row">
         <Revisions design={edit @design} refused={edit @refused}/>
-        <button class="ghost" on.click={if is_ready() { keeping.copy_link(@design) }}><Icon name={icons.link}/>"Copy link"</button>
-        <button class="primary" on.click={@is_photographing = is_ready()}><Icon name={icons.camera}/>"Photograph"</button>
+        <button
+          class="ghost"
+          aria-label="Copy link"
+          on.click={if is_ready() { keeping.copy_link(@design) }}
+        >
+          <Icon name={icons.link}/><span class="optional">"Copy link"</span>
+        </button>
+        <button class="primary" on.click={@is_photographing = is_ready()}>
+          <Icon name={icons.camera}/>"Photograph"
+        </button>
       </div>
     </header>
     <main>
       <Stage progress={@canvases.progress} pose={edit @pose} lamp={edit @lamp}/>
-      <Panel design={edit @design} refused={edit @refused} step={edit @step} section={@canvases.section}/>
+      <Panel
+        design={edit @design}
+        refused={edit @refused}
+        step={edit @step}
+        section={@canvases.section}
+      />
       <Card entry={@canvases.entry}/>
     </main>
-    if @is_photographing { <Darkroom scene={@scene} on.close={@is_photographing = false}/> }
+    if @is_photographing {
+      <Darkroom scene={@scene} on.close={@is_photographing = false}/>
+    }
     <keeping.Keeper design={@design}/>
     <toasts.ToastList/>
   </div>

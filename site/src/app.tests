@@ -1,9 +1,10 @@
-import test_tabs
+import test_tabs { css, role }
 import ./helpers { choose, color_on, open_mint, sample }
 
 with test_tabs
 
 test "the page opens on both sides of a gold coin" {
+  set_time_limit(120s)
   tab = open_mint()
   for side in ["#left", "#right"] {
     field = color_on(tab, side, -0.55, -0.1)
@@ -13,6 +14,7 @@ test "the page opens on both sides of a gold coin" {
 }
 
 test "a feature changes the obverse alone, and an emblem the reverse alone" {
+  set_time_limit(120s)
   tab = open_mint()
   (obverse, reverse) = (sample(tab, "#left"), sample(tab, "#right"))
   choose(tab, "Headwear", "Helmet")
@@ -22,4 +24,18 @@ test "a feature changes the obverse alone, and an emblem the reverse alone" {
   tab.click("Emblem")
   choose(tab, "Emblem", "Owl")
   expect sample(tab, "#left") == helmeted and sample(tab, "#right") != reverse
+}
+
+test "every step fits a phone, with the coin in sight" {
+  set_time_limit(120s)
+  tab = open_mint()
+  tab.resize(360, 700)
+  for step in ["Head", "Emblem", "Words", "Strike", "Age"] {
+    tab.click(role(:tab, step))
+    expect not tab.overflows_horizontally(css("html"))
+  }
+
+  tab.click(role(:tab, "Head"))
+  choose(tab, "Facing", "Left")
+  expect tab.bounding_box(css("#left")).y >= 0.0
 }

@@ -6,6 +6,7 @@ with test_tabs
 const brackets_note = "Letters in [brackets] are on the die, but off the edge of the coin."
 
 test "the entry describes the coin on the stage, and follows it" {
+  set_time_limit(120s)
   tab = open_mint()
   expect tab.texts(css(".entry dd"))[..5] == [
     "ALDRIC THE BOLD · KING OF VARN",

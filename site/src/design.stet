@@ -1,4 +1,5 @@
 // Everything that a person chooses about a coin. The same design always makes the same coin.
+import json { Json }
 import ./coin { Side }
 import ./emblem { Emblem, Surround }
 import ./finish { Age }
@@ -7,7 +8,6 @@ import ./metal { Metal }
 import ./portrait { Portrait }
 import ./strike { Striking }
 import ./wear { Handling }
-import json { Json }
 
 // Only words that fit the rim can be part of a design.
 pub type Inscription = Text where legend.fits(it)
@@ -22,6 +22,7 @@ pub data Design {
   striking: Striking = Striking {},
   age: Age = Age { handled: 30 },
 }
+
 pub Design is Json
 
 pub fn Design.legend(self, side: Side) -> Legend {

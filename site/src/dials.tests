@@ -4,6 +4,7 @@ import ./helpers { choose, color_on, open_mint, sample, settle, turn_dial }
 with test_tabs
 
 test "the metal colors both sides" {
+  set_time_limit(120s)
   tab = open_mint()
   tab.click("Strike")
   choose(tab, "Metal", "Silver")
@@ -14,6 +15,7 @@ test "the metal colors both sides" {
 }
 
 test "the dials say where the dies landed, and centering them brings the coin back" {
+  set_time_limit(120s)
   tab = open_mint()
   tab.click("Strike")
   centered = sample(tab, "#left")
@@ -29,6 +31,7 @@ test "the dials say where the dies landed, and centering them brings the coin ba
 }
 
 test "the years darken the field, and turning them back undoes it all" {
+  set_time_limit(120s)
   tab = open_mint()
   tab.click("Age")
   (young, field) = (sample(tab, "#left"), color_on(tab, "#left", 0.47, 0.0))

@@ -38,7 +38,8 @@ pub helper easel(scene: Scene) {
 
     loop {
       wanted = scene
-      (pictures, assay, cut) = await workshop.run((edit it) => (both_sides(edit it, wanted), it.assay(), it.section()))
+      (pictures, assay, cut) =
+        await workshop.run((edit it) => (both_sides(edit it, wanted), it.assay(), it.section()))
       paint(pictures, wanted.lamp)
       if @painted?.design != wanted.design {
         @entry = entry_for(wanted.design, assay)

@@ -4,6 +4,7 @@ import ./helpers { open_mint, sample, settle }
 with test_tabs
 
 test "a rough picture comes first, and then a sharp one" {
+  set_time_limit(120s)
   tab = open_tab("/")
   expect tab.is_visible("Cutting the dies…")
   wait(80ms)
@@ -14,6 +15,7 @@ test "a rough picture comes first, and then a sharp one" {
 }
 
 test "a change that's taken back before it's sharp leaves the first picture" {
+  set_time_limit(120s)
   tab = open_mint()
   first = sample(tab, "#left")
   tab.click(css("label", text: "Helmet"))

@@ -1,12 +1,12 @@
 // Works out what each point of a face is like: which way it slopes, and how polished, tarnished or
 // crusted it is.
+import json { Json }
 import shading { Vec3, saturate, smoothstep, vec3 }
 import ./blur { blurred }
 import ./coin { Face }
 import ./grain { Grain }
 import ./metal { Metal }
 import ./strike { relief_scale }
-import json { Json }
 
 pub type Years = Int where 0 <= it <= 500
 

@@ -13,7 +13,7 @@ pub data Room { lamp: Vec3, eye: Vec3, window: Vec3 }
 const lamp_distance: F32 = 4.0
 const eye_distance: F32 = 4.5
 const lamp_color = rgb(1.0, 0.93, 0.82)
-const window_color = rgb(0.74, 0.78, 0.9)
+const window_color = rgb(0.86, 0.8, 0.84)
 
 pub fn room_for(frame: Frame, lamp: Lamp) -> Room {
   toward = lamp.direction()

@@ -5,8 +5,8 @@ fn seen(spot: Spot, lamp: Lamp = Lamp {}, pose: Pose = Pose {}, metal: Metal = :
   shade(spot, vec3(0, 0, 0), 1.0, colors_of(metal), room_for(pose.frame(:obverse), lamp))
 }
 
-// This is 46 degrees above the cloth.
-const from_the_right = Lamp { x: 1, y: 0 }
+// This is 49 degrees above the cloth.
+const from_the_right = Lamp { x: 0.9, y: 0 }
 
 test "a slope that faces the lamp is brighter than one that faces away" {
   toward = seen(Spot { normal: vec3(0.375, 0, 0.927) }, lamp: from_the_right)
@@ -15,7 +15,7 @@ test "a slope that faces the lamp is brighter than one that faces away" {
 }
 
 test "the field flashes when it's tilted halfway to the lamp" {
-  expect seen(Spot {}, lamp: from_the_right, pose: Pose { turn: 22 }).g > 0.95
+  expect seen(Spot {}, lamp: from_the_right, pose: Pose { turn: 20 }).g > 0.95
   expect seen(Spot {}, lamp: from_the_right).g < 0.7
 }
 

@@ -11,11 +11,11 @@ import ./gallery { Gallery }
 import ./portrait { Beard, Chin, Collar, Facing, Hair, Headwear, Kin, Look, Nose, Portrait }
 
 pub table Step | title: Str {
-  head     | "Head"
-  emblem   | "Emblem"
-  words    | "Words"
-  strike   | "Strike"
-  age      | "Age"
+  head         | "Head"
+  emblem       | "Emblem"
+  words        | "Words"
+  strike       | "Strike"
+  age          | "Age"
 }
 
 pub view Panel(edit design: Design, edit refused: Refused, edit step: Step, section: Section?) {

@@ -77,4 +77,5 @@ pub data Portrait {
   collar: Collar = :cloak,
   facing: Facing = :right,
 }
+
 pub Portrait is Json

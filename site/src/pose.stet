@@ -54,13 +54,14 @@ pub fn Frame.from_room(self, point: Vec3) -> Vec3 {
   vec3(point.dot(@across), point.dot(@down), point.dot(@out))
 }
 
-// Where the lamp hangs over the cloth, from -1 to 1 each way. It hangs lower toward the corners.
-pub data Lamp { x: F32 = -0.5, y: F32 = -0.8 }
+// Where the lamp hangs over the cloth, from -1 to 1 each way. It hangs lower toward the sides.
+pub data Lamp { x: F32 = -0.8, y: F32 = -0.76 }
 
 pub fn Lamp.new(x: F32, y: F32) -> Lamp { Lamp { x: x.clamp(-1.0, 1.0), y: y.clamp(-1.0, 1.0) } }
 
 pub fn Lamp.direction(self) -> Vec3 {
-  vec3(@x, @y, (2.1 - @x * @x - @y * @y).sqrt()).normalize_or_zero()
+  height = 0.3 + 1.7 * (1.0 - max(@x * @x, @y * @y)).sqrt()
+  vec3(@x, @y, height).normalize_or_zero()
 }
 
 expect Pose { turn: 80 }.side_showing() == :obverse

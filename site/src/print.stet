@@ -1,10 +1,10 @@
 // Lays out the collector's photograph: both sides, a scale and the catalog entry.
+import browser
 import ./catalog { Entry, FaceEntry }
 import ./grid { millimeters_per_unit }
 import ./paint { Spotlight, paint_coin }
 import ./pose { Lamp }
 import ./workshop { Picture }
-import browser
 
 pub const width = 2400
 pub const height = 1600
@@ -18,10 +18,10 @@ const coin_y = 630.0
 const serif = `"Iowan Old Style", "Palatino Linotype", Palatino, Georgia, "Liberation Serif", serif`
 
 // `lit` is the color under the lamp, and `unlit` is the color farthest from it.
-pub table Backdrop | title: Str | lit: Str | unlit: Str | ink: Str {
-  velvet | "Velvet" | "#5a2228" | "#160a0d" | "#ecd9bd"
-  slate | "Slate" | "#3b424a" | "#0d0f12" | "#e2e0d8"
-  paper | "Paper" | "#fbf6ea" | "#ddd2ba" | "#33281a"
+pub table Backdrop | title: Str | lit: Str  | unlit: Str | ink: Str {
+  velvet           | "Velvet"   | "#5a2228" | "#160a0d"  | "#ecd9bd"
+  slate            | "Slate"    | "#3b424a" | "#0d0f12"  | "#e2e0d8"
+  paper            | "Paper"    | "#fbf6ea" | "#ddd2ba"  | "#33281a"
 }
 
 pub data Negative { obverse: Picture, reverse: Picture, lamp: Lamp, entry: Entry }
@@ -47,7 +47,13 @@ fn paint_backdrop(pen: CanvasRenderingContext2D, lamp: Lamp, backdrop: Backdrop)
   pen.fill_rect(0, 0, width, height)
 }
 
-fn paint_side(pen: CanvasRenderingContext2D, picture: Picture, lamp: Lamp, face: FaceEntry, x: F64) {
+fn paint_side(
+  pen: CanvasRenderingContext2D,
+  picture: Picture,
+  lamp: Lamp,
+  face: FaceEntry,
+  x: F64,
+) {
   paint_coin(pen, picture, lamp, Spotlight { x, y: coin_y, scale: pixels_per_unit })
   write(pen, face.legend, "40px", x, 1285.0, 1080.0)
   write(pen, face.picture, "italic 34px", x, 1340.0, 1080.0)
@@ -58,7 +64,10 @@ fn paint_scale(pen: CanvasRenderingContext2D) {
   millimeter = pixels_per_unit / millimeters_per_unit
   left = middle - 5.0 * millimeter
   pen.fill_rect(left, 1170, 10.0 * millimeter, 3)
-  for step in 0..10 by 2 { pen.fill_rect(left + F64(step) * millimeter, 1160, millimeter, 10) }
+  for step in 0..10 by 2 {
+    pen.fill_rect(left + F64(step) * millimeter, 1160, millimeter, 10)
+  }
+
   pen.fill_rect(left + 10.0 * millimeter - 3.0, 1160, 3, 10)
   write(pen, "10 mm", "28px", middle, 1208.0, 400.0)
 }

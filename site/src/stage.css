@@ -25,7 +25,7 @@ figure { margin: 0 }
 canvas {
   display: block;
   width: 100%;
-  max-width: max(20rem, 100dvh - 25rem);
+  max-width: max(23rem, 100dvh - 25rem);
   margin-inline: auto;
 }
 
@@ -90,4 +90,14 @@ footer p {
   }
 
   canvas { max-width: 34dvh }
+
+  .lamp {
+    width: 1.9rem;
+    height: 1.9rem;
+    font-size: 0.95rem;
+  }
+}
+
+@media (width >= 60rem) and (height >= 62rem) {
+  canvas { max-width: 78dvh }
 }

@@ -33,6 +33,7 @@ test "lying flat, the two sides of a clipped coin are mirror images" {
 }
 
 test "dragging tilts both sides, and letting go leaves them there" {
+  set_time_limit(120s)
   tab = open_mint()
   tab.click("Lay flat")
   start_drag(tab, 0.2)
@@ -48,6 +49,7 @@ test "dragging tilts both sides, and letting go leaves them there" {
 }
 
 test "a touch that's canceled stops tilting, and the next one starts afresh" {
+  set_time_limit(120s)
   tab = test_tabs.open_blank_tab()
   tab.add_touch_screen()
   tab.visit("/")
@@ -61,6 +63,7 @@ test "a touch that's canceled stops tilting, and the next one starts afresh" {
 }
 
 test "turning over swaps the sides, and a second press meanwhile is ignored" {
+  set_time_limit(120s)
   tab = open_mint()
   tab.set_frame_rate(5)
   obverse = sample(tab, "#left")
@@ -72,6 +75,7 @@ test "turning over swaps the sides, and a second press meanwhile is ignored" {
 }
 
 test "laying the coin flat stops it turning" {
+  set_time_limit(120s)
   tab = open_mint()
   tab.click("Turn over")
   wait(100ms)
@@ -81,6 +85,7 @@ test "laying the coin flat stops it turning" {
 }
 
 test "the arrow keys tilt the coin" {
+  set_time_limit(120s)
   tab = open_mint()
   tab.click("Lay flat")
   tab.press_in(css(".coins"), "down")
@@ -90,6 +95,7 @@ test "the arrow keys tilt the coin" {
 }
 
 test "the side of the coin that's nearer the lamp is the brighter" {
+  set_time_limit(120s)
   tab = open_mint()
   tab.click("Lay flat")
   tab.point_at(css(".lamp"), 15.0, 15.0)

@@ -1,11 +1,11 @@
 // Strikes a blank between two dies, and clips it.
+import json { Json }
 import shading { noise, saturate, smoothstep, vec2 }
 import ./coin { Coin, Side }
 import ./die { Die }
 import ./grid { mirrored, position_of }
 import ./outline { Outline, Percent, Seed, Shape }
 import ./wear { field_height }
-import json { Json }
 
 // How far the dies miss the middle, in hundredths of a coin unit.
 pub type Shift = Int where -30 <= it <= 30
@@ -18,6 +18,7 @@ pub data Striking {
   down: Shift = 0,
   clipping: Percent = 0,
 }
+
 pub Striking is Json
 
 // A die's unit of height, as a coin's Height.

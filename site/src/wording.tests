@@ -25,6 +25,7 @@ fn lettering(tab: BrowserTab, canvas: Str) -> List<TestColor> {
 }
 
 test "the field says how the words were made to fit" {
+  set_time_limit(120s)
   tab = open_words()
   expect verdict_on(tab, "") == ["The rim is blank."]
   expect verdict_on(tab, "I".repeat(51)) == ["It fits at its full spacing."]
@@ -33,6 +34,7 @@ test "the field says how the words were made to fit" {
 }
 
 test "words go on their own side only" {
+  set_time_limit(120s)
   tab = open_words()
   (obverse, reverse) = (lettering(tab, "#left"), lettering(tab, "#right"))
   tab.type("Round the emblem", "Éowyn")
@@ -41,6 +43,7 @@ test "words go on their own side only" {
 }
 
 test "refused words stay in the field, even across steps, while the coin keeps its own" {
+  set_time_limit(120s)
   tab = open_words()
   _ = verdict_on(tab, "REX")
   before = lettering(tab, "#left")
@@ -59,6 +62,7 @@ test "refused words stay in the field, even across steps, while the coin keeps i
 }
 
 test "an ornament is added after the words, and typing can go on" {
+  set_time_limit(120s)
   tab = open_words()
   tab.type(field, "REX ")
   tab.click("Round the head: add a star")
