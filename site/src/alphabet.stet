@@ -72,7 +72,7 @@ pub table accent(mark: Char) -> Str? {
   '\u{306}' => "-16,-31 0,-19 16,-31"
   '\u{307}' => "0,-25 0,-25"
   '\u{308}' => "-15,-25 -15,-25; 15,-25 15,-25"
-  '\u{30a}' => "0,-34 11,-23 0,-12 -11,-23 z"
+  '\u{30a}' => "0,-30 10,-20 0,-10 -10,-20 z"
   '\u{30b}' => "-16,-18 -4,-32; 6,-18 18,-32"
   '\u{30c}' => "-16,-31 0,-17! 16,-31"
   '\u{327}' => "2,103 8,113 -6,119"

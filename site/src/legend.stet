@@ -12,7 +12,7 @@ const margin = 60
 
 const room = ring_length - 2 * margin
 const widest_gap = 30
-const narrowest_gap = 4
+const narrowest_gap = 10
 
 // Each step takes one from the gap, or once that's at its narrowest, one percent from the letters.
 pub type Tightness = Int where 0 <= it <= tightest

@@ -9,14 +9,14 @@ test "a short inscription is centered on the top, with wide gaps" {
 
 test "a blank rim is allowed" { expect fit("").slots.is_empty() }
 
-// The ring has 3480 to give. That's 51 of 37 + 30, 84 of 37 + 4, or 128 of 23 + 4.
+// The ring has 3480 to give. That's 51 of 37 + 30, 74 of 37 + 10, or 105 of 23 + 10.
 test "the gaps close first, then the letters narrow, and then the words are refused" {
   expect fit("I".repeat(51)).tightness == 0
   expect fit("I".repeat(52)).tightness == 1
-  expect fit("I".repeat(84)).letter_percent() == 100
-  expect fit("I".repeat(85)).letter_percent() == 97
-  expect fit("I".repeat(128)).letter_percent() == 62
-  expect fit("I".repeat(129)) fails Refusal.too_long
+  expect fit("I".repeat(74)).letter_percent() == 100
+  expect fit("I".repeat(75)).letter_percent() == 97
+  expect fit("I".repeat(105)).letter_percent() == 62
+  expect fit("I".repeat(106)) fails Refusal.too_long
 }
 
 test "a letter that the mint lacks is refused, and not dropped or swapped" {

@@ -33,7 +33,7 @@ fn capital_dashes(capital: Char) -> List<Dash>? {
   [base, mark] = parts.filter_map(code => Char.of(code)) else return none
   letter = letter_dashes(try alphabet.skeleton(base))
   (left, right) = extent(letter)
-  accent = lines_of(try alphabet.accent(mark)).flat_map(line => inked(line, 0.8))
+  accent = lines_of(try alphabet.accent(mark)).flat_map(line => inked(line, 0.7))
   letter + accent.map(dash => moved(dash, (left + right) / 2.0))
 }
 

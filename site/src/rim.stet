@@ -6,16 +6,21 @@ import ./legend { Legend, Slot, ring_length }
 import ./patch { Node }
 import ./punch { Dash, punch_for }
 
-const border_radius: F32 = 86.0
+const border_radius: F32 = 86.2
 
 // The letters stand on a circle, with their heads outward.
 const foot_radius: F32 = 66.5
 const letter_height: F32 = 12.6
+const bead_radius: F32 = 1.9
 const bead_count = 116
 
 pub fn engrave_border(edit die: Die) {
   for bead in 0..bead_count {
-    die.bead(direction(F32(tau) * F32(bead) / F32(bead_count)) * border_radius, 2.0, fullness: 0.75)
+    die.bead(
+      direction(F32(tau) * F32(bead) / F32(bead_count)) * border_radius,
+      bead_radius,
+      fullness: 0.75,
+    )
   }
 }
 

@@ -30,12 +30,12 @@ fn expect_ink_in_slots(text: Str) {
 
 test "every punch is stamped inside its own slot, whether it's loose or narrowed" {
   set_time_limit(120s)
-  for batch in stocked_characters().chunks(each(20, 50)) {
+  for batch in stocked_characters().chunks(each(20, 45)) {
     expect_ink_in_slots(batch.map(character => "{character}").join(""))
   }
 }
 
-test "the longest inscription keeps its letters apart" { expect_ink_in_slots("I".repeat(128)) }
+test "the longest inscription keeps its letters apart" { expect_ink_in_slots("I".repeat(105)) }
 
 test "letters read clockwise with their heads outward, and aren't mirrored" {
   var die = Die(400)
@@ -48,4 +48,13 @@ test "letters read clockwise with their heads outward, and aren't mirrored" {
   })
 
   expect is_raised == [true, true, false, false]
+}
+
+test "no accent reaches the border" {
+  for character in stocked_characters() {
+    for dash in punch_for(character)?.dashes else [] {
+      top = min(dash.from.y, dash.to.y) - dash.radius
+      expect foot_radius + letter_height * (100.0 - top) / 100.0 < border_radius - bead_radius
+    }
+  }
 }

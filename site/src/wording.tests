@@ -30,7 +30,7 @@ test "the field says how the words were made to fit" {
   expect verdict_on(tab, "") == ["The rim is blank."]
   expect verdict_on(tab, "I".repeat(51)) == ["It fits at its full spacing."]
   expect verdict_on(tab, "I".repeat(52)) == ["The spacing is tightened to fit."]
-  expect verdict_on(tab, "I".repeat(128)) == ["The letters are narrowed to 62% to fit."]
+  expect verdict_on(tab, "I".repeat(105)) == ["The letters are narrowed to 62% to fit."]
 }
 
 test "words go on their own side only" {
