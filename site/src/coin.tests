@@ -28,7 +28,7 @@ test "the volume is that of three quarters of a slab, and the stud" {
 }
 
 test "a stud wears first, then the edge, and the field beside the stud is spared" {
-  lightly = notched_slab().worn(10).obverse.heights
+  lightly = notched_slab().worn(1).obverse.heights
   expect lightly[at(75, 75)] < 19_000 and lightly[at(75, 99)] == 9000
   heavily = notched_slab().worn(500).obverse.heights
   expect heavily[at(75, 99)] < 9000 and heavily[at(76, 75)] == 9000

@@ -26,6 +26,10 @@ pub data Design {
 pub Design is Json
 
 pub fn Design.legend(self, side: Side) -> Legend {
+  spec letters = result.slots.map(slot => slot.letter)
+  claim if side == :obverse { letters == @obverse_words.chars.list() }
+  claim if side == :reverse { letters == @reverse_words.chars.list() }
+
   words = if side == :obverse { @obverse_words } else { @reverse_words }
   legend.fit(words) catch _ { panic("an Inscription always fits") }
 }

@@ -58,11 +58,19 @@ pub fn fit(text: Str) -> Legend fails Refusal {
   // The inscription has exactly the letters that were typed, in order.
   claim if succeeds { result.slots.map(slot => slot.letter) == text.chars.list() }
 
-  letters = text.chars.list()
-  var widths = List<Width>()
-  for letter in letters {
-    widths.push(width_of(letter) else fail Refusal.no_punch(letter))
+  // It's refused only for a letter that has no punch, or if it's too long at its very tightest.
+  spec known_widths = text.chars.list().filter_map(width_of)
+  claim if fails {
+    text.chars.list().any(letter => width_of(letter) is none)
+      or length(known_widths, tightest) > room
   }
+
+  letters = text.chars.list()
+  if letters.first_where(letter => width_of(letter) is none) is some(letter) {
+    fail Refusal.no_punch(letter)
+  }
+
+  widths = letters.filter_map(width_of)
 
   tightness = loosest_fit(widths) else fail Refusal.too_long
   lay_out(letters, widths, tightness)

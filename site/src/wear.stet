@@ -25,7 +25,7 @@ pub fn exposure(height: Height, surroundings: Height) -> Int {
 // all the rubbing, and then ever more slowly.
 fn reach(handling: Handling) -> Int {
   if handling == 0 { return Int(u16.max_value()) }
-  exposure(field_height, field_height) - 950 + 700_000 / (handling + 100)
+  exposure(field_height, field_height) - 1600 + 1_400_000 / (handling + 250)
 }
 
 // How much is lost from a point that sticks through the pad by `depth`.

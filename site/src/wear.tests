@@ -1,11 +1,11 @@
-// After 100 years the pad is at an exposure of 850 + 700000 / 200 = 4350. Over a level field,
-// which gives 7200 of shelter, it therefore touches whatever is above 11550.
+// After 100 years the pad is at an exposure of 200 + 1400000 / 350 = 4200. Over a level field,
+// which gives 7200 of shelter, it therefore touches whatever is above 11400.
 test worn_height {
   9000, 9000, 100   => 9000
-  11550, 9000, 100  => 11550
-  11850, 9000, 100  => 11775
-  15000, 9000, 100  => 11850
-  15000, 12500, 100 => 14650
+  11400, 9000, 100  => 11400
+  11700, 9000, 100  => 11625
+  15000, 9000, 100  => 11700
+  15000, 12500, 100 => 14500
   15000, 9000, 0    => 15000
   0, 9000, 1000     => 0
 }

@@ -1,0 +1,87 @@
+import ./finish { Age }
+import ./strike { Striking }
+import ./surprise { invented }
+
+type Part = portrait | emblem | surround | obverse_words | reverse_words | metal | striking | age
+
+fn with_part(design: Design, part: Part, from: Design) -> Design {
+  match part {
+    :portrait => Design { ..design, portrait: from.portrait }
+    :emblem => Design { ..design, emblem: from.emblem }
+    :surround => Design { ..design, surround: from.surround }
+    :obverse_words => Design { ..design, obverse_words: from.obverse_words }
+    :reverse_words => Design { ..design, reverse_words: from.reverse_words }
+    :metal => Design { ..design, metal: from.metal }
+    :striking => Design { ..design, striking: from.striking }
+    :age => Design { ..design, age: from.age }
+  }
+}
+
+fn pictures(workshop: Workshop) -> List<Picture> {
+  [Pose { turn: 20 }, Pose { turn: 200 }].map(pose => workshop.picture(pose, Lamp {}))
+}
+
+test "whichever part is changed, a workshop makes the same coin as a new workshop would" {
+  set_time_limit(120s)
+  other = Design { ..invented(3), emblem: :keys, surround: :shield, metal: :iron }
+  changed = with_part(Design {}, each(Part.all), other)
+  var workshop = Workshop(64, Design {})
+  before = pictures(workshop)
+  workshop.make(changed)
+  expect pictures(workshop) != before and pictures(workshop) == pictures(Workshop(64, changed))
+}
+
+test "on a real coin, each century only lowers both faces" {
+  set_time_limit(120s)
+  design = invented(each(0..4))
+  var workshop = Workshop(120, Design { ..design, age: Age {} })
+  expect workshop.worn == workshop.fresh
+  for century in 1..=5 {
+    before = workshop.worn
+    workshop.make(Design { ..design, age: Age { handled: 100 * century } })
+    for side in Side.all {
+      (earlier, later) = (before.face(side).heights, workshop.worn.face(side).heights)
+      expect List
+        .filled_by(later.size, cell => later[cell] <= earlier[cell])
+        .all(is_lower => is_lower)
+    }
+
+    expect workshop.worn.volume() < before.volume()
+  }
+}
+
+test "the first wear on a portrait is on its high points, and the field is never touched" {
+  set_time_limit(120s)
+  var workshop = Workshop(200, Design { metal: :silver, age: Age { handled: 30 } })
+  fresh = workshop.fresh.obverse.heights
+
+  // These are the cells away from the rim, whose own edge is exposed too.
+  inner = List
+    .filled_by(200 * 200, cell => cell)
+    .filter(cell => (cell % 200 - 100).pow(2) + (cell / 200 - 100).pow(2) < 65 * 65)
+  touched = inner.filter(cell => workshop.worn.obverse.heights[cell] < fresh[cell])
+  highest = inner.max_by(cell => fresh[cell]) else 0
+  expect touched.has(highest) and touched.size < inner.size / 10
+  expect touched.all(cell => fresh[cell] > 13_000)
+
+  workshop.make(Design { age: Age { handled: 500 } })
+  expect inner.all(cell => fresh[cell] > 9400 or workshop.worn.obverse.heights[cell] == fresh[cell])
+}
+
+test "burial takes no metal" {
+  workshop = Workshop(64, Design { age: Age { buried: 500 } })
+  expect workshop.worn == workshop.fresh
+}
+
+test "lying flat, the two pictures have mirrored outlines" (striking: Striking) {
+  set_time_limit(120s)
+  workshop = Workshop(32, Design { striking, obverse_words: "", reverse_words: "" })
+  (front, back) = (
+    workshop.picture(Pose {}, Lamp {}).pixels,
+    workshop.picture(Pose { turn: 180 }, Lamp {}).pixels,
+  )
+  for cell in 0..32 * 32 {
+    opposite = cell / 32 * 32 + 31 - cell % 32
+    expect front[4 * cell + 3] == back[4 * opposite + 3]
+  }
+}
