@@ -125,5 +125,6 @@ main > .panel { grid-area: 1 / 2 / 3 }
     justify-content: space-between;
   }
 
+  .page > header button { padding-inline: 0.45rem }
   .page > header .optional { display: none }
 }

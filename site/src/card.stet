@@ -15,7 +15,7 @@ pub view Card(entry: Entry?) {
         </div>
       </dl>
       if shown.has_lost_letters() {
-        <p>"Letters in [brackets] are on the die, but off the edge of the coin."</p>
+        <p>"Letters in [brackets] are on the die, but mostly off the edge of the coin."</p>
       }
     }
   </section>

@@ -3,7 +3,7 @@ import ./helpers { choose, open_mint, turn_dial }
 
 with test_tabs
 
-const brackets_note = "Letters in [brackets] are on the die, but off the edge of the coin."
+const brackets_note = "Letters in [brackets] are on the die, but mostly off the edge of the coin."
 
 test "the entry describes the coin on the stage, and follows it" {
   set_time_limit(120s)
@@ -13,7 +13,7 @@ test "the entry describes the coin on the stage, and follows it" {
     "Crowned bust facing right, with a short beard.",
     "✠ BY SALT AND STONE WE STAND ✠",
     "A winged dragon within a ring.",
-    "Extremely fine",
+    "Very fine",
   ]
   expect not tab.is_visible(brackets_note)
 
@@ -22,5 +22,17 @@ test "the entry describes the coin on the stage, and follows it" {
   turn_dial(tab, "Off center, up or down", -30)
   expect tab.has_text(css(".entry h2"), "Hammered copper coin") and tab.is_visible(brackets_note)
   expect tab.texts(css(".entry dd"))[5]
-    == "Struck 5.0 mm off center. Handled for 30 years. Of full weight."
+    == "Struck 5.0 mm off center. Handled for 50 years. Of full weight."
+}
+
+// The round blank is 30.2 mm across and 1.8 mm thick, so in iron it's 10.2 g before its relief.
+test "the entry gives the weight and the width" {
+  set_time_limit(120s)
+  tab = open_mint()
+  tab.click("Strike")
+  tab.click("Iron")
+  choose(tab, "Blank", "Round")
+  [grams, "g,", millimeters, "mm"] =
+    tab.texts(css(".entry h2 small"))[0].words().list() else panic("the measures have another form")
+  expect 10.7 < (grams.to_float() else 0.0) < 12.2 and millimeters == "30"
 }

@@ -51,15 +51,17 @@ pub view Darkroom(scene: Scene, on.close) {
         title={it => it.title}
         chosen={edit @backdrop}
       />
-      <button class="ghost" on.click={on.close()}>"Close"</button>
-      <button
-        class="primary"
-        disabled={not @is_developed}
-        aria-busy={save.running}
-        on.click={save(file_name(scene.design.obverse_words))}
-      >
-        "Save as PNG"
-      </button>
+      <div class="row">
+        <button class="ghost" on.click={on.close()}>"Close"</button>
+        <button
+          class="primary"
+          disabled={not @is_developed}
+          aria-busy={save.running}
+          on.click={save(file_name(scene.design.obverse_words))}
+        >
+          "Save as PNG"
+        </button>
+      </div>
     </div>
   </dialog.Dialog>
 }

@@ -20,7 +20,7 @@ pub data Design {
   reverse_words: Inscription = "✠ BY SALT AND STONE WE STAND ✠",
   metal: Metal = :gold,
   striking: Striking = Striking {},
-  age: Age = Age { handled: 30 },
+  age: Age = Age { handled: 50 },
 }
 
 pub Design is Json

@@ -36,11 +36,11 @@ pub view StrikeDials(edit metal: Metal, edit striking: Striking) {
       "Center the dies"
     </button>
   </div>
-  <p class="muted">"No two blanks have the same lumps, and each is clipped in its own places."</p>
+  <p class="muted">"Each blank has its own lumps, and is clipped in its own places."</p>
 }
 
 fn shift_reading(shift: Shift, backward: Str, forward: Str) -> Text {
-  if shift == 0 { return "True" }
+  if shift == 0 { return "Centered" }
   millimeters = F64(shift.abs()) / 100.0 * grid.millimeters_per_unit
   "{millimeters.to_fixed(1)} mm {if shift < 0 { backward } else { forward }}"
 }

@@ -27,7 +27,8 @@ test "the dials say where the dies landed, and centering them brings the coin ba
 
   tab.click("Center the dies")
   settle()
-  expect tab.texts(css(".dial output")) == ["True", "True"] and sample(tab, "#left") == centered
+  expect tab.texts(css(".dial output")) == ["Centered", "Centered"]
+    and sample(tab, "#left") == centered
 }
 
 test "the years darken the field, and turning them back undoes it all" {
@@ -38,6 +39,6 @@ test "the years darken the field, and turning them back undoes it all" {
   turn_dial(tab, "Passed from hand to hand", 400)
   expect tab.texts(css(".dial output")) == ["400 years", "Never", "Never"]
   expect color_on(tab, "#left", 0.47, 0.0).g < field.g - 10
-  turn_dial(tab, "Passed from hand to hand", 30)
+  turn_dial(tab, "Passed from hand to hand", 50)
   expect sample(tab, "#left") == young
 }

@@ -53,5 +53,5 @@ test "a link can't bring in words that don't fit, or a dial that's past its end"
   too_long = `{"obverse_words":"` + "W".repeat(60) + `"}`
   tab = open_mint(each(link_with(too_long), link_with(`{"age":{"handled":9000}}`), "/?coin=x"))
   expect tab.is_visible("That link is damaged, so its coin can't be shown.")
-  expect entry(tab)[1] == "ALDRIC THE BOLD · KING OF VARN" and entry(tab)[5] == "Extremely fine"
+  expect entry(tab)[1] == "ALDRIC THE BOLD · KING OF VARN" and entry(tab)[5] == "Very fine"
 }

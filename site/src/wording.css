@@ -16,6 +16,7 @@ input {
 .beneath {
   display: flex;
   align-items: start;
+  gap: 0.25rem;
 }
 
 .beneath p {

@@ -43,7 +43,7 @@ pub view WordsField(id: HtmlName, label: Str, edit words: Inscription, edit refu
       </p>
       for (ornament, name) in ornaments key name {
         <button
-          class="small ghost"
+          class="small icon"
           aria-label="{label}: add a {name}"
           on.click={add_ornament(ornament)}
         >
