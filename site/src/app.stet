@@ -1,16 +1,16 @@
 import icons { Icon }
 import site
 import widgets/toasts
-import ./wording { Refused }
-import ./card { Card }
-import ./darkroom { Darkroom }
-import ./design { Design }
-import ./easel { Scene, easel }
-import ./keeping
-import ./panel { Panel, Step }
-import ./pose { Lamp, Pose }
-import ./revisions { Revisions }
-import ./stage { Stage }
+import ./picture/pose { Lamp, Pose }
+import ./rules/design { Design }
+import ./views/card { Card }
+import ./views/darkroom { Darkroom }
+import ./views/easel { Scene, easel }
+import ./views/keeping
+import ./views/panel { Panel, Step }
+import ./views/revisions { Revisions }
+import ./views/stage { Stage }
+import ./views/wording { Refused }
 
 const config = site.Config { base: "./", wasm: ["site/src/workshop"] }
 

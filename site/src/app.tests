@@ -1,5 +1,5 @@
 import test_tabs { css, role }
-import ./helpers { choose, color_on, open_mint, sample }
+import ./views/helpers { choose, color_on, open_mint, sample }
 
 with test_tabs
 

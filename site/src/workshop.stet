@@ -1,20 +1,20 @@
 // Makes the coin that a design describes, and pictures of it. This runs as Wasm, in a worker.
 import shading { Vec2 }
-import ./arms { engrave_arms }
-import ./assay { Assay, Section, assay, section }
-import ./bust { engrave_bust }
-import ./coin { Coin, Side }
-import ./design { Design, Inscription }
-import ./die { Die }
-import ./edge { Facet }
-import ./finish { Spot, aging_of, finish }
-import ./grain { Grain, grain_of }
-import ./grid { GridSize }
-import ./light
-import ./metal { colors_of }
-import ./pose { Frame, Lamp, Pose }
-import ./rim
-import ./strike { strike }
+import ./engraving/arms { engrave_arms }
+import ./engraving/bust { engrave_bust }
+import ./engraving/die { Die }
+import ./engraving/rim
+import ./picture/edge { Facet }
+import ./picture/finish { Spot, aging_of, finish }
+import ./picture/grain { Grain, grain_of }
+import ./picture/light
+import ./picture/pose { Frame, Lamp, Pose }
+import ./rules/assay { Assay, Section, assay, section }
+import ./rules/coin { Coin, Side }
+import ./rules/design { Design, Inscription }
+import ./rules/grid { GridSize }
+import ./rules/metal { colors_of }
+import ./rules/strike { strike }
 
 // The coin in one pose. `pixels` are the lit face that's showing, which `frame` puts in the room.
 pub data Picture {

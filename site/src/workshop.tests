@@ -1,6 +1,6 @@
-import ./finish { Age }
-import ./strike { Striking }
-import ./surprise { invented }
+import ./rules/age { Age }
+import ./rules/strike { Striking }
+import ./rules/surprise { invented }
 
 type Part = portrait | emblem | surround | obverse_words | reverse_words | metal | striking | age
 

@@ -1,88 +1,0 @@
-import ./finish { Age }
-import ./metal { Metal }
-import ./workshop { Workshop }
-
-const full_weight = Assay { grams: 12.34, full_grams: 12.34, millimeters: 30.4 }
-
-test "a new coin's entry" {
-  design = Design {
-    portrait: Portrait {
-      headwear: :laurel,
-      collar: :bare,
-      beard: :shaven,
-      kin: :elf,
-      facing: :left,
-    },
-    emblem: :owl,
-    surround: :wreath,
-    obverse_words: "Éowyn II",
-    reverse_words: " ",
-    metal: :silver,
-    age: Age {},
-  }
-
-  expect entry_for(design, full_weight) == Entry {
-    title: "Hammered silver coin",
-    measures: "12.3 g, 30 mm",
-    obverse: FaceEntry { legend: "Éowyn II", picture: "Laureate head of an elf facing left." },
-    reverse: FaceEntry { legend: "", picture: "An owl on a branch within a wreath." },
-    grade: "Uncirculated",
-    history: "Of full weight.",
-  }
-}
-
-test "an old coin's history" {
-  design = Design {
-    striking: Striking { right: -12, down: 16, clipping: 5 },
-    age: Age { handled: 200, buried: 75 },
-  }
-
-  expect history(design, Assay { ..full_weight, grams: 9.0, full_grams: 12.0 })
-    == "Struck 3.3 mm off center. Handled for 200 years. Clipped. Buried for 75 years. 25.0% under weight."
-}
-
-test "iron outlasts gold" {
-  grades =
-    [Metal.gold, :iron].map(metal => grade(Design { metal, age: Age { handled: 200 } }.handling()))
-  expect grades == ["Good", "Very fine"]
-}
-
-// The 41 letters are 6.7 degrees apart, with the middle one at the top. With a shift of 0.3, those
-// at 0.728 from the middle are past a radius of 0.915 if they're within 60 degrees of the shift.
-test "letters that miss the coin are bracketed, at opposite ends of the two sides" {
-  words = "I".repeat(41)
-  design = Design {
-    obverse_words: words,
-    reverse_words: words,
-    striking: Striking { shape: :round, right: 30 },
-  }
-
-  expect transcribe(design, :obverse) == "{"I".repeat(25)}[{"I".repeat(16)}]"
-  expect transcribe(design, :reverse) == "[{"I".repeat(16)}]{"I".repeat(25)}"
-}
-
-test "whatever is lost, the entry has her letters in order" (striking: Striking, side: Side) {
-  words = "ÆLFRIC THE  UNREADY ✠ Lord of 9 Isles"
-  written = transcribe(Design { obverse_words: words, reverse_words: words, striking }, side)
-  expect written.replace("[", "").replace("]", "") == words
-}
-
-// A disk 30.2 mm across and 1.8 mm thick is 1.29 cubic centimeters, and the relief adds about a
-// tenth.
-test "a round silver coin weighs what a disk of silver would, and gold weighs more" {
-  silver = Design { metal: :silver, striking: Striking { shape: :round }, age: Age {} }
-  weighed = Workshop(120, silver).assay()
-  expect 1.29 * 10.5 * 1.05 < weighed.grams < 1.29 * 10.5 * 1.2
-  expect weighed.millimeters.is_near(30.2, 0.3) and weighed.percent_short().is_near(0.0, 1e-9)
-  expect (Workshop(120, Design { ..silver, metal: :gold }).assay().grams / weighed.grams).is_near(
-    19.3 / 10.5,
-    1e-6,
-  )
-}
-
-test "what a coin is short of is what it has lost" {
-  full = Workshop(120, Design { age: Age {} }).assay().grams
-  spent =
-    Workshop(120, Design { striking: Striking { clipping: 50 }, age: Age { handled: 300 } }).assay()
-  expect spent.grams < 0.9 * full and spent.full_grams.is_near(full, 0.02 * full)
-}

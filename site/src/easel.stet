@@ -1,88 +1,0 @@
-// Keeps the stage's two canvases painted.
-import browser
-import worker
-import ./assay { Section }
-import ./catalog { Entry, entry_for }
-import ./design { Design }
-import ./paint { Spotlight, paint_coin }
-import ./pose { Lamp, Pose }
-import ./workshop { Picture, Workshop }
-
-pub data Scene { design: Design, pose: Pose, lamp: Lamp }
-
-pub type Progress = starting | rough | sharp | failed
-
-pub const canvas_size = 800
-
-// A canvas is a little larger than the coin's grid, to leave room for its shadow.
-const pixels_per_unit = 370.0
-
-pub const rough_size = 360
-const sharp_size = 740
-
-// A rough picture is quick enough to follow a drag, and a sharp one replaces it once the scene is
-// still. Each has a worker of its own, which is only ever asked for the latest scene.
-pub helper easel(scene: Scene) {
-  // What the canvases show.
-  var painted: Scene? = none
-  pub var entry: Entry? = none
-  pub var section: Section? = none
-  pub var progress = Progress.starting
-
-  task paint_roughly {
-    first = scene.design
-    var workshop = await worker.keep(() => Workshop(rough_size, first)) else {
-      @progress = :failed
-      return
-    }
-
-    loop {
-      wanted = scene
-      (pictures, assay, cut) =
-        await workshop.run((edit it) => (both_sides(edit it, wanted), it.assay(), it.section()))
-      paint(pictures, wanted.lamp)
-      if @painted?.design != wanted.design {
-        @entry = entry_for(wanted.design, assay)
-        @section = cut
-      }
-
-      @painted = wanted
-      @progress = :rough
-      await until scene != wanted
-    }
-  }
-
-  task paint_sharply {
-    first = scene.design
-    var workshop = await worker.keep(() => Workshop(sharp_size, first)) else return
-    loop {
-      await until @painted == scene and @progress == :rough
-      wanted = scene
-      await sleep(120ms)
-      if scene != wanted { continue }
-      pictures = await workshop.run((edit it) => both_sides(edit it, wanted))
-      if @painted == wanted {
-        paint(pictures, wanted.lamp)
-        @progress = :sharp
-      }
-    }
-  }
-}
-
-pub fn both_sides(edit workshop: Workshop, scene: Scene) -> (Picture, Picture) {
-  workshop.make(scene.design)
-  (workshop.picture(scene.pose, scene.lamp), workshop.picture(scene.pose.turned_over(), scene.lamp))
-}
-
-fn paint(pictures: (Picture, Picture), lamp: Lamp) {
-  paint_canvas("left", pictures.0, lamp)
-  paint_canvas("right", pictures.1, lamp)
-}
-
-fn paint_canvas(id: Str, picture: Picture, lamp: Lamp) {
-  canvas = document.get_element_by_id(id)?.as<HTMLCanvasElement>() else return
-  pen = canvas.get_context("2d") else return
-  middle = F64(canvas_size) / 2.0
-  pen.clear_rect(0, 0, canvas_size, canvas_size)
-  paint_coin(pen, picture, lamp, Spotlight { x: middle, y: middle, scale: pixels_per_unit })
-}

@@ -1,114 +1,0 @@
-// Sets an inscription round the rim. Each letter gets a slot, which is a wedge of the ring that no
-// other letter has. If the words are long, first the gaps close, then the letters narrow, and then
-// the words are refused.
-import ./punch { Width, punch_for }
-
-// Places on the ring are in tenths of a degree, clockwise from the bottom. The letters are sized so
-// that this is also a punch's unit.
-pub const ring_length = 3600
-
-// This much is left clear on each side of the bottom, to show where the words begin and end.
-const margin = 60
-
-const room = ring_length - 2 * margin
-const widest_gap = 30
-const narrowest_gap = 10
-
-// Each step takes one from the gap, or once that's at its narrowest, one percent from the letters.
-pub type Tightness = Int where 0 <= it <= tightest
-
-const gap_steps = widest_gap - narrowest_gap
-const tightest = gap_steps + 40
-
-pub data Slot { letter: Char, start: Int, end: Int }
-
-pub type Refusal = no_punch(Char) | too_long
-
-pub type Legend { pub readonly slots: List<Slot>, pub readonly tightness: Tightness }
-  // Every slot lies within one turn, so the last letter can't come round onto the first.
-  claim every slot in @slots { margin <= slot.start < slot.end <= ring_length - margin }
-  // Each letter comes after all the earlier ones, with a gap between them.
-  claim every later in 0..@slots.size {
-    every earlier in 0..later { @slots[earlier].end + narrowest_gap <= @slots[later].start }
-  }
-
-pub fn Legend.empty() -> Legend { Legend { slots: [], tightness: 0 } }
-
-// How wide the letters are, as a percentage of their natural width.
-pub fn Legend.letter_percent(self) -> Int { letter_percent(@tightness) }
-
-fn letter_percent(tightness: Tightness) -> Int { 100 - max(tightness - gap_steps, 0) }
-
-fn gap(tightness: Tightness) -> Int { max(widest_gap - tightness, narrowest_gap) }
-
-// The part of the ring that a letter takes, along with the gap that's shared out on its two sides.
-fn advance(width: Width, tightness: Tightness) -> Int {
-  claim gap(tightness) < result <= 230
-
-  (width * letter_percent(tightness) + 99) / 100 + gap(tightness)
-}
-
-fn length(widths: [Width], tightness: Tightness) -> Int {
-  widths.sum(width => advance(width, tightness))
-}
-
-fn width_of(letter: Char) -> Width? { punch_for(letter)?.width }
-
-pub fn fit(text: Str) -> Legend fails Refusal {
-  // The inscription has exactly the letters that were typed, in order.
-  claim if succeeds { result.slots.map(slot => slot.letter) == text.chars.list() }
-
-  // It's refused only for a letter that has no punch, or if it's too long at its very tightest.
-  spec known_widths = text.chars.list().filter_map(width_of)
-  claim if fails {
-    text.chars.list().any(letter => width_of(letter) is none)
-      or length(known_widths, tightest) > room
-  }
-
-  letters = text.chars.list()
-  if letters.first_where(letter => width_of(letter) is none) is some(letter) {
-    fail Refusal.no_punch(letter)
-  }
-
-  widths = letters.filter_map(width_of)
-
-  tightness = loosest_fit(widths) else fail Refusal.too_long
-  lay_out(letters, widths, tightness)
-}
-
-fn loosest_fit(widths: [Width]) -> Tightness? {
-  // Letters are tightened no more than they have to be, and refused only if nothing would do.
-  claim if result is some(tightness) {
-    length(widths, tightness) <= room
-      and every looser in 0..tightness { length(widths, looser) > room }
-  }
-
-  claim if result is none { length(widths, tightest) > room }
-
-  for tightness in 0..=tightest {
-    if length(widths, tightness) <= room { return tightness }
-  }
-
-  none
-}
-
-// Centers the words on the top of the ring.
-fn lay_out(letters: [Char], widths: [Width], tightness: Tightness) -> Legend {
-  proved require letters.size == widths.size, length(widths, tightness) <= room
-  claim result.slots.map(slot => slot.letter) == letters and result.tightness == tightness
-
-  var slots = List<Slot>()
-  var start = (ring_length - length(widths, tightness) + gap(tightness)) / 2
-  for index, letter in letters {
-    next = start + advance(widths[index], tightness)
-    slots.push(Slot { letter, start, end: next - gap(tightness) })
-    start = next
-  }
-
-  Legend { slots, tightness }
-}
-
-pub fn fits(text: Str) -> Bool {
-  _ = fit(text) catch _ { return false }
-  true
-}

@@ -1,0 +1,66 @@
+// Paints a picture of the coin on a 2D canvas: its shadow, then its edge, and then its face.
+import browser
+import shading { Vec2 }
+import ../workshop { Picture }
+import ./edge { half_thickness }
+import ./light { to_byte }
+import ./pose { Lamp }
+
+// The middle of the coin on the canvas, and how many pixels make a coin unit.
+pub data Spotlight { x: F64, y: F64, scale: F64 }
+
+pub fn paint_coin(pen: CanvasRenderingContext2D, picture: Picture, lamp: Lamp, place: Spotlight) {
+  pen.save()
+  pen.translate(place.x, place.y)
+  pen.scale(place.scale, place.scale)
+  paint_shadow(pen, picture, lamp, place.scale)
+  paint_edge(pen, picture)
+  paint_face(pen, picture)
+  pen.restore()
+}
+
+// A canvas blurs only a shape's shadow, so the shape itself is drawn far off to one side.
+fn paint_shadow(pen: CanvasRenderingContext2D, picture: Picture, lamp: Lamp, scale: F64) {
+  aside = 20.0
+  away = -lamp.direction().xy()
+  pen.save()
+  pen.translate(-aside, 0)
+  pen.shadow_color = "rgb(0 0 0 / 0.75)"
+  pen.shadow_blur = 0.07 * scale
+  pen.shadow_offset_x = (aside + 0.09 * F64(away.x)) * scale
+  pen.shadow_offset_y = 0.09 * F64(away.y) * scale
+  trace_polygon(pen, picture.silhouette)
+  pen.fill()
+  pen.restore()
+}
+
+// Each facet is outlined in its own color, or hairlines would show between them.
+fn paint_edge(pen: CanvasRenderingContext2D, picture: Picture) {
+  pen.line_width = 0.004
+  pen.line_join = :round
+  for facet in picture.facets {
+    color = "rgb({to_byte(facet.color.r)} {to_byte(facet.color.g)} {to_byte(facet.color.b)})"
+    pen.fill_style = color
+    pen.stroke_style = color
+    trace_polygon(pen, facet.corners)
+    pen.fill()
+    pen.stroke()
+  }
+}
+
+fn paint_face(pen: CanvasRenderingContext2D, picture: Picture) {
+  face = OffscreenCanvas(picture.size, picture.size)
+  face_pen = face.get_context("2d") else panic("a new canvas has a 2D context")
+  face_pen.put_image_data(ImageData(Uint8ClampedArray(picture.pixels), picture.size), 0, 0)
+  across = picture.frame.across.to_f64()
+  down = picture.frame.down.to_f64()
+  middle = (picture.frame.out * half_thickness).to_f64()
+  pen.transform(across.x, across.y, down.x, down.y, middle.x, middle.y)
+  pen.draw_image(face, -1, -1, 2, 2)
+}
+
+fn trace_polygon(pen: CanvasRenderingContext2D, corners: [Vec2]) {
+  pen.begin_path()
+  for corner in corners { pen.line_to(F64(corner.x), F64(corner.y)) }
+  pen.close_path()
+}

@@ -1,60 +1,0 @@
-import ./grid { position_of }
-import ./punch { stocked_characters }
-
-// The place on the ring of each cell that has been raised, worked out afresh from its direction.
-fn inked_places(die: Die) -> List<F64> {
-  var places = List<F64>()
-  for cell, height in die.heights {
-    if height == 0.0 { continue }
-    (x, y) = (position_of(cell % die.size, die.size), position_of(cell / die.size, die.size))
-    places.push((F64(-x).atan2(F64(y)).to_degrees() * 10.0).floor_mod(3600.0))
-  }
-
-  places
-}
-
-fn expect_ink_in_slots(text: Str) {
-  fitted = legend.fit(text)
-  var die = Die(500)
-  engrave_legend(edit die, fitted)
-  places = inked_places(die)
-  letters = fitted.slots.filter(slot => slot.letter != ' ')
-  counts = letters.map(
-    slot => places.count(place => F64(slot.start) - 0.5 <= place <= F64(slot.end) + 0.5)
-  )
-
-  // Every letter has left a mark, and there's no mark that isn't in some letter's slot.
-  expect counts.all(count => count > 0)
-  expect counts.sum() == places.size
-}
-
-test "every punch is stamped inside its own slot, whether it's loose or narrowed" {
-  set_time_limit(120s)
-  for batch in stocked_characters().chunks(each(20, 45)) {
-    expect_ink_in_slots(batch.map(character => "{character}").join(""))
-  }
-}
-
-test "the longest inscription keeps its letters apart" { expect_ink_in_slots("I".repeat(105)) }
-
-test "letters read clockwise with their heads outward, and aren't mirrored" {
-  var die = Die(400)
-  engrave_legend(edit die, legend.fit("L"))
-
-  // The L is at the top of the coin, so its stem is left of the middle and its foot runs right.
-  is_raised = [(-2.7, -73.0), (2.0, -66.5), (2.0, -79.0), (2.7, -73.0)].map(((x, y)) => {
-    die.heights[((y + 100.0) * 2.0).to_int_clamped() * 400 + ((x + 100.0) * 2.0).to_int_clamped()]
-      > 0.0
-  })
-
-  expect is_raised == [true, true, false, false]
-}
-
-test "no accent reaches the border" {
-  for character in stocked_characters() {
-    for dash in punch_for(character)?.dashes else [] {
-      top = min(dash.from.y, dash.to.y) - dash.radius
-      expect foot_radius + letter_height * (100.0 - top) / 100.0 < border_radius - bead_radius
-    }
-  }
-}

@@ -1,0 +1,124 @@
+// Describes a coin as a dealer's catalog would.
+import shading { vec2 }
+import ../engraving/rim
+import ./assay { Assay }
+import ./coin { Side }
+import ./design { Design }
+import ./grid
+import ./legend { Slot }
+import ./portrait { Beard, Headwear, Kin, Portrait }
+import ./strike { Striking }
+import ./wear { Handling }
+
+pub data Entry {
+  title: Text,
+  measures: Text,
+  obverse: FaceEntry,
+  reverse: FaceEntry,
+  grade: Text,
+  history: Text,
+}
+
+pub data FaceEntry { legend: Text, picture: Text }
+
+// The mint has no punch for a bracket, so one can only stand for lost letters.
+pub fn Entry.has_lost_letters(self) -> Bool { @obverse.legend.has('[') or @reverse.legend.has('[') }
+
+pub fn entry_for(design: Design, assay: Assay) -> Entry {
+  Entry {
+    title: "{design.striking.shape.title} {design.metal.name} coin",
+    measures: "{assay.grams.to_fixed(1)} g, {assay.millimeters.to_fixed(0)} mm",
+    obverse: FaceEntry { legend: transcribe(design, :obverse), picture: describe(design.portrait) },
+    reverse: FaceEntry {
+      legend: transcribe(design, :reverse),
+      picture: "{design.emblem.blazon}{design.surround.blazon}.",
+    },
+    grade: grade(design.handling()),
+    history: history(design, assay),
+  }
+}
+
+// The inscription, with square brackets round any letters that have missed the coin or been clipped
+// from it.
+fn transcribe(design: Design, side: Side) -> Text {
+  outline = design.striking.outline()
+  var text = "", spaces = "", is_in_brackets = false
+  for slot in design.legend(side).slots {
+    if slot.letter == ' ' {
+      spaces.add(" ")
+      continue
+    }
+
+    middle = middle_on_blank(slot, design.striking, side)
+    is_lost = F64(middle.length()) > outline.radius_at(F64(middle.y.atan2(middle.x)))
+    if is_in_brackets and not is_lost { text.add("]") }
+    text.add(replace(edit spaces, ""))
+    if is_lost and not is_in_brackets { text.add("[") }
+    text.push_char(slot.letter)
+    is_in_brackets = is_lost
+  }
+
+  if is_in_brackets { text.add("]") }
+  text.trim()
+}
+
+// Where the middle of a letter lands, as it's seen from the obverse, in coin units.
+fn middle_on_blank(slot: Slot, striking: Striking, side: Side) -> shading.Vec2 {
+  on_die = rim.middle_of(slot)
+  across = if side == :obverse { on_die.x } else { -on_die.x }
+  vec2(across + F32(striking.right), on_die.y + F32(striking.down)) * 0.01
+}
+
+fn describe(portrait: Portrait) -> Text {
+  part = if portrait.collar == :bare { "head" } else { "bust" }
+  kin = of_kin(portrait.kin)
+  "{crowned(portrait.headwear)} {part}{kin} facing {portrait.facing.name}{bearded(portrait.beard)}."
+}
+
+table crowned(headwear: Headwear) -> Str {
+  :bare   => "Uncrowned"
+  :diadem => "Diademed"
+  :laurel => "Laureate"
+  :crown  => "Crowned"
+  :rays   => "Radiate"
+  :helmet => "Helmeted"
+}
+
+table of_kin(kin: Kin) -> Str {
+  :human => ""
+  :elf   => " of an elf"
+  :orc   => " of an orc"
+}
+
+table bearded(beard: Beard) -> Str {
+  :shaven   => ""
+  :mustache => ", with a mustache"
+  :short    => ", with a short beard"
+  :curled   => ", with a curled beard"
+  :long     => ", with a long beard"
+}
+
+table grade(handling: Handling) -> Str {
+  0         => "Uncirculated"
+  1..=49    => "Extremely fine"
+  50..=119  => "Very fine"
+  120..=199 => "Fine"
+  200..=319 => "Good"
+  320..=479 => "Fair"
+  else      => "Poor"
+}
+
+fn history(design: Design, assay: Assay) -> Text {
+  (striking, age) = (design.striking, design.age)
+  miss = F64(striking.right).hypot(F64(striking.down)) / 100.0 * grid.millimeters_per_unit
+  var sentences = List<Text>()
+  if miss > 0.0 { sentences.push("Struck {miss.to_fixed(1)} mm off center.") }
+  if age.handled > 0 { sentences.push("Handled for {age.handled} years.") }
+  if striking.clipping > 0 { sentences.push("Clipped.") }
+  if age.buried > 0 { sentences.push("Buried for {age.buried} years.") }
+  short = assay.percent_short()
+  sentences.push(
+    if short < 0.05 { "Of full weight." } else { "{short.to_fixed(1)}% under weight." }
+  )
+  sentences.join(" ")
+}

@@ -1,0 +1,37 @@
+// Everything that a person chooses about a coin. The same design always makes the same coin.
+import json { Json }
+import ./age { Age }
+import ./coin { Side }
+import ./emblem { Emblem, Surround }
+import ./legend { Legend }
+import ./metal { Metal }
+import ./portrait { Portrait }
+import ./strike { Striking }
+import ./wear { Handling }
+
+// Only words that fit the rim can be part of a design.
+pub type Inscription = Text where legend.fits(it)
+
+pub data Design {
+  portrait: Portrait = Portrait {},
+  emblem: Emblem = :dragon,
+  surround: Surround = :ring,
+  obverse_words: Inscription = "ALDRIC THE BOLD · KING OF VARN",
+  reverse_words: Inscription = "✠ BY SALT AND STONE WE STAND ✠",
+  metal: Metal = :gold,
+  striking: Striking = Striking {},
+  age: Age = Age { handled: 50 },
+}
+
+pub Design is Json
+
+pub fn Design.legend(self, side: Side) -> Legend {
+  spec letters = result.slots.map(slot => slot.letter)
+  claim if side == :obverse { letters == @obverse_words.chars.list() }
+  claim if side == :reverse { letters == @reverse_words.chars.list() }
+
+  words = if side == :obverse { @obverse_words } else { @reverse_words }
+  legend.fit(words) catch _ { panic("an Inscription always fits") }
+}
+
+pub fn Design.handling(self) -> Handling { @age.handled * @metal.softness / 100 }

@@ -1,0 +1,92 @@
+// Invents a coin, for someone who needs one in a hurry.
+import random { Rng }
+import ./age { Age }
+import ./design { Design }
+import ./emblem { Emblem, Surround }
+import ./metal { Metal }
+import ./outline { Shape }
+import ./portrait { Beard, Chin, Collar, Facing, Hair, Headwear, Kin, Look, Nose, Portrait }
+import ./strike { Striking }
+
+const kings =
+  "OSRIC,BERENGAR,THÉODAN,MAGNUS,ULFGAR,CASIMIR,HALVARD,TANCRED,GORM,ÆTHEL,RUDOLF,ZOLTÁN"
+
+const queens = "ISOLDE,SIGRÚN,MAEVE,ZENOBIA,ASTRID,ELOWEN,BRUNHILD,YSANNE,MORWEN,THYRA,LIVIA,INÊS"
+const bynames = "II,III,IV,VII,IX,THE JUST,THE GRIM,THE WISE,THE LATE,THE TALL,THE MILD,THE LUCKY"
+const realms = "VARN,ESKMARK,THULE,ORRERY,DUNMERE,THE FENS,KARST,LYONESSE,OSTRAVIA,THE ISLES,MIRK"
+
+const mottoes = """
+  SMALL BUT NOT FORGOTTEN,WE KEEP WHAT WE HOLD,NO TIDE SHALL MOVE US,BY SALT AND STONE WE STAND,
+  THE LAMP IS STILL LIT,TO CLIP THIS IS DEATH,PEACE AND A FAIR PRICE,FROM THE DEEP WE RISE,
+  ONE VALLEY UNDER HEAVEN,OLDER THAN THE HILLS,WINTER ALSO PASSES
+  """
+
+pub fn invented(seed: Int) -> Design {
+  var dice = random.new(seed)
+  is_queen = dice.chance(0.5)
+  ornament = one_of(edit dice, "✠,★,·")
+  Design {
+    portrait: invented_portrait(edit dice, is_queen),
+    emblem: pick(edit dice, Emblem.all),
+    surround: pick(edit dice, Surround.all),
+    obverse_words: invented_style(edit dice, is_queen),
+    reverse_words: "{ornament} {one_of(edit dice, mottoes)} {ornament}",
+    metal: pick(edit dice, Metal.all),
+    striking: invented_striking(edit dice),
+    age: Age {
+      handled: 5 * dice.below(32),
+      buried: if dice.chance(0.3) { 5 * dice.below(60) } else { 0 },
+    },
+  }
+}
+
+fn invented_portrait(edit dice: Rng, is_queen: Bool) -> Portrait {
+  hairs: List<Hair> = if is_queen {
+    [:curls, :long, :bun, :braid]
+  } else {
+    [:bald, :cropped, :curls, :long]
+  }
+
+  Portrait {
+    kin: pick(edit dice, [Kin.human, :human, :human, :elf, :orc]),
+    nose: pick(edit dice, Nose.all),
+    chin: if is_queen and dice.chance(0.7) { :fine } else { pick(edit dice, Chin.all) },
+    look: pick(edit dice, Look.all),
+    hair: pick(edit dice, hairs),
+    beard: if is_queen { :shaven } else { pick(edit dice, Beard.all) },
+    headwear: pick(edit dice, Headwear.all),
+    collar: pick(edit dice, Collar.all),
+    facing: pick(edit dice, Facing.all),
+  }
+}
+
+// The ruler's name and title.
+fn invented_style(edit dice: Rng, is_queen: Bool) -> Text {
+  name = one_of(edit dice, if is_queen { queens } else { kings })
+  title = one_of(edit dice, if is_queen { "QUEEN,DUCHESS,LADY" } else { "KING,DUKE,PRINCE" })
+  byname = one_of(edit dice, bynames)
+  "{name} {byname} · {title} OF {one_of(edit dice, realms)}"
+}
+
+fn invented_striking(edit dice: Rng) -> Striking {
+  miss = if dice.chance(0.5) { 9 } else { 0 }
+  Striking {
+    shape: pick(edit dice, [
+      Shape.hammered,
+      :hammered,
+      :hammered,
+      :round,
+      :round,
+      :octagon,
+      :scalloped,
+    ]),
+    seed: dice.below(10_000),
+    right: dice.below(2 * miss + 1) - miss,
+    down: dice.below(2 * miss + 1) - miss,
+    clipping: if dice.chance(0.3) { dice.below(35) } else { 0 },
+  }
+}
+
+fn pick<T: Copy>(edit dice: Rng, options: [T]) -> T { options[dice.below(options.size)] }
+
+fn one_of(edit dice: Rng, list: Str) -> Text { pick(edit dice, list.split(',').list()).trim() }

@@ -1,0 +1,90 @@
+// The choices, in the order that a coin is made and then spent.
+import widgets/tabs
+import ../rules/assay { Section }
+import ../rules/design { Design }
+import ../rules/emblem { Emblem, Surround }
+import ../rules/portrait { Beard, Chin, Collar, Facing, Hair, Headwear, Kin, Look, Nose, Portrait }
+import ./controls { Choice }
+import ./dials { AgeDials, StrikeDials }
+import ./gallery { Gallery }
+import ./section { SectionDrawing }
+import ./wording { Refused, WordsField }
+
+pub table Step | title: Str {
+  head         | "Head"
+  emblem       | "Emblem"
+  words        | "Words"
+  strike       | "Strike"
+  age          | "Age"
+}
+
+pub view Panel(edit design: Design, edit refused: Refused, edit step: Step, section: Section?) {
+  <aside class="panel" aria-label="Choices">
+    <tabs.Tabs
+      id="steps"
+      aria-label="Steps"
+      items={Step.all}
+      selected={@step}
+      on.select={@step = value}
+    >
+      view label(it) { {it.title} }
+    </tabs.Tabs>
+    <tabs.Panel id="steps" class="choices">
+      match @step {
+        :head => <HeadChoices head={edit @design.portrait}/>
+        :emblem => <EmblemChoices design={edit @design}/>
+        :words => <Words design={edit @design} refused={edit @refused}/>
+        :strike => <StrikeDials metal={edit @design.metal} striking={edit @design.striking}/>
+        :age => {
+          <AgeDials age={edit @design.age} clipping={edit @design.striking.clipping}/>
+          if section is some(cut) { <SectionDrawing section={cut}/> }
+        }
+      }
+    </tabs.Panel>
+  </aside>
+}
+
+view HeadChoices(edit head: Portrait) {
+  <Choice
+    name="Headwear"
+    options={Headwear.all}
+    title={it => it.title}
+    chosen={edit @head.headwear}
+  />
+  <Choice name="Hair" options={Hair.all} title={it => it.title} chosen={edit @head.hair}/>
+  <Choice name="Beard" options={Beard.all} title={it => it.title} chosen={edit @head.beard}/>
+  <Choice name="Nose" options={Nose.all} title={it => it.title} chosen={edit @head.nose}/>
+  <Choice name="Chin" options={Chin.all} title={it => it.title} chosen={edit @head.chin}/>
+  <Choice name="Look" options={Look.all} title={it => it.title} chosen={edit @head.look}/>
+  <Choice name="Kin" options={Kin.all} title={it => it.title} chosen={edit @head.kin}/>
+  <Choice name="Collar" options={Collar.all} title={it => it.title} chosen={edit @head.collar}/>
+  <Choice name="Facing" options={Facing.all} title={it => it.title} chosen={edit @head.facing}/>
+}
+
+view EmblemChoices(edit design: Design) {
+  <Gallery chosen={edit @design.emblem}/>
+  <Choice
+    name="Surround"
+    options={Surround.all}
+    title={it => it.title}
+    chosen={edit @design.surround}
+  />
+}
+
+view Words(edit design: Design, edit refused: Refused) {
+  <WordsField
+    id="obverse-words"
+    label="Round the head"
+    words={edit @design.obverse_words}
+    refused={edit @refused.obverse}
+  />
+  <WordsField
+    id="reverse-words"
+    label="Round the emblem"
+    words={edit @design.reverse_words}
+    refused={edit @refused.reverse}
+  />
+  <p class="muted">
+    "The mint has Latin letters with their accents, digits and a few stops. Small letters are struck as small capitals."
+  </p>
+}
