@@ -21,20 +21,18 @@ pub fn eagle(edit die: Die) {
   })
 
   feather(edit die, at(0, 22, turn: 90), 35, 1.4)
-  die.mound(
-    "-6,-38 7,-38 8,-22 14,-6 10,14 0,29! -10,14 -14,-6 -7,-22 z",
-    2.4,
-    dome: 2.8,
-    spread: 6,
-  )
+  body = "-6,-38 7,-38 8,-22 14,-6 10,14 0,29! -10,14 -14,-6 -7,-22 z"
+  die.mound(body, 2.4, dome: 2.8, spread: 6)
   die.settle(1.0)
   plumage(edit die, top: -30, rows: [2, 3, 2, 3, 4, 5, 4, 3, 4, 3, 2])
 
   head = "8,-32 8,-45 0,-51 -9,-48! -17,-46 -18.6,-38! -15,-41! -8,-38 -6,-29 1,-27 z"
   die.plate(head, 1.6, bevel: 3.6, blend: :over(0.5))
   plumage(edit die, top: -33, rows: [3])
-  die.groove("-15,-42 -6,-41.6; -8.6,-48 -8.4,-43", [0.6])
-  die.ridge("-6,-46.4 2,-47", [1.1, 0.5], blend: :add)
+  beak = "-15,-42 -6,-41.6; -8.6,-48 -8.4,-43"
+  die.groove(beak, [0.6])
+  brow = "-6,-46.4 2,-47"
+  die.ridge(brow, [1.1, 0.5], blend: :add)
   die.bead(vec2(-2.4, -44.4), 1.5, fullness: 1.0, blend: :cut)
 }
 
@@ -74,14 +72,16 @@ fn plumage(edit die: Die, top: F32, rows: [Int]) {
 }
 
 pub fn owl(edit die: Die) {
-  die.ridge("-40,37 -10,41 20,40 38,33", [2.0, 3.0, 1.6], fullness: 1.0)
+  branch = "-40,37 -10,41 20,40 38,33"
+  die.ridge(branch, [2.0, 3.0, 1.6], fullness: 1.0)
   die.on_both_sides((edit half) => {
     for turn in [F32(-96), -62] { ornament.leaf(edit half, at(37, 35, scale: 1.9, turn: turn)) }
     feather(edit half, at(3, 34, turn: 80), 21, 0.8)
     ornament.star(edit half, at(45, -16, scale: 0.8))
   })
 
-  die.mound("0,-20 22,-12 23,14 12,35 0,38 -12,35 -23,14 -22,-12 z", 2.0, dome: 2.6, spread: 9)
+  body = "0,-20 22,-12 23,14 12,35 0,38 -12,35 -23,14 -22,-12 z"
+  die.mound(body, 2.0, dome: 2.6, spread: 9)
   die.settle(1.0)
   plumage(edit die, top: -8, rows: [6, 5, 6, 5, 6, 5, 4, 3])
   die.on_both_sides((edit half) => {
@@ -95,7 +95,8 @@ pub fn owl(edit die: Die) {
       )
     }
 
-    half.ridge("7,34 3.6,43; 8,34 8,44; 9,34 12.4,42.6", [1.6, 1.9, 0.6], blend: :over(1.4))
+    talons = "7,34 3.6,43; 8,34 8,44; 9,34 12.4,42.6"
+    half.ridge(talons, [1.6, 1.9, 0.6], blend: :over(1.4))
   })
 
   owl_head(edit die)
@@ -113,8 +114,10 @@ fn owl_head(edit die: Die) {
       eye.groove("0,-3.6 3.6,0 0,3.6 -3.6,0 z", [0.8], fullness: 1.0)
     })
 
-    half.ridge("1,-28 8,-37.6 22,-46", [1.2, 2.2, 0.6], fullness: 0.6, blend: :add)
+    brow = "1,-28 8,-37.6 22,-46"
+    half.ridge(brow, [1.2, 2.2, 0.6], fullness: 0.6, blend: :add)
   })
 
-  die.plate("0,-28! 3.8,-20! 0,-10! -3.8,-20! z", 1.6, bevel: 3.0, blend: :add)
+  beak = "0,-28! 3.8,-20! 0,-10! -3.8,-20! z"
+  die.plate(beak, 1.6, bevel: 3.0, blend: :add)
 }

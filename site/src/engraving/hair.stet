@@ -29,12 +29,8 @@ const gathered = """
 pub fn add_bulk(edit die: Die, hair: Hair, beard: Beard) {
   if hair != :bald { die.mound(scalp, 1.6, dome: 3.6, spread: 9) }
   if hair == :long {
-    die.mound(
-      "-30,-30! -8,-10! -10,14 -8,30 -11,43! -22,45 -34,40! -37,28 -35,12 -37,-12 z",
-      1.8,
-      dome: 3.4,
-      spread: 7,
-    )
+    fall = "-30,-30! -8,-10! -10,14 -8,30 -11,43! -22,45 -34,40! -37,28 -35,12 -37,-12 z"
+    die.mound(fall, 1.8, dome: 3.4, spread: 7)
   }
 
   if beard == :long {
@@ -65,11 +61,8 @@ pub fn dress_hair(edit die: Die, hair: Hair) {
 
 fn add_bun(edit die: Die) {
   die.mound("-41,-21 -31,-10 -41,1 -51,-10 z", 1.4, dome: 3.6, spread: 5)
-  die.groove(
-    "-37,-20 -47,-13 -44,0; -34,-17 -43,-11 -40,0; -32,-13 -39,-8 -36,-1; -41,-20.5 -49.5,-12",
-    [0.4, 0.9, 0.4],
-    fullness: 0.8,
-  )
+  coils = "-37,-20 -47,-13 -44,0; -34,-17 -43,-11 -40,0; -32,-13 -39,-8 -36,-1; -41,-20.5 -49.5,-12"
+  die.groove(coils, [0.4, 0.9, 0.4], fullness: 0.8)
   die.ridge("-34.5,-19.5 -31,-10 -33.5,0", [1.7], fullness: 0.6, blend: :over(0.9))
 }
 
@@ -99,11 +92,8 @@ pub fn dress_beard(edit die: Die, beard: Beard) {
     :long => Flow(long_beard).comb(edit die, 12, 1.5, wave: 0.05)
   }
 
-  die.ridge(
-    "28.4,8.6 23,10 19,14 17.6,21",
-    [1.2, 1.9, 1.5, 0.4],
-    fullness: 0.55,
-    blend: :over(0.45),
-  )
-  die.ridge("29,10.6 24.4,11.6 21.4,15 21,19", [1.0, 1.3, 0.3], fullness: 0.6, blend: :over(0.5))
+  mustache = "28.4,8.6 23,10 19,14 17.6,21"
+  die.ridge(mustache, [1.2, 1.9, 1.5, 0.4], fullness: 0.55, blend: :over(0.45))
+  lower_mustache = "29,10.6 24.4,11.6 21.4,15 21,19"
+  die.ridge(lower_mustache, [1.0, 1.3, 0.3], fullness: 0.6, blend: :over(0.5))
 }

@@ -64,8 +64,10 @@ fn model_nose(edit die: Die, nose: Nose) {
   wing: F32 = if nose == :broad { 4.8 } else { 3.9 }
   die.swell(at(28, -2, turn: 62), vec2(10, 4), 0.4)
   die.swell(at(26.4, 2.8), vec2(wing + 0.6, wing), 0.75)
-  die.groove("25.6,-0.6 23,1.4 22.8,4.4 25.4,5.9", [0.3, 0.9, 0.5], fullness: 0.45)
-  die.groove("26.2,4.9 28,4.1 30.2,4.2", [0.5, 0.9, 0.3], fullness: 0.7)
+  crease = "25.6,-0.6 23,1.4 22.8,4.4 25.4,5.9"
+  die.groove(crease, [0.3, 0.9, 0.5], fullness: 0.45)
+  nostril = "26.2,4.9 28,4.1 30.2,4.2"
+  die.groove(nostril, [0.5, 0.9, 0.3], fullness: 0.7)
 }
 
 // The corner of the mouth is what makes a face stern or merry.
@@ -96,11 +98,14 @@ table eyebrow(look: Look) -> Str {
 fn model_eye(edit die: Die, look: Look) {
   die.ridge(eyebrow(look), [1.5, 1.6, 0.4], fullness: 0.4, blend: :add)
   die.swell(at(18.6, -8.2), vec2(6, 4.4), 1.1)
-  die.plate("13.4,-7.8! 17.6,-10 21.8,-9.8! 21.2,-6.4! 17.6,-6.3 z", 0.45, bevel: 0.6, blend: :cut)
+  opening = "13.4,-7.8! 17.6,-10 21.8,-9.8! 21.2,-6.4! 17.6,-6.3 z"
+  die.plate(opening, 0.45, bevel: 0.6, blend: :cut)
   die.bead(vec2(19.7, -8.3), 1.75, fullness: 0.3, blend: :add)
   die.bead(vec2(20.1, -8.4), 0.85, fullness: 0.7, blend: :cut)
-  die.ridge("12.2,-7.6 17.4,-10.7 22.4,-10.1", [0.4, 0.95, 0.8], fullness: 0.6, blend: :add)
-  die.ridge("14,-7.1 17.6,-5.7 21.3,-5.8", [0.3, 0.7, 0.6], fullness: 0.4, blend: :add)
+  upper_lid = "12.2,-7.6 17.4,-10.7 22.4,-10.1"
+  die.ridge(upper_lid, [0.4, 0.95, 0.8], fullness: 0.6, blend: :add)
+  lower_lid = "14,-7.1 17.6,-5.7 21.3,-5.8"
+  die.ridge(lower_lid, [0.3, 0.7, 0.6], fullness: 0.4, blend: :add)
 }
 
 fn add_wrinkles(edit die: Die) {
@@ -121,7 +126,8 @@ pub fn add_ear(edit die: Die, kin: Kin) {
   rim = ear_line(kin)
   die.plate("{rim} z", 0.3, bevel: 1.0, blend: :over(0.2))
   die.ridge(rim, [0.7, 1.3, 1.2, 1.2, 1.6], fullness: 0.6, blend: :over(0.35))
-  die.ridge("-5,-5.4 -7.6,-2.6 -6.8,1.6 -4.4,4", [0.5, 1.0, 0.7], fullness: 0.6, blend: :add)
+  inner_fold = "-5,-5.4 -7.6,-2.6 -6.8,1.6 -4.4,4"
+  die.ridge(inner_fold, [0.5, 1.0, 0.7], fullness: 0.6, blend: :add)
   die.bead(vec2(-3.6, 0), 2.4, fullness: 0.5, blend: :cut)
   die.bead(vec2(-1.2, 0.6), 1.4, fullness: 0.5, blend: :over(0.3))
 }

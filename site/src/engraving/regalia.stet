@@ -4,7 +4,7 @@ import ../rules/portrait { Collar, Hair, Headwear }
 import ./curves { lines_of, stations }
 import ./die { Die }
 import ./ornament
-import ./placement { along, at }
+import ./placement { Placement, along, at }
 
 // A band that's worn round the head runs from the back of it to the brow.
 const band_line = "-35,-12 -10,-27 19,-35"
@@ -26,13 +26,10 @@ pub fn add_headwear(edit die: Die, headwear: Headwear, hair: Hair) {
 }
 
 fn add_ribbons(edit die: Die) {
-  die.ridge(
-    "-36,-11 -43,-4 -42,7 -47,17; -36,-11 -39,1 -36,12 -40,25",
-    [1.0, 1.5, 2.1, 0.6],
-    fullness: 0.6,
-    blend: :over(0.8),
-  )
-  die.ridge("-36,-12 -42,-19 -46,-16 -43,-12 -36,-11", [1.2], blend: :over(0.9))
+  tails = "-36,-11 -43,-4 -42,7 -47,17; -36,-11 -39,1 -36,12 -40,25"
+  die.ridge(tails, [1.0, 1.5, 2.1, 0.6], fullness: 0.6, blend: :over(0.8))
+  bow = "-36,-12 -42,-19 -46,-16 -43,-12 -36,-11"
+  die.ridge(bow, [1.2], blend: :over(0.9))
   die.bead(vec2(-36, -11.5), 2.4, blend: :over(0.8))
 }
 
@@ -61,29 +58,17 @@ fn add_laurel(edit die: Die) {
 // The crown is drawn upright, with the middle of its band at the origin.
 fn add_crown(edit die: Die) {
   die.on_both_sides((edit half) => {
-    half.plate(
-      "-1,0! -1,-12! 1.6,-12! 6,-6 11,-7! 13,-14! 15.4,-7.6! 20,-8 26,-16! 31,-16! 30,-2! z",
-      0.6,
-      bevel: 1.0,
-      blend: :over(0.9),
-    )
+    points = "-1,0! -1,-12! 1.6,-12! 6,-6 11,-7! 13,-14! 15.4,-7.6! 20,-8 26,-16! 31,-16! 30,-2! z"
+    half.plate(points, 0.6, bevel: 1.0, blend: :over(0.9))
     half.bead(vec2(13.2, -15.6), 2.3, blend: :over(1.0))
     ornament.trefoil(edit half, at(28, -15, scale: 0.85, turn: 12))
   })
 
   ornament.trefoil(edit die, at(0, -12, scale: 1.1))
-  die.plate(
-    "-30,-4.5! 0,-2 30,-4.5! 29.5,3.5! 0,6 -29.5,3.5! z",
-    0.3,
-    bevel: 0.8,
-    blend: :over(0.8),
-  )
-  die.ridge(
-    "-30,-4.5 0,-2 30,-4.5; -29.5,3.5 0,6 29.5,3.5",
-    [1.3],
-    fullness: 0.65,
-    blend: :over(1.1),
-  )
+  band = "-30,-4.5! 0,-2 30,-4.5! 29.5,3.5! 0,6 -29.5,3.5! z"
+  die.plate(band, 0.3, bevel: 0.8, blend: :over(0.8))
+  band_edges = "-30,-4.5 0,-2 30,-4.5; -29.5,3.5 0,6 29.5,3.5"
+  die.ridge(band_edges, [1.3], fullness: 0.65, blend: :over(1.1))
   for index, station in stations(lines_of("-26,0 0,2 26,0")[0], 9) {
     if index % 2 == 1 {
       die.bead(station.at, 1.5, blend: :add)
@@ -117,19 +102,12 @@ fn add_helmet(edit die: Die) {
 
   bowl = "31,-20! 24,-29 15,-41 -4,-47 -25,-40 -37,-22 -35,-2 -28,11 -32,21! -17,18! -13,2 -10,-10 2,-14! 16,-19 z"
   die.plate(bowl, 1.0, bevel: 3.0, blend: :over(0.5))
-  die.ridge(
-    "31,-20 16,-19 2,-14 -9,-11 -13,2 -17,18! -32,21",
-    [1.5],
-    fullness: 0.6,
-    blend: :over(1.2),
-  )
-  die.ridge("24,-28 10,-26 -5,-20 -17,-12 -23,2 -28,11", [1.0], fullness: 0.7, blend: :add)
-  die.ridge(
-    "8,-33 -6,-38 -20,-33 -25,-24 -19,-20 -14,-25 -18,-28",
-    [0.5, 1.5, 1.2, 1.5],
-    fullness: 0.6,
-    blend: :add,
-  )
+  brim = "31,-20 16,-19 2,-14 -9,-11 -13,2 -17,18! -32,21"
+  die.ridge(brim, [1.5], fullness: 0.6, blend: :over(1.2))
+  seam = "24,-28 10,-26 -5,-20 -17,-12 -23,2 -28,11"
+  die.ridge(seam, [1.0], fullness: 0.7, blend: :add)
+  scroll = "8,-33 -6,-38 -20,-33 -25,-24 -19,-20 -14,-25 -18,-28"
+  die.ridge(scroll, [0.5, 1.5, 1.2, 1.5], fullness: 0.6, blend: :add)
   for station in stations(lines_of("20,-23.4 8,-21.4 -5,-16.4 -14,-9 -18.5,3 -22,14")[0], 10) {
     die.bead(station.at, 1.2, blend: :add)
   }

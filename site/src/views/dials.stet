@@ -76,7 +76,8 @@ pub view AgeDials(edit age: Age, edit clipping: Percent) {
     on.turn={@age.buried = value}
   />
   <p class="muted">
-    "Hands polish the high points, while tarnish gathers in the hollows. Soft metals wear sooner. The ground wears nothing away, but grows a crust."
+    "Hands polish the high points, while tarnish gathers in the hollows. "
+    "Soft metals wear sooner. The ground wears nothing away, but grows a crust."
   </p>
 }
 

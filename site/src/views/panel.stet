@@ -85,6 +85,7 @@ view Words(edit design: Design, edit refused: Refused) {
     refused={edit @refused.reverse}
   />
   <p class="muted">
-    "The mint has Latin letters with their accents, digits and a few stops. Small letters are struck as small capitals."
+    "The mint has Latin letters with their accents, digits and a few stops. "
+    "Small letters are struck as small capitals."
   </p>
 }
