@@ -1,5 +1,5 @@
 import test_tabs { css, role }
-import ./views/helpers { choose, color_on, open_mint, sample }
+import ./views/helpers { choose, color_on, open_mint, sample, settle }
 
 with test_tabs
 
@@ -38,4 +38,13 @@ test "every step fits a phone, with the coin in sight" {
   tab.click(role(:tab, "Head"))
   choose(tab, "Facing", "Left")
   expect tab.bounding_box(css("#left")).y >= 0.0
+}
+
+test "pressing and typing at random breaks nothing" {
+  set_time_limit(240s)
+  tab = open_mint()
+  tab.set_frame_rate(4)
+  tab.run_random_steps(40)
+  settle()
+  expect tab.count(css(".stage[aria-busy=true]")) == 0 and tab.count(css(".entry dd")) == 6
 }
