@@ -67,3 +67,25 @@ test "a coin isn't photographed while its words are refused" {
   expect tab.count(role(:dialog)) == 0 and tab.is_visible("First mend the words that were refused.")
   expect tab.value("Round the emblem") == "Ж"
 }
+
+// Whether any of the backdrop's pale ink crosses a level, between two places.
+fn has_ink(tab: BrowserTab, left: F64, right: F64, y: F64) -> Bool {
+  List
+    .filled_by(12, step => printed(tab, left + (right - left) * F64(step) / 11.0, y))
+    .any(color => color.g > 120)
+}
+
+// Ten millimeters are 560 / 1.65 = 339 pixels, so the bar runs from 1030 to 1370.
+test "the scale is true, and each inscription is written under its own side" {
+  set_time_limit(120s)
+  tab = open_mint()
+  tab.click("Words")
+  tab.press_in("Round the emblem", "ctrl+a")
+  tab.press("backspace")
+  tab.click("Photograph")
+  settle()
+  expect [1022.0, 1038.0, 1081.0, 1318.0, 1352.0].map(x => printed(tab, x, 1165.0).g > 120)
+    == [false, true, false, true, false]
+  expect [1270.0, 1283.0].any(y => has_ink(tab, 400.0, 840.0, y))
+  expect not [1270.0, 1283.0].any(y => has_ink(tab, 1560.0, 2000.0, y))
+}

@@ -42,3 +42,27 @@ test "the years darken the field, and turning them back undoes it all" {
   turn_dial(tab, "Passed from hand to hand", 50)
   expect sample(tab, "#left") == young
 }
+
+test "burial grows a green crust on bronze, and the entry tells the coin's story" {
+  set_time_limit(120s)
+  tab = open_mint()
+  tab.click("Strike")
+  choose(tab, "Metal", "Bronze")
+  expect sample(tab, "#right").all(color => color.r > color.g)
+  tab.click("Age")
+  tab.type("Passed from hand to hand", "0")
+  turn_dial(tab, "Buried in a hoard", 500)
+  expect sample(tab, "#right").any(color => color.g > color.r)
+  expect tab.texts(css(".entry dd"))[4..]
+    == ["Uncirculated", "Buried for 500 years. Of full weight."]
+}
+
+test "another blank is another coin" {
+  set_time_limit(120s)
+  tab = open_mint()
+  tab.click("Strike")
+  first = sample(tab, "#left")
+  tab.click("Take another blank")
+  settle()
+  expect sample(tab, "#left") != first
+}

@@ -108,3 +108,20 @@ test "the side of the coin that's nearer the lamp is the brighter" {
       > color_on(tab, "#left", -0.56 * toward, 0.0).g + 10
   }
 }
+
+test "the field catches the light when it's dragged toward the lamp, at the top left" {
+  set_time_limit(120s)
+  tab = open_mint()
+  (across, down) = each((1.0, 0.0), (0.0, 1.0))
+  tab.click("Lay flat")
+  tab.point_at(css(".coins"), 200.0, 200.0)
+  tab.pointer_down()
+  var brightness = List<Int>()
+  for pixels in [-40.0, 40.0] {
+    tab.point_at(css(".coins"), 200.0 + across * pixels, 200.0 + down * pixels)
+    settle()
+    brightness.push(color_on(tab, "#left", 0.5, 0.0).g)
+  }
+
+  expect brightness[0] > brightness[1] + 20
+}
