@@ -103,7 +103,7 @@ main > .panel { grid-area: 1 / 2 / 3 }
 }
 
 /* A tall window has room for the catalog entry under the choices. */
-@media (width >= 60rem) and (height >= 62rem) {
+@media (width >= 60rem) and (height >= 67.5rem) {
   main > .stage { grid-area: 1 / 1 / 3 }
   main > .panel { grid-area: 1 / 2 }
 }

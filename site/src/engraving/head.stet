@@ -133,5 +133,8 @@ pub fn add_ear(edit die: Die, kin: Kin) {
 }
 
 pub fn add_tusk(edit die: Die) {
-  die.ridge("22.6,15 23.4,9.6 20.4,3.6", [2.3, 1.9, 0.4], fullness: 0.7, blend: :over(0.8))
+  tusk = "22.4,14.4 23.8,9.4 21.2,3.4"
+  die.ridge(tusk, [2.5, 2.0, 0.4], fullness: 0.7, blend: :over(1.5))
+  lower_lip = "18.4,14.6 23,16.6 29,15.6"
+  die.ridge(lower_lip, [0.8, 2.2, 2.0], fullness: 0.6, blend: :over(1.3))
 }

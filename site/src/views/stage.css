@@ -98,6 +98,6 @@ footer p {
   }
 }
 
-@media (width >= 60rem) and (height >= 62rem) {
+@media (width >= 60rem) and (height >= 67.5rem) {
   canvas { max-width: 78dvh }
 }
