@@ -61,7 +61,7 @@ Everything else is only tested, including the weights, the catalog entry, links,
 - The rule about letters is kept on the die. As on a real coin, a bad strike or the shears can take
   letters off the edge, and wear can rub them faint. The catalog entry puts a letter in [brackets]
   if its middle is off the coin.
-- The mint has its own alphabet: Latin letters with one accent, Æ Œ Ø Þ Ð Ł ß, digits, and
+- The mint has its own alphabet: Latin letters, bare or with one common accent, Æ Œ Ø Þ Ð Ł ß, digits, and
   `. , : ' ’ - + ! ? & · ✠ ★`. Small letters are struck as small capitals. Any other character is
   refused by name, and is never dropped or swapped.
 - Refused words stay in their field, while the coin keeps the last words that fitted, and says so.

@@ -65,13 +65,15 @@ pub fn fit(text: Str) -> Legend fails Refusal {
       or length(known_widths, tightest) > room
   }
 
+  // It's tightened no more than it has to be.
+  claim if succeeds { every looser in 0..result.tightness { length(known_widths, looser) > room } }
+
   letters = text.chars.list()
   if letters.first_where(letter => width_of(letter) is none) is some(letter) {
     fail Refusal.no_punch(letter)
   }
 
   widths = letters.filter_map(width_of)
-
   tightness = loosest_fit(widths) else fail Refusal.too_long
   lay_out(letters, widths, tightness)
 }

@@ -38,10 +38,6 @@ fn loss(depth: Int) -> Int {
 proof fn loss_grows_gently(less: Int, more: Int) {
   require -200_000 <= less <= more <= 200_000
   claim 0 <= loss(more) - loss(less) <= more - less
-
-  prove if 0 <= less and more <= soft_depth {
-    0 <= more * more - less * less <= 2 * soft_depth * (more - less)
-  }
 }
 
 fn excess(height: Height, surroundings: Height, handling: Handling) -> Int {
@@ -69,7 +65,6 @@ pub proof fn wear_only_deepens(height: Height, around: Height, sooner: Handling,
   }
 
   if sooner <= later {
-    prove reach(later) <= reach(sooner)
     loss_grows_gently(excess(height, around, sooner), excess(height, around, later))
   }
 }
