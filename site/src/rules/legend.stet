@@ -66,7 +66,9 @@ pub fn fit(text: Str) -> Legend fails Refusal {
   }
 
   // It's tightened no more than it has to be.
-  claim if succeeds { every looser in 0..result.tightness { length(known_widths, looser) > room } }
+  claim if succeeds {
+    every looser in 0..result.tightness { length(known_widths, looser) > room }
+  }
 
   letters = text.chars.list()
   if letters.first_where(letter => width_of(letter) is none) is some(letter) {
