@@ -1,17 +1,16 @@
 // Makes the coin that a design describes, and pictures of it. This runs as Wasm, in a worker.
 import shading { Vec2 }
-import ./engraving/arms { engrave_arms }
-import ./engraving/bust { engrave_bust }
 import ./engraving/die { Die }
-import ./engraving/rim
+import ./engraving/dies { obverse_die, reverse_die }
 import ./picture/edge { Facet }
 import ./picture/finish { Spot, aging_of, finish }
 import ./picture/grain { Grain, grain_of }
 import ./picture/light
 import ./picture/pose { Frame, Lamp, Pose }
+import ./recipe
 import ./rules/assay { Assay, Section, assay, section }
 import ./rules/coin { Coin, Side }
-import ./rules/design { Design, Inscription }
+import ./rules/design { Design }
 import ./rules/grid { GridSize }
 import ./rules/metal { colors_of }
 import ./rules/strike { strike }
@@ -31,24 +30,57 @@ data Bench { grain: List<Grain>, die: Die, spots: List<Spot> = [] }
 // A workshop keeps each stage of its work, and redoes only those that a change has spoiled. So
 // moving the lamp doesn't age the coin again, and aging it doesn't cut new dies.
 pub unique type Workshop {
-  size: GridSize,
-  design: Design,
+  pub readonly size: GridSize,
+  pub readonly design: Design,
   obverse: Bench,
   reverse: Bench,
   fresh: Coin,
   worn: Coin,
 }
+  // No stage is ever out of date, whatever changes have led here.
+  claim identical(@obverse.die, obverse_die(@design.portrait, @design.obverse_words, @size))
+  claim identical(
+    @reverse.die,
+    reverse_die(@design.emblem, @design.surround, @design.reverse_words, @size),
+  )
+  claim identical(@obverse.grain, grain_of(@size, 1))
+  claim identical(@reverse.grain, grain_of(@size, 2))
+  claim identical(@fresh, strike(@obverse.die, @reverse.die, @design.striking))
+  claim identical(@worn, @fresh.worn(@design.handling()))
+  claim identical(
+    @obverse.spots,
+    finish(
+      @fresh.obverse,
+      @worn.obverse,
+      @size,
+      @obverse.grain,
+      aging_of(@design.metal, @design.age),
+    ),
+  )
+  claim identical(
+    @reverse.spots,
+    finish(
+      @fresh.reverse,
+      @worn.reverse,
+      @size,
+      @reverse.grain,
+      aging_of(@design.metal, @design.age),
+    ),
+  )
 
 export fn Workshop.new(size: GridSize, design: Design) -> Workshop {
-  obverse = Bench { grain: grain_of(size, 1), die: cut_die(design, :obverse, size) }
-  reverse = Bench { grain: grain_of(size, 2), die: cut_die(design, :reverse, size) }
+  claim result.size == size and result.design == design
+
+  var obverse = Bench { grain: grain_of(size, 1), die: cut_die(design, :obverse, size) }
+  var reverse = Bench { grain: grain_of(size, 2), die: cut_die(design, :reverse, size) }
   fresh = strike(obverse.die, reverse.die, design.striking)
-  var workshop = Workshop { size, design, obverse, reverse, fresh, worn: fresh }
-  workshop.age()
-  workshop
+  worn = age(fresh, design, size, edit obverse, edit reverse)
+  Workshop { size, design, obverse, reverse, fresh, worn }
 }
 
 export fn Workshop.make(edit self, design: Design) {
+  claim @size == old @size and @design == design
+
   before = replace(edit @design, design)
   is_new_obverse =
     design.portrait != before.portrait or design.obverse_words != before.obverse_words
@@ -61,27 +93,31 @@ export fn Workshop.make(edit self, design: Design) {
     @fresh = strike(@obverse.die, @reverse.die, design.striking)
   }
 
-  if design != before { @age() }
+  if design != before {
+    @worn = age(@fresh, design, @size, edit @obverse, edit @reverse)
+  }
 }
 
 fn cut_die(design: Design, side: Side, size: GridSize) -> Die {
-  var die = Die(size)
   match side {
-    :obverse => engrave_bust(edit die, design.portrait)
-    :reverse => engrave_arms(edit die, design.emblem, design.surround)
+    :obverse => obverse_die(design.portrait, design.obverse_words, size)
+    :reverse => reverse_die(design.emblem, design.surround, design.reverse_words, size)
   }
-
-  rim.engrave_border(edit die)
-  rim.engrave_legend(edit die, design.legend(side))
-  die.soften(0.17)
-  die
 }
 
-fn Workshop.age(edit self) {
-  @worn = @fresh.worn(@design.handling())
-  aging = aging_of(@design.metal, @design.age)
-  @obverse.spots = finish(@fresh.obverse, @worn.obverse, @size, @obverse.grain, aging)
-  @reverse.spots = finish(@fresh.reverse, @worn.reverse, @size, @reverse.grain, aging)
+// Returns the worn coin, and leaves each side's finish on its bench.
+fn age(
+  fresh: Coin,
+  design: Design,
+  size: GridSize,
+  edit obverse: Bench,
+  edit reverse: Bench,
+) -> Coin {
+  worn = fresh.worn(design.handling())
+  aging = aging_of(design.metal, design.age)
+  obverse.spots = finish(fresh.obverse, worn.obverse, size, obverse.grain, aging)
+  reverse.spots = finish(fresh.reverse, worn.reverse, size, reverse.grain, aging)
+  worn
 }
 
 fn Workshop.bench(self, side: Side) -> read Bench {
@@ -89,6 +125,8 @@ fn Workshop.bench(self, side: Side) -> read Bench {
 }
 
 export fn Workshop.picture(self, pose: Pose, lamp: Lamp) -> Picture {
+  claim if recipe.picture(@design, @size, pose, lamp) returns plain { identical(result, plain) }
+
   side = pose.side_showing()
   frame = pose.frame(side)
   colors = colors_of(@design.metal)
@@ -103,6 +141,14 @@ export fn Workshop.picture(self, pose: Pose, lamp: Lamp) -> Picture {
   }
 }
 
-export fn Workshop.assay(self) -> Assay { assay(@fresh, @worn, @design.metal, @design.striking) }
+export fn Workshop.assay(self) -> Assay {
+  claim if recipe.weighed(@design, @size) returns plain { identical(result, plain) }
 
-export fn Workshop.section(self) -> Section { section(@fresh, @worn, @design.striking) }
+  assay(@fresh, @worn, @design.metal, @design.striking)
+}
+
+export fn Workshop.section(self) -> Section {
+  claim if recipe.cut_through(@design, @size) returns plain { result == plain }
+
+  section(@fresh, @worn, @design.striking)
+}

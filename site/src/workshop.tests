@@ -17,8 +17,10 @@ fn with_part(design: Design, part: Part, from: Design) -> Design {
   }
 }
 
+const poses: List<Pose> = [Pose { turn: 20 }, Pose { turn: 200 }]
+
 fn pictures(workshop: Workshop) -> List<Picture> {
-  [Pose { turn: 20 }, Pose { turn: 200 }].map(pose => workshop.picture(pose, Lamp {}))
+  poses.map(pose => workshop.picture(pose, Lamp {}))
 }
 
 test "whichever part is changed, a workshop makes the same coin as a new workshop would" {
@@ -29,6 +31,32 @@ test "whichever part is changed, a workshop makes the same coin as a new worksho
   before = pictures(workshop)
   workshop.make(changed)
   expect pictures(workshop) != before and pictures(workshop) == pictures(Workshop(64, changed))
+}
+
+// The claims say nothing about a recipe that panics, so this sees that it doesn't.
+test "the recipe can be followed, and gives what the workshop does" {
+  set_time_limit(120s)
+  design = invented(each(0..3))
+  workshop = Workshop(64, design)
+  expect pictures(workshop) == poses.map(pose => recipe.picture(design, 64, pose, Lamp {}))
+  expect workshop.assay() == recipe.weighed(design, 64)
+  expect workshop.section() == recipe.cut_through(design, 64)
+}
+
+test "each side is pictured at its worn height, and polished just where it has worn" {
+  set_time_limit(120s)
+  var workshop = Workshop(120, Design { age: Age {} })
+  workshop.make(Design { age: Age { handled: 300 } })
+  for side in Side.all {
+    (fresh, worn) = (workshop.fresh.face(side).heights, workshop.worn.face(side).heights)
+    spots = workshop.bench(side).spots
+    for cell, spot in spots {
+      expect F64(spot.height * 165_000.0).is_near(F64(worn[cell]), 0.1)
+      expect (spot.polish > 0.0) == (worn[cell] < fresh[cell])
+    }
+
+    expect spots.count(spot => spot.polish == 1.0) > spots.size / 20
+  }
 }
 
 test "on a real coin, each century only lowers both faces" {

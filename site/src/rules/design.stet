@@ -30,7 +30,12 @@ pub fn Design.legend(self, side: Side) -> Legend {
   claim if side == :obverse { letters == @obverse_words.chars.list() }
   claim if side == :reverse { letters == @reverse_words.chars.list() }
 
-  words = if side == :obverse { @obverse_words } else { @reverse_words }
+  legend_of(if side == :obverse { @obverse_words } else { @reverse_words })
+}
+
+pub fn legend_of(words: Inscription) -> Legend {
+  claim result.slots.map(slot => slot.letter) == words.chars.list()
+
   legend.fit(words) catch _ { panic("an Inscription always fits") }
 }
 

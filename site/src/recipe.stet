@@ -1,0 +1,68 @@
+// What coin a design describes, and what it looks like, worked out from scratch each time. The page
+// never runs this. It's what the workshop and the photograph are proved to give, so it must stay
+// apart from their code.
+import ./engraving/dies { obverse_die, reverse_die }
+import ./picture/edge
+import ./picture/finish { Spot, aging_of, finish }
+import ./picture/grain { grain_of }
+import ./picture/light
+import ./picture/pose { Lamp, Pose }
+import ./rules/assay { Assay, Section, assay, section }
+import ./rules/coin { Coin, Side }
+import ./rules/design { Design }
+import ./rules/grid { GridSize }
+import ./rules/metal { colors_of }
+import ./rules/strike { strike }
+import ./workshop { Picture }
+
+// The coin on the day that it was struck, less what has been clipped from it.
+pub fn fresh_coin(design: Design, size: GridSize) -> Coin {
+  strike(
+    obverse_die(design.portrait, design.obverse_words, size),
+    reverse_die(design.emblem, design.surround, design.reverse_words, size),
+    design.striking,
+  )
+}
+
+pub fn worn_coin(design: Design, size: GridSize) -> Coin {
+  fresh_coin(design, size).worn(design.handling())
+}
+
+fn surface(design: Design, size: GridSize, side: Side) -> List<Spot> {
+  finish(
+    fresh_coin(design, size).face(side),
+    worn_coin(design, size).face(side),
+    size,
+    grain_of(size, if side == :obverse { 1 } else { 2 }),
+    aging_of(design.metal, design.age),
+  )
+}
+
+// Whichever side is showing, the edge and the shadow come from the one outline.
+pub fn picture(design: Design, size: GridSize, pose: Pose, lamp: Lamp) -> Picture {
+  side = pose.side_showing()
+  colors = colors_of(design.metal)
+  outline = design.striking.outline()
+  room = light.room_for(pose.frame(side), lamp)
+  Picture {
+    size,
+    pixels: light.lit_face(surface(design, size, side), size, colors, room),
+    frame: pose.frame(side),
+    facets: edge.facets(
+      outline,
+      pose.frame(:obverse),
+      lamp,
+      colors,
+      aging_of(design.metal, design.age),
+    ),
+    silhouette: edge.silhouette(outline, pose.frame(:obverse)),
+  }
+}
+
+pub fn weighed(design: Design, size: GridSize) -> Assay {
+  assay(fresh_coin(design, size), worn_coin(design, size), design.metal, design.striking)
+}
+
+pub fn cut_through(design: Design, size: GridSize) -> Section {
+  section(fresh_coin(design, size), worn_coin(design, size), design.striking)
+}
