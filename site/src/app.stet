@@ -3,9 +3,10 @@ import site
 import widgets/toasts
 import ./picture/pose { Lamp, Pose }
 import ./rules/design { Design }
+import ./scene { Scene }
 import ./views/card { Card }
 import ./views/darkroom { Darkroom }
-import ./views/easel { Scene, easel }
+import ./views/easel { easel }
 import ./views/keeping
 import ./views/panel { Panel, Step }
 import ./views/revisions { Revisions }

@@ -8,6 +8,7 @@ import ./picture/grain { grain_of }
 import ./picture/light
 import ./picture/pose { Lamp, Pose }
 import ./rules/assay { Assay, Section, assay, section }
+import ./rules/catalog { Entry, entry_for }
 import ./rules/coin { Coin, Side }
 import ./rules/design { Design }
 import ./rules/grid { GridSize }
@@ -62,6 +63,8 @@ pub fn picture(design: Design, size: GridSize, pose: Pose, lamp: Lamp) -> Pictur
 pub fn weighed(design: Design, size: GridSize) -> Assay {
   assay(fresh_coin(design, size), worn_coin(design, size), design.metal, design.striking)
 }
+
+pub fn entry(design: Design, size: GridSize) -> Entry { entry_for(design, weighed(design, size)) }
 
 pub fn cut_through(design: Design, size: GridSize) -> Section {
   section(fresh_coin(design, size), worn_coin(design, size), design.striking)

@@ -4,11 +4,9 @@ import unicode
 import worker
 import widgets/dialog
 import widgets/toasts
-import ../picture/print { Backdrop, Negative }
-import ../rules/catalog { entry_for }
-import ../workshop { Workshop }
+import ../picture/print { Backdrop }
+import ../scene { Scene, expose }
 import ./controls { Choice }
-import ./easel { Scene, both_sides, rough_size }
 
 var backdrop = Backdrop.velvet
 
@@ -17,8 +15,8 @@ pub view Darkroom(scene: Scene, on.close) {
   var problem: Text? = none
 
   task develop {
-    posed = Scene { ..scene, pose: scene.pose.for_photograph() }
-    negative = await worker.run(() => expose(posed)) else {
+    taken = scene
+    negative = await worker.run(() => expose(taken)) else {
       @problem = "The photograph couldn't be developed. Try reloading the page."
       return
     }
@@ -81,14 +79,6 @@ action save(name: Text) {
 
 fn photograph() -> HTMLCanvasElement? {
   document.get_element_by_id("photograph")?.as<HTMLCanvasElement>()
-}
-
-// The coin is weighed on the same grid as it is for the page, so that the two entries agree.
-fn expose(scene: Scene) -> Negative {
-  entry = entry_for(scene.design, Workshop(rough_size, scene.design).assay())
-  var workshop = Workshop(print.grid_size, scene.design)
-  (obverse, reverse) = both_sides(edit workshop, scene)
-  Negative { obverse, reverse, lamp: scene.lamp, entry }
 }
 
 // The file is named for the first few words round the head.

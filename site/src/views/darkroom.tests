@@ -1,5 +1,6 @@
 import test_tabs { BrowserTab, TestColor, css, role, wait }
-import ./helpers { choose, open_mint, settle }
+import ../workshop { Workshop }
+import ./helpers { choose, expect_painted, her_scene, open_her_scene, open_mint, settle }
 
 with test_tabs
 
@@ -9,7 +10,8 @@ fn printed(tab: BrowserTab, x: F64, y: F64) -> TestColor {
   tab.color_at(css("#photograph"), x * scale, y * scale)
 }
 
-fn is_metal(color: TestColor) -> Bool { color.g > 80 }
+// Gold has more green than blue, even in shade, and the velvet has less.
+fn is_metal(color: TestColor) -> Bool { color.g > color.b + 20 }
 
 test "the photograph is saved as a large PNG, on the backdrop that's chosen" {
   set_time_limit(120s)
@@ -30,6 +32,34 @@ test "the photograph is saved as a large PNG, on the backdrop that's chosen" {
   file = tab.downloads()[0]
   expect file.name == "coin-aldric-the-bold.png" and file.body[1..4] == "PNG".bytes
   expect file.body.be32(16) == some(2400) and file.body.be32(20) == some(1600)
+}
+
+test "the photograph shows both sides of her coin, under her lamp" {
+  set_time_limit(180s)
+  tab = open_her_scene()
+  tab.click("Photograph")
+  settle()
+  workshop = Workshop(1120, her_scene.design)
+  expect_painted(tab, "#photograph", workshop.picture(her_scene.pose, her_scene.lamp), 60, 70)
+  back = workshop.picture(her_scene.pose.turned_over(), her_scene.lamp)
+  expect_painted(tab, "#photograph", back, 1220, 70)
+}
+
+// A round blank reaches 0.915 from its middle. Turned by 30 degrees, it reaches 0.82 with its edge,
+// and turned by 60, only 0.5.
+test "the photograph has the stage's tilt, up to 30 degrees" {
+  set_time_limit(120s)
+  tab = open_mint()
+  tab.click("Strike")
+  tab.click("Round")
+  tab.click("Lay flat")
+  for _ in 0..10 { tab.press_in(css(".coins"), "left") }
+  tab.click("Photograph")
+  settle()
+  for middle in [620.0, 1780.0] {
+    expect [-0.87, -0.7, 0.7, 0.87].map(x => is_metal(printed(tab, middle + x * 560.0, 630.0)))
+      == [false, true, true, false]
+  }
 }
 
 // At this clipping, the first blank has a cut on the obverse's lower right.

@@ -2,13 +2,11 @@
 import browser
 import worker
 import ../picture/paint { Spotlight, paint_coin }
-import ../picture/pose { Lamp, Pose }
+import ../picture/pose { Lamp }
 import ../rules/assay { Section }
 import ../rules/catalog { Entry, entry_for }
-import ../rules/design { Design }
+import ../scene { Scene, both_sides, rough_size, sharp_size }
 import ../workshop { Picture, Workshop }
-
-pub data Scene { design: Design, pose: Pose, lamp: Lamp }
 
 pub type Progress = starting | rough | sharp | failed
 
@@ -16,9 +14,6 @@ pub const canvas_size = 800
 
 // A canvas is a little larger than the coin's grid, to leave room for its shadow.
 const pixels_per_unit = 370.0
-
-pub const rough_size = 360
-const sharp_size = 740
 
 // A rough picture is quick enough to follow a drag, and a sharp one replaces it once the scene is
 // still. Each has a worker of its own, which is only ever asked for the latest scene.
@@ -67,11 +62,6 @@ pub helper easel(scene: Scene) {
       }
     }
   }
-}
-
-pub fn both_sides(edit workshop: Workshop, scene: Scene) -> (Picture, Picture) {
-  workshop.make(scene.design)
-  (workshop.picture(scene.pose, scene.lamp), workshop.picture(scene.pose.turned_over(), scene.lamp))
 }
 
 fn paint(pictures: (Picture, Picture), lamp: Lamp) {

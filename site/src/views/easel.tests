@@ -1,5 +1,5 @@
 import test_tabs { css, open_tab, wait }
-import ./helpers { open_mint, sample, settle }
+import ./helpers { expect_painted, her_scene, open_her_scene, open_mint, sample, settle }
 
 with test_tabs
 
@@ -23,4 +23,13 @@ test "a change that's taken back before it's sharp leaves the first picture" {
   tab.click(css("label", text: "Crown"))
   settle()
   expect sample(tab, "#left") == first
+}
+
+test "the stage shows both sides of her coin, under her lamp" {
+  set_time_limit(180s)
+  tab = open_her_scene()
+  workshop = Workshop(740, her_scene.design)
+  expect_painted(tab, "#left", workshop.picture(her_scene.pose, her_scene.lamp), 30, 30)
+  back = workshop.picture(her_scene.pose.turned_over(), her_scene.lamp)
+  expect_painted(tab, "#right", back, 30, 30)
 }

@@ -1,4 +1,13 @@
+import codec
+import json
 import test_tabs { BrowserTab, TestColor, css, open_tab, wait }
+import ../picture/pose { Lamp, Pose }
+import ../rules/age { Age }
+import ../rules/design { Design }
+import ../rules/portrait { Portrait }
+import ../rules/strike { Striking }
+import ../scene { Scene }
+import ../workshop { Picture }
 
 // Opens the page, and waits for the coin to be drawn.
 pub fn open_mint(address: Str = "/") -> BrowserTab {
@@ -28,4 +37,56 @@ pub fn sample(tab: BrowserTab, canvas: Str) -> List<TestColor> {
 pub fn turn_dial(tab: BrowserTab, label: Str, value: Int) {
   tab.type(label, "{value}")
   settle()
+}
+
+// Every part of this differs from the scene that the page opens on.
+pub const her_scene = Scene {
+  design: Design {
+    portrait: Portrait { kin: :elf, hair: :braid, headwear: :laurel, facing: :left },
+    emblem: :ship,
+    surround: :wreath,
+    obverse_words: "Éowyn II · Queen of the Fens",
+    reverse_words: "★ NO TIDE SHALL MOVE US ★",
+    metal: :bronze,
+    striking: Striking { shape: :octagon, seed: 41, right: 6, down: -4, clipping: 20 },
+    age: Age { handled: 200, buried: 40 },
+  },
+  pose: Pose {},
+  lamp: Lamp { x: -0.6, y: -0.76 },
+}
+
+// She starts from a link, and sets the rest by hand, so the page has had to follow her.
+pub fn open_her_scene() -> BrowserTab {
+  linked = Design { ..her_scene.design, age: Age { buried: 40 } }
+  tab = open_mint("/?coin={codec.base64_url(json.encode(linked).bytes)}")
+  tab.click("Age")
+  tab.type("Passed from hand to hand", "200")
+  tab.click("Lay flat")
+  for _ in 0..2 { tab.press_in(css(".lamp"), "right") }
+  settle()
+  tab
+}
+
+// Compares a canvas with the picture of a coin that's lying flat, whose top left corner should be
+// at `left` and `top` in the canvas's own pixels. The points spiral out to the border, and those on
+// the coin have to match to within the canvas's rounding.
+pub fn expect_painted(tab: BrowserTab, canvas: Str, picture: Picture, left: Int, top: Int) {
+  pixels_across = (tab.attribute(css(canvas), "width") else "").to_float() else panic("no width")
+  scale = tab.bounding_box(css(canvas)).width / pixels_across
+  var compared = 0
+  for step in 0..60 {
+    (reach, angle) = (0.43 * (F64(step) / 59.0).sqrt(), 2.4 * F64(step))
+    x = (F64(picture.size) * (0.5 + reach * angle.cos())).to_int_clamped()
+    y = (F64(picture.size) * (0.5 + reach * angle.sin())).to_int_clamped()
+    wanted = picture.pixels[4 * (y * picture.size + x)..][..4]
+    if wanted[3] < 255 { continue }
+    seen = tab.color_at(css(canvas), (F64(left + x) + 0.5) * scale, (F64(top + y) + 0.5) * scale)
+    for channel, level in [seen.r, seen.g, seen.b, seen.a] {
+      expect (level - wanted[channel]).abs() <= 1
+    }
+
+    compared += 1
+  }
+
+  expect compared >= 50
 }
