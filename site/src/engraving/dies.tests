@@ -1,0 +1,159 @@
+// These look at the lettering as it ends up: softened, struck, and on the grids that the page uses.
+import math { tau }
+import shading { Vec2, saturate, vec2 }
+import ../picture/print
+import ../rules/coin { Side }
+import ../rules/design { Design }
+import ../rules/legend { Slot }
+import ../rules/strike { Striking, strike }
+import ../scene { rough_size, sharp_size }
+import ./punch { Dash, punch_for, stocked_characters }
+
+// One side of a struck coin, less what plain dies would leave. A letter stands 1 high.
+data Relief { size: Int, levels: List<F64>, middle: (F64, F64) }
+
+fn reliefs_of(design: Design, size: GridSize) -> List<Relief> {
+  coin = strike(
+    obverse_die(design.portrait, design.obverse_words, size),
+    reverse_die(design.emblem, design.surround, design.reverse_words, size),
+    design.striking,
+  )
+  plain = strike(Die(size), Die(size), design.striking)
+  Side.all.map(side => {
+    (heights, field) = (coin.face(side).heights, plain.face(side).heights)
+    right = if side == :obverse { design.striking.right } else { -design.striking.right }
+    Relief {
+      size,
+      levels: List.filled_by(size * size, cell => (F64(heights[cell]) - F64(field[cell])) / 2475.0),
+      middle: (F64(right), F64(design.striking.down)),
+    }
+  })
+}
+
+// The level at a place on the ring, and a distance in hundredths from the middle of the die.
+fn Relief.at(self, place: F64, distance: F64) -> F64 {
+  angle = tau * place / 3600.0
+  x = (100.0 + @middle.0 - distance * angle.sin()) * F64(@size) / 200.0 - 0.5
+  y = (100.0 + @middle.1 + distance * angle.cos()) * F64(@size) / 200.0 - 0.5
+  cell = y.floor().to_int_clamped() * @size + x.floor().to_int_clamped()
+  (across, down) = (x - x.floor(), y - y.floor())
+  upper = @levels[cell] * (1.0 - across) + @levels[cell + 1] * across
+  lower = @levels[cell + @size] * (1.0 - across) + @levels[cell + @size + 1] * across
+  upper * (1.0 - down) + lower * down
+}
+
+fn highest(levels: [F64]) -> F64 {
+  levels.max_by(level => level) else panic("nothing was measured")
+}
+
+// The highest point on a line across the ring of letters.
+fn Relief.highest_across(self, place: F64) -> F64 {
+  highest(List.filled_by(101, step => @at(place, 63.5 + 0.2 * F64(step))))
+}
+
+// The top of a letter's relief.
+fn Relief.peak_in(self, slot: Slot) -> F64 {
+  width = F64(slot.end - slot.start)
+  highest(
+    List.filled_by(9, step => @highest_across(F64(slot.start) + width * F64(step + 1) / 10.0))
+  )
+}
+
+// The words, repeated for as long as they fit with the letters no narrower than `percent`.
+fn crowded(words: Str, percent: Int) -> Inscription {
+  letters = words.repeat(110).chars.list()[..110].map(letter => "{letter}")
+  counts = List.filled_by(110, index => index + 1)
+  count = counts.partition_point(tried => {
+    fitted = legend.fit(letters[..tried].join("")) catch _ { return false }
+    fitted.letter_percent() >= percent
+  })
+
+  letters[..count].join("")
+}
+
+// The obverse has the gaps closed up, and the reverse has the letters narrowed too. Between any two
+// letters, a valley runs right across the ring and stays below `floor`, and every letter stands
+// above that.
+fn expect_letters_apart(words: Str, size: GridSize, floor: F64) {
+  design = Design {
+    obverse_words: crowded(words, 100),
+    reverse_words: crowded(words, 60),
+    striking: Striking { shape: :round },
+  }
+
+  for index, relief in reliefs_of(design, size) {
+    slots = design.legend(Side.all[index]).slots
+    expect slots.size >= words.char_count()
+    for before, slot in slots[1..] {
+      expect relief.highest_across(F64(slots[before].end + slot.start) / 2.0) < floor
+    }
+
+    expect slots.all(slot => slot.letter == ' ' or relief.peak_in(slot) > 0.35)
+  }
+}
+
+fn text_of(characters: [Char]) -> Text { characters.map(character => "{character}").join("") }
+
+// The rough grid is the hardest, since its narrowest gap is only two cells.
+test "on the struck coin, every punch is apart from its neighbors" {
+  set_time_limit(240s)
+  for batch in stocked_characters().chunks(20) {
+    expect_letters_apart(text_of(batch), rough_size, 0.25)
+  }
+}
+
+test "the squarest letters are apart, and on the finer grids there's bare field between them" {
+  set_time_limit(240s)
+  (size, floor) = each((rough_size, 0.25), (sharp_size, 0.05), (print.grid_size, 0.01))
+  expect_letters_apart("✠✠II::--..HH", size, floor)
+}
+
+// How far a point is outside a dash of ink, in a punch's units.
+fn distance_outside(dash: Dash, point: Vec2) -> F32 {
+  step = dash.to - dash.from
+  along = saturate((point - dash.from).dot(step) / max(step.length_squared(), 1e-6))
+  (point - dash.from - step * along).length() - dash.radius
+}
+
+// Within its slot, the metal is raised wherever this letter's punch has ink, and nowhere else.
+fn Relief.has_letter(self, letter: Char, slot: Slot) -> Bool {
+  punch = punch_for(letter) else return false
+  for x in 0..=punch.width by 3 {
+    for y in -36..=122 by 3 {
+      point = vec2(F32(x), F32(y))
+      outside = punch.dashes.map(dash => distance_outside(dash, point))
+      place = F64(slot.start) + F64(x * (slot.end - slot.start)) / F64(punch.width)
+      is_raised = @at(place, 79.1 - 0.126 * F64(y)) > 0.4
+      if outside.any(distance => distance < -4.0) and not is_raised { return false }
+      if outside.all(distance => distance > 4.0) and is_raised { return false }
+    }
+  }
+
+  true
+}
+
+test "each side of the struck coin reads as her words, letter by letter, even off center" {
+  set_time_limit(240s)
+  words = ["Éowyn II, Queen of Ærø & the 79 Isles", "★ Julius Çæsar ✠ big dwarves jump · FOXY’S"]
+  design = Design {
+    obverse_words: words[0],
+    reverse_words: words[1],
+    striking: Striking { shape: :round, right: 3, down: -2 },
+  }
+
+  for index, relief in reliefs_of(design, sharp_size) {
+    slots = design.legend(Side.all[index]).slots
+    for position, letter in words[index].chars.list() {
+      expect relief.has_letter(letter, slots[position])
+    }
+  }
+}
+
+test "the reader above can tell one letter from another" {
+  set_time_limit(120s)
+  design = Design { obverse_words: "EQcé" }
+  (relief, slots) = (reliefs_of(design, sharp_size)[0], design.legend(:obverse).slots)
+  for position, mistaken in "FOCè".chars.list() {
+    expect not relief.has_letter(mistaken, slots[position])
+  }
+}
