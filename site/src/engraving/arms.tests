@@ -1,4 +1,4 @@
-import ./bust { reach_of }
+import ./bust { expect_to_fill_the_field }
 
 const size = 120
 
@@ -9,7 +9,8 @@ fn engraved(emblem: Emblem, surround: Surround) -> List<F32> {
 }
 
 test "every emblem fills the field, and stays clear of the inscription" {
-  expect 0.55 < reach_of(engraved(each(Emblem.all), each(Surround.all)), size) < 0.655
+  (emblem, surround) = (each(Emblem.all), each(Surround.all))
+  expect_to_fill_the_field((edit die) => engrave_arms(edit die, emblem, surround))
 }
 
 test "no two emblems or surrounds are the same" {

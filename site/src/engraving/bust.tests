@@ -1,6 +1,6 @@
-import shading { vec2 }
-import ../rules/grid { mirrored, position_of }
+import ../rules/grid { mirrored }
 import ../rules/portrait { Beard, Chin, Collar, Hair, Headwear, Kin, Look, Nose }
+import ./rim { field_edge, raised_distances }
 
 const size = 120
 
@@ -10,17 +10,24 @@ fn engraved(portrait: Portrait) -> List<F32> {
   die.heights
 }
 
-// How far from the middle of the die anything has been raised.
-pub fn reach_of(heights: [F32], side: Int) -> F32 {
-  var farthest: F32 = 0.0
-  for cell, height in heights {
-    if height > 0.05 {
-      farthest =
-        max(farthest, vec2(position_of(cell % side, side), position_of(cell / side, side)).length())
-    }
-  }
+// The grid is fine, since an edge may spill over into the next cell.
+pub fn expect_to_fill_the_field(engrave: fn(edit Die)) {
+  var die = Die(500)
+  engrave(edit die)
+  expect 55.0 < (raised_distances(die).max_by(distance => distance) else 0.0) < field_edge
+}
 
-  farthest
+// Each feature at least once, facing each way. Only the hair changes how another part is drawn, so
+// it's tried with every headwear.
+pub fn each_feature() -> List<Portrait> {
+  facing_right = Kin.all.map(kin => Portrait { kin })
+    + Nose.all.map(nose => Portrait { nose })
+    + Chin.all.map(chin => Portrait { chin })
+    + Look.all.map(look => Portrait { look })
+    + Beard.all.map(beard => Portrait { beard })
+    + Collar.all.map(collar => Portrait { collar })
+    + Hair.all.flat_map(hair => Headwear.all.map(headwear => Portrait { hair, headwear }))
+  facing_right + facing_right.map(portrait => Portrait { ..portrait, facing: :left })
 }
 
 fn are_all_different(portraits: [Portrait]) -> Bool {
@@ -29,7 +36,15 @@ fn are_all_different(portraits: [Portrait]) -> Bool {
 }
 
 test "a portrait fills the field, and stays clear of the inscription" (portrait: Portrait) {
-  expect 0.55 < reach_of(engraved(portrait), size) < 0.655
+  set_time_limit(120s)
+  expect_to_fill_the_field((edit die) => engrave_bust(edit die, portrait))
+}
+
+test "no feature reaches the inscription" {
+  set_time_limit(120s)
+  for portrait in each_feature() {
+    expect_to_fill_the_field((edit die) => engrave_bust(edit die, portrait))
+  }
 }
 
 test "every choice of a feature shows" {

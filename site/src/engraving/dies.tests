@@ -7,7 +7,9 @@ import ../rules/design { Design }
 import ../rules/legend { Slot }
 import ../rules/strike { Striking, strike }
 import ../scene { rough_size, sharp_size }
+import ./bust { each_feature }
 import ./punch { Dash, punch_for, stocked_characters }
+import ./rim { field_edge }
 
 // One side of a struck coin, less what plain dies would leave. A letter stands 1 high.
 data Relief { size: Int, levels: List<F64>, middle: (F64, F64) }
@@ -155,5 +157,45 @@ test "the reader above can tell one letter from another" {
   (relief, slots) = (reliefs_of(design, sharp_size)[0], design.legend(:obverse).slots)
   for position, mistaken in "FOCè".chars.list() {
     expect not relief.has_letter(mistaken, slots[position])
+  }
+}
+
+// The highest point on a circle round the middle of the die.
+fn Relief.highest_round(self, distance: F64) -> F64 {
+  highest(List.filled_by(1800, step => @at(2.0 * F64(step), distance)))
+}
+
+// A picture and a tail are each measured on the circle between them. Softening is an average, so
+// whichever two meet, and wherever, the valley is no higher than the sum: a third of a letter.
+test "on the struck coin, no portrait or emblem comes up to the letters" {
+  set_time_limit(240s)
+  portraits = each_feature()
+  for index in 0..max(portraits.size, Emblem.all.size * Surround.all.size) {
+    design = Design {
+      portrait: portraits[index % portraits.size],
+      emblem: Emblem.all[index % Emblem.all.size],
+      surround: Surround.all[index / Emblem.all.size % Surround.all.size],
+      obverse_words: "",
+      reverse_words: "",
+    }
+
+    expect reliefs_of(design, rough_size).all(relief => relief.highest_round(field_edge) < 0.15)
+  }
+}
+
+test "on the struck coin, no tail comes down to the picture, and no accent merges with the border" {
+  set_time_limit(240s)
+  for words in stocked_characters().chunks(20).map(text_of) + ["ĄĄÇ", "Q,", "ĬĞŠ"] {
+    design = Design {
+      portrait: Portrait { headwear: :bare },
+      surround: :wreath,
+      obverse_words: crowded(words, 100),
+      reverse_words: crowded(words, 60),
+      striking: Striking { shape: :round },
+    }
+
+    for relief in reliefs_of(design, rough_size) {
+      expect relief.highest_round(field_edge) < 0.18 and relief.highest_round(84.2) < 0.5
+    }
   }
 }

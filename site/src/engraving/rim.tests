@@ -1,6 +1,21 @@
 import ../rules/grid { position_of }
 import ./punch { stocked_characters }
 
+// Portraits and emblems stay inside this circle, and letters stay outside it, tails and all.
+pub const field_edge = 63.2
+
+// How far from the middle of the die each raised cell is, in hundredths of a coin unit.
+pub fn raised_distances(die: Die) -> List<F64> {
+  var distances = List<F64>()
+  for cell, height in die.heights {
+    if height == 0.0 { continue }
+    (x, y) = (position_of(cell % die.size, die.size), position_of(cell / die.size, die.size))
+    distances.push(100.0 * F64(x).hypot(F64(y)))
+  }
+
+  distances
+}
+
 // The place on the ring of each cell that has been raised, worked out afresh from its direction.
 fn inked_places(die: Die) -> List<F64> {
   var places = List<F64>()
@@ -15,7 +30,7 @@ fn inked_places(die: Die) -> List<F64> {
 
 fn expect_ink_in_slots(text: Str) {
   fitted = legend.fit(text)
-  var die = Die(500)
+  var die = Die(800)
   engrave_legend(edit die, fitted)
   places = inked_places(die)
   letters = fitted.slots.filter(slot => slot.letter != ' ')
@@ -26,6 +41,9 @@ fn expect_ink_in_slots(text: Str) {
   // Every letter has left a mark, and there's no mark that isn't in some letter's slot.
   expect counts.all(count => count > 0)
   expect counts.sum() == places.size
+
+  // No tail reaches the field, and no accent reaches the beads of the border.
+  expect raised_distances(die).all(distance => field_edge + 0.3 < distance < 84.3)
 }
 
 test "every punch is stamped inside its own slot, whether it's loose or narrowed" {
