@@ -22,6 +22,28 @@ test "it has no punch for another script, or for an accent by itself" {
   for character in "Ж王😀ᚠ\n\t\u{301}ẫ".chars { expect punch_for(character) is none }
 }
 
+test "the characters that these tests go through are all that it has" {
+  set_time_limit(120s)
+  for code in 0x2800..0x110000 {
+    if Char.of(code) is some(character) { expect punch_for(character) is none }
+  }
+}
+
+// Three small letters have the same capital as another, and the angstrom sign is an Å.
+test "no two letters are struck alike" {
+  set_time_limit(120s)
+  characters = stocked_characters()
+  punches = characters.map(punch)
+  var twins = List<Text>()
+  for later, character in characters {
+    if punches[..later].find(punches[later]) is some(earlier) {
+      twins.push("{characters[earlier]}{character}")
+    }
+  }
+
+  expect twins == ["iı", "sſ", "ṡẛ", "Å\u{212b}"]
+}
+
 test "all the ink of every punch is within its width" {
   for character in stocked_characters() {
     Punch { width, dashes } = punch(character)

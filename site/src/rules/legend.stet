@@ -35,7 +35,11 @@ pub type Legend { pub readonly slots: List<Slot>, pub readonly tightness: Tightn
 pub fn Legend.empty() -> Legend { Legend { slots: [], tightness: 0 } }
 
 // How wide the letters are, as a percentage of their natural width.
-pub fn Legend.letter_percent(self) -> Int { letter_percent(@tightness) }
+pub fn Legend.letter_percent(self) -> Int {
+  claim 60 <= result <= 100
+
+  letter_percent(@tightness)
+}
 
 fn letter_percent(tightness: Tightness) -> Int { 100 - max(tightness - gap_steps, 0) }
 
@@ -52,6 +56,21 @@ fn length(widths: [Width], tightness: Tightness) -> Int {
   widths.sum(width => advance(width, tightness))
 }
 
+// The claims below measure words by `length`, so this says what that comes to, in plain numbers.
+pub proof fn tightening_goes_by_steps(width: Width, tightness: Tightness) {
+  // At their loosest, letters have their own width and a gap of 3 degrees.
+  claim advance(width, 0) == width + 30
+  // At their tightest, they have 60% of that width and a gap of 1 degree, in 348 degrees of room.
+  claim advance(width, tightest) == (width * 60).ceil_div(100) + 10 and room == 3480
+  // The gaps close before the letters narrow, and no step loosens anything.
+  claim if letter_percent(tightness) < 100 { gap(tightness) == 10 }
+  claim if tightness < tightest { advance(width, tightness + 1) <= advance(width, tightness) }
+}
+
+spec fn is_narrowed(slot: Slot, width: Width, percent: Int) -> Bool {
+  width * percent <= 100 * (slot.end - slot.start) < width * percent + 100
+}
+
 fn width_of(letter: Char) -> Width? { punch_for(letter)?.width }
 
 pub fn fit(text: Str) -> Legend fails Refusal {
@@ -63,6 +82,21 @@ pub fn fit(text: Str) -> Legend fails Refusal {
   claim if fails {
     text.chars.list().any(letter => width_of(letter) is none)
       or length(known_widths, tightest) > room
+  }
+
+  // A refusal gives the true reason, and a letter that it names is one of hers.
+  claim if fails refusal {
+    match refusal {
+      :no_punch(letter) => text.chars.list().has(letter) and width_of(letter) is none
+      :too_long => text.chars.list().all(letter => width_of(letter) is not none)
+    }
+  }
+
+  // Each letter's slot is as wide as its punch, narrowed as much as all the others.
+  claim if succeeds {
+    every slot in result.slots {
+      width_of(slot.letter) is some(width) and is_narrowed(slot, width, result.letter_percent())
+    }
   }
 
   // It's tightened no more than it has to be.
@@ -100,6 +134,7 @@ fn loosest_fit(widths: [Width]) -> Tightness? {
 fn lay_out(letters: [Char], widths: [Width], tightness: Tightness) -> Legend {
   proved require letters.size == widths.size, length(widths, tightness) <= room
   claim result.slots.map(slot => slot.letter) == letters and result.tightness == tightness
+  claim every index, slot in result.slots { is_narrowed(slot, widths[index], letter_percent(tightness)) }
 
   var slots = List<Slot>()
   var start = (ring_length - length(widths, tightness) + gap(tightness)) / 2
@@ -113,6 +148,8 @@ fn lay_out(letters: [Char], widths: [Width], tightness: Tightness) -> Legend {
 }
 
 pub fn fits(text: Str) -> Bool {
+  claim result == (fit(text) succeeds)
+
   _ = fit(text) catch _ { return false }
   true
 }
