@@ -7,10 +7,11 @@ import ./picture/finish { Spot, aging_of, finish }
 import ./picture/grain { grain_of }
 import ./picture/light
 import ./picture/pose { Lamp, Pose }
+import ./rules/age { Age }
 import ./rules/assay { Assay, Section, assay, section }
 import ./rules/catalog { Entry, entry_for }
-import ./rules/coin { Coin, Side }
-import ./rules/design { Design }
+import ./rules/coin { Coin, Side, handling_only_lowers }
+import ./rules/design { Design, years_only_add_up }
 import ./rules/grid { GridSize }
 import ./rules/metal { colors_of }
 import ./rules/strike { strike }
@@ -18,6 +19,8 @@ import ./workshop { Picture }
 
 // The coin on the day that it was struck, less what has been clipped from it.
 pub fn fresh_coin(design: Design, size: GridSize) -> Coin {
+  claim result.size == size
+
   strike(
     obverse_die(design.portrait, design.obverse_words, size),
     reverse_die(design.emblem, design.surround, design.reverse_words, size),
@@ -68,4 +71,20 @@ pub fn entry(design: Design, size: GridSize) -> Entry { entry_for(design, weighe
 
 pub fn cut_through(design: Design, size: GridSize) -> Section {
   section(fresh_coin(design, size), worn_coin(design, size), design.striking)
+}
+
+// Turning the dials of age changes only how far the same coin has worn. More years in hand raise no
+// point of either side, whatever the years in the ground.
+pub proof fn years_only_lower(design: Design, older: Age, size: GridSize, side: Side, cell: Int) {
+  require design.age.handled <= older.handled, 0 <= cell < size * size
+
+  spec aged = Design { ..design, age: older }
+  claim if worn_coin(design, size) returns before and worn_coin(aged, size) returns after {
+    after.face(side).heights[cell] <= before.face(side).heights[cell]
+  }
+
+  years_only_add_up(design, aged)
+  if fresh_coin(design, size) returns fresh {
+    handling_only_lowers(fresh, side, cell, design.handling(), aged.handling())
+  }
 }

@@ -37,6 +37,17 @@ pub fn aging_of(metal: Metal, age: Age) -> Aging {
 
 // `fresh` is the face as it was struck, and `worn` is the same one now.
 pub fn finish(fresh: Face, worn: Face, size: Int, grain: [Grain], aging: Aging) -> List<Spot> {
+  // What's lit is the worn surface and its outline. No tarnish, crust or scratch adds to either.
+  claim result.size == size * size
+  claim every cell, spot in result {
+    if worn.cover[cell] == 0 {
+      identical(spot.cover, 0.0)
+    } else {
+      identical(spot.height, F32(worn.heights[cell]) * height_unit)
+        and identical(spot.cover, F32(worn.cover[cell]) / 255.0)
+    }
+  }
+
   heights = worn.heights.map(height => F32(height))
   nearby = blurred(heights, size, 0.011 * F32(size) / 2.0)
   var spots = List.filled_by(size * size, cell => {
@@ -79,6 +90,11 @@ pub inline fn Aging.crust(self, hollowness: F32, polish: F32, marks: Grain) -> F
 
 // The light catches the grain as well as the relief, and less so where the metal is polished.
 fn add_normals(edit spots: [Spot], size: Int, grain: [Grain], aging: Aging) {
+  claim spots.size == old spots.size
+  claim every cell, spot in spots {
+    identical(spot, Spot { ..(old spots)[cell], normal: spot.normal })
+  }
+
   skin = List.filled_by(spots.size, cell => {
     roughness = 0.22 - 0.14 * spots[cell].polish + 0.6 * spots[cell].crust + 0.5 * aging.crusting
     bumps = roughness * grain[cell].speckle - aging.scuffing * grain[cell].scratch

@@ -15,3 +15,27 @@ test "a radius that isn't whole loses nothing either" {
 }
 
 test "a radius of 0 changes nothing" { expect blurred(spike(3), 3, 0.0) == spike(3) }
+
+// One box filter, summed the slow way. A cell counts by how much of it is within the radius.
+fn boxed(cells: [F64], size: Int, radius: F64) -> List<F64> {
+  List.filled_by(cells.size, cell => {
+    var total = 0.0
+    for other, value in cells {
+      across = (radius + 1.0 - F64((other % size - cell % size).abs())).clamp(0.0, 1.0)
+      down = (radius + 1.0 - F64((other / size - cell / size).abs())).clamp(0.0, 1.0)
+      total += value * across * down
+    }
+
+    total / (2.0 * radius + 1.0).powi(2)
+  })
+}
+
+type Tenths = Int where 0 <= it <= 80
+
+test "it agrees with plain sums, at the edges too" (levels: [u8; 36], tenths: Tenths) {
+  radius = F64(tenths) / 10.0
+  plain = boxed(boxed(levels.map(level => F64(level)), 6, radius), 6, radius)
+  for cell, value in blurred(levels.map(level => F32(level)), 6, F32(radius)) {
+    expect F64(value).is_near(plain[cell], 0.001)
+  }
+}

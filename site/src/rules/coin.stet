@@ -2,7 +2,7 @@
 // the page draws has kept the claims that are here.
 import ./blur { blurred }
 import ./grid { GridSize, mirrored }
-import ./wear { Handling, Height, worn_height }
+import ./wear { Handling, Height, exposure, worn_height }
 
 pub table Side | title: Str {
   obverse      | "Obverse"
@@ -81,6 +81,40 @@ pub fn Coin.worn(self, handling: Handling) -> Coin {
   claim every cell, height in result.reverse.heights { height <= @reverse.heights[cell] }
 
   Coin { size: @size, obverse: @obverse.worn(handling), reverse: @reverse.worn(handling) }
+}
+
+// More handling brings no metal back, at any point of either side.
+pub proof fn handling_only_lowers(
+  coin: Coin,
+  side: Side,
+  cell: Int,
+  sooner: Handling,
+  later: Handling,
+) {
+  require 0 <= cell < coin.size * coin.size, sooner <= later
+  claim coin.worn(later).face(side).heights[cell] <= coin.worn(sooner).face(side).heights[cell]
+
+  spec face = coin.face(side)
+  wear.wear_only_deepens(face.heights[cell], face.surroundings[cell], sooner, later)
+}
+
+// Of any two points of a side, the more exposed has lost at least as much.
+pub proof fn exposed_points_go_first(
+  coin: Coin,
+  side: Side,
+  one: Int,
+  other: Int,
+  handling: Handling,
+) {
+  require 0 <= one < coin.size * coin.size, 0 <= other < coin.size * coin.size
+
+  spec (fresh, around) = (coin.face(side).heights, coin.face(side).surroundings)
+  spec worn = coin.worn(handling).face(side).heights
+  claim if exposure(fresh[one], around[one]) >= exposure(fresh[other], around[other]) {
+    fresh[one] - worn[one] >= fresh[other] - worn[other]
+  }
+
+  wear.high_points_go_first(fresh[one], around[one], fresh[other], around[other], handling)
 }
 
 // The outline is the same, and every point has followed the rule in wear.stet.

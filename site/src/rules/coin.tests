@@ -1,3 +1,5 @@
+import random
+
 const size = 100
 
 // A square slab 1.8 mm thick, with a stud on the obverse, and its top left quarter cut away.
@@ -32,4 +34,24 @@ test "a stud wears first, then the edge, and the field beside the stud is spared
   expect lightly[at(75, 75)] < 19_000 and lightly[at(75, 99)] == 9000
   heavily = notched_slab().worn(500).obverse.heights
   expect heavily[at(75, 99)] < 9000 and heavily[at(76, 75)] == 9000
+}
+
+// The shelter reaches a tenth of a unit, which is 10 cells here, and counts for less farther out.
+test "a point's surroundings are the average of its own side's heights around it" (seed: u32) {
+  set_time_limit(120s)
+  var dice = random.new(seed)
+  rough = Side.all.map(_ => List.filled_by(200 * 200, _ => F32(5000 + dice.below(15_000))))
+  coin = Coin(200, List.filled(200 * 200, 255), rough[0], rough[1])
+  for side in Side.all {
+    (x, y) = (10 + dice.below(180), 10 + dice.below(180))
+    var total = 0
+    for down in -10..=10 {
+      for across in -10..=10 {
+        height = coin.face(side).heights[(y + down) * 200 + x + across]
+        total += Int(height) * (11 - down.abs()) * (11 - across.abs())
+      }
+    }
+
+    expect (total / (121 * 121) - coin.face(side).surroundings[y * 200 + x]).abs() <= 1
+  }
 }

@@ -39,4 +39,18 @@ pub fn legend_of(words: Inscription) -> Legend {
   legend.fit(words) catch _ { panic("an Inscription always fits") }
 }
 
-pub fn Design.handling(self) -> Handling { @age.handled * @metal.softness / 100 }
+pub fn Design.handling(self) -> Handling {
+  claim if @age.handled == 0 { result == 0 }
+  claim if @metal == :silver { result == @age.handled }
+
+  // Even the hardest metal wears at half the pace of silver.
+  claim result >= @age.handled / 2
+
+  @age.handled * @metal.softness / 100
+}
+
+// In one metal, more years in hand never count for less, and nothing else counts at all.
+pub proof fn years_only_add_up(younger: Design, older: Design) {
+  require younger.metal == older.metal, younger.age.handled <= older.age.handled
+  claim younger.handling() <= older.handling()
+}

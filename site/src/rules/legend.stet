@@ -60,8 +60,10 @@ fn length(widths: [Width], tightness: Tightness) -> Int {
 pub proof fn tightening_goes_by_steps(width: Width, tightness: Tightness) {
   // At their loosest, letters have their own width and a gap of 3 degrees.
   claim advance(width, 0) == width + 30
+
   // At their tightest, they have 60% of that width and a gap of 1 degree, in 348 degrees of room.
   claim advance(width, tightest) == (width * 60).ceil_div(100) + 10 and room == 3480
+
   // The gaps close before the letters narrow, and no step loosens anything.
   claim if letter_percent(tightness) < 100 { gap(tightness) == 10 }
   claim if tightness < tightest { advance(width, tightness + 1) <= advance(width, tightness) }
@@ -134,7 +136,9 @@ fn loosest_fit(widths: [Width]) -> Tightness? {
 fn lay_out(letters: [Char], widths: [Width], tightness: Tightness) -> Legend {
   proved require letters.size == widths.size, length(widths, tightness) <= room
   claim result.slots.map(slot => slot.letter) == letters and result.tightness == tightness
-  claim every index, slot in result.slots { is_narrowed(slot, widths[index], letter_percent(tightness)) }
+  claim every index, slot in result.slots {
+    is_narrowed(slot, widths[index], letter_percent(tightness))
+  }
 
   var slots = List<Slot>()
   var start = (ring_length - length(widths, tightness) + gap(tightness)) / 2

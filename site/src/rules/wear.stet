@@ -18,6 +18,9 @@ const soft_depth = 600
 
 // How far a point sticks up. `surroundings` is the average height around it, which shelters it.
 pub fn exposure(height: Height, surroundings: Height) -> Int {
+  // It's the height less four fifths of the surroundings, to the nearest unit above.
+  claim 0 <= 5 * result - (5 * height - 4 * surroundings) < 5
+
   Int(height) - Int(surroundings) * 4 / 5
 }
 
