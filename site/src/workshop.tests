@@ -1,3 +1,4 @@
+import shading { vec2 }
 import ./rules/age { Age }
 import ./rules/strike { Striking }
 import ./rules/surprise { invented }
@@ -111,5 +112,46 @@ test "lying flat, the two pictures have mirrored outlines" (striking: Striking) 
   for cell in 0..32 * 32 {
     opposite = cell / 32 * 32 + 31 - cell % 32
     expect front[4 * cell + 3] == back[4 * opposite + 3]
+  }
+}
+
+// The alpha of a picture at a point of its own face, in coin units.
+fn opacity_at(picture: Picture, point: Vec2) -> u8 {
+  cell = (point + vec2(1, 1)) * (F32(picture.size) / 2.0)
+  (x, y) = (cell.x.to_int_clamped(0, picture.size - 1), cell.y.to_int_clamped(0, picture.size - 1))
+  picture.pixels[4 * (y * picture.size + x) + 3]
+}
+
+test "on either side, the shadow is cast by the outline of the face" (striking: Striking) {
+  set_time_limit(120s)
+  workshop = Workshop(100, Design { striking, obverse_words: "", reverse_words: "" })
+  for turn in [F32(0), 180] {
+    picture = workshop.picture(Pose { turn }, Lamp {})
+    expect picture.silhouette.size == 180
+    for point in picture.silhouette {
+      expect opacity_at(picture, point * 0.95) == 255 and opacity_at(picture, point * 1.05) < 128
+    }
+  }
+}
+
+// The face is drawn 0.052 in front of the coin's middle, where the edge has to meet it.
+test "on either side, the edge of a tilted coin meets the outline of its face" (
+  striking: Striking,
+) {
+  set_time_limit(120s)
+  workshop = Workshop(100, Design { striking, obverse_words: "", reverse_words: "" })
+  for turn in [F32(-40), 40, 140, 220] {
+    flat = workshop.picture(Pose { turn }.flat(), Lamp {})
+    tilted = workshop.picture(Pose { turn }, Lamp {})
+    (across, out) = (tilted.frame.across.x, tilted.frame.out.x)
+    expect tilted.facets.size > 400
+
+    // Each piece of the edge is three bands, from one face to the other.
+    for bands in tilted.facets.chunks(3) {
+      corners = bands.flat_map(band => [band.corners[0], band.corners[3]])
+      nearest = corners.max_by(corner => corner.x * out) else panic("a band has corners")
+      on_face = vec2((nearest.x - 0.052 * out) / across, nearest.y)
+      expect opacity_at(flat, on_face * 0.95) == 255 and opacity_at(flat, on_face * 1.05) < 128
+    }
   }
 }
