@@ -89,13 +89,14 @@ test "it can be closed while it's developing" {
 
 test "a coin isn't photographed while its words are refused" {
   set_time_limit(120s)
+  field = each("Round the head", "Round the emblem")
   tab = open_mint()
   tab.click("Words")
-  tab.type("Round the emblem", "Ж")
+  tab.type(field, "Ж")
   tab.click("Head")
   tab.click("Photograph")
   expect tab.count(role(:dialog)) == 0 and tab.is_visible("First mend the words that were refused.")
-  expect tab.value("Round the emblem") == "Ж"
+  expect tab.value(field) == "Ж"
 }
 
 // Whether any of the backdrop's pale ink crosses a level, between two places.

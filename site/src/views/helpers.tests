@@ -39,6 +39,13 @@ pub fn turn_dial(tab: BrowserTab, label: Str, value: Int) {
   settle()
 }
 
+// The design in the link that was last copied.
+pub fn copied_design(tab: BrowserTab) -> Design {
+  (_, coin) = (tab.copied() else "").cut('=')
+  bytes = codec.from_base64(coin else "") else panic("the link isn't base64")
+  json.try_decode<Design>(bytes.utf8_lossy()) else panic("the link has no design")
+}
+
 // Every part of this differs from the scene that the page opens on.
 pub const her_scene = Scene {
   design: Design {

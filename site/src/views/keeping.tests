@@ -1,5 +1,5 @@
 import test_tabs { BrowserTab, css, open_tab }
-import ./helpers { choose, open_mint, settle }
+import ./helpers { choose, copied_design, her_scene, open_her_scene, open_mint, settle }
 
 with test_tabs
 
@@ -30,6 +30,30 @@ test "a copied link shows the same coin in another browser" {
   friend = open_tab("/?{query else ""}", browser: "friend")
   settle()
   expect entry(friend) == entry(tab) and entry(friend)[1] == "Þ&✠"
+}
+
+test "a coin isn't linked to until the refused words on either side are mended" {
+  set_time_limit(120s)
+  field = each("Round the head", "Round the emblem")
+  tab = open_mint()
+  tab.click("Words")
+  tab.type(field, "Ж")
+  tab.click("Copy link")
+  settle()
+  expect tab.copied() is none and tab.is_visible("First mend the words that were refused.")
+
+  tab.type(field, "Z")
+  tab.click("Copy link")
+  settle()
+  expect tab.copied() is not none
+}
+
+test "a link holds her whole design" {
+  set_time_limit(120s)
+  tab = open_her_scene()
+  tab.click("Copy link")
+  settle()
+  expect copied_design(tab) == her_scene.design
 }
 
 test "looking at a friend's coin leaves her own alone, and changing it makes it hers" {

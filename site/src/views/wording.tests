@@ -1,5 +1,5 @@
 import test_tabs { BrowserTab, TestColor, css }
-import ./helpers { color_on, open_mint, settle }
+import ./helpers { color_on, copied_design, open_mint, settle }
 
 with test_tabs
 
@@ -31,6 +31,18 @@ test "the field says how the words were made to fit" {
   expect verdict_on(tab, "I".repeat(51)) == ["It fits at its full spacing."]
   expect verdict_on(tab, "I".repeat(52)) == ["The spacing is tightened to fit."]
   expect verdict_on(tab, "I".repeat(105)) == ["The letters are narrowed to 62% to fit."]
+}
+
+test "her words reach the design just as she typed them" {
+  set_time_limit(120s)
+  (head, emblem) = ("  Éowyn  iv, Queen’s ", " julius & Þór. ")
+  tab = open_words()
+  tab.type(field, head)
+  tab.type("Round the emblem", emblem)
+  tab.click("Copy link")
+  settle()
+  design = copied_design(tab)
+  expect design.obverse_words == head and design.reverse_words == emblem
 }
 
 test "words go on their own side only" {
