@@ -60,6 +60,12 @@ test "an I is as wide as its serifs, and a small one is narrower" {
   expect punch('i').width == 31
 }
 
+test "an accent is centered over its letter" {
+  Punch { width, dashes } = punch('Ȯ')
+  dot = dashes[dashes.size - 1].from
+  expect dot.y < -20.0 and dot.x.is_near(F32(width) / 2.0, 0.5)
+}
+
 test "an accent adds to its letter" {
   expect punch('É').dashes.size > punch('E').dashes.size
   expect punch('É') != punch('È')

@@ -1,3 +1,4 @@
+import ../engraving/die { Die }
 import ../workshop { Workshop }
 import ./age { Age }
 import ./metal { Metal }
@@ -65,6 +66,41 @@ test "whatever is lost, the entry has her letters in order" (striking: Striking,
   words = "ÆLFRIC THE  UNREADY ✠ Lord of 9 Isles"
   written = transcribe(Design { obverse_words: words, reverse_words: words, striking }, side)
   expect written.replace("[", "").replace("]", "") == words
+}
+
+// For each letter of an entry, whether it's in brackets.
+fn bracketed(written: Str) -> List<Bool> {
+  var marks = List<Bool>(), is_inside = false
+  for character in written.chars {
+    if character is '[' | ']' { is_inside = character == '[' } else { marks.push(is_inside) }
+  }
+
+  marks
+}
+
+// On this grid a cell is one hundredth wide. A letter that's right on the edge could go either way.
+test "a letter is bracketed just when the struck coin has no metal under its middle" (
+  striking: Striking,
+  side: Side,
+) {
+  set_time_limit(120s)
+  design = Design { obverse_words: "I".repeat(50), reverse_words: "I".repeat(45), striking }
+  cover = strike.strike(Die(200), Die(200), striking).face(side).cover.list()
+  marks = bracketed(transcribe(design, side))
+  right = if side == :obverse { striking.right } else { -striking.right }
+  for index, slot in design.legend(side).slots {
+    angle = (F64(slot.start + slot.end) / 20.0).to_radians()
+    x = (99.5 + F64(right) - 72.8 * angle.sin()).floor().to_int_clamped()
+    y = (99.5 + F64(striking.down) + 72.8 * angle.cos()).floor().to_int_clamped()
+    if not (0 <= x < 199 and 0 <= y < 199) {
+      expect marks[index]
+      continue
+    }
+
+    around = [0, 1, 200, 201].map(step => cover[y * 200 + x + step])
+    if around.all(level => level == 0) { expect marks[index] }
+    if around.all(level => level == 255) { expect not marks[index] }
+  }
 }
 
 // A disk 30.2 mm across and 1.8 mm thick is 1.29 cubic centimeters, and the relief adds about a

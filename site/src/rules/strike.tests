@@ -39,3 +39,26 @@ test "the obverse has metal just where its outline says" (striking: Striking) {
 test "a round blank is about 30 mm across and 1.8 mm thick" {
   expect struck(Striking { shape: :round }).volume().is_near(3.1416 * 15.1 * 15.1 * 1.8, 25.0)
 }
+
+fn behind(cell: Int) -> Int { cell / size * size + size - 1 - cell % size }
+
+test "the shears thin both faces alike, at the same part of the blank" (striking: Striking) {
+  (clipped, whole) = (struck(striking), struck(Striking { ..striking, clipping: 0 }))
+  for cell, height in clipped.obverse.heights {
+    if height == 0 { continue }
+    front = F64(height) / F64(whole.obverse.heights[cell])
+    back = F64(clipped.reverse.heights[behind(cell)]) / F64(whole.reverse.heights[behind(cell)])
+    expect front.is_near(back, 0.001)
+  }
+}
+
+test "a hump in one face is a dip in the other, so the blank is evenly thick" (seed: Seed) {
+  coin = strike(Die(size), Die(size), Striking { seed })
+  for y in 25..75 {
+    for cell in y * size + 25..y * size + 75 {
+      expect 17_998
+        <= Int(coin.obverse.heights[cell]) + coin.reverse.heights[behind(cell)]
+        <= 18_000
+    }
+  }
+}

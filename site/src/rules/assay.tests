@@ -1,0 +1,26 @@
+import shading { vec2 }
+import ../engraving/die { Die }
+import ./strike { strike }
+
+// The obverse has a bead 0.8 mm high in the middle, and the reverse is plain.
+fn beaded(striking: Striking) -> Coin {
+  var die = Die(100)
+  die.bead(vec2(1, 1), 5, fullness: 1)
+  strike(die, Die(100), striking)
+}
+
+test "the cut goes through the middle of the obverse's die, wherever that has landed" {
+  striking = Striking { down: each(-20, 0, 30) }
+  fresh = beaded(striking)
+  cut = section(fresh, fresh.worn(100), striking)
+  expect cut.fresh[50] > 16_000
+  expect 11_000 < cut.worn[50] < cut.fresh[50] - 1000
+}
+
+test "handling alone leaves a coin short, by the weight of what has worn away" {
+  fresh = beaded(Striking {})
+  worn = fresh.worn(500)
+  Assay { grams, full_grams, .. } = assay(fresh, worn, :silver, Striking {})
+  expect grams < full_grams
+  expect (full_grams - grams).is_near((fresh.volume() - worn.volume()) * 0.0105, 1e-9)
+}
