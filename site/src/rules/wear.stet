@@ -102,6 +102,7 @@ pub proof fn ridges_never_become_pits(
     worn_height(high, around, handling) >= worn_height(low, around, handling)
   }
 
+  // The ridge loses more, but never by more than it stood above the furrow.
   if high >= low {
     loss_grows_gently(excess(low, around, handling), excess(high, around, handling))
   }
