@@ -25,25 +25,41 @@ Each letter gets its own wedge of the rim. If the words are long, the gaps close
 narrow to as little as 60%, and then the words are refused.
 
 **Proved** (rules/legend.stet, rules/design.stet): The wedges hold exactly the characters of that
-side's words, in order. There's a gap between any two, and they all lie within one turn. Words are
+side's words, in order. There's a gap of at least a degree between any two, and they all lie within
+one turn. Each is as wide as its punch, narrowed by the same percentage as the rest. Words are
 tightened no more than they need to be, and are refused only if a character has no punch or they're
-too long at their tightest.
+too long at their tightest. A refusal gives a reason that's true.
 
-**Only tested:** Each punch's ink stays inside its wedge, and the portraits and emblems stay inside
-the ring of letters. That each punch looks like its letter was checked by eye.
+**Only tested:** The proof stops at the wedges. That each punch is cut into its own wedge is tested
+for every character, and two inscriptions are read back from a struck coin. So are these, on the
+coin after it's been softened and struck (engraving/dies.tests):
+
+- A valley runs between any two letters. On the rough picture that's shown during a drag, it's under
+  a quarter of a letter's height, with every punch tried. On the sharp picture it's under 5%, and in
+  the photograph under 1%, with the squarest letters tried.
+- Every portrait feature and every emblem keeps inside one circle, and every letter's tail outside
+  it. The valley between them is under a third of a letter's height on the rough picture. Features
+  are tried one at a time and in samples, and not in every combination.
+- An accent can come very near the beaded border, with a valley under half a letter's height.
+
+That each punch looks like its letter was checked by eye.
+
+**Checked at run time:** Words become part of a design only if they fit, whether they're typed,
+saved or in a link.
 
 ### Wear only lowers the surface, and takes exposed high points first
 
 A point's exposure is its height, less four fifths of the average height around it.
 
-**Proved** (rules/wear.stet, rules/coin.stet): Wear raises no point of either face, makes no hole
-and leaves the outline alone. No handling takes nothing, and more handling never brings metal back.
-A point that's more exposed than another has always lost at least as much. In the same surroundings,
-a ridge is never worn below a furrow. A century's handling, as for silver, does take something from
-any point that stands 0.4 mm above a level field.
+**Proved** (rules/wear.stet, rules/coin.stet, recipe.stet): Wear raises no point of either face,
+makes no hole and leaves the outline alone. A coin that was never handled has lost nothing, and more
+years never bring metal back, however long it was buried. Of two points on a face, the more exposed
+has always lost at least as much. In the same surroundings, a ridge is never worn below a furrow. A
+century's handling of silver does take something from any point that stands 0.4 mm above a level
+field. The heights that are handed to the lamp are the worn ones (picture/finish.stet).
 
-**Only tested:** Working out the average around each point, and handing the dial's years to the
-rule. So is the look of it: worn points are polished, and tarnish and crust gather in hollows.
+**Only tested:** Working out the average around each point, which is compared with plain sums. So is
+the look of it: worn points are polished, and tarnish and crust gather in hollows.
 
 ### Both faces share one outline, mirrored
 
@@ -52,9 +68,24 @@ outline is the obverse's with left and right swapped, and each face has metal ex
 outline. Clipping never makes the outline larger in any direction.
 
 **Only tested:** Turning the outline into cells, shifting both dies toward the same part of the
-blank, and painting the result, on the page and in the photograph.
+blank, and painting the result. That includes the edge and the shadow, which follow each face.
 
-Everything else is only tested, including the weights, the catalog entry, links, saving and Undo.
+### The coin that's pictured is the one that you designed
+
+recipe.stet says how a design becomes a picture, with no shortcuts: each side's own die and words,
+then the strike, the wear and the finish.
+
+**Proved** (workshop.stet, scene.stet): Whatever changes came before, the workshop's pictures of
+both sides, its weight and its cut through the portrait are the recipe's. The two pictures and the
+catalog entry that are made for a photograph are the recipe's too, for the scene that was asked for.
+
+**Only tested:** The recipe calls the same engraving, striking and lighting as the page does, so
+this proves that they're put together rightly, and not what each one does. That the page asks for
+your scene, and paints the answer, is tested by comparing pixels of the stage and the photograph.
+
+Everything else is only tested, including the weights, what the catalog entry says, links, saving,
+Undo, and that refused words stop a link or a photograph. No proof says that the code never panics:
+many indexes and sums are checked at run time, and a claim is about the calls that return.
 
 ## Where the brief was silent
 
@@ -62,8 +93,8 @@ Everything else is only tested, including the weights, the catalog entry, links,
   letters off the edge, and wear can rub them faint. The catalog entry puts a letter in [brackets]
   if its middle is off the coin.
 - The mint has its own alphabet: Latin letters, bare or with one common accent, Æ Œ Ø Þ Ð Ł ß, digits, and
-  `. , : ' ’ - + ! ? & · ✠ ★`. Small letters are struck as small capitals. Any other character is
-  refused by name, and is never dropped or swapped.
+  `. , : ' ’ - + ! ? & · ✠ ★`. Small letters are struck as small capitals, so ı looks like i, and ſ
+  like s. Any other character is refused by name, and is never dropped or swapped.
 - Refused words stay in their field, while the coin keeps the last words that fitted, and says so.
   Until they're mended, it can't be photographed or linked to.
 - Tarnish, crust and hairline scratches only change how the surface takes the light, not its height.
@@ -73,7 +104,8 @@ Everything else is only tested, including the weights, the catalog entry, links,
 ## The code
 
 It's all in site/src. app.stet is the page, and workshop.stet takes a design through each stage, as
-Wasm in a worker.
+Wasm in a worker. scene.stet asks it for the stage's and the photograph's pictures. recipe.stet is
+only for claims and tests, and has to change along with the workshop's stages.
 
 | Folder | What's in it |
 |-|-|
