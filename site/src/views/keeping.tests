@@ -79,3 +79,13 @@ test "a link can't bring in words that don't fit, or a dial that's past its end"
   expect tab.is_visible("That link is damaged, so its coin can't be shown.")
   expect entry(tab)[1] == "ALDRIC THE BOLD · KING OF VARN" and entry(tab)[5] == "Very fine"
 }
+
+test "words that were refused are still in their field after a reload" {
+  set_time_limit(120s)
+  tab = open_mint()
+  tab.click("Words")
+  tab.type("Round the head", "KING ȘTEFAN THE GREAT")
+  tab.reload()
+  tab.click("Words")
+  expect tab.value("Round the head") == "KING ȘTEFAN THE GREAT"
+}
