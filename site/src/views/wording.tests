@@ -1,5 +1,5 @@
 import test_tabs { BrowserTab, TestColor, css }
-import ./helpers { color_on, copied_design, open_mint, settle }
+import ./helpers { choose, color_on, copied_design, open_mint, settle }
 
 with test_tabs
 
@@ -79,4 +79,46 @@ test "an ornament is added after the words, and typing can go on" {
   tab.type(field, "REX ")
   tab.click("Round the head: add a star")
   expect tab.value(field) == "REX ★" and tab.is_focused(field)
+}
+
+// The ways to leave her words, and come back to them.
+type Detour = reload | surprise_and_undo | change_and_undo | undo_and_redo | other_step
+
+fn take_detour(tab: BrowserTab, detour: Detour) {
+  match detour {
+    :reload => tab.reload()
+    :surprise_and_undo => for button in ["Surprise me", "Undo"] { tab.click(button) }
+    :change_and_undo => for button in ["Head", "Orc", "Undo"] { tab.click(button) }
+    :undo_and_redo => for button in ["Undo", "Redo"] { tab.click(button) }
+    :other_step => tab.click("Age")
+  }
+
+  tab.click("Words")
+}
+
+// Words that fit, that have a letter with no punch, and that are too long.
+const wordings: List<Text> = ["REX", "AЖB", "W".repeat(60)]
+
+test "after any detour the fields have what she wrote, and a link has just that or is refused" {
+  set_time_limit(120s)
+  detour = each(Detour.all)
+  tab = open_words()
+  tab.set_frame_rate(4)
+  for (head, emblem) in [(0, 1), (2, 0), (1, 2), (0, 0)] {
+    written = [wordings[head], wordings[emblem]]
+    for side, label in [field, "Round the emblem"] {
+      tab.press_in(label, "ctrl+a")
+      tab.paste(label, written[side])
+    }
+
+    settle()
+    take_detour(tab, detour)
+    expect [tab.value(field), tab.value("Round the emblem")] == written
+
+    tab.click("Copy link")
+    expect (tab.copied() is not none) == (head == 0 and emblem == 0)
+  }
+
+  linked = copied_design(tab)
+  expect linked.obverse_words == "REX" and linked.reverse_words == "REX"
 }
