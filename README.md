@@ -96,7 +96,8 @@ many indexes and sums are checked at run time, and a claim is about the calls th
   `. , : ' ’ - + ! ? & · ✠ ★`. Small letters are struck as small capitals, so ı looks like i, and ſ
   like s. Any other character is refused by name, and is never dropped or swapped.
 - Refused words stay in their field, while the coin keeps the last words that fitted, and says so.
-  Until they're mended, it can't be photographed or linked to.
+  Until they're mended, it can't be photographed or linked to. They're saved and undone along with
+  the coin. A field takes 1,000 characters, which is far more than can fit.
 - Tarnish, crust and hairline scratches only change how the surface takes the light, not its height.
 - The photograph has the lamp and the tilt of the stage, up to 30 degrees each way, and always has
   the obverse on the left.

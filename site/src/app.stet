@@ -2,7 +2,7 @@ import icons { Icon }
 import site
 import widgets/toasts
 import ./picture/pose { Lamp, Pose }
-import ./rules/design { Design }
+import ./rules/draft { Refused }
 import ./scene { Scene }
 import ./views/card { Card }
 import ./views/darkroom { Darkroom }
@@ -11,23 +11,21 @@ import ./views/keeping
 import ./views/panel { Panel, Step }
 import ./views/revisions { Revisions }
 import ./views/stage { Stage }
-import ./views/wording { Refused }
 
 const config = site.Config { base: "./", wasm: ["site/src/workshop"] }
 
 view Page() {
-  var design = keeping.first_design()
-  var refused = Refused {}
+  var draft = keeping.first_draft()
   var pose = Pose { turn: -8, lean: -6 }
   var lamp = Lamp {}
   var step = Step.head
   var is_photographing = false
-  live scene = Scene { design: @design, pose: @pose, lamp: @lamp }
+  live scene = Scene { design: @draft.design, pose: @pose, lamp: @lamp }
   live canvases = easel(@scene)
 
   // While any words are refused, the coin doesn't say what she wrote, so it mustn't leave the page.
   fn is_ready() -> Bool {
-    if @refused == Refused {} { return true }
+    if @draft.refused == Refused {} { return true }
     @step = :words
     toasts.show("First mend the words that were refused.", kind: :warning)
     false
@@ -40,11 +38,11 @@ view Page() {
         <p>"Strike money for a realm that never was, and then spend it for a few centuries."</p>
       </hgroup>
       <div class="row">
-        <Revisions design={edit @design} refused={edit @refused}/>
+        <Revisions draft={edit @draft}/>
         <button
           class="ghost"
           aria-label="Copy link"
-          on.click={if is_ready() { keeping.copy_link(@design) }}
+          on.click={if is_ready() { keeping.copy_link(@draft.design) }}
         >
           <Icon name={icons.link}/><span class="optional">"Copy link"</span>
         </button>
@@ -56,8 +54,8 @@ view Page() {
     <main>
       <Stage progress={@canvases.progress} pose={edit @pose} lamp={edit @lamp}/>
       <Panel
-        design={edit @design}
-        refused={edit @refused}
+        design={edit @draft.design}
+        refused={edit @draft.refused}
         step={edit @step}
         section={@canvases.section}
       />
@@ -66,7 +64,7 @@ view Page() {
     if @is_photographing {
       <Darkroom scene={@scene} on.close={@is_photographing = false}/>
     }
-    <keeping.Keeper design={@design}/>
+    <keeping.Keeper draft={@draft}/>
     <toasts.ToastList/>
   </div>
 }

@@ -1,32 +1,39 @@
-// Keeps the design in the browser, and passes it on in a link.
+// Keeps her draft in the browser, and passes a design on in a link.
 import browser
 import codec
-import json
+import format { Flat }
+import json { Json }
 import router
 import storage
 import widgets/toasts
 import ../rules/design { Design }
+import ../rules/draft { Draft, Refused }
 
-live saved = storage.slot("coin", Design {})
+// A draft is saved as its design with one more field, so a plain design can be read as one too.
+data Saved { design: Flat<Design>, refused: Refused = Refused {} }
+Saved is Json
+
+live saved = storage.slot("coin", Saved { design: Flat(Design {}) })
+live saved_draft = Draft { design: @saved.value.design.value, refused: @saved.value.refused }
 
 // The design in the address, if there's one that can be read.
 fn linked() -> Design? {
   json.try_decode<Design>(try (try codec.from_base64(try router.query("coin"))).utf8())
 }
 
-pub fn first_design() -> Design { linked() else @saved.value }
+pub fn first_draft() -> Draft { linked().map(design => Draft { design }) else @saved_draft }
 
 // Only a change is saved, so just looking at a friend's coin doesn't replace her own.
-pub view Keeper(design: Design) {
+pub view Keeper(draft: Draft) {
   task keep {
     if router.query("coin") is not none and linked() is none {
       toasts.show("That link is damaged, so its coin can't be shown.", kind: :error)
     }
 
     loop {
-      kept = design
-      await until design != kept
-      @saved.set(design)
+      kept = draft
+      await until draft != kept
+      @saved.set(Saved { design: Flat(draft.design), refused: draft.refused })
       if router.query("coin") is not none { router.replace("./") }
     }
   }

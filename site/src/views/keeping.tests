@@ -1,4 +1,4 @@
-import test_tabs { BrowserTab, css, open_tab }
+import test_tabs { BrowserTab, css, open_blank_tab, open_tab }
 import ./helpers { choose, copied_design, her_scene, open_her_scene, open_mint, settle }
 
 with test_tabs
@@ -88,4 +88,16 @@ test "words that were refused are still in their field after a reload" {
   tab.reload()
   tab.click("Words")
   expect tab.value("Round the head") == "KING ȘTEFAN THE GREAT"
+}
+
+test "a coin that was saved as a plain design is still read, and is still saved as one" {
+  set_time_limit(120s)
+  tab = open_blank_tab()
+  tab.store(:local, "coin", json.encode(her_scene.design))
+  tab.visit("/")
+  tab.click("Words")
+  tab.paste("Round the head", "Ж")
+  settle()
+  stored = tab.stored(:local, "coin") else ""
+  expect stored.contains("Ж") and json.try_decode<Design>(stored) == her_scene.design
 }

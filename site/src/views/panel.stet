@@ -2,13 +2,14 @@
 import widgets/tabs
 import ../rules/assay { Section }
 import ../rules/design { Design }
+import ../rules/draft { Refused }
 import ../rules/emblem { Emblem, Surround }
 import ../rules/portrait { Beard, Chin, Collar, Facing, Hair, Headwear, Kin, Look, Nose, Portrait }
 import ./controls { Choice }
 import ./dials { AgeDials, StrikeDials }
 import ./gallery { Gallery }
 import ./section { SectionDrawing }
-import ./wording { Refused, WordsField }
+import ./wording { WordsField }
 
 pub table Step | title: Str {
   head         | "Head"

@@ -1,52 +1,45 @@
-// The buttons that replace the whole design: Undo, Redo and Surprise me.
+// The buttons that replace the whole draft: Undo, Redo and Surprise me.
 import icons { Icon }
 import extra/undo
-import ../rules/design { Design }
+import ../rules/draft { Draft }
 import ../rules/surprise
-import ./wording { Refused }
 
 // Changes that come closer together than this are one step, so a drag of a dial is undone at once.
 const pause = 600ms
 
-pub view Revisions(edit design: Design, edit refused: Refused) {
-  var history = undo.History<Design>.new(max_steps: 200)
+pub view Revisions(edit draft: Draft) {
+  var history = undo.History<Draft>.new(max_steps: 200)
 
-  // The design as it was at the end of the latest step.
-  var settled = @design
-  live is_mid_step = @design != @settled
+  // The draft as it was at the end of the latest step.
+  var settled = @draft
+  live is_mid_step = @draft != @settled
 
   task end_step_at_pause {
-    restart on @design
+    restart on @draft
 
     await sleep(pause)
     end_step()
   }
 
   fn end_step() {
-    if @design != @settled { @history.record(replace(edit @settled, @design)) }
-  }
-
-  // Words that were refused belong to the design that's being left.
-  fn show_settled() {
-    @design = @settled
-    @refused = Refused {}
+    if @draft != @settled { @history.record(replace(edit @settled, @draft)) }
   }
 
   fn go_back() {
     end_step()
     @history.undo(edit @settled)
-    show_settled()
+    @draft = @settled
   }
 
   fn go_forward() {
     @history.redo(edit @settled)
-    show_settled()
+    @draft = @settled
   }
 
   fn invent() {
     end_step()
-    @history.record(replace(edit @settled, surprise.invented(Random.below(1_000_000_000))))
-    show_settled()
+    @draft = Draft { design: surprise.invented(Random.below(1_000_000_000)) }
+    end_step()
   }
 
   <button

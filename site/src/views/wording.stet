@@ -3,8 +3,8 @@ import unicode
 import ../rules/design { Inscription }
 import ../rules/legend { Legend, Refusal }
 
-// Words that were refused stay in their field to be mended, and never reach the design.
-pub data Refused { obverse: Text? = none, reverse: Text? = none }
+// Refused words are saved, so a stray paste is cut off here. That's still far too long to fit.
+const most_characters = 1000
 
 const ornaments: List<(Text, Text)> = [("✠", "cross"), ("★", "star"), ("·", "dot")]
 
@@ -32,6 +32,7 @@ pub view WordsField(id: HtmlName, label: Str, edit words: Inscription, edit refu
       autocomplete="off"
       autocapitalize="characters"
       spellcheck="false"
+      maxlength={most_characters}
       aria-invalid={@refused is not none}
       aria-describedby="{id}-fit"
       value={@typed}

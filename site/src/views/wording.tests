@@ -73,6 +73,13 @@ test "refused words stay in the field, even across steps, while the coin keeps i
   expect lettering(tab, "#left") != before
 }
 
+test "a whole page that's pasted is cut short, and what's left is still refused" {
+  set_time_limit(120s)
+  tab = open_words()
+  expect verdict_on(tab, ".".repeat(50_000))[0].starts_with("Too long")
+  expect tab.value(field).size == most_characters
+}
+
 test "an ornament is added after the words, and typing can go on" {
   set_time_limit(120s)
   tab = open_words()
