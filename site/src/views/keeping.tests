@@ -101,3 +101,18 @@ test "a coin that was saved as a plain design is still read, and is still saved 
   stored = tab.stored(:local, "coin") else ""
   expect stored.contains("Ж") and json.try_decode<Design>(stored) == her_scene.design
 }
+
+fn is_stored(tab: BrowserTab, words: Str) -> Bool {
+  tab.stored_keys(:local).any(key => (tab.stored(:local, key) else "").contains(words))
+}
+
+test "trying a change on a friend's coin doesn't destroy her own" {
+  set_time_limit(120s)
+  tab = open_mint()
+  tab.click("Words")
+  tab.paste("Round the head", " MINE")
+  expect is_stored(tab, "MINE")
+  tab.visit(link_with(`{"portrait":{"kin":"elf"}}`))
+  choose(tab, "Facing", "Left")
+  expect is_stored(tab, "MINE")
+}
