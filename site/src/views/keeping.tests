@@ -116,3 +116,34 @@ test "trying a change on a friend's coin doesn't destroy her own" {
   choose(tab, "Facing", "Left")
   expect is_stored(tab, "MINE")
 }
+
+// What she can do in a tab. `visit` is a reload, or coming back another day.
+type Act = write | restyle | surprise | open_link | visit
+
+// Each inscription that she writes is different, and stands for the coin that has it.
+test "in two tabs, whatever she does, a coin stays saved until she rewrites that very coin" (
+  acts: [(Bool, Act); 8],
+) {
+  set_time_limit(240s)
+  tabs = [open_tab("/"), open_tab("/")]
+  var hers = List<Text>()
+  for number, (is_second, act) in acts {
+    tab = tabs[if is_second { 1 } else { 0 }]
+    match act {
+      :write => {
+        tab.click("Words")
+        shown = tab.value("Round the head")
+        hers.retain(words => words != shown)
+        hers.push("COIN {number}")
+        tab.press_in("Round the head", "ctrl+a")
+        tab.paste("Round the head", "COIN {number}")
+      }
+      :restyle => for button in ["Strike", "Take another blank"] { tab.click(button) }
+      :surprise => tab.click("Surprise me")
+      :open_link => tab.visit(link_with(`{"obverse_words":"A FRIEND"}`))
+      :visit => tab.visit("/")
+    }
+
+    expect hers.all(words => is_stored(tab, words))
+  }
+}
