@@ -7,8 +7,10 @@ it, pass it from hand to hand for centuries, or bury it.
 - **Drag the coin** to tilt it, and **drag the lamp** to move the light. The arrow keys work on both.
 - **Photograph** makes a 2400 × 1600 PNG of both sides, with a scale and a catalog entry.
 - **Surprise me** invents a whole coin, and Undo brings yours back.
-- **Copy link** puts the coin in an address. Your latest coin is also kept in the browser. Looking
-  at someone else's leaves it alone, but changing theirs replaces it.
+- **Copy link** puts the coin in an address. Your latest coin is also kept in the browser, and
+  looking at someone else's leaves it alone.
+- **Earlier coins** has the last 20 that were put aside to make way for another: a surprise, a
+  linked coin that you changed, or the coin in another tab.
 
 It's written in Stet, whose pages are experimental. It has only been tried in Chromium.
 
@@ -118,6 +120,6 @@ only for claims and tests, and has to change along with the workshop's stages.
 A saved design has to fit the rim, so a change that widens a letter could make someone's saved coin
 unreadable. `stet check` compares the alphabet with the copy in saved/ for that reason.
 
-Of Stet's own parts, it uses the look, icons, tabs, dialog, toasts, extra/undo and extra/gestures.
+Of Stet's own parts, it uses the look, icons, tabs, dialog, menus, toasts, extra/undo and extra/gestures.
 It leaves extra/zoomable, since a drag on the coin tilts it where that would pan, and
 widgets/shortcuts, since the only keys are the arrows on whichever thing has the focus.

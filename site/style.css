@@ -43,6 +43,8 @@ main {
 
 main > .panel { grid-area: 1 / 2 / 3 }
 
+[role=menuitem] { white-space: normal }
+
 /* A choice is a row of radio buttons, drawn as chips. */
 .choice {
   display: block;

@@ -8,3 +8,4 @@ pub data Refused { obverse: Text? = none, reverse: Text? = none }
 pub Refused is Json
 
 pub data Draft { design: Design = Design {}, refused: Refused = Refused {} }
+pub Draft is Json

@@ -1,3 +1,4 @@
+import random
 import test_tabs { BrowserTab, css, open_blank_tab, open_tab }
 import ./helpers { choose, copied_design, her_scene, open_her_scene, open_mint, settle }
 
@@ -120,16 +121,15 @@ test "trying a change on a friend's coin doesn't destroy her own" {
 // What she can do in a tab. `visit` is a reload, or coming back another day.
 type Act = write | restyle | surprise | open_link | visit
 
-// Each inscription that she writes is different, and stands for the coin that has it.
-test "in two tabs, whatever she does, a coin stays saved until she rewrites that very coin" (
-  acts: [(Bool, Act); 8],
-) {
+// Each inscription that she writes is different, and stands for the coin that has it. A series is
+// too short to fill the shelf.
+test "in two tabs, whatever she does, a coin stays saved until she rewrites that very coin" {
   set_time_limit(240s)
+  var dice = random.new(each(0..8)), hers = List<Text>()
   tabs = [open_tab("/"), open_tab("/")]
-  var hers = List<Text>()
-  for number, (is_second, act) in acts {
-    tab = tabs[if is_second { 1 } else { 0 }]
-    match act {
+  for number in 0..20 {
+    tab = tabs[dice.below(2)]
+    match if number % 3 == 0 { Act.write } else { Act.all[dice.below(Act.all.size)] } {
       :write => {
         tab.click("Words")
         shown = tab.value("Round the head")
@@ -146,4 +146,26 @@ test "in two tabs, whatever she does, a coin stays saved until she rewrites that
 
     expect hers.all(words => is_stored(tab, words))
   }
+}
+
+test "a coin that was saved unheard, while this tab slept, is put aside too" {
+  set_time_limit(120s)
+  tab = open_tab("/")
+  tab.store(:local, "coin", json.encode(her_scene.design), is_heard: false)
+  tab.click("Orc")
+  expect is_stored(tab, "Queen of the Fens") and is_stored(tab, "orc")
+}
+
+test "a coin that couldn't be put aside while storage was full is put aside at the next change" {
+  set_time_limit(120s)
+  tab = open_blank_tab()
+  tab.store(:local, "coin", json.encode(her_scene.design))
+  tab.visit(link_with("\{}"))
+  tab.set_storage_full(true)
+  tab.click("Orc")
+  expect is_stored(tab, "Queen of the Fens") and not is_stored(tab, "orc")
+
+  tab.set_storage_full(false)
+  tab.click("Helmet")
+  expect is_stored(tab, "Queen of the Fens") and is_stored(tab, "orc")
 }

@@ -1,5 +1,5 @@
-import test_tabs { BrowserTab, css, wait }
-import ./helpers { choose, open_mint, settle }
+import test_tabs { BrowserTab, css, role, wait }
+import ./helpers { choose, copied_design, her_scene, open_her_scene, open_mint, settle }
 
 with test_tabs
 
@@ -48,4 +48,26 @@ test "a surprise clears away words that were refused" {
   tab.type("Round the head", "Ж")
   tab.click("Surprise me")
   expect tab.value("Round the head").contains(" OF ") and tab.count(css("[aria-invalid=true]")) == 0
+}
+
+test "after a run of surprises and a reload, her coin is under Earlier coins" {
+  set_time_limit(120s)
+  tab = open_her_scene()
+  expect tab.is_disabled("Earlier coins")
+  for _ in 0..3 { tab.click("Surprise me") }
+  tab.reload()
+  surprising = entry(tab)
+  tab.resize(280, 700)
+  tab.click("Earlier coins")
+  expect tab.texts(role(:menuitem)) == ["Éowyn II · Queen of the Fens (bronze ship)"]
+  expect not tab.overflows_horizontally(role(:menu))
+  tab.click(role(:menuitem))
+  tab.click("Copy link")
+  expect copied_design(tab) == her_scene.design
+
+  // The coin that made way for it has been put aside in its turn.
+  tab.reload()
+  tab.click("Earlier coins")
+  tab.click(role(:menuitem))
+  expect entry(tab) == surprising
 }
