@@ -36,3 +36,15 @@ test "the entry gives the weight and the width" {
     tab.texts(css(".entry h2 small"))[0].words().list() else panic("the measures have another form")
   expect 10.7 < (grams.to_float() else 0.0) < 12.2 and millimeters == "30"
 }
+
+// The shears take 7.7 g of its 29.7 g, which is 26%.
+test "a clipped coin is under weight by as much as the shears took" {
+  set_time_limit(120s)
+  tab = open_mint()
+  tab.click("Age")
+  turn_dial(tab, "Passed from hand to hand", 0)
+  expect tab.has_text(css(".entry h2 small"), "29.7 g")
+  turn_dial(tab, "Clipped at the edge", 100)
+  expect tab.has_text(css(".entry h2 small"), "21.9 g")
+  expect tab.texts(css(".entry dd"))[5] == "Clipped. 26.0% under weight."
+}
