@@ -120,5 +120,17 @@ test "what a coin is short of is what it has lost" {
   full = Workshop(120, Design { age: Age {} }).assay().grams
   spent =
     Workshop(120, Design { striking: Striking { clipping: 50 }, age: Age { handled: 300 } }).assay()
-  expect spent.grams < 0.9 * full and spent.full_grams.is_near(full, 0.02 * full)
+  expect spent.grams < 0.9 * full and spent.full_grams == full
+}
+
+test "any coin's full weight is just what it weighed on the day that it was struck" (
+  striking: Striking,
+  metal: Metal,
+  age: Age,
+) {
+  set_time_limit(120s)
+  design = Design { striking, metal, age, obverse_words: "", reverse_words: "" }
+  minted = Design { ..design, striking: Striking { ..striking, clipping: 0 }, age: Age {} }
+  spent = Workshop(32, design).assay()
+  expect spent.full_grams == Workshop(32, minted).assay().grams and spent.grams <= spent.full_grams
 }
