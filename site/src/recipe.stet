@@ -14,7 +14,7 @@ import ./rules/coin { Coin, Side, handling_only_lowers }
 import ./rules/design { Design, years_only_add_up }
 import ./rules/grid { GridSize }
 import ./rules/metal { colors_of }
-import ./rules/strike { strike }
+import ./rules/strike { Striking, strike }
 import ./workshop { Picture }
 
 // The coin on the day that it was struck, less what has been clipped from it.
@@ -64,7 +64,8 @@ pub fn picture(design: Design, size: GridSize, pose: Pose, lamp: Lamp) -> Pictur
 }
 
 pub fn weighed(design: Design, size: GridSize) -> Assay {
-  assay(fresh_coin(design, size), worn_coin(design, size), design.metal, design.striking)
+  unclipped = Design { ..design, striking: Striking { ..design.striking, clipping: 0 } }
+  assay(fresh_coin(unclipped, size), worn_coin(design, size), design.metal, design.striking)
 }
 
 pub fn entry(design: Design, size: GridSize) -> Entry { entry_for(design, weighed(design, size)) }

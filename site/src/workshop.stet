@@ -13,7 +13,7 @@ import ./rules/coin { Coin, Side }
 import ./rules/design { Design }
 import ./rules/grid { GridSize }
 import ./rules/metal { colors_of }
-import ./rules/strike { strike }
+import ./rules/strike { Striking, strike }
 
 // The coin in one pose. `pixels` are the lit face that's showing, which `frame` puts in the room.
 pub data Picture {
@@ -144,7 +144,9 @@ export fn Workshop.picture(self, pose: Pose, lamp: Lamp) -> Picture {
 export fn Workshop.assay(self) -> Assay {
   claim if recipe.weighed(@design, @size) returns plain { identical(result, plain) }
 
-  assay(@fresh, @worn, @design.metal, @design.striking)
+  if @design.striking.clipping == 0 { return assay(@fresh, @worn, @design.metal, @design.striking) }
+  whole = strike(@obverse.die, @reverse.die, Striking { ..@design.striking, clipping: 0 })
+  assay(whole, @worn, @design.metal, @design.striking)
 }
 
 export fn Workshop.section(self) -> Section {

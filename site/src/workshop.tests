@@ -1,6 +1,5 @@
 import shading { vec2 }
 import ./rules/age { Age }
-import ./rules/strike { Striking }
 import ./rules/surprise { invented }
 
 type Part = portrait | emblem | surround | obverse_words | reverse_words | metal | striking | age

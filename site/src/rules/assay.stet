@@ -12,20 +12,15 @@ pub data Assay { grams: F64, full_grams: F64, millimeters: F64 }
 // The heights along one row of the obverse, as it was struck and as it is now.
 pub data Section { fresh: List<Height>, worn: List<Height> }
 
-pub fn assay(fresh: Coin, worn: Coin, metal: Metal, striking: Striking) -> Assay {
-  (whole, clipped) = (Outline(striking.shape, striking.seed), striking.outline())
+// `whole` is the coin as it left the mint, and `worn` is what's left of it.
+pub fn assay(whole: Coin, worn: Coin, metal: Metal, striking: Striking) -> Assay {
   grams_per_volume = metal.density / 1000.0
-
-  // `fresh` has already been clipped, so what was cut off is reckoned from its area.
   Assay {
     grams: worn.volume() * grams_per_volume,
-    full_grams: fresh.volume() * grams_per_volume * area(whole) / area(clipped),
-    millimeters: widest(clipped) * millimeters_per_unit,
+    full_grams: whole.volume() * grams_per_volume,
+    millimeters: widest(striking.outline()) * millimeters_per_unit,
   }
 }
-
-// This is in proportion to the area, which is all that's needed.
-fn area(outline: Outline) -> F64 { outline.radii.sum(radius => radius * radius) }
 
 fn widest(outline: Outline) -> F64 {
   half_turn = direction_count / 2

@@ -33,10 +33,15 @@ pub helper easel(scene: Scene) {
 
     loop {
       wanted = scene
-      (pictures, assay, cut) =
-        await workshop.run((edit it) => (both_sides(edit it, wanted), it.assay(), it.section()))
+
+      // Weighing a clipped coin means striking it again, which is too slow to do for every tilt.
+      is_new = @painted?.design != wanted.design
+      (pictures, measures) = await workshop.run((edit it) => {
+        (both_sides(edit it, wanted), if is_new { some((it.assay(), it.section())) } else { none })
+      })
+
       paint(pictures, wanted.lamp)
-      if @painted?.design != wanted.design {
+      if measures is some((assay, cut)) {
         @entry = entry_for(wanted.design, assay)
         @section = cut
       }
