@@ -24,3 +24,9 @@ test "handling alone leaves a coin short, by the weight of what has worn away" {
   expect grams < full_grams
   expect (full_grams - grams).is_near((fresh.volume() - worn.volume()) * 0.0105, 1e-9)
 }
+
+test "a clipped coin is measured where it's widest, even if that isn't through its middle" {
+  striking = Striking { shape: :scalloped, seed: 9, clipping: 60 }
+  coin = beaded(striking)
+  expect assay(coin, coin, :silver, striking).millimeters.is_near(30.66, 0.01)
+}
