@@ -30,3 +30,24 @@ test "a clipped coin is measured where it's widest, even if that isn't through i
   coin = beaded(striking)
   expect assay(coin, coin, :silver, striking).millimeters.is_near(30.66, 0.01)
 }
+
+// A cell is 0.165 mm wide, and the middle of the last one may be a cell short of a corner.
+test "any coin is as wide as the two farthest cells of its metal are apart" (striking: Striking) {
+  set_time_limit(120s)
+  coin = strike(Die(200), Die(200), striking)
+  var ends = List<(Int, Int)>()
+  for y, row in coin.obverse.cover.chunks(200) {
+    ends.push((row.find_where(cover => cover >= 128) else continue, y))
+    ends.push((row.find_last_where(cover => cover >= 128) else continue, y))
+  }
+
+  var farthest = 0
+  for (x, y) in ends {
+    for (other_x, other_y) in ends {
+      farthest = max(farthest, (x - other_x).pow(2) + (y - other_y).pow(2))
+    }
+  }
+
+  measured = assay(coin, coin, :silver, striking).millimeters
+  expect measured.is_near(0.165 * F64(farthest).sqrt(), 0.33)
+}
