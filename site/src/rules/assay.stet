@@ -2,7 +2,7 @@
 import ./coin { Coin }
 import ./grid { millimeters_per_unit }
 import ./metal { Metal }
-import ./outline { Outline, direction_count }
+import ./outline { Outline, angle_of, direction_count }
 import ./strike { Striking }
 import ./wear { Height }
 
@@ -22,14 +22,21 @@ pub fn assay(whole: Coin, worn: Coin, metal: Metal, striking: Striking) -> Assay
   }
 }
 
+// On a clipped coin, the two farthest points needn't be opposite each other.
 fn widest(outline: Outline) -> F64 {
-  half_turn = direction_count / 2
-  var width = 0.0
-  for direction in 0..half_turn {
-    width = max(width, outline.radii[direction] + outline.radii[direction + half_turn])
+  points = List.filled_by(direction_count, direction => {
+    (radius, angle) = (outline.radii[direction], angle_of(direction))
+    (radius * angle.cos(), radius * angle.sin())
+  })
+
+  var squared = 0.0
+  for index, (x, y) in points {
+    for (other_x, other_y) in points[..index] {
+      squared = max(squared, (x - other_x) * (x - other_x) + (y - other_y) * (y - other_y))
+    }
   }
 
-  width
+  squared.sqrt()
 }
 
 pub fn Assay.percent_short(self) -> F64 { 100.0 * (1.0 - @grams / @full_grams) }
