@@ -48,3 +48,13 @@ test "pressing and typing at random breaks nothing" {
   settle()
   expect tab.count(css(".stage[aria-busy=true]")) == 0 and tab.count(css(".entry dd")) == 6
 }
+
+test "in a narrow window, Shift+Tab doesn't take the focus behind the coin" {
+  set_time_limit(120s)
+  tab = open_mint()
+  tab.resize(800, 600)
+  tab.focus(css("[name=Facing]:checked"))
+  for _ in 0..7 { tab.press("shift+tab") }
+  expect tab.is_focused(css("[name=Hair]:checked"))
+  expect not tab.bounding_box(css(":focus")).overlaps(tab.bounding_box(css(".stage")))
+}
