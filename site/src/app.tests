@@ -1,4 +1,4 @@
-import test_tabs { css, role }
+import test_tabs { BrowserTab, css, role }
 import ./views/helpers { choose, color_on, open_mint, sample, settle }
 
 with test_tabs
@@ -57,4 +57,32 @@ test "in a narrow window, Shift+Tab doesn't take the focus behind the coin" {
   for _ in 0..7 { tab.press("shift+tab") }
   expect tab.is_focused(css("[name=Hair]:checked"))
   expect not tab.bounding_box(css(":focus")).overlaps(tab.bounding_box(css(".stage")))
+}
+
+fn expect_focus_in_sight(tab: BrowserTab, height: Int) {
+  focused = tab.bounding_box(css(":focus"))
+  expect not focused.overlaps(tab.bounding_box(css(".stage")))
+  expect 0.0 <= focused.y + focused.height / 2.0 <= F64(height)
+}
+
+test "in any step and window, each choice can be seen while it has the focus" {
+  set_time_limit(240s)
+  (width, height) = each((360, 640), (640, 400), (940, 500), (1280, 600))
+  tab = open_mint()
+  tab.resize(width, height)
+  for step in ["Head", "Emblem", "Words", "Strike", "Age"] {
+    tab.press_in(role(:tab, step), "enter")
+    stops = tab.count(css(".choices :is(:checked, input:not([type=radio]), button:enabled)"))
+    expect stops >= 2
+
+    // The panel is a stop too, but it's no choice, and it may be taller than the window.
+    for key in ["tab", "shift+tab"] {
+      for _ in 0..=stops {
+        tab.press(key)
+        if not tab.is_focused(role(:tabpanel)) { expect_focus_in_sight(tab, height) }
+      }
+    }
+
+    expect tab.is_focused(role(:tab, step))
+  }
 }
