@@ -48,3 +48,12 @@ test "a clipped coin is under weight by as much as the shears took" {
   expect tab.has_text(css(".entry h2 small"), "21.9 g")
   expect tab.texts(css(".entry dd"))[5] == "Clipped. 26.0% under weight."
 }
+
+test "on a phone, the note on brackets isn't printed over the coin's history" {
+  set_time_limit(120s)
+  tab = open_mint()
+  tab.resize(360, 700)
+  tab.click("Age")
+  turn_dial(tab, "Clipped at the edge", 100)
+  expect not tab.bounding_box(css(".entry p")).overlaps(tab.bounding_boxes(css(".entry dd"))[5])
+}
