@@ -1,5 +1,5 @@
 import test_tabs { css }
-import ./helpers { choose, open_mint, turn_dial }
+import ./helpers { choose, open_her_scene, open_mint, turn_dial }
 
 with test_tabs
 
@@ -56,4 +56,20 @@ test "on a phone, the note on brackets isn't printed over the coin's history" {
   tab.click("Age")
   turn_dial(tab, "Clipped at the edge", 100)
   expect not tab.bounding_box(css(".entry p")).overlaps(tab.bounding_boxes(css(".entry dd"))[5])
+}
+
+test "in any window, each part of a long entry is on the card and clear of the others" {
+  set_time_limit(120s)
+  tab = open_her_scene()
+  turn_dial(tab, "Clipped at the edge", 100)
+  expect tab.is_visible(brackets_note)
+  for (width, height) in [(320, 600), (600, 900), (960, 600), (1280, 800), (1800, 1200)] {
+    tab.resize(width, height)
+    card = tab.bounding_box(css(".entry"))
+    parts = tab.bounding_boxes(css(".entry :is(h2, dt, dd, p)"))
+    for index, part in parts {
+      expect card.y <= part.y and part.y + part.height <= card.y + card.height
+      expect not parts[..index].any(other => other.overlaps(part))
+    }
+  }
 }
