@@ -1,7 +1,6 @@
 .entry {
-  position: relative;
   min-height: 10.5rem;
-  padding: 0.8rem 1.25rem 1.5rem;
+  padding: 0.8rem 1.25rem;
   border-radius: var(--radius);
   background: #e9dfc8;
   color: #33281a;
@@ -50,9 +49,7 @@ dd {
 .lead { font-weight: 600 }
 
 p {
-  position: absolute;
-  inset: auto 1.25rem 0.3rem;
-  margin: 0;
+  margin: 0.3rem 0 0;
   color: #66542f;
   font-size: 0.8rem;
   font-style: italic;
