@@ -125,3 +125,11 @@ test "the field catches the light when it's dragged toward the lamp, at the top 
 
   expect brightness[0] > brightness[1] + 20
 }
+
+test "a coin that's edge on still has an obverse and a reverse" {
+  set_time_limit(120s)
+  tab = open_mint()
+  tab.click("Lay flat")
+  for _ in 0..15 { tab.press_in(css(".coins"), "left") }
+  expect captions(tab).sorted() == ["Obverse", "Reverse"]
+}
