@@ -42,8 +42,9 @@ pub fn Pose.frame(self, side: Side) -> Frame {
   }
 }
 
+// Each side has exactly half of the turn, even edge on, where a cosine could round either way.
 pub fn Pose.side_showing(self) -> Side {
-  if @frame(:obverse).out.z >= 0.0 { :obverse } else { :reverse }
+  if (F64(@turn) + 90.0).floor_mod(360.0) < 180.0 { :obverse } else { :reverse }
 }
 
 pub fn Frame.to_room(self, point: Vec3) -> Vec3 {
