@@ -129,3 +129,10 @@ test "after any detour the fields have what she wrote, and a link has just that 
   linked = copied_design(tab)
   expect linked.obverse_words == "REX" and linked.reverse_words == "REX"
 }
+
+test "a letter that arrives as a base and an accent is struck as that letter" {
+  set_time_limit(120s)
+  tab = open_words()
+  expect verdict_on(tab, "E\u{301}owyn of A\u{30a}land") == ["It fits at its full spacing."]
+  expect tab.texts(css(".entry dd"))[0] == "\u{c9}owyn of \u{c5}land"
+}
