@@ -96,7 +96,8 @@ many indexes and sums are checked at run time, and a claim is about the calls th
   if its middle is off the coin.
 - The mint has its own alphabet: Latin letters, bare or with one common accent, Æ Œ Ø Þ Ð Ł ß, digits, and
   `. , : ' ’ - + ! ? & · ✠ ★`. Small letters are struck as small capitals, so ı looks like i, and ſ
-  like s. Any other character is refused by name, and is never dropped or swapped.
+  like s. An accent that arrives apart from its letter is joined to it. Any other character is
+  refused by name, and is never dropped or swapped.
 - Refused words stay in their field, while the coin keeps the last words that fitted, and says so.
   Until they're mended, it can't be photographed or linked to. They're saved and undone along with
   the coin. A field takes 1,000 characters, which is far more than can fit.

@@ -11,7 +11,9 @@ const ornaments: List<(Text, Text)> = [("✠", "cross"), ("★", "star"), ("·",
 pub view WordsField(id: HtmlName, label: Str, edit words: Inscription, edit refused: Text?) {
   live typed = @refused else @words
 
-  fn enter(text: Str) {
+  fn enter(raw: Str) {
+    // An accent may arrive apart from its letter, but the two have one punch.
+    text = unicode.nfc(raw)
     if Inscription.of(text) is some(accepted) {
       @words = accepted
       @refused = none
