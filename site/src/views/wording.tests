@@ -136,3 +136,14 @@ test "a letter that arrives as a base and an accent is struck as that letter" {
   expect verdict_on(tab, "E\u{301}owyn of A\u{30a}land") == ["It fits at its full spacing."]
   expect tab.texts(css(".entry dd"))[0] == "\u{c9}owyn of \u{c5}land"
 }
+
+test "a character is shown if it can be seen, and called unseen only if it can't" {
+  for seen in ["Ⅳ", "½", "²", "Ж", "😀"] {
+    expect verdict(seen, "") == "The mint has no punch for “{seen}”. The rim stays blank."
+  }
+
+  expect verdict("Q\u{301}", "").contains("“◌\u{301}”")
+  for unseen in "\t\u{a0}\u{ad}\u{200b}\u{202e}\u{3164}\u{fe0f}".chars {
+    expect verdict("{unseen}", "").contains("the unseen character U+")
+  }
+}
