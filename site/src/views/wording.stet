@@ -70,14 +70,17 @@ fn verdict(typed: Str, kept: Str) -> Text {
 fn reason(refusal: Refusal) -> Text {
   match refusal {
     :too_long => "Too long: the letters would overlap."
-    :no_punch(letter) if is_visible(letter) => "The mint has no punch for “{letter}”."
-    :no_punch(letter) =>
-      "The mint has no punch for the unseen character U+{Int(letter).hex(4).upper_ascii()}."
+    :no_punch(letter) => "The mint has no punch for {name_of(letter)}."
   }
 }
 
-fn is_visible(letter: Char) -> Bool {
-  unicode.is_letter(letter) or unicode.is_punctuation_or_symbol(letter) or unicode.is_digit(letter)
+fn name_of(letter: Char) -> Text {
+  if not unicode.is_printable(letter) or unicode.is_default_ignorable(letter) {
+    return "the unseen character U+{Int(letter).hex(4).upper_ascii()}"
+  }
+
+  // An accent needs something to sit on.
+  if unicode.mark_category(letter) is none { "“{letter}”" } else { "“◌{letter}”" }
 }
 
 fn how_it_fits(fitted: Legend) -> Text {
