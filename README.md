@@ -19,6 +19,20 @@ It's written in Stet, whose pages are experimental. It has only been tried in Ch
     stet prove
     stet release        # writes the site to site/dist, which works in any folder
 
+## Open questions for the owner
+
+1. **Must every letter survive on the coin?** The brief says that the inscription has exactly her
+   letters, and that's kept on the die. A bad strike or the shears can take letters off the coin,
+   and centuries of handling can rub out one that's beside a cut. The catalog entry brackets only
+   those that are off the edge. It could bracket the rubbed ones too, or the dials could stop short
+   of the letters.
+2. **May two letters be struck alike?** Small letters are small capitals, so Turkish Kılıç is struck
+   just as Kiliç is, and ſ as s. The mint could refuse ı and ſ instead. It already refuses some
+   letters that real names have, such as Ș, Ț, Đ and most of Vietnamese's.
+3. **Is enough kept?** Earlier coins holds 20, and drops the oldest without asking. Undo and Redo
+   last only for a visit, and the tilt and the lamp aren't saved or linked. Keeping every coin would
+   need a way to delete one.
+
 ## Its rules
 
 ### The inscription has exactly your letters, in order, and never overlaps itself
@@ -85,19 +99,28 @@ catalog entry that are made for a photograph are the recipe's too, for the scene
 this proves that they're put together rightly, and not what each one does. That the page asks for
 your scene, and paints the answer, is tested by comparing pixels of the stage and the photograph.
 
+### A saved coin is never overwritten by another
+
+**Proved** (rules/shelf.stet): Putting a coin aside pushes off no other, unless that's the oldest of
+a full 20.
+
+**Only tested:** That a coin is put aside whenever it should be, on drawn series of acts in two tabs.
+A surprise that you haven't touched may be replaced by the next.
+
+### The rest
+
 Everything else is only tested, including the weights, what the catalog entry says, links, saving,
 Undo, and that refused words stop a link or a photograph. No proof says that the code never panics:
 many indexes and sums are checked at run time, and a claim is about the calls that return.
 
 ## Where the brief was silent
 
-- The rule about letters is kept on the die. As on a real coin, a bad strike or the shears can take
-  letters off the edge, and wear can rub them faint. The catalog entry puts a letter in [brackets]
-  if its middle is off the coin.
+- The catalog entry puts a letter in [brackets] if its middle is off the coin. It gives the coin's
+  greatest width, and compares its weight with its own on the day that it was struck.
 - The mint has its own alphabet: Latin letters, bare or with one common accent, Æ Œ Ø Þ Ð Ł ß, digits, and
-  `. , : ' ’ - + ! ? & · ✠ ★`. Small letters are struck as small capitals, so ı looks like i, and ſ
-  like s. An accent that arrives apart from its letter is joined to it. Any other character is
-  refused by name, and is never dropped or swapped.
+  `. , : ' ’ - + ! ? & · ✠ ★`. Small letters are struck as small capitals. An accent that arrives
+  apart from its letter is joined to it. Any other character is refused by name, and is never
+  dropped or swapped.
 - Refused words stay in their field, while the coin keeps the last words that fitted, and says so.
   Until they're mended, it can't be photographed or linked to. They're saved and undone along with
   the coin. A field takes 1,000 characters, which is far more than can fit.
@@ -113,7 +136,7 @@ only for claims and tests, and has to change along with the workshop's stages.
 
 | Folder | What's in it |
 |-|-|
-| rules/ | The design, and the rules for lettering, striking, clipping and wear |
+| rules/ | The design and its drafts, and the rules for lettering, striking, clipping and wear |
 | engraving/ | The tools that raise a relief, and the letters, portraits and emblems that they cut |
 | picture/ | Tarnish, light and shadow, and painting on a 2D canvas |
 | views/ | The controls, the stage and the photograph's dialog |
