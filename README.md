@@ -99,13 +99,13 @@ catalog entry that are made for a photograph are the recipe's too, for the scene
 this proves that they're put together rightly, and not what each one does. That the page asks for
 your scene, and paints the answer, is tested by comparing pixels of the stage and the photograph.
 
-### A saved coin is never overwritten by another
+### A saved coin is put aside before another takes its place
 
 **Proved** (rules/shelf.stet): Putting a coin aside pushes off no other, unless that's the oldest of
 a full 20.
 
 **Only tested:** That a coin is put aside whenever it should be, on drawn series of acts in two tabs.
-A surprise that you haven't touched may be replaced by the next.
+A surprise that you haven't touched isn't put aside, and nor is work that you undo.
 
 ### The rest
 
