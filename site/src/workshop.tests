@@ -134,16 +134,20 @@ test "on either side, the shadow is cast by the outline of the face" (striking: 
 }
 
 // The face is drawn 0.052 in front of the coin's middle, where the edge has to meet it.
-test "on either side, the edge of a tilted coin meets the outline of its face" (
-  striking: Striking,
-) {
-  set_time_limit(120s)
+fn expect_edge_to_meet_face(striking: Striking) {
   workshop = Workshop(100, Design { striking, obverse_words: "", reverse_words: "" })
   for turn in [F32(-40), 40, 140, 220] {
     flat = workshop.picture(Pose { turn }.flat(), Lamp {})
     tilted = workshop.picture(Pose { turn }, Lamp {})
     (across, out) = (tilted.frame.across.x, tilted.frame.out.x)
-    expect tilted.facets.size > 400
+
+    // The edge runs from the top of the coin to the bottom, without a gap.
+    levels = tilted.silhouette.map(point => point.y).sorted_by(y => F64(y))
+    spans = tilted.facets.map(facet => (facet.corners[0].y, facet.corners[1].y))
+    for index in 1..levels.size {
+      y = (levels[index - 1] + levels[index]) / 2.0
+      expect spans.count(((from, to)) => min(from, to) - 1e-6 <= y <= max(from, to) + 1e-6) >= 3
+    }
 
     // Each piece of the edge is three bands, from one face to the other.
     for bands in tilted.facets.chunks(3) {
@@ -153,4 +157,15 @@ test "on either side, the edge of a tilted coin meets the outline of its face" (
       expect opacity_at(flat, on_face * 0.95) == 255 and opacity_at(flat, on_face * 1.05) < 128
     }
   }
+}
+
+test "on either side, the edge of a tilted coin meets the outline of its face" (
+  striking: Striking,
+) {
+  set_time_limit(120s)
+  expect_edge_to_meet_face(striking)
+}
+
+test "the edge is whole even where the shears have left most of it facing away" {
+  expect_edge_to_meet_face(Striking { shape: :round, seed: 9277, clipping: 99 })
 }
