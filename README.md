@@ -19,26 +19,39 @@ It's written in Stet, whose pages are experimental. It has only been tried in Ch
     stet prove
     stet release        # writes the site to site/dist, which works in any folder
 
-## Open questions for the owner
-
-1. **Must every letter survive on the coin?** The brief says that the inscription has exactly her
-   letters, and that's kept on the die. A bad strike or the shears can take letters off the coin,
-   and centuries of handling can rub out one that's beside a cut. The catalog entry brackets only
-   those that are off the edge. It could bracket the rubbed ones too, or the dials could stop short
-   of the letters.
-2. **May two letters be struck alike?** Small letters are small capitals, so Turkish Kılıç is struck
-   just as Kiliç is, and ſ as s. The mint could refuse ı and ſ instead. It already refuses some
-   letters that real names have, such as Ș, Ț, Đ and most of Vietnamese's.
-3. **Is enough kept?** Earlier coins holds 20, and drops the oldest without asking. Undo and Redo
-   last only for a visit, and the tilt and the lamp aren't saved or linked. Keeping every coin would
-   need a way to delete one.
-
 ## Its rules
+
+### Every coin bears the same ruler, and is otherwise its own
+
+A coinage has one to six coins, which share the portrait and the words round the head. Adding or
+removing a coin, or changing what's its own, never alters another's faces or weight. They run from
+highest worth to lowest, oldest first on a tie. Just choosing one isn't a change.
+
+Each has a name of up to 24 characters, which isn't struck, a whole worth from 1 to 10,000, and a
+size from 12 to 45 mm. A size scales the coin of size 30 in every direction, so the rules below on
+lettering, wear and the outline hold for every coin, at every size.
+
+### Every rate is exact
+
+Each entry but the last gives its coin's rate against the next, in the smallest whole numbers.
+
+### Every coin on the plate is the one that you designed, at the scale of its bar
+
+The plate has both faces of every coin, in order, flat under the stage's lamp, and as large as its
+layout allows. Nothing overlaps or is cut off.
 
 ### The inscription has exactly your letters, in order, and never overlaps itself
 
 Each letter gets its own wedge of the rim. If the words are long, the gaps close, then the letters
 narrow to as little as 60%, and then the words are refused.
+
+That's a rule about the die. The strike, the shears and wear may take letters off a coin, and the
+catalog entry puts a letter in [brackets] only if its middle is off the edge.
+
+The mint has its own alphabet: Latin letters, bare or with one common accent, Æ Œ Ø Þ Ð Ł ß, digits,
+and `. , : ' ’ - + ! ? & · ✠ ★`. Small letters are struck as small capitals, so ı is struck like i,
+and ſ like s. An accent that arrives apart from its letter is joined to it. Any other character,
+such as Ș or Đ, is refused by name, and is never dropped or swapped.
 
 **Proved** (rules/legend.stet, rules/design.stet): The wedges hold exactly the characters of that
 side's words, in order. There's a gap of at least a degree between any two, and they all lie within
@@ -99,7 +112,12 @@ catalog entry that are made for a photograph are the recipe's too, for the scene
 this proves that they're put together rightly, and not what each one does. That the page asks for
 your scene, and paints the answer, is tested by comparing pixels of the stage and the photograph.
 
-### A saved coin is put aside before another takes its place
+### A saved coinage is put aside before another takes its place
+
+Saving, links, Undo, Redo and Earlier coins take the whole coinage. Earlier coins holds 20, and
+drops the oldest without asking. Undo and Redo last only for a visit, and the tilt and the lamp
+aren't saved or linked. An old save, earlier coin or link opens as one unnamed coin of worth 1 and
+size 30. A link with anything outside the limits is damaged.
 
 **Proved** (rules/shelf.stet): Putting a coin aside pushes off no other, unless that's the oldest of
 a full 20.
@@ -115,15 +133,12 @@ many indexes and sums are checked at run time, and a claim is about the calls th
 
 ## Where the brief was silent
 
-- The catalog entry puts a letter in [brackets] if its middle is off the coin. It gives the coin's
-  greatest width, and compares its weight with its own on the day that it was struck.
-- The mint has its own alphabet: Latin letters, bare or with one common accent, Æ Œ Ø Þ Ð Ł ß, digits, and
-  `. , : ' ’ - + ! ? & · ✠ ★`. Small letters are struck as small capitals. An accent that arrives
-  apart from its letter is joined to it. Any other character is refused by name, and is never
-  dropped or swapped.
+- The catalog entry gives the coin's greatest width, and compares its weight with its own on the day
+  that it was struck.
 - Refused words stay in their field, while the coin keeps the last words that fitted, and says so.
-  Until they're mended, it can't be photographed or linked to. They're saved and undone along with
-  the coin. A field takes 1,000 characters, which is far more than can fit.
+  Until they're mended, no coin can be photographed or linked to, and trying shows the first coin
+  that has them. They're saved and undone along with their coin. A field takes 1,000 characters,
+  which is far more than can fit.
 - Tarnish, crust and hairline scratches only change how the surface takes the light, not its height.
 - The photograph has the lamp and the tilt of the stage, up to 30 degrees each way, and always has
   the obverse on the left.
