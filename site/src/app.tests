@@ -30,7 +30,7 @@ test "every step fits a phone, with the coin in sight" {
   set_time_limit(120s)
   tab = open_mint()
   tab.resize(360, 700)
-  for step in ["Head", "Emblem", "Words", "Strike", "Age"] {
+  for step in ["Head", "Emblem", "Words", "Value", "Strike", "Age"] {
     tab.click(role(:tab, step))
     expect not tab.overflows_horizontally(css("html"))
   }

@@ -28,14 +28,14 @@ pub fn expose(scene: Scene) -> Negative {
   spec pose = scene.pose.for_photograph()
   claim shows(result.obverse, scene.design, print.grid_size, pose, scene.lamp)
   claim shows(result.reverse, scene.design, print.grid_size, pose.turned_over(), scene.lamp)
-  claim identical(result.lamp, scene.lamp)
+  claim result.size == scene.design.size and identical(result.lamp, scene.lamp)
   claim if recipe.entry(scene.design, rough_size) returns plain { result.entry == plain }
 
   entry = entry_for(scene.design, Workshop(rough_size, scene.design).assay())
   var workshop = Workshop(print.grid_size, scene.design)
   (obverse, reverse) =
     both_sides(edit workshop, Scene { ..scene, pose: scene.pose.for_photograph() })
-  Negative { obverse, reverse, lamp: scene.lamp, entry }
+  Negative { obverse, reverse, size: scene.design.size, lamp: scene.lamp, entry }
 }
 
 spec fn shows(picture: Picture, design: Design, size: GridSize, pose: Pose, lamp: Lamp) -> Bool {

@@ -144,13 +144,16 @@ export fn Workshop.picture(self, pose: Pose, lamp: Lamp) -> Picture {
 export fn Workshop.assay(self) -> Assay {
   claim if recipe.weighed(@design, @size) returns plain { identical(result, plain) }
 
-  if @design.striking.clipping == 0 { return assay(@fresh, @worn, @design.metal, @design.striking) }
+  if @design.striking.clipping == 0 {
+    return assay(@fresh, @worn, @design.metal, @design.striking, @design.size)
+  }
+
   whole = strike(@obverse.die, @reverse.die, Striking { ..@design.striking, clipping: 0 })
-  assay(whole, @worn, @design.metal, @design.striking)
+  assay(whole, @worn, @design.metal, @design.striking, @design.size)
 }
 
 export fn Workshop.section(self) -> Section {
   claim if recipe.cut_through(@design, @size) returns plain { result == plain }
 
-  section(@fresh, @worn, @design.striking)
+  section(@fresh, @worn, @design.striking, @design.size)
 }

@@ -1,7 +1,7 @@
 // Lays out the collector's photograph: both sides, a scale and the catalog entry.
 import browser
 import ../rules/catalog { Entry, FaceEntry }
-import ../rules/grid { millimeters_per_unit }
+import ../rules/sizing { CoinSize, millimeters_per_unit }
 import ../workshop { Picture }
 import ./paint { Spotlight, paint_coin }
 import ./pose { Lamp }
@@ -24,7 +24,7 @@ pub table Backdrop | title: Str | lit: Str  | unlit: Str | ink: Str {
   paper            | "Paper"    | "#fbf6ea" | "#ddd2ba"  | "#33281a"
 }
 
-pub data Negative { obverse: Picture, reverse: Picture, lamp: Lamp, entry: Entry }
+pub data Negative { obverse: Picture, reverse: Picture, size: CoinSize, lamp: Lamp, entry: Entry }
 
 pub fn print(pen: CanvasRenderingContext2D, negative: Negative, backdrop: Backdrop) {
   paint_backdrop(pen, negative.lamp, backdrop)
@@ -33,7 +33,7 @@ pub fn print(pen: CanvasRenderingContext2D, negative: Negative, backdrop: Backdr
   entry = negative.entry
   paint_side(pen, negative.obverse, negative.lamp, entry.obverse, middle - 580.0)
   paint_side(pen, negative.reverse, negative.lamp, entry.reverse, middle + 580.0)
-  paint_scale(pen)
+  paint_scale(pen, pixels_per_unit / millimeters_per_unit(negative.size))
   write(pen, "{entry.title}  ·  {entry.measures}  ·  {entry.grade}", "52px", middle, 1455.0, 2200.0)
   write(pen, entry.history, "italic 36px", middle, 1520.0, 2200.0)
 }
@@ -59,9 +59,8 @@ fn paint_side(
   write(pen, face.picture, "italic 34px", x, 1340.0, 1080.0)
 }
 
-// A bar of ten millimeters, with every other one filled.
-fn paint_scale(pen: CanvasRenderingContext2D) {
-  millimeter = pixels_per_unit / millimeters_per_unit
+// A bar of ten millimeters, with every other one filled. `millimeter` is in pixels.
+fn paint_scale(pen: CanvasRenderingContext2D, millimeter: F64) {
   left = middle - 5.0 * millimeter
   pen.fill_rect(left, 1170, 10.0 * millimeter, 3)
   for step in 0..10 by 2 {

@@ -1,24 +1,26 @@
 // Weighs and measures a coin.
 import ./coin { Coin }
-import ./grid { millimeters_per_unit }
 import ./metal { Metal }
 import ./outline { Outline, angle_of, direction_count }
+import ./sizing { CoinSize, magnification, millimeters_per_unit }
 import ./strike { Striking }
 import ./wear { Height }
 
 // `full_grams` is what it weighed before anyone had clipped or handled it.
 pub data Assay { grams: F64, full_grams: F64, millimeters: F64 }
 
-// The heights along one row of the obverse, as it was struck and as it is now.
-pub data Section { fresh: List<Height>, worn: List<Height> }
+// The heights along one row of the obverse, as it was struck and as it is now. They're those of
+// the standard coin, which `size` scales.
+pub data Section { fresh: List<Height>, worn: List<Height>, size: CoinSize }
 
 // `whole` is the coin as it left the mint, and `worn` is what's left of it.
-pub fn assay(whole: Coin, worn: Coin, metal: Metal, striking: Striking) -> Assay {
-  grams_per_volume = metal.density / 1000.0
+pub fn assay(whole: Coin, worn: Coin, metal: Metal, striking: Striking, size: CoinSize) -> Assay {
+  times = magnification(size)
+  grams_per_volume = metal.density / 1000.0 * (times * times * times)
   Assay {
     grams: worn.volume() * grams_per_volume,
     full_grams: whole.volume() * grams_per_volume,
-    millimeters: widest(striking.outline()) * millimeters_per_unit,
+    millimeters: widest(striking.outline()) * millimeters_per_unit(size),
   }
 }
 
@@ -42,10 +44,11 @@ fn widest(outline: Outline) -> F64 {
 pub fn Assay.percent_short(self) -> F64 { 100.0 * (1.0 - @grams / @full_grams) }
 
 // The cut is at the level of the portrait's ear, wherever the dies have put that.
-pub fn section(fresh: Coin, worn: Coin, striking: Striking) -> Section {
+pub fn section(fresh: Coin, worn: Coin, striking: Striking, size: CoinSize) -> Section {
   start = fresh.size * (100 + striking.down) / 200 * fresh.size
   Section {
     fresh: fresh.obverse.heights[start..start + fresh.size],
     worn: worn.obverse.heights[start..start + fresh.size],
+    size,
   }
 }

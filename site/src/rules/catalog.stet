@@ -4,9 +4,9 @@ import ../engraving/rim
 import ./assay { Assay }
 import ./coin { Side }
 import ./design { Design }
-import ./grid
 import ./legend { Slot }
 import ./portrait { Beard, Headwear, Kin, Portrait }
+import ./sizing { millimeters_per_unit }
 import ./strike { Striking }
 import ./wear { Handling }
 
@@ -110,7 +110,7 @@ table grade(handling: Handling) -> Str {
 
 fn history(design: Design, assay: Assay) -> Text {
   (striking, age) = (design.striking, design.age)
-  miss = F64(striking.right).hypot(F64(striking.down)) / 100.0 * grid.millimeters_per_unit
+  miss = F64(striking.right).hypot(F64(striking.down)) / 100.0 * millimeters_per_unit(design.size)
   var sentences = List<Text>()
   if miss > 0.0 { sentences.push("Struck {miss.to_fixed(1)} mm off center.") }
   if age.handled > 0 { sentences.push("Handled for {age.handled} years.") }

@@ -134,9 +134,9 @@ fn Face.worn(self, handling: Handling) -> Face {
   Face { cover: @cover, heights, surroundings: @surroundings }
 }
 
-// In cubic millimeters.
+// In cubic millimeters, at the standard size.
 pub fn Coin.volume(self) -> F64 {
-  cell_width = 2.0 * grid.millimeters_per_unit / F64(@size)
+  cell_width = 2.0 * grid.standard_millimeters_per_unit / F64(@size)
   total = @obverse.heights.sum(height => Int(height)) + @reverse.heights.sum(height => Int(height))
   F64(total) / 10_000.0 * cell_width * cell_width
 }

@@ -6,6 +6,7 @@ import ./emblem { Emblem, Surround }
 import ./legend { Legend }
 import ./metal { Metal }
 import ./portrait { Portrait }
+import ./sizing { CoinSize, standard_size }
 import ./strike { Striking }
 import ./wear { Handling }
 
@@ -21,6 +22,7 @@ pub data Design {
   metal: Metal = :gold,
   striking: Striking = Striking {},
   age: Age = Age { handled: 50 },
+  size: CoinSize = standard_size,
 }
 
 pub Design is Json

@@ -4,8 +4,8 @@
 // The number of cells along a side.
 pub type GridSize = Int where 2 <= it <= 2048
 
-// A coin is about 1.8 units across, which makes it 30 mm.
-pub const millimeters_per_unit = 16.5
+// A coin is about 1.8 units across, which makes one of the standard size 30 mm (sizing.stet).
+pub const standard_millimeters_per_unit = 16.5
 
 // Where the middle of a row or a column is.
 pub inline fn position_of(index: Int, size: Int) -> F32 { F32(2 * index + 1 - size) / F32(size) }

@@ -3,8 +3,8 @@
 // Thumbs and purses act like a stiff pad that's lowered onto the coin a little further each year.
 // It rides over the broad shapes, and takes whatever sticks up through it.
 
-// A height above the plane through the middle of the coin, in tenths of a micrometer. Where there's
-// no metal, it's 0.
+// A height above the plane through the middle of the coin, in tenths of a micrometer at the
+// standard size. Where there's no metal, it's 0.
 pub type Height = u16
 
 // Years of handling, counted as they would be for a coin of silver.

@@ -120,3 +120,18 @@ test "the scale is true, and each inscription is written under its own side" {
   expect [1270.0, 1283.0].any(y => has_ink(tab, 400.0, 840.0, y))
   expect not [1270.0, 1283.0].any(y => has_ink(tab, 1560.0, 2000.0, y))
 }
+
+// At size 20 the bar is 509 pixels long, from 945 to 1455, and the coin is 2.1 times that. At 12
+// it's 848, from 776 to 1624, and at 45 it's 226, from 1087 to 1313.
+test "the scale follows the size" {
+  set_time_limit(120s)
+  (size, left, right) = each((20, 945.0, 1455.0), (12, 776.0, 1624.0), (45, 1087.0, 1313.0))
+  tab = open_mint()
+  tab.click("Value")
+  tab.type("Size", "{size}")
+  tab.click("Photograph")
+  settle()
+  ninth = right - 0.15 * (right - left)
+  expect [left - 6.0, left + 6.0, ninth, right + 6.0].map(x => printed(tab, x, 1165.0).g > 120)
+    == [false, true, true, false]
+}

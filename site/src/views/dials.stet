@@ -1,18 +1,18 @@
 // The dials for how a coin is struck, and for what becomes of it afterward.
 import ../rules/age { Age, Years }
-import ../rules/grid
 import ../rules/metal { Metal }
 import ../rules/outline { Percent, Shape }
+import ../rules/sizing { CoinSize, millimeters_per_unit }
 import ../rules/strike { Shift, Striking }
 import ./controls { Choice, Dial }
 
-pub view StrikeDials(edit metal: Metal, edit striking: Striking) {
+pub view StrikeDials(edit metal: Metal, edit striking: Striking, size: CoinSize) {
   <Choice name="Metal" options={Metal.all} title={it => it.title} chosen={edit @metal}/>
   <Choice name="Blank" options={Shape.all} title={it => it.title} chosen={edit @striking.shape}/>
   <Dial
     id="across"
     label="Off center, across"
-    reading={shift_reading(@striking.right, "left", "right")}
+    reading={shift_reading(@striking.right, size, "left", "right")}
     low={-30}
     high={30}
     setting={@striking.right}
@@ -21,7 +21,7 @@ pub view StrikeDials(edit metal: Metal, edit striking: Striking) {
   <Dial
     id="upright"
     label="Off center, up or down"
-    reading={shift_reading(@striking.down, "up", "down")}
+    reading={shift_reading(@striking.down, size, "up", "down")}
     low={-30}
     high={30}
     setting={@striking.down}
@@ -39,9 +39,9 @@ pub view StrikeDials(edit metal: Metal, edit striking: Striking) {
   <p class="muted">"Each blank has its own lumps, and is clipped in its own places."</p>
 }
 
-fn shift_reading(shift: Shift, backward: Str, forward: Str) -> Text {
+fn shift_reading(shift: Shift, size: CoinSize, backward: Str, forward: Str) -> Text {
   if shift == 0 { return "Centered" }
-  millimeters = F64(shift.abs()) / 100.0 * grid.millimeters_per_unit
+  millimeters = F64(shift.abs()) / 100.0 * millimeters_per_unit(size)
   "{millimeters.to_fixed(1)} mm {if shift < 0 { backward } else { forward }}"
 }
 

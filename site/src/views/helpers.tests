@@ -57,6 +57,7 @@ pub const her_scene = Scene {
     metal: :bronze,
     striking: Striking { shape: :octagon, seed: 41, right: 6, down: -4, clipping: 20 },
     age: Age { handled: 200, buried: 40 },
+    size: 22,
   },
   pose: Pose {},
   lamp: Lamp { x: -0.6, y: -0.76 },

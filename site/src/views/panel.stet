@@ -9,12 +9,14 @@ import ./controls { Choice }
 import ./dials { AgeDials, StrikeDials }
 import ./gallery { Gallery }
 import ./section { SectionDrawing }
+import ./value { ValueChoices }
 import ./wording { WordsField }
 
 pub table Step | title: Str {
   head         | "Head"
   emblem       | "Emblem"
   words        | "Words"
+  value        | "Value"
   strike       | "Strike"
   age          | "Age"
 }
@@ -35,7 +37,8 @@ pub view Panel(edit design: Design, edit refused: Refused, edit step: Step, sect
         :head => <HeadChoices head={edit @design.portrait}/>
         :emblem => <EmblemChoices design={edit @design}/>
         :words => <Words design={edit @design} refused={edit @refused}/>
-        :strike => <StrikeDials metal={edit @design.metal} striking={edit @design.striking}/>
+        :value => <ValueChoices size={edit @design.size}/>
+        :strike => <StrikeDials metal={edit @design.metal} striking={edit @design.striking} size={@design.size}/>
         :age => {
           <AgeDials age={edit @design.age} clipping={edit @design.striking.clipping}/>
           if section is some(cut) { <SectionDrawing section={cut}/> }

@@ -1,5 +1,6 @@
 // A cut through the obverse, which shows how much of the relief has been worn away.
 import ../rules/assay { Section }
+import ../rules/sizing { magnification }
 import ../rules/wear { Height }
 
 const width = 360.0
@@ -36,6 +37,7 @@ fn skyline(heights: [Height]) -> Text {
 fn loss_in_words(section: Section) -> Text {
   var deepest = 0
   for column, level in section.fresh { deepest = max(deepest, Int(level) - section.worn[column]) }
-  if deepest < 50 { return "Nothing to speak of has worn away here." }
-  "The red has worn away, up to {(F64(deepest) / 10_000.0).to_fixed(2)} mm deep."
+  millimeters = F64(deepest) / 10_000.0 * magnification(section.size)
+  if millimeters < 0.005 { return "Nothing to speak of has worn away here." }
+  "The red has worn away, up to {millimeters.to_fixed(2)} mm deep."
 }
