@@ -1,0 +1,111 @@
+// The coins of one ruler. A coin is known by its index in `coins`, where the oldest comes first.
+import json { Json }
+import ./denomination { Denomination }
+import ./design { Design, Inscription }
+import ./portrait { Portrait }
+
+pub const most_coins = 6
+
+pub type Coins = List<Denomination> where 1 <= it.size <= most_coins
+
+const opening = Design {}
+
+// The ruler is kept just once, so no coin can bear another.
+pub data Coinage {
+  portrait: Portrait = opening.portrait,
+  obverse_words: Inscription = opening.obverse_words,
+  refused_words: Text? = none,
+  coins: Coins = [Denomination {}],
+}
+
+pub Coinage is Json
+
+pub fn Coinage.of(design: Design) -> Coinage {
+  claim result.coins.size == 1 and result.design(0) == design
+  claim result.coins[0].name == "" and result.coins[0].worth == 1
+
+  Coinage {
+    portrait: design.portrait,
+    obverse_words: design.obverse_words,
+    coins: [Denomination.of(design)],
+  }
+}
+
+// All that a coin's faces and its weight are made from.
+pub fn Coinage.design(self, index: Int) -> Design {
+  require 0 <= index < @coins.size
+  claim result.portrait == @portrait and result.obverse_words == @obverse_words
+  claim Denomination.of(result)
+    == Denomination { ..@coins[index], name: "", worth: 1, refused_words: none }
+
+  coin = @coins[index]
+  Design {
+    portrait: @portrait,
+    emblem: coin.emblem,
+    surround: coin.surround,
+    obverse_words: @obverse_words,
+    reverse_words: coin.reverse_words,
+    metal: coin.metal,
+    striking: coin.striking,
+    age: coin.age,
+    size: coin.size,
+  }
+}
+
+// Whatever is done to what's one coin's own, every other is made as it was.
+pub proof fn others_are_left_alone(before: Coinage, after: Coinage, index: Int) {
+  require 0 <= index < before.coins.size, index < after.coins.size
+  require after == Coinage { ..before, coins: after.coins }
+  require after.coins[index] == before.coins[index]
+  claim after.design(index) == before.design(index)
+}
+
+// The coins' indexes, in the order that they're shown.
+pub fn Coinage.order(self) -> List<Int> {
+  claim result.size == @coins.size and every index in result { 0 <= index < @coins.size }
+  claim every index in 0..@coins.size { result.has(index) }
+
+  // The dearer comes first, or on a tie, the older.
+  claim every place in 1..result.size {
+    @coins[result[place - 1]].worth > @coins[result[place]].worth
+      or (@coins[result[place - 1]].worth == @coins[result[place]].worth
+        and result[place - 1] < result[place])
+  }
+
+  List.filled_by(@coins.size, index => index).sorted_by(index => (-@coins[index].worth, index))
+}
+
+pub fn Coinage.first(self) -> Int { @order()[0] }
+
+// Returns the copy's index.
+pub fn Coinage.add_copy(edit self, original: Int) -> Int {
+  require 0 <= original < @coins.size < most_coins
+  claim result == old @coins.size and @coins.size == result + 1
+  claim @coins[result] == Denomination { ..old @coins[original], name: "" }
+  claim every index in 0..result {
+    @coins[index] == old @coins[index] and @design(index) == old @design(index)
+  }
+
+  @coins.push(Denomination { ..@coins[original], name: "" })
+  @coins.size - 1
+}
+
+pub fn Coinage.remove(edit self, unwanted: Int) {
+  require 0 <= unwanted < @coins.size, @coins.size > 1
+  claim @coins.size == old @coins.size - 1
+  claim every index in 0..@coins.size {
+    was = if index < unwanted { index } else { index + 1 }
+    @coins[index] == (old @coins)[was] and @design(index) == (old self).design(was)
+  }
+
+  _ = @coins.remove(unwanted)
+}
+
+// The first coin that doesn't say what she wrote. The words round the head are on every coin.
+pub fn Coinage.first_refused(self) -> Int? {
+  claim (result is none)
+    == (@refused_words is none and every coin in @coins { coin.refused_words is none })
+
+  @order()
+    .first_where(index => @refused_words is not none or @coins[index].refused_words is not none)
+}

@@ -1,0 +1,46 @@
+// What one coin of a coinage has of its own, which is everything but its ruler.
+import json { Json }
+import unicode
+import ./age { Age }
+import ./design { Design, Inscription }
+import ./emblem { Emblem, Surround }
+import ./metal { Metal }
+import ./sizing { CoinSize }
+import ./strike { Striking }
+
+// A character is what a reader would count as one, whatever marks it carries.
+pub type Name = Text where unicode.grapheme_count(it) <= 24
+
+pub type Worth = Int where 1 <= it <= 10_000
+
+const opening = Design {}
+
+pub data Denomination {
+  name: Name = "",
+  worth: Worth = 1,
+  size: CoinSize = opening.size,
+  emblem: Emblem = opening.emblem,
+  surround: Surround = opening.surround,
+  reverse_words: Inscription = opening.reverse_words,
+
+  // Words that were refused stay in their field to be mended, and never reach a design.
+  refused_words: Text? = none,
+  metal: Metal = opening.metal,
+  striking: Striking = opening.striking,
+  age: Age = opening.age,
+}
+
+pub Denomination is Json
+
+// An unnamed coin of worth 1.
+pub fn Denomination.of(design: Design) -> Denomination {
+  Denomination {
+    size: design.size,
+    emblem: design.emblem,
+    surround: design.surround,
+    reverse_words: design.reverse_words,
+    metal: design.metal,
+    striking: design.striking,
+    age: design.age,
+  }
+}
