@@ -2,7 +2,6 @@ import icons { Icon }
 import site
 import widgets/toasts
 import ./picture/pose { Lamp, Pose }
-import ./rules/draft { Refused }
 import ./scene { Scene }
 import ./views/card { Card }
 import ./views/darkroom { Darkroom }
@@ -15,17 +14,20 @@ import ./views/stage { Stage }
 const config = site.Config { base: "./", wasm: ["site/src/workshop"] }
 
 view Page() {
-  var draft = keeping.first_draft()
+  var coinage = keeping.first_coinage()
+
+  // The index of the coin on the stage. It's no part of the coinage, so choosing isn't a change.
+  var chosen = @coinage.first()
   var pose = Pose { turn: -8, lean: -6 }
   var lamp = Lamp {}
   var step = Step.head
   var is_photographing = false
-  live scene = Scene { design: @draft.design, pose: @pose, lamp: @lamp }
+  live scene = Scene { design: @coinage.design(@chosen), pose: @pose, lamp: @lamp }
   live canvases = easel(@scene)
 
-  // While any words are refused, the coin doesn't say what she wrote, so it mustn't leave the page.
+  // While any words are refused, a coin doesn't say what she wrote, so none may leave the page.
   fn is_ready() -> Bool {
-    if @draft.refused == Refused {} { return true }
+    @chosen = @coinage.first_refused() else return true
     @step = :words
     toasts.show("First mend the words that were refused.", kind: :warning)
     false
@@ -38,11 +40,11 @@ view Page() {
         <p>"Strike money for a realm that never was, and then spend it for a few centuries."</p>
       </hgroup>
       <div class="row">
-        <Revisions draft={edit @draft}/>
+        <Revisions coinage={edit @coinage} chosen={edit @chosen}/>
         <button
           class="ghost"
           aria-label="Copy link"
-          on.click={if is_ready() { keeping.copy_link(@draft.design) }}
+          on.click={if is_ready() { keeping.copy_link(@coinage) }}
         >
           <Icon name={icons.link}/><span class="optional">"Copy link"</span>
         </button>
@@ -53,9 +55,13 @@ view Page() {
     </header>
     <main>
       <Stage progress={@canvases.progress} pose={edit @pose} lamp={edit @lamp}/>
+      // allow(old-index): No control waits before it writes, so no coin can move meanwhile.
       <Panel
-        design={edit @draft.design}
-        refused={edit @draft.refused}
+        key={@chosen}
+        portrait={edit @coinage.portrait}
+        obverse_words={edit @coinage.obverse_words}
+        refused_words={edit @coinage.refused_words}
+        coin={edit @coinage.coins[@chosen]}
         step={edit @step}
         section={@canvases.section}
       />
@@ -64,7 +70,7 @@ view Page() {
     if @is_photographing {
       <Darkroom scene={@scene} on.close={@is_photographing = false}/>
     }
-    <keeping.Keeper draft={@draft}/>
+    <keeping.Keeper coinage={@coinage}/>
     <toasts.ToastList/>
   </div>
 }

@@ -65,7 +65,13 @@ pub fn picture(design: Design, size: GridSize, pose: Pose, lamp: Lamp) -> Pictur
 
 pub fn weighed(design: Design, size: GridSize) -> Assay {
   unclipped = Design { ..design, striking: Striking { ..design.striking, clipping: 0 } }
-  assay(fresh_coin(unclipped, size), worn_coin(design, size), design.metal, design.striking, design.size)
+  assay(
+    fresh_coin(unclipped, size),
+    worn_coin(design, size),
+    design.metal,
+    design.striking,
+    design.size,
+  )
 }
 
 pub fn entry(design: Design, size: GridSize) -> Entry { entry_for(design, weighed(design, size)) }

@@ -1,4 +1,4 @@
-// The coins that were put aside when another took their place.
+// The coinages that were put aside when another took their place.
 import json { Json }
 import ./draft { Draft }
 
@@ -13,7 +13,7 @@ pub fn Shelf.empty() -> Shelf { Shelf {} }
 pub fn Shelf.put(edit self, draft: Draft) {
   claim 1 <= @drafts.size <= 20 and @drafts[0] == draft
 
-  // Only the oldest coin on a full shelf is ever pushed off.
+  // Only the oldest coinage on a full shelf is ever pushed off.
   claim every place, earlier in old @drafts { place >= 19 or @drafts.has(earlier) }
 
   if @drafts.find(draft) is some(place) { _ = @drafts.remove(place) }

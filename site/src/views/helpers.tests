@@ -3,6 +3,8 @@ import json
 import test_tabs { BrowserTab, TestColor, css, open_tab, wait }
 import ../picture/pose { Lamp, Pose }
 import ../rules/age { Age }
+import ../rules/coinage { Coinage }
+import ../rules/denomination { Denomination }
 import ../rules/design { Design }
 import ../rules/portrait { Portrait }
 import ../rules/strike { Striking }
@@ -39,11 +41,30 @@ pub fn turn_dial(tab: BrowserTab, label: Str, value: Int) {
   settle()
 }
 
-// The design in the link that was last copied.
-pub fn copied_design(tab: BrowserTab) -> Design {
+// The coinage in the link that was last copied.
+pub fn copied_coinage(tab: BrowserTab) -> Coinage {
   (_, coin) = (tab.copied() else "").cut('=')
   bytes = codec.from_base64(coin else "") else panic("the link isn't base64")
-  json.try_decode<Design>(bytes.utf8_lossy()) else panic("the link has no design")
+  json.try_decode<Coinage>(bytes.utf8_lossy()) else panic("the link has no coinage")
+}
+
+pub fn copied_design(tab: BrowserTab) -> Design {
+  coinage = copied_coinage(tab)
+  expect coinage.coins.size == 1
+  coinage.design(0)
+}
+
+pub fn link_to(coinage: Coinage) -> Text { "/?coin={codec.base64_url(json.encode(coinage).bytes)}" }
+
+// They're shown as Crown, Mark, Groat and Penny.
+pub const four_coins = Coinage {
+  obverse_words: "MAEVE · QUEEN OF THULE",
+  coins: [
+    Denomination { name: "Penny", worth: 1, size: 16, metal: :copper, emblem: :keys },
+    Denomination { name: "Crown", worth: 60, size: 40 },
+    Denomination { name: "Groat", worth: 4, size: 24, metal: :silver, emblem: :ship },
+    Denomination { name: "Mark", worth: 10, size: 32, metal: :electrum, emblem: :stag },
+  ],
 }
 
 // Every part of this differs from the scene that the page opens on.

@@ -1,6 +1,10 @@
+import codec
 import random
 import test_tabs { BrowserTab, css, open_blank_tab, open_tab }
-import ./helpers { choose, copied_design, her_scene, open_her_scene, open_mint, settle }
+import ./helpers {
+  choose, copied_coinage, copied_design, four_coins, her_scene, link_to, open_her_scene, open_mint,
+  settle,
+}
 
 with test_tabs
 
@@ -168,4 +172,61 @@ test "a coin that couldn't be put aside while storage was full is put aside at t
   tab.set_storage_full(false)
   tab.click("Helmet")
   expect is_stored(tab, "Queen of the Fens") and is_stored(tab, "orc")
+}
+
+// Saves four coins as her own, whose ruler is an orc.
+fn open_her_four() -> BrowserTab {
+  tab = open_mint(link_to(four_coins))
+  choose(tab, "Kin", "Orc")
+  tab
+}
+
+fn expect_her_four(tab: BrowserTab) {
+  tab.click("Copy link")
+  settle()
+  expect copied_coinage(tab).coins == four_coins.coins and portrait(tab).contains("orc")
+  expect tab.texts(css(".entry dd"))[3] == "A winged dragon within a ring."
+}
+
+test "a whole coinage is saved, and an older page would find its oldest coin" {
+  set_time_limit(120s)
+  tab = open_her_four()
+  tab.reload()
+  expect_her_four(tab)
+  expect json.try_decode<Design>(tab.stored(:local, "coin") else "")
+    == copied_coinage(tab).design(0)
+}
+
+test "a link with no coins, with seven, or with one of size 46 is damaged, and hers is shown" {
+  set_time_limit(120s)
+  tab = open_her_four()
+  for coins in ["[]", `[{},{},{},{},{},{},{}]`, `[{"size":46}]`] {
+    tab.visit(link_with(`{"coins":` + coins + "}"))
+    expect tab.is_visible("That link is damaged, so its coin can't be shown.")
+    expect_her_four(tab)
+  }
+}
+
+test "an old link opens one coin, which weighs what it did" {
+  set_time_limit(120s)
+  tab = open_mint("/?coin=eyJtZXRhbCI6InNpbHZlciJ9")
+  expect entry(tab)[0] == "Hammered silver coin16.1 g, 31 mm"
+  tab.click("Copy link")
+  expect copied_coinage(tab).coins.map(coin => (coin.name, coin.worth, coin.size)) == [("", 1, 30)]
+}
+
+test "a save and an earlier coin from before there were coinages still open" {
+  set_time_limit(120s)
+  tab = open_blank_tab()
+  tab.store(:local, "coin", `{"metal":"silver","refused":{"reverse":"½"}}`)
+  tab.store(:local, "earlier", `{"drafts":[{"design":{"emblem":"owl"},"refused":{}}]}`)
+  tab.visit("/")
+  tab.click("Words")
+  settle()
+  expect entry(tab)[0] == "Hammered silver coin16.1 g, 31 mm"
+    and tab.value("Round the emblem") == "½"
+  tab.click("Earlier coins")
+  tab.click("ALDRIC THE BOLD · KING OF VARN (gold owl)")
+  tab.click("Copy link")
+  expect copied_design(tab) == Design { emblem: :owl, size: 30 }
 }

@@ -1,8 +1,8 @@
 // The choices, in the order that a coin is made and then spent.
 import widgets/tabs
 import ../rules/assay { Section }
-import ../rules/design { Design }
-import ../rules/draft { Refused }
+import ../rules/denomination { Denomination }
+import ../rules/design { Inscription }
 import ../rules/emblem { Emblem, Surround }
 import ../rules/portrait { Beard, Chin, Collar, Facing, Hair, Headwear, Kin, Look, Nose, Portrait }
 import ./controls { Choice }
@@ -21,7 +21,15 @@ pub table Step | title: Str {
   age          | "Age"
 }
 
-pub view Panel(edit design: Design, edit refused: Refused, edit step: Step, section: Section?) {
+// It's given the ruler and the chosen coin, so no control can reach another coin.
+pub view Panel(
+  edit portrait: Portrait,
+  edit obverse_words: Inscription,
+  edit refused_words: Text?,
+  edit coin: Denomination,
+  edit step: Step,
+  section: Section?,
+) {
   <aside class="panel" aria-label="Choices">
     <tabs.Tabs
       id="steps"
@@ -34,13 +42,21 @@ pub view Panel(edit design: Design, edit refused: Refused, edit step: Step, sect
     </tabs.Tabs>
     <tabs.Panel id="steps" class="choices">
       match @step {
-        :head => <HeadChoices head={edit @design.portrait}/>
-        :emblem => <EmblemChoices design={edit @design}/>
-        :words => <Words design={edit @design} refused={edit @refused}/>
-        :value => <ValueChoices size={edit @design.size}/>
-        :strike => <StrikeDials metal={edit @design.metal} striking={edit @design.striking} size={@design.size}/>
+        :head => <HeadChoices head={edit @portrait}/>
+        :emblem => <EmblemChoices coin={edit @coin}/>
+        :words => <Words
+          obverse_words={edit @obverse_words}
+          refused_words={edit @refused_words}
+          coin={edit @coin}
+        />
+        :value => <ValueChoices size={edit @coin.size}/>
+        :strike => <StrikeDials
+          metal={edit @coin.metal}
+          striking={edit @coin.striking}
+          size={@coin.size}
+        />
         :age => {
-          <AgeDials age={edit @design.age} clipping={edit @design.striking.clipping}/>
+          <AgeDials age={edit @coin.age} clipping={edit @coin.striking.clipping}/>
           if section is some(cut) { <SectionDrawing section={cut}/> }
         }
       }
@@ -65,28 +81,28 @@ view HeadChoices(edit head: Portrait) {
   <Choice name="Facing" options={Facing.all} title={it => it.title} chosen={edit @head.facing}/>
 }
 
-view EmblemChoices(edit design: Design) {
-  <Gallery chosen={edit @design.emblem}/>
+view EmblemChoices(edit coin: Denomination) {
+  <Gallery chosen={edit @coin.emblem}/>
   <Choice
     name="Surround"
     options={Surround.all}
     title={it => it.title}
-    chosen={edit @design.surround}
+    chosen={edit @coin.surround}
   />
 }
 
-view Words(edit design: Design, edit refused: Refused) {
+view Words(edit obverse_words: Inscription, edit refused_words: Text?, edit coin: Denomination) {
   <WordsField
     id="obverse-words"
     label="Round the head"
-    words={edit @design.obverse_words}
-    refused={edit @refused.obverse}
+    words={edit @obverse_words}
+    refused={edit @refused_words}
   />
   <WordsField
     id="reverse-words"
     label="Round the emblem"
-    words={edit @design.reverse_words}
-    refused={edit @refused.reverse}
+    words={edit @coin.reverse_words}
+    refused={edit @coin.refused_words}
   />
   <p class="muted">
     "The mint has Latin letters with their accents, digits and a few stops. "

@@ -1,56 +1,62 @@
-// The buttons that replace the whole draft: Undo, Redo, Earlier coins and Surprise me.
+// The buttons that replace the whole coinage: Undo, Redo, Earlier coins and Surprise me.
 import icons { Icon }
 import extra/undo
 import widgets/menus
-import ../rules/draft { Draft }
+import ../rules/coinage { Coinage }
+import ../rules/denomination { Denomination }
 import ../rules/surprise
 import ./keeping
 
 // Changes that come closer together than this are one step, so a drag of a dial is undone at once.
 const pause = 600ms
 
-pub view Revisions(edit draft: Draft) {
-  var history = undo.History<Draft>.new(max_steps: 200)
+pub view Revisions(edit coinage: Coinage, edit chosen: Int) {
+  var history = undo.History<Coinage>.new(max_steps: 200)
 
-  // The draft as it was at the end of the latest step.
-  var settled = @draft
-  live is_mid_step = @draft != @settled
-  var latest_surprise: Draft? = none
-  live others = keeping.earlier_coins.filter(coin => coin != @draft)
+  // The coinage as it was at the end of the latest step.
+  var settled = @coinage
+  live is_mid_step = @coinage != @settled
+  var latest_surprise: Coinage? = none
+  live others = keeping.earlier_coinages.filter(other => other != @coinage)
 
   task end_step_at_pause {
-    restart on @draft
+    restart on @coinage
 
     await sleep(pause)
     end_step()
   }
 
   fn end_step() {
-    if @draft != @settled { @history.record(replace(edit @settled, @draft)) }
+    if @coinage != @settled { @history.record(replace(edit @settled, @coinage)) }
+  }
+
+  fn show(other: Coinage) {
+    @coinage = other
+    @chosen = other.first()
   }
 
   fn go_back() {
     end_step()
     @history.undo(edit @settled)
-    @draft = @settled
+    show(@settled)
   }
 
   fn go_forward() {
     @history.redo(edit @settled)
-    @draft = @settled
+    show(@settled)
   }
 
   // A surprise that she hasn't touched isn't put aside, or a run of them would crowd out her coins.
-  fn take_up(coin: Draft) {
-    if @draft != @latest_surprise { keeping.let_go() }
+  fn take_up(other: Coinage) {
+    if @coinage != @latest_surprise { keeping.let_go() }
     end_step()
-    @draft = coin
+    show(other)
     end_step()
   }
 
   fn invent() {
-    take_up(Draft { design: surprise.invented(Random.below(1_000_000_000)) })
-    @latest_surprise = @draft
+    take_up(Coinage.of(surprise.invented(Random.below(1_000_000_000))))
+    @latest_surprise = @coinage
   }
 
   <button
@@ -73,8 +79,8 @@ pub view Revisions(edit draft: Draft) {
     view label() {
       <Icon name={icons.coins}/><span class="optional">"Earlier coins"</span>
     }
-    for place, coin in @others key place {
-      <menus.MenuItem on.click={take_up(coin)}>{name_of(coin)}</menus.MenuItem>
+    for place, other in @others key place {
+      <menus.MenuItem on.click={take_up(other)}>{name_of(other)}</menus.MenuItem>
     }
   </menus.Menu>
   <button class="ghost" aria-label="Surprise me" on.click={invent()}>
@@ -82,8 +88,10 @@ pub view Revisions(edit draft: Draft) {
   </button>
 }
 
-fn name_of(coin: Draft) -> Text {
-  words = coin.design.obverse_words.trim()
-  kind = "{coin.design.metal.name} {coin.design.emblem.name}"
-  "{if words.is_empty() { "No inscription" } else { words }} ({kind})"
+fn name_of(coinage: Coinage) -> Text {
+  words = coinage.obverse_words.trim()
+  coins = coinage.order().map(index => kind_of(coinage.coins[index])).join(", ")
+  "{if words.is_empty() { "No inscription" } else { words }} ({coins})"
 }
+
+fn kind_of(coin: Denomination) -> Text { "{coin.metal.name} {coin.emblem.name}" }
