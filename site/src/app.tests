@@ -70,7 +70,7 @@ test "in any step and window, each choice can be seen while it has the focus" {
   (width, height) = each((360, 640), (640, 400), (940, 500), (1280, 600))
   tab = open_mint()
   tab.resize(width, height)
-  for step in ["Head", "Emblem", "Words", "Strike", "Age"] {
+  for step in ["Head", "Emblem", "Words", "Value", "Strike", "Age"] {
     tab.press_in(role(:tab, step), "enter")
     stops = tab.count(css(".choices :is(:checked, input:not([type=radio]), button:enabled)"))
     expect stops >= 2

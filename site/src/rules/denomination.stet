@@ -44,3 +44,17 @@ pub fn Denomination.of(design: Design) -> Denomination {
     age: design.age,
   }
 }
+
+// Commas are allowed only between thousands, since "2,5" may mean two and a half.
+pub fn read_worth(typed: Str) -> Worth? {
+  text = unicode.trim(typed)
+  number = try text.replace(",", "").parse_digits(10)
+  if text.has(',') and text != number.with_commas() { return none }
+  Worth.of(number)
+}
+
+expect ["1", " 60 ", "10000", "10,000"].filter_map(read_worth) == [1, 60, 10_000, 10_000]
+
+expect ["", "0", "-1", "2.5", "2,5", "1e3", "10001", "ten", "9".repeat(30)].all(
+  text => read_worth(text) is none
+)

@@ -41,6 +41,11 @@ pub fn turn_dial(tab: BrowserTab, label: Str, value: Int) {
   settle()
 }
 
+pub fn set_worth(tab: BrowserTab, worth: Str) {
+  tab.type("Worth", worth)
+  tab.press("enter")
+}
+
 // The coinage in the link that was last copied.
 pub fn copied_coinage(tab: BrowserTab) -> Coinage {
   (_, coin) = (tab.copied() else "").cut('=')

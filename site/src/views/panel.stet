@@ -49,7 +49,7 @@ pub view Panel(
           refused_words={edit @refused_words}
           coin={edit @coin}
         />
-        :value => <ValueChoices size={edit @coin.size}/>
+        :value => <ValueChoices coin={edit @coin}/>
         :strike => <StrikeDials
           metal={edit @coin.metal}
           striking={edit @coin.striking}

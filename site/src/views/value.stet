@@ -1,15 +1,102 @@
-// What sets a coin apart as money.
-import ../rules/sizing { CoinSize }
+// What sets a coin apart as money: its name, its worth and its size.
+import ../rules/denomination { Denomination, Name, Worth, read_worth }
 import ./controls { Dial }
+import ./wording { most_characters }
 
-pub view ValueChoices(edit size: CoinSize) {
+pub view ValueChoices(edit coin: Denomination) {
+  <NameField name={edit @coin.name}/>
+  <WorthField worth={edit @coin.worth}/>
   <Dial
     id="size"
     label="Size"
-    reading="{@size} mm"
+    reading="{@coin.size} mm"
     low={12}
     high={45}
-    setting={@size}
-    on.turn={@size = value}
+    setting={@coin.size}
+    on.turn={@coin.size = value}
   />
+  <p class="muted">"A coin of any size fills the stage, and the same words fit it."</p>
+}
+
+view NameField(edit name: Name) {
+  var refused: Text? = none
+
+  task follow_undo {
+    restart on @name
+
+    @refused = none
+  }
+
+  fn enter(text: Str) {
+    if Name.of(text) is some(accepted) {
+      @name = accepted
+      @refused = none
+    } else {
+      @refused = text
+    }
+  }
+
+  <div class="field">
+    <label for="name">"Name"</label>
+    <input
+      id="name"
+      dir="auto"
+      autocomplete="off"
+      spellcheck="false"
+      maxlength={most_characters}
+      aria-invalid={@refused is not none}
+      aria-describedby="name-note"
+      value={@refused else @name}
+      on.input={enter(value)}
+    />
+    <p id="name-note" role="status" class.danger={@refused is not none}>
+      if @refused is none {
+        "It heads the catalog entry, and isn't struck."
+      } else if @name.is_empty() {
+        "A name can have up to 24 characters. The coin stays unnamed."
+      } else {
+        "A name can have up to 24 characters. The coin keeps “{@name}”."
+      }
+    </p>
+  </div>
+}
+
+// A worth is taken only at Enter or on leaving the field, or 2.5 would set it to 2 on the way.
+view WorthField(edit worth: Worth) {
+  var typed: Text? = none
+  live is_refused = @typed is some(text) and read_worth(text) is none
+
+  task follow_undo {
+    restart on @worth
+
+    @typed = none
+  }
+
+  fn enter(text: Str) {
+    @worth = read_worth(text) else return
+    @typed = none
+  }
+
+  <div class="field">
+    <label for="worth">"Worth"</label>
+    <input
+      id="worth"
+      inputmode="numeric"
+      autocomplete="off"
+      aria-invalid={@is_refused}
+      aria-describedby="worth-note"
+      value={@typed else "{@worth}"}
+      on.input={@typed = value}
+      on.change={enter(value)}
+    />
+    <p id="worth-note" role="status" class.danger={@is_refused}>
+      if @is_refused {
+        "A worth must be a whole number from 1 to 10,000. The coin keeps its worth of {@worth}."
+      } else if read_worth(@typed else "{@worth}") != @worth {
+        "Press Enter to set it."
+      } else {
+        "From 1 to 10,000. It sets the coin's place and its rate."
+      }
+    </p>
+  </div>
 }

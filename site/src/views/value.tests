@@ -1,5 +1,6 @@
-import test_tabs { css }
-import ./helpers { open_mint, sample, turn_dial }
+import test_tabs { BrowserTab, css }
+import ../rules/denomination { Denomination }
+import ./helpers { copied_coinage, open_mint, sample, set_worth, settle, turn_dial }
 
 with test_tabs
 
@@ -29,4 +30,56 @@ test "how far the dies missed follows the size, on the dial and in the entry" {
     expect tab.texts(css(".dial output"))[0] == "{miss} right"
     expect tab.texts(css(".entry dd"))[5].starts_with("Struck {miss} off center.")
   }
+}
+
+fn linked_coin(tab: BrowserTab) -> Denomination {
+  tab.click("Copy link")
+  copied_coinage(tab).coins[0]
+}
+
+test "a worth that's refused says why, and no part of it is taken" {
+  set_time_limit(120s)
+  tab = open_mint()
+  tab.click("Value")
+  set_worth(tab, "60")
+  for keys in ["0", "2.5", "10001", ""] {
+    tab.press_in("Worth", "ctrl+a")
+    tab.press("backspace")
+    for key in keys.chars { tab.press("{key}") }
+    tab.press("enter")
+    expect tab.value("Worth") == keys and linked_coin(tab).worth == 60
+    expect tab.texts(css("#worth-note"))
+      == ["A worth must be a whole number from 1 to 10,000. The coin keeps its worth of 60."]
+  }
+
+  // Leaving the field does as well as Enter.
+  tab.type("Worth", "10,000")
+  expect tab.is_visible("Press Enter to set it.")
+  expect linked_coin(tab).worth == 10_000 and tab.value("Worth") == "10000"
+}
+
+test "a name has up to 24 characters in any script, and isn't struck" {
+  set_time_limit(120s)
+  tab = open_mint()
+  faces = (sample(tab, "#left"), sample(tab, "#right"))
+  tab.click("Value")
+  tab.paste("Name", "𐌰".repeat(24))
+  tab.paste("Name", "Ж")
+  settle()
+  expect tab.has_text(css("#name-note"), "A name can have up to 24 characters.")
+  expect linked_coin(tab).name == "𐌰".repeat(24)
+  expect (sample(tab, "#left"), sample(tab, "#right")) == faces
+}
+
+test "Undo puts back the name and the worth, even over what was refused" {
+  set_time_limit(120s)
+  tab = open_mint()
+  tab.click("Value")
+  tab.type("Name", "Crown")
+  tab.paste("Name", "W".repeat(24))
+  set_worth(tab, "60")
+  set_worth(tab, "0")
+  tab.click("Undo")
+  expect tab.value("Name") == "" and tab.value("Worth") == "1"
+  expect tab.count(css("[aria-invalid=true]")) == 0
 }

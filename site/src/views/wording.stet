@@ -4,7 +4,7 @@ import ../rules/design { Inscription }
 import ../rules/legend { Legend, Refusal }
 
 // Refused words are saved, so a stray paste is cut off here. That's still far too long to fit.
-const most_characters = 1000
+pub const most_characters = 1000
 
 const ornaments: List<(Text, Text)> = [("✠", "cross"), ("★", "star"), ("·", "dot")]
 

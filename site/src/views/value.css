@@ -1,0 +1,17 @@
+.field {
+  display: grid;
+  gap: 0.3rem;
+}
+
+label {
+  color: var(--muted-foreground);
+  font-size: 0.8rem;
+}
+
+input { font: 1rem var(--font-heading) }
+
+.field p {
+  margin: 0;
+  font-size: 0.82rem;
+  overflow-wrap: anywhere;
+}
