@@ -2,6 +2,7 @@ import icons { Icon }
 import site
 import widgets/toasts
 import ./picture/pose { Lamp, Pose }
+import ./rules/label { label_for }
 import ./scene { Scene }
 import ./views/card { Card }
 import ./views/darkroom { Darkroom }
@@ -23,7 +24,8 @@ view Page() {
   var step = Step.head
   var is_photographing = false
   live scene = Scene { design: @coinage.design(@chosen), pose: @pose, lamp: @lamp }
-  live canvases = easel(@scene)
+  live label = label_for(@coinage, @chosen)
+  live canvases = easel(@scene, @label)
 
   // While any words are refused, a coin doesn't say what she wrote, so none may leave the page.
   fn is_ready() -> Bool {
@@ -68,7 +70,7 @@ view Page() {
       <Card entry={@canvases.entry}/>
     </main>
     if @is_photographing {
-      <Darkroom scene={@scene} on.close={@is_photographing = false}/>
+      <Darkroom scene={@scene} label={@label} on.close={@is_photographing = false}/>
     }
     <keeping.Keeper coinage={@coinage}/>
     <toasts.ToastList/>

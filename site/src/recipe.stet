@@ -13,6 +13,7 @@ import ./rules/catalog { Entry, entry_for }
 import ./rules/coin { Coin, Side, handling_only_lowers }
 import ./rules/design { Design, years_only_add_up }
 import ./rules/grid { GridSize }
+import ./rules/label { Label }
 import ./rules/metal { colors_of }
 import ./rules/strike { Striking, strike }
 import ./workshop { Picture }
@@ -74,7 +75,9 @@ pub fn weighed(design: Design, size: GridSize) -> Assay {
   )
 }
 
-pub fn entry(design: Design, size: GridSize) -> Entry { entry_for(design, weighed(design, size)) }
+pub fn entry(design: Design, label: Label, size: GridSize) -> Entry {
+  entry_for(design, label, weighed(design, size))
+}
 
 pub fn cut_through(design: Design, size: GridSize) -> Section {
   section(fresh_coin(design, size), worn_coin(design, size), design.striking, design.size)

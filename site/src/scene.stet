@@ -5,6 +5,7 @@ import ./recipe
 import ./rules/catalog { entry_for }
 import ./rules/design { Design }
 import ./rules/grid { GridSize }
+import ./rules/label { Label }
 import ./workshop { Picture, Workshop }
 
 pub data Scene { design: Design, pose: Pose, lamp: Lamp }
@@ -23,15 +24,15 @@ pub fn both_sides(edit workshop: Workshop, scene: Scene) -> (Picture, Picture) {
 }
 
 // The coin is weighed on the same grid as it is for the page, so that the two entries agree.
-pub fn expose(scene: Scene) -> Negative {
+pub fn expose(scene: Scene, label: Label) -> Negative {
   // The coin in the photograph is her coin, under her lamp.
   spec pose = scene.pose.for_photograph()
   claim shows(result.obverse, scene.design, print.grid_size, pose, scene.lamp)
   claim shows(result.reverse, scene.design, print.grid_size, pose.turned_over(), scene.lamp)
   claim result.size == scene.design.size and identical(result.lamp, scene.lamp)
-  claim if recipe.entry(scene.design, rough_size) returns plain { result.entry == plain }
+  claim if recipe.entry(scene.design, label, rough_size) returns plain { result.entry == plain }
 
-  entry = entry_for(scene.design, Workshop(rough_size, scene.design).assay())
+  entry = entry_for(scene.design, label, Workshop(rough_size, scene.design).assay())
   var workshop = Workshop(print.grid_size, scene.design)
   (obverse, reverse) =
     both_sides(edit workshop, Scene { ..scene, pose: scene.pose.for_photograph() })

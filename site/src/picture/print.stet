@@ -1,6 +1,7 @@
 // Lays out the collector's photograph: both sides, a scale and the catalog entry.
 import browser
 import ../rules/catalog { Entry, FaceEntry }
+import ../rules/label { isolated }
 import ../rules/sizing { CoinSize, millimeters_per_unit }
 import ../workshop { Picture }
 import ./paint { Spotlight, paint_coin }
@@ -34,8 +35,13 @@ pub fn print(pen: CanvasRenderingContext2D, negative: Negative, backdrop: Backdr
   paint_side(pen, negative.obverse, negative.lamp, entry.obverse, middle - 580.0)
   paint_side(pen, negative.reverse, negative.lamp, entry.reverse, middle + 580.0)
   paint_scale(pen, pixels_per_unit / millimeters_per_unit(negative.size))
-  write(pen, "{entry.title}  ·  {entry.measures}  ·  {entry.grade}", "52px", middle, 1455.0, 2200.0)
-  write(pen, entry.history, "italic 36px", middle, 1520.0, 2200.0)
+  heading = "{isolated(entry.title)}  ·  {entry.measures}  ·  {entry.grade}"
+  y = if entry.rate is none { 1455.0 } else { 1430.0 }
+  write(pen, heading, "52px", middle, y, 2200.0)
+  write(pen, entry.history, "italic 36px", middle, y + 65.0, 2200.0)
+  if entry.rate?.halves() is some((these, those)) {
+    write(pen, "{these} {those}", "36px", middle, y + 120.0, 2200.0)
+  }
 }
 
 fn paint_backdrop(pen: CanvasRenderingContext2D, lamp: Lamp, backdrop: Backdrop) {

@@ -4,6 +4,7 @@ import ../engraving/rim
 import ./assay { Assay }
 import ./coin { Side }
 import ./design { Design }
+import ./label { Label, Rate }
 import ./legend { Slot }
 import ./portrait { Beard, Headwear, Kin, Portrait }
 import ./sizing { millimeters_per_unit }
@@ -13,6 +14,7 @@ import ./wear { Handling }
 pub data Entry {
   title: Text,
   measures: Text,
+  rate: Rate?,
   obverse: FaceEntry,
   reverse: FaceEntry,
   grade: Text,
@@ -24,10 +26,13 @@ pub data FaceEntry { legend: Text, picture: Text }
 // The mint has no punch for a bracket, so one can only stand for lost letters.
 pub fn Entry.has_lost_letters(self) -> Bool { @obverse.legend.has('[') or @reverse.legend.has('[') }
 
-pub fn entry_for(design: Design, assay: Assay) -> Entry {
+pub fn entry_for(design: Design, label: Label, assay: Assay) -> Entry {
+  claim result.title == label.title and result.rate == label.rate
+
   Entry {
-    title: "{design.striking.shape.title} {design.metal.name} coin",
+    title: label.title,
     measures: "{assay.grams.to_fixed(1)} g, {assay.millimeters.to_fixed(0)} mm",
+    rate: label.rate,
     obverse: FaceEntry { legend: transcribe(design, :obverse), picture: describe(design.portrait) },
     reverse: FaceEntry {
       legend: transcribe(design, :reverse),

@@ -1,6 +1,7 @@
 import ../engraving/die { Die }
 import ../workshop { Workshop }
 import ./age { Age }
+import ./coinage { Coinage }
 import ./metal { Metal }
 
 const full_weight = Assay { grams: 12.34, full_grams: 12.34, millimeters: 30.4 }
@@ -22,9 +23,10 @@ test "a new coin's entry" {
     age: Age {},
   }
 
-  expect entry_for(design, full_weight) == Entry {
+  expect entry_for(design, label.label_for(Coinage.of(design), 0), full_weight) == Entry {
     title: "Hammered silver coin",
     measures: "12.3 g, 30 mm",
+    rate: none,
     obverse: FaceEntry { legend: "Éowyn II", picture: "Laureate head of an elf facing left." },
     reverse: FaceEntry { legend: "", picture: "An owl on a branch within a wreath." },
     grade: "Uncirculated",

@@ -7,10 +7,22 @@
   font-family: var(--font-heading);
 }
 
-h2 {
+header {
+  display: flex;
+  flex-wrap: wrap;
+  align-items: baseline;
+  justify-content: space-between;
+  gap: 0 1.5rem;
   margin: 0 0 0.5rem;
   padding-bottom: 0.35rem;
   border-bottom: 1px solid #b9a981;
+  overflow-wrap: anywhere;
+}
+
+.rate { font-style: italic }
+
+h2 {
+  margin: 0;
   font-size: 1.2rem;
   font-weight: 600;
   letter-spacing: 0;

@@ -4,7 +4,17 @@ import ../rules/catalog { Entry, FaceEntry }
 pub view Card(entry: Entry?) {
   <section class="entry" aria-label="Catalog entry">
     if entry is some(shown) {
-      <h2>{shown.title} <small>{shown.measures}</small></h2>
+      <header>
+        <h2><bdi>{shown.title}</bdi> <small>{shown.measures}</small></h2>
+        if shown.rate is some(rate) {
+          <div class="rate">
+            "{rate.count} "
+            <bdi>{rate.title}</bdi>
+            " = {rate.next_count} "
+            <bdi>{rate.next_title}</bdi>
+          </div>
+        }
+      </header>
       <dl>
         <FaceLines title="Obverse" face={shown.obverse}/>
         <FaceLines title="Reverse" face={shown.reverse}/>

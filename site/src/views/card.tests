@@ -1,5 +1,7 @@
 import test_tabs { css }
-import ./helpers { choose, open_her_scene, open_mint, turn_dial }
+import ./helpers {
+  choose, four_coins, link_to, open_her_scene, open_mint, set_worth, settle, turn_dial,
+}
 
 with test_tabs
 
@@ -72,4 +74,36 @@ test "in any window, each part of a long entry is on the card and clear of the o
       expect not parts[..index].any(other => other.overlaps(part))
     }
   }
+}
+
+test "a name heads the entry, and a lone coin has no rate" {
+  set_time_limit(120s)
+  tab = open_mint()
+  tab.click("Value")
+  for (name, title) in [("Гривна", "Гривна"), (" ", "Hammered gold coin")] {
+    tab.type("Name", name)
+    settle()
+    expect tab.texts(css(".entry h2 bdi")) == [title] and tab.count(css(".rate")) == 0
+  }
+}
+
+test "the rate follows the coin's name and its worth" {
+  set_time_limit(120s)
+  tab = open_mint(link_to(four_coins))
+  expect tab.texts(css(".rate")) == ["1 Crown = 6 Mark"]
+  tab.click("Value")
+  tab.type("Name", "Noble")
+  set_worth(tab, "6")
+  settle()
+  expect tab.texts(css(".rate")) == ["2 Noble = 3 Groat"]
+}
+
+test "names that read from right to left stay beside their own numbers" {
+  set_time_limit(120s)
+  var coinage = four_coins
+  coinage.coins[1].name = "دينار"
+  coinage.coins[3].name = "درهم"
+  tab = open_mint(link_to(coinage))
+  names = tab.bounding_boxes(css(".rate bdi"))
+  expect tab.texts(css(".rate")) == ["1 دينار = 6 درهم"] and names[0].x < names[1].x
 }

@@ -5,18 +5,19 @@ import worker
 import widgets/dialog
 import widgets/toasts
 import ../picture/print { Backdrop }
+import ../rules/label { Label }
 import ../scene { Scene, expose }
 import ./controls { Choice }
 
 var backdrop = Backdrop.velvet
 
-pub view Darkroom(scene: Scene, on.close) {
+pub view Darkroom(scene: Scene, label: Label, on.close) {
   var is_developed = false
   var problem: Text? = none
 
   task develop {
-    taken = scene
-    negative = await worker.run(() => expose(taken)) else {
+    (taken, labeled) = (scene, label)
+    negative = await worker.run(() => expose(taken, labeled)) else {
       @problem = "The photograph couldn't be developed. Try reloading the page."
       return
     }

@@ -1,6 +1,8 @@
 import test_tabs { BrowserTab, TestColor, css, role, wait }
 import ../workshop { Workshop }
-import ./helpers { choose, expect_painted, her_scene, open_her_scene, open_mint, settle }
+import ./helpers {
+  choose, expect_painted, four_coins, her_scene, link_to, open_her_scene, open_mint, settle,
+}
 
 with test_tabs
 
@@ -134,4 +136,13 @@ test "the scale follows the size" {
   ninth = right - 0.15 * (right - left)
   expect [left - 6.0, left + 6.0, ninth, right + 6.0].map(x => printed(tab, x, 1165.0).g > 120)
     == [false, true, true, false]
+}
+
+test "the photograph has the coin's rate, if there is one" {
+  set_time_limit(120s)
+  is_alone = each(true, false)
+  tab = open_mint(if is_alone { "/" } else { link_to(four_coins) })
+  tab.click("Photograph")
+  settle()
+  expect [1536.0, 1542.0, 1548.0].any(y => has_ink(tab, 1080.0, 1320.0, y)) != is_alone
 }

@@ -3,8 +3,9 @@ import browser
 import worker
 import ../picture/paint { Spotlight, paint_coin }
 import ../picture/pose { Lamp }
-import ../rules/assay { Section }
+import ../rules/assay { Assay, Section }
 import ../rules/catalog { Entry, entry_for }
+import ../rules/label { Label }
 import ../scene { Scene, both_sides, rough_size, sharp_size }
 import ../workshop { Picture, Workshop }
 
@@ -17,7 +18,7 @@ const pixels_per_unit = 370.0
 
 // A rough picture is quick enough to follow a drag, and a sharp one replaces it once the scene is
 // still. Each has a worker of its own, which is only ever asked for the latest scene.
-pub helper easel(scene: Scene) {
+pub helper easel(scene: Scene, label: Label) {
   // What the canvases show.
   var painted: Scene? = none
   pub var entry: Entry? = none
@@ -31,24 +32,32 @@ pub helper easel(scene: Scene) {
       return
     }
 
+    var weighed: Assay? = none
     loop {
-      wanted = scene
+      // These are taken together, so one coin's name is never put on another's entry.
+      (wanted, labeled) = (scene, label)
+      if @painted != wanted {
+        // Weighing a clipped coin means striking it again, which is too slow to do for every tilt.
+        is_new = @painted?.design != wanted.design
+        (pictures, measures) = await workshop.run((edit it) => {
+          (
+            both_sides(edit it, wanted),
+            if is_new { some((it.assay(), it.section())) } else { none },
+          )
+        })
 
-      // Weighing a clipped coin means striking it again, which is too slow to do for every tilt.
-      is_new = @painted?.design != wanted.design
-      (pictures, measures) = await workshop.run((edit it) => {
-        (both_sides(edit it, wanted), if is_new { some((it.assay(), it.section())) } else { none })
-      })
+        paint(pictures, wanted.lamp)
+        if measures is some((assay, cut)) {
+          weighed = assay
+          @section = cut
+        }
 
-      paint(pictures, wanted.lamp)
-      if measures is some((assay, cut)) {
-        @entry = entry_for(wanted.design, assay)
-        @section = cut
+        @painted = wanted
+        @progress = :rough
       }
 
-      @painted = wanted
-      @progress = :rough
-      await until scene != wanted
+      @entry = weighed.map(assay => entry_for(wanted.design, labeled, assay))
+      await until scene != wanted or label != labeled
     }
   }
 

@@ -4,6 +4,7 @@ import extra/undo
 import widgets/menus
 import ../rules/coinage { Coinage }
 import ../rules/denomination { Denomination }
+import ../rules/label
 import ../rules/surprise
 import ./keeping
 
@@ -94,4 +95,6 @@ fn name_of(coinage: Coinage) -> Text {
   "{if words.is_empty() { "No inscription" } else { words }} ({coins})"
 }
 
-fn kind_of(coin: Denomination) -> Text { "{coin.metal.name} {coin.emblem.name}" }
+fn kind_of(coin: Denomination) -> Text {
+  label.name_of(coin) else "{coin.metal.name} {coin.emblem.name}"
+}
