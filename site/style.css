@@ -37,11 +37,11 @@ h1 {
 main {
   display: grid;
   grid-template-columns: minmax(0, 1fr) 25rem;
-  grid-template-rows: 1fr auto;
+  grid-template-rows: auto 1fr auto;
   gap: 0.9rem var(--gutter);
 }
 
-main > .panel { grid-area: 1 / 2 / 3 }
+main > .panel { grid-area: 1 / 2 / 4 }
 
 [role=menuitem] { white-space: normal }
 
@@ -106,8 +106,8 @@ main > .panel { grid-area: 1 / 2 / 3 }
 
 /* A tall window has room for the catalog entry under the choices. */
 @media (width >= 60rem) and (height >= 67.5rem) {
-  main > .stage { grid-area: 1 / 1 / 3 }
-  main > .panel { grid-area: 1 / 2 }
+  main > .stage { grid-area: 2 / 1 / 4 }
+  main > .panel { grid-area: 1 / 2 / 3 }
 }
 
 @media (width < 60rem) {

@@ -11,6 +11,7 @@ import ./views/keeping
 import ./views/panel { Panel, Step }
 import ./views/revisions { Revisions }
 import ./views/stage { Stage }
+import ./views/tray { Tray }
 
 const config = site.Config { base: "./", wasm: ["site/src/workshop"] }
 
@@ -56,6 +57,7 @@ view Page() {
       </div>
     </header>
     <main>
+      <Tray coinage={@coinage} chosen={@chosen} on.choose={@chosen = value}/>
       <Stage progress={@canvases.progress} pose={edit @pose} lamp={edit @lamp}/>
       // allow(old-index): No control waits before it writes, so no coin can move meanwhile.
       <Panel

@@ -6,6 +6,7 @@ import ./grid { standard_millimeters_per_unit }
 pub type CoinSize = Int where 12 <= it <= 45
 
 pub const standard_size = 30
+pub const largest_size = 45
 
 // How many times as long, wide and thick it is as the standard coin.
 pub fn magnification(size: CoinSize) -> F64 { F64(size) / F64(standard_size) }

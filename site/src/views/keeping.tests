@@ -1,6 +1,6 @@
 import codec
 import random
-import test_tabs { BrowserTab, css, open_blank_tab, open_tab }
+import test_tabs { BrowserTab, css, open_blank_tab, open_tab, role }
 import ./helpers {
   choose, copied_coinage, copied_design, four_coins, her_scene, link_to, open_her_scene, open_mint,
   settle,
@@ -229,4 +229,20 @@ test "a save and an earlier coin from before there were coinages still open" {
   tab.click("ALDRIC THE BOLD · KING OF VARN (gold owl)")
   tab.click("Copy link")
   expect copied_design(tab) == Design { emblem: :owl, size: 30 }
+}
+
+test "choosing among a friend's coins leaves hers saved, and a change puts hers aside as one" {
+  set_time_limit(120s)
+  tab = open_her_four()
+  own = tab.stored(:local, "coin")
+  tab.visit(link_with(`{"coins":[{"name":"Ore"},{"name":"Daler"},{"name":"Riks"}]}`))
+  for name in ["Riks", "Ore", "Daler"] { choose(tab, "Coin", name) }
+  expect tab.stored(:local, "coin") == own and tab.is_disabled("Earlier coins")
+
+  tab.click("Strike")
+  choose(tab, "Metal", "Iron")
+  tab.click("Earlier coins")
+  expect tab.texts(role(:menuitem)) == ["MAEVE · QUEEN OF THULE (Crown, Mark, Groat, Penny)"]
+  tab.click(role(:menuitem))
+  expect_her_four(tab)
 }

@@ -2,7 +2,7 @@
   position: relative;
   display: grid;
   align-content: center;
-  padding: 2.25rem 0.5rem 3.25rem;
+  padding: 1.5rem 0.5rem 2.75rem;
   overflow: hidden;
   border-radius: var(--radius);
   background: radial-gradient(farthest-corner at var(--lamp-x) var(--lamp-y), #5a2228, #2d1116 55%, #160a0d);
@@ -25,7 +25,7 @@ figure { margin: 0 }
 canvas {
   display: block;
   width: 100%;
-  max-width: max(23rem, 100dvh - 25rem);
+  max-width: max(20rem, 100dvh - 29.75rem);
   margin-inline: auto;
 }
 
@@ -99,5 +99,5 @@ footer p {
 }
 
 @media (width >= 60rem) and (height >= 67.5rem) {
-  canvas { max-width: 78dvh }
+  canvas { max-width: min(78dvh, 100dvh - 19rem) }
 }

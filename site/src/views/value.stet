@@ -61,20 +61,25 @@ view NameField(edit name: Name) {
   </div>
 }
 
-// A worth is taken only at Enter or on leaving the field, or 2.5 would set it to 2 on the way.
+// 2.5 is typed by way of 2, so a refusal puts back the worth from `before` she began.
+data Typing { text: Text, before: Worth }
+
+fn Typing.worth(self) -> Worth { read_worth(@text) else @before }
+
 view WorthField(edit worth: Worth) {
-  var typed: Text? = none
-  live is_refused = @typed is some(text) and read_worth(text) is none
+  var typing: Typing? = none
+  live is_refused = @typing is some(entry) and read_worth(entry.text) is none
 
   task follow_undo {
     restart on @worth
 
-    @typed = none
+    if @typing?.worth() != @worth { @typing = none }
   }
 
   fn enter(text: Str) {
-    @worth = read_worth(text) else return
-    @typed = none
+    entry = Typing { text, before: @typing?.before else @worth }
+    @typing = entry
+    @worth = entry.worth()
   }
 
   <div class="field">
@@ -85,15 +90,13 @@ view WorthField(edit worth: Worth) {
       autocomplete="off"
       aria-invalid={@is_refused}
       aria-describedby="worth-note"
-      value={@typed else "{@worth}"}
-      on.input={@typed = value}
-      on.change={enter(value)}
+      value={@typing?.text else "{@worth}"}
+      on.input={enter(value)}
+      on.change={if not @is_refused { @typing = none }}
     />
     <p id="worth-note" role="status" class.danger={@is_refused}>
       if @is_refused {
         "A worth must be a whole number from 1 to 10,000. The coin keeps its worth of {@worth}."
-      } else if read_worth(@typed else "{@worth}") != @worth {
-        "Press Enter to set it."
       } else {
         "From 1 to 10,000. It sets the coin's place and its rate."
       }

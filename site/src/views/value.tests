@@ -52,10 +52,11 @@ test "a worth that's refused says why, and no part of it is taken" {
       == ["A worth must be a whole number from 1 to 10,000. The coin keeps its worth of 60."]
   }
 
-  // Leaving the field does as well as Enter.
+  // Leaving the field settles a worth, as Enter does.
   tab.type("Worth", "10,000")
-  expect tab.is_visible("Press Enter to set it.")
   expect linked_coin(tab).worth == 10_000 and tab.value("Worth") == "10000"
+  tab.type("Worth", "2.5")
+  expect linked_coin(tab).worth == 10_000
 }
 
 test "a name has up to 24 characters in any script, and isn't struck" {

@@ -1,0 +1,30 @@
+.tray {
+  display: flex;
+  align-items: center;
+  gap: 0.25rem 0.75rem;
+}
+
+.tray .chips {
+  display: grid;
+  flex: 1;
+  grid-template-columns: repeat(6, minmax(0, 1fr));
+}
+
+.tray .chips label {
+  padding: 0.2rem;
+  font: 0.8rem/1.15 var(--font-heading);
+  overflow-wrap: anywhere;
+}
+
+/* This is as wide as the largest coin that there could be. */
+.bed {
+  display: grid;
+  place-items: center;
+  width: 3.5rem;
+  height: 3.5rem;
+  margin-inline: auto;
+}
+
+@media (width < 36rem) {
+  .tray .chips { grid-template-columns: repeat(3, minmax(0, 1fr)) }
+}
