@@ -2,6 +2,7 @@ import icons { Icon }
 import site
 import widgets/toasts
 import ./picture/pose { Lamp, Pose }
+import ./rules/desk { Desk }
 import ./rules/label { label_for }
 import ./scene { Scene }
 import ./views/card { Card }
@@ -16,21 +17,18 @@ import ./views/tray { Tray }
 const config = site.Config { base: "./", wasm: ["site/src/workshop"] }
 
 view Page() {
-  var coinage = keeping.first_coinage()
-
-  // The index of the coin on the stage. It's no part of the coinage, so choosing isn't a change.
-  var chosen = @coinage.first()
+  var desk = Desk(keeping.first_coinage())
   var pose = Pose { turn: -8, lean: -6 }
   var lamp = Lamp {}
   var step = Step.head
   var is_photographing = false
-  live scene = Scene { design: @coinage.design(@chosen), pose: @pose, lamp: @lamp }
-  live label = label_for(@coinage, @chosen)
+  live scene = Scene { design: @desk.coinage.design(@desk.chosen), pose: @pose, lamp: @lamp }
+  live label = label_for(@desk.coinage, @desk.chosen)
   live canvases = easel(@scene, @label)
 
   // While any words are refused, a coin doesn't say what she wrote, so none may leave the page.
   fn is_ready() -> Bool {
-    @chosen = @coinage.first_refused() else return true
+    @desk.choose(@desk.coinage.first_refused() else return true)
     @step = :words
     toasts.show("First mend the words that were refused.", kind: :warning)
     false
@@ -43,11 +41,11 @@ view Page() {
         <p>"Strike money for a realm that never was, and then spend it for a few centuries."</p>
       </hgroup>
       <div class="row">
-        <Revisions coinage={edit @coinage} chosen={edit @chosen}/>
+        <Revisions desk={edit @desk}/>
         <button
           class="ghost"
           aria-label="Copy link"
-          on.click={if is_ready() { keeping.copy_link(@coinage) }}
+          on.click={if is_ready() { keeping.copy_link(@desk.coinage) }}
         >
           <Icon name={icons.link}/><span class="optional">"Copy link"</span>
         </button>
@@ -57,15 +55,15 @@ view Page() {
       </div>
     </header>
     <main>
-      <Tray coinage={@coinage} chosen={@chosen} on.choose={@chosen = value}/>
+      <Tray desk={edit @desk}/>
       <Stage progress={@canvases.progress} pose={edit @pose} lamp={edit @lamp}/>
       // allow(old-index): No control waits before it writes, so no coin can move meanwhile.
       <Panel
-        key={@chosen}
-        portrait={edit @coinage.portrait}
-        obverse_words={edit @coinage.obverse_words}
-        refused_words={edit @coinage.refused_words}
-        coin={edit @coinage.coins[@chosen]}
+        key={@desk.chosen}
+        portrait={edit @desk.coinage.portrait}
+        obverse_words={edit @desk.coinage.obverse_words}
+        refused_words={edit @desk.coinage.refused_words}
+        coin={edit @desk.coinage.coins[@desk.chosen]}
         step={edit @step}
         section={@canvases.section}
       />
@@ -74,7 +72,7 @@ view Page() {
     if @is_photographing {
       <Darkroom scene={@scene} label={@label} on.close={@is_photographing = false}/>
     }
-    <keeping.Keeper coinage={@coinage}/>
+    <keeping.Keeper coinage={@desk.coinage}/>
     <toasts.ToastList/>
   </div>
 }

@@ -101,6 +101,20 @@ pub fn Coinage.remove(edit self, unwanted: Int) {
   _ = @coins.remove(unwanted)
 }
 
+// Which coin to show when Undo or Redo has led here from `before`, so that she sees what it did.
+pub fn Coinage.coin_to_show(self, before: Coinage, chosen: Int) -> Int {
+  require 0 <= chosen < before.coins.size
+  claim 0 <= result < @coins.size
+  claim if @coins == before.coins { result == chosen }
+
+  if @coins.size < before.coins.size { return @first() }
+  for index, coin in @coins {
+    if before.coins.get(index) != coin { return index }
+  }
+
+  chosen
+}
+
 // The first coin that doesn't say what she wrote. The words round the head are on every coin.
 pub fn Coinage.first_refused(self) -> Int? {
   claim (result is none)

@@ -43,3 +43,12 @@ test "a name has up to 24 characters, in any script" {
   character = each("W", "Ж", "銭", "𐌰", "e\u{301}", "कि", "👨‍👩‍👧")
   expect Name.of(character.repeat(24)) is not none and Name.of(character.repeat(25)) is none
 }
+
+test "Undo shows the coin that it changed or brought back, or the first if it took one away" {
+  before = with_worths([1, 60, 4])
+  expect with_worths([1, 60, 5]).coin_to_show(before, 0) == 2
+  expect with_worths([1, 10, 60, 4]).coin_to_show(before, 0) == 1
+  expect with_worths([1, 60, 4, 4]).coin_to_show(before, 0) == 3
+  expect with_worths([1, 60]).coin_to_show(before, 2) == 1
+  expect Coinage { ..before, obverse_words: "REX" }.coin_to_show(before, 2) == 2
+}

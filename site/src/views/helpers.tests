@@ -124,3 +124,9 @@ pub fn expect_painted(tab: BrowserTab, canvas: Str, picture: Picture, left: Int,
 
   expect compared >= 50
 }
+
+// This takes all the room that a coinage can.
+pub const widest_coinage = Coinage {
+  coins: [10_000, 9999, 9998, 9997, 9996, 1]
+    .map(worth => Denomination { name: "W".repeat(24), worth, size: 45 }),
+}

@@ -105,6 +105,7 @@ view Words(edit obverse_words: Inscription, edit refused_words: Text?, edit coin
     refused={edit @coin.refused_words}
   />
   <p class="muted">
+    "Every coin has the same head, and the same words round it. "
     "The mint has Latin letters with their accents, digits and a few stops. "
     "Small letters are struck as small capitals."
   </p>

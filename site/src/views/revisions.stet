@@ -1,9 +1,9 @@
 // The buttons that replace the whole coinage: Undo, Redo, Earlier coins and Surprise me.
 import icons { Icon }
-import extra/undo
 import widgets/menus
 import ../rules/coinage { Coinage }
 import ../rules/denomination { Denomination }
+import ../rules/desk { Desk }
 import ../rules/label
 import ../rules/surprise
 import ./keeping
@@ -11,68 +11,41 @@ import ./keeping
 // Changes that come closer together than this are one step, so a drag of a dial is undone at once.
 const pause = 600ms
 
-pub view Revisions(edit coinage: Coinage, edit chosen: Int) {
-  var history = undo.History<Coinage>.new(max_steps: 200)
-
-  // The coinage as it was at the end of the latest step.
-  var settled = @coinage
-  live is_mid_step = @coinage != @settled
+pub view Revisions(edit desk: Desk) {
   var latest_surprise: Coinage? = none
-  live others = keeping.earlier_coinages.filter(other => other != @coinage)
+  live others = keeping.earlier_coinages.filter(other => other != @desk.coinage)
 
   task end_step_at_pause {
-    restart on @coinage
+    restart on @desk.coinage
 
     await sleep(pause)
-    end_step()
-  }
-
-  fn end_step() {
-    if @coinage != @settled { @history.record(replace(edit @settled, @coinage)) }
-  }
-
-  fn show(other: Coinage) {
-    @coinage = other
-    @chosen = other.first()
-  }
-
-  fn go_back() {
-    end_step()
-    @history.undo(edit @settled)
-    show(@settled)
-  }
-
-  fn go_forward() {
-    @history.redo(edit @settled)
-    show(@settled)
+    @desk.end_step()
   }
 
   // A surprise that she hasn't touched isn't put aside, or a run of them would crowd out her coins.
   fn take_up(other: Coinage) {
-    if @coinage != @latest_surprise { keeping.let_go() }
-    end_step()
-    show(other)
-    end_step()
+    if @desk.coinage != @latest_surprise { keeping.let_go() }
+    @desk.change_to(other)
   }
 
   fn invent() {
     take_up(Coinage.of(surprise.invented(Random.below(1_000_000_000))))
-    @latest_surprise = @coinage
+    @latest_surprise = @desk.coinage
   }
 
   <button
     class="ghost icon"
     aria-label="Undo"
-    disabled={not (@is_mid_step or @history.can_undo())}
-    on.click={go_back()}
+    disabled={not @desk.can_undo()}
+    on.click={@desk.go_back()}
   >
     <Icon name={icons.undo_2}/>
   </button>
   <button
     class="ghost icon"
     aria-label="Redo"
-    disabled={@is_mid_step or not @history.can_redo()}
-    on.click={go_forward()}
+    disabled={not @desk.can_redo()}
+    on.click={@desk.go_forward()}
   >
     <Icon name={icons.redo_2}/>
   </button>

@@ -1,6 +1,6 @@
 .tray {
   display: flex;
-  align-items: center;
+  align-items: start;
   gap: 0.25rem 0.75rem;
 }
 
@@ -15,6 +15,13 @@
   font: 0.8rem/1.15 var(--font-heading);
   overflow-wrap: anywhere;
 }
+
+.buttons {
+  display: grid;
+  gap: 0.25rem;
+}
+
+.buttons button { justify-content: start }
 
 /* This is as wide as the largest coin that there could be. */
 .bed {

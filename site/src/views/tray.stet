@@ -1,25 +1,54 @@
-// The small pictures that choose a coin.
+// The small pictures that choose a coin, and the buttons that add and remove one.
 import browser
+import icons { Icon }
 import worker
 import ../picture/pose { Lamp, Pose }
-import ../rules/coinage { Coinage }
+import ../rules/coinage { most_coins }
 import ../rules/design { Design }
+import ../rules/desk { Desk }
 import ../rules/label { title_of }
 import ../rules/sizing { largest_size }
 import ../workshop { Workshop }
 
 const grid_size = 128
 
-pub view Tray(coinage: Coinage, chosen: Int, on.choose: Int) {
+pub view Tray(edit desk: Desk) {
+  live coinage = @desk.coinage
+
+  // A button that has reached its limit is disabled, so it passes the focus to the chosen coin.
+  fn add() {
+    @desk.add_coin()
+    if @coinage.coins.size == most_coins { Window.focus("chosen-coin") }
+  }
+
+  fn remove() {
+    @desk.remove_coin()
+    if @coinage.coins.size == 1 { Window.focus("chosen-coin") }
+  }
+
   <section class="tray" aria-label="Coinage">
     <div class="chips" role="radiogroup" aria-label="Coins">
-      for index in coinage.order() {
+      for index in @coinage.order() {
         <label>
-          <input type="radio" name="Coin" checked={index == chosen} on.change={on.choose(index)}/>
-          <SmallPicture design={coinage.design(index)}/>
-          <bdi>{title_of(coinage.coins[index])}</bdi>
+          <input
+            id={if index == @desk.chosen { "chosen-coin" } else { none }}
+            type="radio"
+            name="Coin"
+            checked={index == @desk.chosen}
+            on.change={@desk.choose(index)}
+          />
+          <SmallPicture design={@coinage.design(index)}/>
+          <bdi>{title_of(@coinage.coins[index])}</bdi>
         </label>
       }
+    </div>
+    <div class="buttons">
+      <button class="small" disabled={@coinage.coins.size == most_coins} on.click={add()}>
+        <Icon name={icons.plus}/>"Add a coin"
+      </button>
+      <button class="small" disabled={@coinage.coins.size == 1} on.click={remove()}>
+        <Icon name={icons.minus}/>"Remove"
+      </button>
     </div>
   </section>
 }

@@ -1,5 +1,8 @@
 import test_tabs { BrowserTab, TestColor, css }
-import ./helpers { choose, four_coins, link_to, open_mint, sample, set_worth, settle }
+import ../rules/coinage { Coinage }
+import ./helpers {
+  choose, four_coins, link_to, open_mint, sample, set_worth, settle, widest_coinage,
+}
 
 with test_tabs
 
@@ -113,5 +116,108 @@ test "refused words stay with their coin, and a link or a photograph leads back 
   for (name, words) in [("Penny", "ONE PENNY"), ("Groat", "HALF MARK"), ("Crown", "ONE CROWN")] {
     choose(friend, "Coin", name)
     expect friend.value("Round the emblem") == words
+  }
+}
+
+fn name_coin(tab: BrowserTab, name: Str, worth: Str) {
+  tab.click("Value")
+  tab.type("Name", name)
+  set_worth(tab, worth)
+}
+
+fn rate(tab: BrowserTab) -> Text {
+  settle()
+  tab.texts(css(".rate")).join("")
+}
+
+test "coins are added and removed, and Undo brings one back as it was" {
+  set_time_limit(120s)
+  tab = open_mint()
+  expect tab.is_disabled("Remove")
+  name_coin(tab, "Penny", "1")
+  for (name, worth) in [("Crown", "60"), ("Groat", "4"), ("Mark", "10")] {
+    tab.click("Add a coin")
+    name_coin(tab, name, worth)
+  }
+
+  expect names(tab) == ["Crown", "Mark", "Groat", "Penny"]
+  for (name, reading) in [
+    ("Crown", "1 Crown = 6 Mark"),
+    ("Groat", "1 Groat = 4 Penny"),
+    ("Penny", ""),
+    ("Mark", "2 Mark = 5 Groat"),
+  ] {
+    choose(tab, "Coin", name)
+    expect rate(tab) == reading
+  }
+
+  // Removing is a step of its own, even straight after another change.
+  tab.type("Size", "20")
+  tab.click("Remove")
+  expect heading(tab) == "Crown" and rate(tab) == "1 Crown = 15 Groat"
+  tab.click("Undo")
+  expect rate(tab) == "2 Mark = 5 Groat" and tab.value("Size") == "20"
+
+  // Choosing doesn't end Redo.
+  choose(tab, "Coin", "Penny")
+  tab.click("Redo")
+  expect names(tab) == ["Crown", "Groat", "Penny"] and heading(tab) == "Crown"
+}
+
+fn looks(tab: BrowserTab) -> (List<TestColor>, List<TestColor>, List<Text>) {
+  (sample(tab, "#left"), sample(tab, "#right"), tab.texts(css(".entry :is(h2, dd)")))
+}
+
+test "a copy shares its original's ruler, and nothing else" {
+  set_time_limit(120s)
+  tab = open_mint()
+  name_coin(tab, "Crown", "1")
+  settle()
+  crown = looks(tab)
+  tab.click("Add a coin")
+  expect names(tab) == ["Crown", "Hammered gold coin"] and heading(tab) == "Hammered gold coin"
+  choose(tab, "Coin", "Crown")
+  expect rate(tab) == "1 Crown = 1 Hammered gold coin"
+
+  choose(tab, "Coin", "Hammered gold coin")
+  for target in ["Strike", "Copper", "Emblem", "Ship", "Age"] { tab.click(target) }
+  tab.type("Clipped at the edge", "50")
+  choose(tab, "Coin", "Crown")
+  expect looks(tab) == crown
+
+  choose(tab, "Coin", "Hammered copper coin")
+  for target in ["Head", "Helmet", "Words"] { tab.click(target) }
+  tab.type("Round the head", "QUEEN MAEVE")
+  for name in ["Crown", "Hammered copper coin"] {
+    choose(tab, "Coin", name)
+    lines = tab.texts(css(".entry dd"))
+    expect lines[0].replace("[", "").replace("]", "") == "QUEEN MAEVE"
+    expect lines[1].starts_with("Helmeted") and sample(tab, "#left") != crown.0
+  }
+}
+
+test "each button stops at its limit, and leaves the focus on the chosen coin" {
+  set_time_limit(120s)
+  tab = open_mint()
+  for (button, count) in [("Add a coin", 6), ("Remove", 1)] {
+    tab.focus(button)
+    for _ in 0..7 { tab.press("enter") }
+    expect names(tab).size == count and tab.is_disabled(button)
+    expect tab.is_focused(css("[name=Coin]:checked"))
+  }
+}
+
+test "on a phone, each of six coins with the longest names can be chosen" {
+  set_time_limit(120s)
+  tab = open_mint(link_to(widest_coinage))
+  tab.resize(each(390, 320), 800)
+  tab.click("Value")
+  name = "W".repeat(24)
+  expect rate(tab) == "9999 {name} = 10000 {name}" and tab.is_disabled("Add a coin")
+  for place in reverse 0..6 {
+    tab.click(css(".tray label:nth-child({place + 1})"))
+    settle()
+    expect tab.value("Worth") == "{widest_coinage.coins[place].worth}"
+    expect not tab.overflows_horizontally(css("html"))
   }
 }
