@@ -43,7 +43,10 @@ main {
 
 main > .panel { grid-area: 1 / 2 / 4 }
 
-[role=menuitem] { white-space: normal }
+[role=menuitem] {
+  white-space: normal;
+  overflow-wrap: anywhere;
+}
 
 /* A choice is a row of radio buttons, drawn as chips. */
 .choice {

@@ -109,7 +109,9 @@ pub fn Coinage.coin_to_show(self, before: Coinage, chosen: Int) -> Int {
 
   if @coins.size < before.coins.size { return @first() }
   for index, coin in @coins {
-    if before.coins.get(index) != coin { return index }
+    if before.coins.get(index) == coin { continue }
+    is_only_change = @coins[index + 1..].all(later => before.coins.has(later))
+    return if is_only_change { index } else { @first() }
   }
 
   chosen

@@ -44,11 +44,12 @@ test "a name has up to 24 characters, in any script" {
   expect Name.of(character.repeat(24)) is not none and Name.of(character.repeat(25)) is none
 }
 
-test "Undo shows the coin that it changed or brought back, or the first if it took one away" {
+test "Undo shows the coin that it changed or brought back, or else the first" {
   before = with_worths([1, 60, 4])
   expect with_worths([1, 60, 5]).coin_to_show(before, 0) == 2
   expect with_worths([1, 10, 60, 4]).coin_to_show(before, 0) == 1
   expect with_worths([1, 60, 4, 4]).coin_to_show(before, 0) == 3
   expect with_worths([1, 60]).coin_to_show(before, 2) == 1
+  expect with_worths([2, 3, 30, 9]).coin_to_show(before, 0) == 2
   expect Coinage { ..before, obverse_words: "REX" }.coin_to_show(before, 2) == 2
 }

@@ -1,6 +1,8 @@
-// Invents a coin, for someone who needs one in a hurry.
+// Invents a coinage, for someone who needs one in a hurry.
 import random { Rng }
 import ./age { Age }
+import ./coinage { Coinage }
+import ./denomination { Denomination }
 import ./design { Design }
 import ./emblem { Emblem, Surround }
 import ./metal { Metal }
@@ -20,6 +22,38 @@ const mottoes = """
   THE LAMP IS STILL LIT,TO CLIP THIS IS DEATH,PEACE AND A FAIR PRICE,FROM THE DEEP WE RISE,
   ONE VALLEY UNDER HEAVEN,OLDER THAN THE HILLS,WINTER ALSO PASSES
   """
+
+// From the cheapest to the dearest.
+const names =
+  "Mite,Farthing,Obol,Penny,Denier,Groat,Shilling,Mark,Thaler,Florin,Ducat,Noble,Crown,Sovereign"
+
+pub fn invented_coinage(seed: Int) -> Coinage {
+  var dice = random.stream(seed, 1)
+  count = 3 + dice.below(3)
+
+  // Each of these runs from the cheapest coin to the dearest.
+  all_names = names.split(',').list()
+  ranks = dice.sample(List.filled_by(all_names.size, rank => rank), count).sorted()
+  sizes = dice.sample([15, 18, 21, 24, 27, 30, 34, 38, 42], count).sorted()
+  metals = List.filled_by(count, _ => dice.below(Metal.all.size)).sorted().reversed()
+  emblems = dice.sample(Emblem.all, count)
+
+  var coins = List<Denomination>(), worth = 1
+  for place in 0..count {
+    coins.push(Denomination {
+      ..Denomination.of(invented(dice.below(1_000_000_000))),
+      name: all_names[ranks[place]],
+      worth,
+      size: sizes[place],
+      emblem: emblems[place],
+      metal: Metal.all[metals[place]],
+    })
+
+    worth *= pick(edit dice, [2, 3, 4, 5, 6, 10])
+  }
+
+  Coinage { ..Coinage.of(invented(seed)), coins }
+}
 
 pub fn invented(seed: Int) -> Design {
   var dice = random.new(seed)

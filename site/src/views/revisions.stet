@@ -29,7 +29,7 @@ pub view Revisions(edit desk: Desk) {
   }
 
   fn invent() {
-    take_up(Coinage.of(surprise.invented(Random.below(1_000_000_000))))
+    take_up(surprise.invented_coinage(Random.below(1_000_000_000)))
     @latest_surprise = @desk.coinage
   }
 

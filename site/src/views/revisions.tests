@@ -1,5 +1,8 @@
 import test_tabs { BrowserTab, css, role, wait }
-import ./helpers { choose, copied_design, her_scene, open_her_scene, open_mint, settle }
+import ./helpers {
+  choose, copied_coinage, copied_design, her_scene, link_to, open_her_scene, open_mint, settle,
+  widest_coinage,
+}
 
 with test_tabs
 
@@ -70,4 +73,24 @@ test "after a run of surprises and a reload, her coin is under Earlier coins" {
   tab.click("Earlier coins")
   tab.click(role(:menuitem))
   expect entry(tab) == surprising
+}
+
+test "a surprise is a whole coinage, with its first coin chosen, and Undo brings back all of hers" {
+  set_time_limit(120s)
+  tab = open_mint(link_to(widest_coinage))
+  tab.click(css(".tray label:last-child"))
+  tab.click("Surprise me")
+  expect 3 <= tab.count(css(".tray label")) <= 5
+  expect tab.is_checked(css(".tray label:first-child input"))
+  tab.click("Undo")
+  tab.click("Copy link")
+  expect copied_coinage(tab) == widest_coinage
+
+  // It's one item under Earlier coins, which fits a phone.
+  tab.click("Surprise me")
+  tab.resize(320, 700)
+  tab.click("Earlier coins")
+  expect tab.count(role(:menuitem)) == 1 and not tab.overflows_horizontally(role(:menu))
+  menu = tab.bounding_box(role(:menu))
+  expect 0.0 <= menu.x and menu.x + menu.width <= 320.0
 }
