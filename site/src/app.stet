@@ -70,7 +70,12 @@ view Page() {
       <Card entry={@canvases.entry}/>
     </main>
     if @is_photographing {
-      <Darkroom scene={@scene} label={@label} on.close={@is_photographing = false}/>
+      <Darkroom
+        coinage={@desk.coinage}
+        scene={@scene}
+        label={@label}
+        on.close={@is_photographing = false}
+      />
     }
     <keeping.Keeper coinage={@desk.coinage}/>
     <toasts.ToastList/>

@@ -1,11 +1,13 @@
-// Takes the pictures of a scene, for the stage and for the photograph.
+// Takes the pictures of a scene, for the stage, the photograph and the plate.
+import ./picture/plate { Plate }
 import ./picture/pose { Lamp, Pose }
 import ./picture/print { Negative }
 import ./recipe
 import ./rules/catalog { entry_for }
+import ./rules/coinage { Coinage }
 import ./rules/design { Design }
 import ./rules/grid { GridSize }
-import ./rules/label { Label }
+import ./rules/label { Label, label_for }
 import ./workshop { Picture, Workshop }
 
 pub data Scene { design: Design, pose: Pose, lamp: Lamp }
@@ -24,19 +26,48 @@ pub fn both_sides(edit workshop: Workshop, scene: Scene) -> (Picture, Picture) {
 }
 
 // The coin is weighed on the same grid as it is for the page, so that the two entries agree.
-pub fn expose(scene: Scene, label: Label) -> Negative {
+pub fn expose(scene: Scene, label: Label, size: GridSize) -> Negative {
   // The coin in the photograph is her coin, under her lamp.
-  spec pose = scene.pose.for_photograph()
-  claim shows(result.obverse, scene.design, print.grid_size, pose, scene.lamp)
-  claim shows(result.reverse, scene.design, print.grid_size, pose.turned_over(), scene.lamp)
-  claim result.size == scene.design.size and identical(result.lamp, scene.lamp)
-  claim if recipe.entry(scene.design, label, rough_size) returns plain { result.entry == plain }
+  claim is_negative_of(result, scene, label, size)
 
   entry = entry_for(scene.design, label, Workshop(rough_size, scene.design).assay())
-  var workshop = Workshop(print.grid_size, scene.design)
+  var workshop = Workshop(size, scene.design)
   (obverse, reverse) =
     both_sides(edit workshop, Scene { ..scene, pose: scene.pose.for_photograph() })
-  Negative { obverse, reverse, size: scene.design.size, lamp: scene.lamp, entry }
+  Negative { obverse, reverse, design: scene.design, lamp: scene.lamp, entry }
+}
+
+pub fn expose_plate(coinage: Coinage, lamp: Lamp) -> Plate {
+  claim result.heading == coinage.obverse_words and result.coins.size == coinage.coins.size
+
+  // Each coin is hers, in its place, with its own name, weight and rate.
+  claim every place, index in coinage.order() {
+    is_negative_of(
+      result.coins[place],
+      Scene { design: coinage.design(index), pose: Pose {}, lamp },
+      label_for(coinage, index),
+      plate.grid_size,
+    )
+  }
+
+  coins = coinage.order().map(
+    index => expose(
+      Scene { design: coinage.design(index), pose: Pose {}, lamp },
+      label_for(coinage, index),
+      plate.grid_size,
+    )
+  )
+
+  Plate { heading: coinage.obverse_words, lamp, coins }
+}
+
+spec fn is_negative_of(negative: Negative, scene: Scene, label: Label, size: GridSize) -> Bool {
+  pose = scene.pose.for_photograph()
+  shows(negative.obverse, scene.design, size, pose, scene.lamp)
+    and shows(negative.reverse, scene.design, size, pose.turned_over(), scene.lamp)
+    and negative.design == scene.design
+    and identical(negative.lamp, scene.lamp)
+    and if recipe.entry(scene.design, label, rough_size) returns plain { negative.entry == plain }
 }
 
 spec fn shows(picture: Picture, design: Design, size: GridSize, pose: Pose, lamp: Lamp) -> Bool {

@@ -5,7 +5,7 @@ import ../rules/sizing { CoinSize }
 pub data Area { left: Int, top: Int, width: Int, height: Int }
 
 // The coins have what's between the heading and the bar.
-pub const field = Area { left: 70, top: 185, width: 2260, height: 1300 }
+pub const field = Area { left: 70, top: 185, width: 2260, height: 1285 }
 
 // Three of these fit in a row.
 pub const widest_caption = 700

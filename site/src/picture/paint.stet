@@ -13,15 +13,16 @@ pub fn paint_coin(pen: CanvasRenderingContext2D, picture: Picture, lamp: Lamp, p
   pen.save()
   pen.translate(place.x, place.y)
   pen.scale(place.scale, place.scale)
-  paint_shadow(pen, picture, lamp, place.scale)
+  paint_shadow(pen, picture, lamp, place)
   paint_edge(pen, picture)
   paint_face(pen, picture)
   pen.restore()
 }
 
-// A canvas blurs only a shape's shadow, so the shape itself is drawn far off to one side.
-fn paint_shadow(pen: CanvasRenderingContext2D, picture: Picture, lamp: Lamp, scale: F64) {
-  aside = 20.0
+// A canvas blurs only a shape's shadow, so the shape itself is drawn beyond the canvas's left edge.
+fn paint_shadow(pen: CanvasRenderingContext2D, picture: Picture, lamp: Lamp, place: Spotlight) {
+  scale = place.scale
+  aside = place.x / scale + 2.0
   away = -lamp.direction().xy()
   pen.save()
   pen.translate(-aside, 0)

@@ -74,3 +74,4 @@ expect Pose { turn: 170 }.tilted(20, 500) == Pose { turn: -170, lean: 70 }
 expect Lamp(0, 0).direction() == vec3(0, 0, 1)
 expect 0.2 < Lamp(9, -9).direction().z < 0.25
 expect Pose { turn: 170, lean: 60 }.for_photograph() == Pose { turn: -10, lean: 30 }
+expect Pose {}.for_photograph() == Pose {}

@@ -34,5 +34,7 @@ canvas {
 
 .beneath :global(fieldset) {
   flex: 0 1 15rem;
-  margin-inline-end: auto;
+  margin-inline-end: 1rem;
 }
+
+.beneath :global(fieldset:last-of-type) { margin-inline-end: auto }

@@ -4,20 +4,41 @@ import unicode
 import worker
 import widgets/dialog
 import widgets/toasts
-import ../picture/print { Backdrop }
+import ../picture/plate { Plate, print_plate }
+import ../picture/print { Backdrop, Negative }
+import ../rules/coinage { Coinage }
 import ../rules/label { Label }
-import ../scene { Scene, expose }
+import ../scene { Scene, expose, expose_plate }
 import ./controls { Choice }
 
 var backdrop = Backdrop.velvet
 
-pub view Darkroom(scene: Scene, label: Label, on.close) {
-  var is_developed = false
+table Subject | title: Str      | description: Str           | file_word: Str {
+  coin        | "This coin"     | "Both sides of the coin"   | "coin"
+  coinage     | "Whole coinage" | "Both sides of every coin" | "coinage"
+}
+
+type Film = coin(Negative) | coinage(Plate)
+
+// `scene` and `label` are the chosen coin's.
+pub view Darkroom(coinage: Coinage, scene: Scene, label: Label, on.close) {
+  var subject = Subject.coin
+
+  // What the canvas shows.
+  var printed: Subject? = none
+  live is_developed = @printed == @subject
   var problem: Text? = none
 
   task develop {
-    (taken, labeled) = (scene, label)
-    negative = await worker.run(() => expose(taken, labeled)) else {
+    restart on @subject
+
+    (asked, coins, taken, labeled) = (@subject, coinage, scene, label)
+    @printed = none
+    @problem = none
+    film = await worker.run(() => match asked {
+      :coin => Film.coin(expose(taken, labeled, print.grid_size))
+      :coinage => Film.coinage(expose_plate(coins, taken.lamp))
+    }) else {
       @problem = "The photograph couldn't be developed. Try reloading the page."
       return
     }
@@ -25,8 +46,12 @@ pub view Darkroom(scene: Scene, label: Label, on.close) {
     loop {
       wanted = @backdrop
       pen = photograph()?.get_context("2d") else return
-      print.print(pen, negative, wanted)
-      @is_developed = true
+      match film {
+        :coin(negative) => print.print(pen, negative, wanted)
+        :coinage(plate) => print_plate(pen, plate, wanted)
+      }
+
+      @printed = asked
       await until @backdrop != wanted
     }
   }
@@ -34,16 +59,20 @@ pub view Darkroom(scene: Scene, label: Label, on.close) {
   <dialog.Dialog class="darkroom" aria-label="Collector's photograph" on.close={on.close()}>
     <div class="print">
       <canvas
+        key={@subject}
         id="photograph"
         width={print.width}
         height={print.height}
         role="img"
-        aria-label="Both sides of the coin"
+        aria-label={@subject.description}
       ></canvas>
       if not @is_developed and @problem is none { <p>"Developing…"</p> }
     </div>
     if @problem is some(problem) { <p class="danger" role="alert">{problem}</p> }
     <div class="beneath">
+      if coinage.coins.size > 1 {
+        <Choice name="Subject" options={Subject.all} title={it => it.title} chosen={edit @subject}/>
+      }
       <Choice
         name="Backdrop"
         options={Backdrop.all}
@@ -56,7 +85,7 @@ pub view Darkroom(scene: Scene, label: Label, on.close) {
           class="primary"
           disabled={not @is_developed}
           aria-busy={save.running}
-          on.click={save(file_name(scene.design.obverse_words))}
+          on.click={save(file_name(@subject, scene.design.obverse_words))}
         >
           "Save as PNG"
         </button>
@@ -83,13 +112,13 @@ fn photograph() -> HTMLCanvasElement? {
 }
 
 // The file is named for the first few words round the head.
-fn file_name(inscription: Str) -> Text {
+fn file_name(subject: Subject, inscription: Str) -> Text {
   lowered = unicode.lower(inscription)
   words = unicode
     .split_where(lowered, letter => not unicode.is_word_char(letter))
     .filter(word => not word.is_empty())
-  (["coin"] + words[..min(words.size, 3)]).join("-") + ".png"
+  ([subject.file_word] + words[..min(words.size, 3)]).join("-") + ".png"
 }
 
-expect file_name("✠ ÉOWYN II · QUEEN OF ROHAN") == "coin-éowyn-ii-queen.png"
-expect file_name("") == "coin.png"
+expect file_name(:coin, "✠ ÉOWYN II · QUEEN OF ROHAN") == "coin-éowyn-ii-queen.png"
+expect file_name(:coin, "") == "coin.png"

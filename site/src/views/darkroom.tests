@@ -1,19 +1,11 @@
-import test_tabs { BrowserTab, TestColor, css, role, wait }
+import test_tabs { BrowserTab, css, role, wait }
 import ../workshop { Workshop }
 import ./helpers {
-  choose, expect_painted, four_coins, her_scene, link_to, open_her_scene, open_mint, settle,
+  choose, expect_painted, four_coins, her_scene, is_metal, link_to, printed, open_her_scene,
+  open_mint, settle,
 }
 
 with test_tabs
-
-// The color at a point that's given in the photograph's own pixels.
-fn printed(tab: BrowserTab, x: F64, y: F64) -> TestColor {
-  scale = tab.bounding_box(css("#photograph")).width / 2400.0
-  tab.color_at(css("#photograph"), x * scale, y * scale)
-}
-
-// Gold has more green than blue, even in shade, and the velvet has less.
-fn is_metal(color: TestColor) -> Bool { color.g > color.b + 20 }
 
 test "the photograph is saved as a large PNG, on the backdrop that's chosen" {
   set_time_limit(120s)

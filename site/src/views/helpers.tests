@@ -127,6 +127,18 @@ pub fn expect_painted(tab: BrowserTab, canvas: Str, picture: Picture, left: Int,
 
 // This takes all the room that a coinage can.
 pub const widest_coinage = Coinage {
-  coins: [10_000, 9999, 9998, 9997, 9996, 1]
-    .map(worth => Denomination { name: "W".repeat(24), worth, size: 45 }),
+  coins: [10_000, 9999, 9998, 9997, 9996, 1].map(worth => Denomination {
+    name: "W".repeat(24),
+    worth,
+    size: 45,
+  }),
 }
+
+// The color at a point that's given in the photograph's own pixels.
+pub fn printed(tab: BrowserTab, x: F64, y: F64) -> TestColor {
+  scale = tab.bounding_box(css("#photograph")).width / 2400.0
+  tab.color_at(css("#photograph"), x * scale, y * scale)
+}
+
+// Gold has more green than blue, even in shade, and the velvet has less.
+pub fn is_metal(color: TestColor) -> Bool { color.g > color.b + 20 }

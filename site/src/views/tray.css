@@ -13,6 +13,7 @@
 .tray .chips label {
   padding: 0.2rem;
   font: 0.8rem/1.15 var(--font-heading);
+  overflow: clip;
   overflow-wrap: anywhere;
 }
 
