@@ -15,6 +15,7 @@ import ./rules/design { Design, years_only_add_up }
 import ./rules/grid { GridSize }
 import ./rules/label { Label }
 import ./rules/metal { colors_of }
+import ./rules/sizing { CoinSize }
 import ./rules/strike { Striking, strike }
 import ./workshop { Picture }
 
@@ -81,6 +82,15 @@ pub fn entry(design: Design, label: Label, size: GridSize) -> Entry {
 
 pub fn cut_through(design: Design, size: GridSize) -> Section {
   section(fresh_coin(design, size), worn_coin(design, size), design.striking, design.size)
+}
+
+// A size changes no cell of either face, so the rules on lettering, wear and the outline are the
+// same at every size.
+pub proof fn size_only_scales(design: Design, other: CoinSize, size: GridSize) {
+  claim if worn_coin(design, size) returns standard
+      and worn_coin(Design { ..design, size: other }, size) returns scaled {
+    identical(scaled, standard)
+  }
 }
 
 // Turning the dials of age changes only how far the same coin has worn. More years in hand raise no

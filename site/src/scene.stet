@@ -50,13 +50,11 @@ pub fn expose_plate(coinage: Coinage, lamp: Lamp) -> Plate {
     )
   }
 
-  coins = coinage.order().map(
-    index => expose(
-      Scene { design: coinage.design(index), pose: Pose {}, lamp },
-      label_for(coinage, index),
-      plate.grid_size,
-    )
-  )
+  var coins = List<Negative>()
+  for index in coinage.order() {
+    scene = Scene { design: coinage.design(index), pose: Pose {}, lamp }
+    coins.push(expose(scene, label_for(coinage, index), plate.grid_size))
+  }
 
   Plate { heading: coinage.obverse_words, lamp, coins }
 }

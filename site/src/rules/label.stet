@@ -1,7 +1,7 @@
 // What a coin is called, and what it's worth in the next coin down. None of this is struck.
 import unicode
 import ./coinage { Coinage }
-import ./denomination { Denomination }
+import ./denomination { Denomination, Worth }
 
 // `count` of the coin called `title` are worth `next_count` of the next one.
 pub data Rate { count: Int, title: Text, next_count: Int, next_title: Text }
@@ -45,11 +45,32 @@ fn rate_between(coin: Denomination, next: Denomination) -> Rate {
   }
 
   common = coin.worth.gcd(next.worth)
+  prove every factor: Int {
+    if factor > 1 {
+      next.worth / common % factor != 0 or coin.worth / common % factor != 0
+    }
+  } by {
+    no_factor_is_left(coin.worth, next.worth, factor)
+  }
+
   Rate {
     count: next.worth / common,
     title: title_of(coin),
     next_count: coin.worth / common,
     next_title: title_of(next),
+  }
+}
+
+// A factor that was left in both would make a greater common divisor than the greatest.
+proof fn no_factor_is_left(one: Worth, other: Worth, factor: Int) {
+  spec common = one.gcd(other)
+  claim if factor > 1 { other / common % factor != 0 or one / common % factor != 0 }
+
+  if factor > 1 and other / common % factor == 0 and one / common % factor == 0 {
+    prove one == (common * factor) * (one / common / factor)
+    prove other == (common * factor) * (other / common / factor)
+    prove one % (common * factor) == 0 and other % (common * factor) == 0
+    prove common % (common * factor) == 0
   }
 }
 
