@@ -35,6 +35,8 @@ test "every step fits a phone, with the coin in sight" {
     expect not tab.overflows_horizontally(css("html"))
   }
 
+  expect not tab.overflows_horizontally(css("[role=tablist]"))
+
   tab.click(role(:tab, "Head"))
   choose(tab, "Facing", "Left")
   expect tab.bounding_box(css("#left")).y >= 0.0

@@ -28,7 +28,6 @@ canvas {
   display: flex;
   flex-wrap: wrap;
   align-items: end;
-  justify-content: end;
   gap: 0.5rem;
 }
 
@@ -37,4 +36,4 @@ canvas {
   margin-inline-end: 1rem;
 }
 
-.beneath :global(fieldset:last-of-type) { margin-inline-end: auto }
+.beneath .row { margin-inline-start: auto }

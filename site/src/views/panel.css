@@ -5,9 +5,12 @@
   background: var(--card);
 }
 
+.panel :global([role=tablist]) { gap: 0 }
+
 .panel :global([role=tab]) {
-  flex: 1;
+  flex: auto;
   justify-content: center;
+  padding-inline: 0;
 }
 
 .choices {

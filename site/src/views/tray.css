@@ -7,7 +7,7 @@
 .tray .chips {
   display: grid;
   flex: 1;
-  grid-template-columns: repeat(6, minmax(0, 1fr));
+  grid-template-columns: repeat(auto-fill, minmax(max(4.25rem, 100% / 6 - 0.25rem), 1fr));
 }
 
 .tray .chips label {
@@ -31,8 +31,4 @@
   width: 3.5rem;
   height: 3.5rem;
   margin-inline: auto;
-}
-
-@media (width < 36rem) {
-  .tray .chips { grid-template-columns: repeat(3, minmax(0, 1fr)) }
 }

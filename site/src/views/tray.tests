@@ -219,5 +219,6 @@ test "on a phone, each of six coins with the longest names can be chosen" {
     settle()
     expect tab.value("Worth") == "{widest_coinage.coins[place].worth}"
     expect not tab.overflows_horizontally(css("html"))
+    expect not tab.overflows_horizontally(css(".tray label:nth-child({place + 1})"))
   }
 }
