@@ -4,13 +4,16 @@ Strike money for an invented realm. Choose a ruler's features, an emblem, a meta
 each rim, and the page builds both faces as raised surfaces. Then strike the coin off center, clip
 it, pass it from hand to hand for centuries, or bury it.
 
+- **Add a coin** copies the chosen one, for a coinage of up to six. The small pictures choose a coin,
+  and **Value** has its name, its worth and its size.
 - **Drag the coin** to tilt it, and **drag the lamp** to move the light. The arrow keys work on both.
-- **Photograph** makes a 2400 × 1600 PNG of both sides, with a scale and a catalog entry.
-- **Surprise me** invents a whole coin, and Undo brings yours back.
-- **Copy link** puts the coin in an address. Your latest coin is also kept in the browser, and
-  looking at someone else's leaves it alone.
-- **Earlier coins** has the last 20 that were put aside to make way for another: a surprise, a
-  linked coin that you changed, or the coin in another tab.
+- **Photograph** makes a 2400 × 1600 PNG of both sides, with a scale and a catalog entry. With
+  several coins, it also offers a plate of the whole coinage.
+- **Surprise me** invents three to five coins, and Undo brings yours back.
+- **Copy link** puts the coinage in an address. Your latest is also kept in the browser, and looking
+  at someone else's leaves it alone.
+- **Earlier coins** has the last 20 coinages that were put aside to make way for another: a surprise,
+  a linked one that you changed, or the one in another tab.
 
 It's written in Stet, whose pages are experimental. It has only been tried in Chromium.
 
@@ -31,14 +34,40 @@ Each has a name of up to 24 characters, which isn't struck, a whole worth from 1
 size from 12 to 45 mm. A size scales the coin of size 30 in every direction, so the rules below on
 lettering, wear and the outline hold for every coin, at every size.
 
+**Proved** (rules/coinage.stet, recipe.stet): A coin's design is the one ruler and that coin's own
+choices, and nothing of any other coin. Adding and removing leave every other coin as it was, and a
+copy has all but the name. The order has every coin, by worth and then by age. A size changes no
+cell of either face.
+
+**Only tested:** That the controls change just the chosen coin, that choosing isn't saved or undone,
+and that weights and measures follow the size.
+
+**Checked at run time:** The limits, whether a value is typed, saved or in a link.
+
 ### Every rate is exact
 
 Each entry but the last gives its coin's rate against the next, in the smallest whole numbers.
+
+**Proved** (rules/label.stet): Just the last coin has no rate. Any other's is against the coin that's
+shown next, its two sides are worth the same, and their numbers have no common factor.
+
+**Only tested:** Writing it out, and what a coin with a blank name is called.
 
 ### Every coin on the plate is the one that you designed, at the scale of its bar
 
 The plate has both faces of every coin, in order, flat under the stage's lamp, and as large as its
 layout allows. Nothing overlaps or is cut off.
+
+**Proved** (scene.stet, picture/layout.stet): The plate is given every coin, in order, with the
+recipe's pictures and entry (see below). The square that's set aside for each face is at the scale
+of the bar, to the nearest pixel, with the obverse's on the left.
+
+**Checked on every call:** The areas for the faces and the captions keep clear of each other, and
+within the room between the heading and the bar. The check is proved to mean that.
+
+**Only tested:** That a layout is always found, that it's in reading order, and that no other way of
+breaking the rows is larger. So are the captions' words, and painting into those areas. The bar and
+the coins are measured from the plate's pixels. That the captions can be read was checked by eye.
 
 ### The inscription has exactly your letters, in order, and never overlaps itself
 
@@ -85,7 +114,7 @@ makes no hole and leaves the outline alone. A coin that was never handled has lo
 years never bring metal back, however long it was buried. Of two points on a face, the more exposed
 has always lost at least as much. In the same surroundings, a ridge is never worn below a furrow. A
 century's handling of silver does take something from any point that stands 0.4 mm above a level
-field. The heights that are handed to the lamp are the worn ones (picture/finish.stet).
+field, at size 30. The heights that are handed to the lamp are the worn ones (picture/finish.stet).
 
 **Only tested:** Working out the average around each point, which is compared with plain sums. So is
 the look of it: worn points are polished, and tarnish and crust gather in hollows.
@@ -119,11 +148,12 @@ drops the oldest without asking. Undo and Redo last only for a visit, and the ti
 aren't saved or linked. An old save, earlier coin or link opens as one unnamed coin of worth 1 and
 size 30. A link with anything outside the limits is damaged.
 
-**Proved** (rules/shelf.stet): Putting a coin aside pushes off no other, unless that's the oldest of
-a full 20.
+**Proved** (rules/shelf.stet, rules/draft.stet): Putting a coinage aside pushes off no other, unless
+that's the oldest of a full 20. The record that's made to save a coinage gives all of it back.
 
-**Only tested:** That a coin is put aside whenever it should be, on drawn series of acts in two tabs.
-A surprise that you haven't touched isn't put aside, and nor is work that you undo.
+**Only tested:** Writing and reading that record, and that a coinage is put aside whenever it should
+be, on drawn series of acts in two tabs. A surprise that you haven't touched isn't put aside, and nor
+is work that you undo.
 
 ### The rest
 
@@ -139,26 +169,37 @@ many indexes and sums are checked at run time, and a claim is about the calls th
   Until they're mended, no coin can be photographed or linked to, and trying shows the first coin
   that has them. They're saved and undone along with their coin. A field takes 1,000 characters,
   which is far more than can fit.
+- Words that are refused round the head are on every coin, so they lead to the first. A copy of a
+  coin has its refused words too, or it could leave the page with only the start of them.
+- A name's characters are counted as a reader would, so a letter with its marks is one. A longer name
+  is refused with a reason. A refused name or worth isn't saved, and doesn't stop a photograph.
+- A worth takes effect as it's typed, and goes back to what it was if the entry is then refused. It
+  may have a comma between thousands.
+- The small pictures show the reverse, since the heads are alike. A coin of any size fills the stage.
+- A coinage opens on its first coin. Undo and Redo choose the coin that they changed or brought back.
 - Tarnish, crust and hairline scratches only change how the surface takes the light, not its height.
 - The photograph has the lamp and the tilt of the stage, up to 30 degrees each way, and always has
-  the obverse on the left.
+  the obverse on the left. Its entry has the coin's rate.
 
 ## The code
 
 It's all in site/src. app.stet is the page, and workshop.stet takes a design through each stage, as
-Wasm in a worker. scene.stet asks it for the stage's and the photograph's pictures. recipe.stet is
-only for claims and tests, and has to change along with the workshop's stages.
+Wasm in a worker. scene.stet asks it for the pictures on the stage, the photograph and the plate.
+recipe.stet is only for claims and tests, and has to change along with the workshop's stages.
 
 | Folder | What's in it |
 |-|-|
-| rules/ | The design and its drafts, and the rules for lettering, striking, clipping and wear |
+| rules/ | The coinage, how it's saved, linked and undone, and the rules for rates, lettering, striking, clipping and wear |
 | engraving/ | The tools that raise a relief, and the letters, portraits and emblems that they cut |
-| picture/ | Tarnish, light and shadow, and painting on a 2D canvas |
-| views/ | The controls, the stage and the photograph's dialog |
+| picture/ | Tarnish, light and shadow, the plate's layout, and painting on a 2D canvas |
+| views/ | The controls, the small pictures, the stage and the photograph's dialog |
 
 A saved design has to fit the rim, so a change that widens a letter could make someone's saved coin
-unreadable. `stet check` compares the alphabet with the copy in saved/ for that reason.
+unreadable. `stet check` compares the alphabet with the copy in saved/ for that reason. A build from
+before there were coinages reads a new save as its oldest coin, and drops the rest if it saves.
 
 Of Stet's own parts, it uses the look, icons, tabs, dialog, menus, toasts, extra/undo and extra/gestures.
 It leaves extra/zoomable, since a drag on the coin tilts it where that would pan, and
-widgets/shortcuts, since the only keys are the arrows on whichever thing has the focus.
+widgets/shortcuts, since the only keys are the arrows on whichever thing has the focus. The small
+pictures are radio buttons, like the other choices. They leave tabs, since they govern the stage as
+well as a panel, and extra/sortable, since worth sets their order.
