@@ -67,10 +67,7 @@ proof fn no_factor_is_left(one: Worth, other: Worth, factor: Int) {
   claim if factor > 1 { other / common % factor != 0 or one / common % factor != 0 }
 
   if factor > 1 and other / common % factor == 0 and one / common % factor == 0 {
-    prove one == (common * factor) * (one / common / factor)
-    prove other == (common * factor) * (other / common / factor)
     prove one % (common * factor) == 0 and other % (common * factor) == 0
-    prove common % (common * factor) == 0
   }
 }
 
