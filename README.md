@@ -6,6 +6,7 @@ it, pass it from hand to hand for centuries, or bury it.
 
 - **Add a coin** copies the chosen one, for a coinage of up to six. The small pictures choose a coin,
   and **Value** has its name, its worth and its size.
+- **Date**, under Words, is struck upright at the foot of the chosen coin's reverse.
 - **Drag the coin** to tilt it, and **drag the lamp** to move the light. The arrow keys work on both.
 - **Photograph** makes a 2400 × 1600 PNG of both sides, with a scale and a catalog entry. With
   several coins, it also offers a plate of the whole coinage.
@@ -105,6 +106,17 @@ That each punch looks like its letter was checked by eye.
 **Checked at run time:** Words become part of a design only if they fit, whether they're typed,
 saved or in a link.
 
+### The date is exactly yours, the right way up, and clear of the words
+
+A date is its coin's own, and has up to eight characters of the mint's alphabet, not counting spaces
+at its ends. It's centered at the foot of the reverse, as tall as the other letters, and reads from
+left to right with its heads toward the emblem. It's part of the die. It changes nothing on the
+obverse or on another coin, and an undated coin is just what it was before there were dates.
+
+The date shares the rim with the words round the emblem, and they never overlap. The two are
+tightened together, and if they can't both fit, whichever was typed last is refused. It's struck as
+soon as the other leaves it room. A refused date is treated as refused words are.
+
 ### Wear only lowers the surface, and takes exposed high points first
 
 A point's exposure is its height, less four fifths of the average height around it.
@@ -164,7 +176,8 @@ many indexes and sums are checked at run time, and a claim is about the calls th
 ## Where the brief was silent
 
 - The catalog entry gives the coin's greatest width, and compares its weight with its own on the day
-  that it was struck.
+  that it was struck. A named coin's entry has its metal before its weight. A date that ends in a
+  stop doesn't get a second one, as in "Dated 44 B.C."
 - Refused words stay in their field, while the coin keeps the last words that fitted, and says so.
   Until they're mended, no coin can be photographed or linked to, and trying shows the first coin
   that has them. They're saved and undone along with their coin. A field takes 1,000 characters,
