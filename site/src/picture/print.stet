@@ -38,7 +38,7 @@ pub fn print(pen: CanvasRenderingContext2D, negative: Negative, backdrop: Backdr
   paint_side(pen, negative.obverse, negative.lamp, entry.obverse, middle - 580.0)
   paint_side(pen, negative.reverse, negative.lamp, entry.reverse, middle + 580.0)
   paint_scale(pen, pixels_per_unit / millimeters_per_unit(negative.design.size), 1160.0)
-  heading = "{isolated(entry.title)}  ·  {entry.measures}  ·  {entry.grade}"
+  heading = "{isolated(entry.title)}  ·  {entry.particulars()}  ·  {entry.grade}"
   y = if entry.rate is none { 1455.0 } else { 1430.0 }
   write(pen, heading, "52px", middle, y, 2200.0)
   write(pen, entry.history, "italic 36px", middle, y + 65.0, 2200.0)

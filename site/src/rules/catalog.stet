@@ -6,6 +6,7 @@ import ./coin { Side }
 import ./design { Design }
 import ./label { Label, Rate }
 import ./legend { Slot }
+import ./metal { Metal }
 import ./portrait { Beard, Headwear, Kin, Portrait }
 import ./sizing { millimeters_per_unit }
 import ./strike { Striking }
@@ -13,6 +14,9 @@ import ./wear { Handling }
 
 pub data Entry {
   title: Text,
+
+  // This is left out if the title says it.
+  metal: Metal?,
   measures: Text,
   rate: Rate?,
   obverse: FaceEntry,
@@ -23,14 +27,21 @@ pub data Entry {
 
 pub data FaceEntry { legend: Text, picture: Text }
 
+// What follows the title, as in "Gold, 29.6 g, 31 mm".
+pub fn Entry.particulars(self) -> Text {
+  if @metal is some(metal) { "{metal.title}, {@measures}" } else { @measures }
+}
+
 // The mint has no punch for a bracket, so one can only stand for lost letters.
 pub fn Entry.has_lost_letters(self) -> Bool { @obverse.legend.has('[') or @reverse.legend.has('[') }
 
 pub fn entry_for(design: Design, label: Label, assay: Assay) -> Entry {
   claim result.title == label.title and result.rate == label.rate
+  claim if label.is_named { result.metal == design.metal } else { result.metal is none }
 
   Entry {
     title: label.title,
+    metal: if label.is_named { design.metal } else { none },
     measures: "{assay.grams.to_fixed(1)} g, {assay.millimeters.to_fixed(0)} mm",
     rate: label.rate,
     obverse: FaceEntry { legend: transcribe(design, :obverse), picture: describe(design.portrait) },

@@ -2,7 +2,7 @@ import ../engraving/die { Die }
 import ../workshop { Workshop }
 import ./age { Age }
 import ./coinage { Coinage }
-import ./metal { Metal }
+import ./denomination { Denomination }
 
 const full_weight = Assay { grams: 12.34, full_grams: 12.34, millimeters: 30.4 }
 
@@ -25,6 +25,7 @@ test "a new coin's entry" {
 
   expect entry_for(design, label.label_for(Coinage.of(design), 0), full_weight) == Entry {
     title: "Hammered silver coin",
+    metal: none,
     measures: "12.3 g, 30 mm",
     rate: none,
     obverse: FaceEntry { legend: "Éowyn II", picture: "Laureate head of an elf facing left." },
@@ -32,6 +33,15 @@ test "a new coin's entry" {
     grade: "Uncirculated",
     history: "Of full weight.",
   }
+}
+
+test "the metal comes before the weight, unless the title has it for want of a name" {
+  particulars = ["Groat", "", " \u{200b}"].map(name => {
+    coinage = Coinage { coins: [Denomination { name, metal: :iron }] }
+    entry_for(coinage.design(0), label.label_for(coinage, 0), full_weight).particulars()
+  })
+
+  expect particulars == ["Iron, 12.3 g, 30 mm", "12.3 g, 30 mm", "12.3 g, 30 mm"]
 }
 
 test "an old coin's history" {

@@ -6,11 +6,12 @@ import ./denomination { Denomination, Worth }
 // `count` of the coin called `title` are worth `next_count` of the next one.
 pub data Rate { count: Int, title: Text, next_count: Int, next_title: Text }
 
-pub data Label { title: Text, rate: Rate? }
+pub data Label { title: Text, is_named: Bool, rate: Rate? }
 
 pub fn label_for(coinage: Coinage, index: Int) -> Label {
   require 0 <= index < coinage.coins.size
   claim result.title == title_of(coinage.coins[index])
+  claim result.is_named == (name_of(coinage.coins[index]) is not none)
 
   // Every coin but the last has a rate, which is against the coin that's shown next.
   spec order = coinage.order()
@@ -26,6 +27,7 @@ pub fn label_for(coinage: Coinage, index: Int) -> Label {
   coin = coinage.coins[index]
   Label {
     title: title_of(coin),
+    is_named: name_of(coin) is not none,
     rate: shown.get(place + 1).map(next => rate_between(coin, coinage.coins[next])),
   }
 }

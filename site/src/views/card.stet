@@ -5,7 +5,7 @@ pub view Card(entry: Entry?) {
   <section class="entry" aria-label="Catalog entry">
     if entry is some(shown) {
       <header>
-        <h2><bdi>{shown.title}</bdi> <small>{shown.measures}</small></h2>
+        <h2><bdi>{shown.title}</bdi> <small>{shown.particulars()}</small></h2>
         if shown.rate is some(rate) {
           <div class="rate">
             "{rate.count} "

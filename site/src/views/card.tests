@@ -87,6 +87,16 @@ test "a name heads the entry, and a lone coin has no rate" {
   }
 }
 
+test "a named coin's entry gives its metal" {
+  set_time_limit(120s)
+  tab = open_mint("/?coin=eyJtZXRhbCI6InNpbHZlciJ9")
+  expect tab.texts(css(".entry h2 > *")) == ["Hammered silver coin", "16.1 g, 31 mm"]
+  tab.click("Value")
+  tab.type("Name", "Groat")
+  settle()
+  expect tab.texts(css(".entry h2 > *")) == ["Groat", "Silver, 16.1 g, 31 mm"]
+}
+
 test "the rate follows the coin's name and its worth" {
   set_time_limit(120s)
   tab = open_mint(link_to(four_coins))

@@ -1,4 +1,5 @@
 import test_tabs { BrowserTab, css, role, wait }
+import ../rules/denomination { Denomination }
 import ../workshop { Workshop }
 import ./helpers {
   choose, expect_painted, four_coins, her_scene, is_metal, link_to, printed, open_her_scene,
@@ -137,4 +138,19 @@ test "the photograph has the coin's rate, if there is one" {
   tab.click("Photograph")
   settle()
   expect [1536.0, 1542.0, 1548.0].any(y => has_ink(tab, 1080.0, 1320.0, y)) != is_alone
+}
+
+// Where the ink is along a level, on the photograph of a coin.
+fn inking(coin: Denomination, left: F64, y: F64) -> List<Bool> {
+  tab = open_mint(link_to(Coinage { coins: [coin] }))
+  tab.click("Photograph")
+  settle()
+  List.filled_by(40, step => printed(tab, left + 10.0 * F64(step), y).g > 120)
+}
+
+// The name is the same as the title that it replaces, so only the metal can change the line.
+test "the photograph of a named coin gives its metal" {
+  set_time_limit(120s)
+  lines = ["", " ", "Hammered gold coin"].map(name => inking(Denomination { name }, 1000.0, 1445.0))
+  expect lines[0] == lines[1] and lines[0] != lines[2]
 }
