@@ -11,7 +11,7 @@ import ./rules/age { Age }
 import ./rules/assay { Assay, Section, assay, section }
 import ./rules/catalog { Entry, entry_for }
 import ./rules/coin { Coin, Side, handling_only_lowers }
-import ./rules/design { Design, years_only_add_up }
+import ./rules/design { Date, Design, share_rim, years_only_add_up }
 import ./rules/grid { GridSize }
 import ./rules/label { Label }
 import ./rules/metal { colors_of }
@@ -25,7 +25,7 @@ pub fn fresh_coin(design: Design, size: GridSize) -> Coin {
 
   strike(
     obverse_die(design.portrait, design.obverse_words, size),
-    reverse_die(design.emblem, design.surround, design.reverse_words, size),
+    reverse_die(design.emblem, design.surround, design.reverse_words, design.date, size),
     design.striking,
   )
 }
@@ -90,6 +90,15 @@ pub proof fn size_only_scales(design: Design, other: CoinSize, size: GridSize) {
   claim if worn_coin(design, size) returns standard
       and worn_coin(Design { ..design, size: other }, size) returns scaled {
     identical(scaled, standard)
+  }
+}
+
+// Dating a coin changes no cell of its obverse, however it's struck and worn.
+pub proof fn date_spares_obverse(design: Design, date: Date, size: GridSize) {
+  require share_rim(design.reverse_words, date)
+  claim if worn_coin(design, size) returns before
+      and worn_coin(Design { ..design, date }, size) returns after {
+    identical(after.obverse, before.obverse)
   }
 }
 

@@ -41,7 +41,7 @@ pub unique type Workshop {
   claim identical(@obverse.die, obverse_die(@design.portrait, @design.obverse_words, @size))
   claim identical(
     @reverse.die,
-    reverse_die(@design.emblem, @design.surround, @design.reverse_words, @size),
+    reverse_die(@design.emblem, @design.surround, @design.reverse_words, @design.date, @size),
   )
   claim identical(@obverse.grain, grain_of(@size, 1))
   claim identical(@reverse.grain, grain_of(@size, 2))
@@ -87,6 +87,7 @@ export fn Workshop.make(edit self, design: Design) {
   is_new_reverse = design.emblem != before.emblem
     or design.surround != before.surround
     or design.reverse_words != before.reverse_words
+    or design.date != before.date
   if is_new_obverse { @obverse.die = cut_die(design, :obverse, @size) }
   if is_new_reverse { @reverse.die = cut_die(design, :reverse, @size) }
   if is_new_obverse or is_new_reverse or design.striking != before.striking {
@@ -101,7 +102,7 @@ export fn Workshop.make(edit self, design: Design) {
 fn cut_die(design: Design, side: Side, size: GridSize) -> Die {
   match side {
     :obverse => obverse_die(design.portrait, design.obverse_words, size)
-    :reverse => reverse_die(design.emblem, design.surround, design.reverse_words, size)
+    :reverse => reverse_die(design.emblem, design.surround, design.reverse_words, design.date, size)
   }
 }
 

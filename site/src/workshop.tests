@@ -2,7 +2,16 @@ import shading { vec2 }
 import ./rules/age { Age }
 import ./rules/surprise { invented }
 
-type Part = portrait | emblem | surround | obverse_words | reverse_words | metal | striking | age
+type Part =
+  | portrait
+  | emblem
+  | surround
+  | obverse_words
+  | reverse_words
+  | date
+  | metal
+  | striking
+  | age
 
 fn with_part(design: Design, part: Part, from: Design) -> Design {
   match part {
@@ -11,6 +20,7 @@ fn with_part(design: Design, part: Part, from: Design) -> Design {
     :surround => Design { ..design, surround: from.surround }
     :obverse_words => Design { ..design, obverse_words: from.obverse_words }
     :reverse_words => Design { ..design, reverse_words: from.reverse_words }
+    :date => Design { ..design, date: from.date }
     :metal => Design { ..design, metal: from.metal }
     :striking => Design { ..design, striking: from.striking }
     :age => Design { ..design, age: from.age }
@@ -25,7 +35,7 @@ fn pictures(workshop: Workshop) -> List<Picture> {
 
 test "whichever part is changed, a workshop makes the same coin as a new workshop would" {
   set_time_limit(120s)
-  other = Design { ..invented(3), emblem: :keys, surround: :shield, metal: :iron }
+  other = Design { ..invented(3), emblem: :keys, surround: :shield, date: "1204", metal: :iron }
   changed = with_part(Design {}, each(Part.all), other)
   var workshop = Workshop(64, Design {})
   before = pictures(workshop)
@@ -94,6 +104,30 @@ test "the first wear on a portrait is on its high points, and the field is never
 
   workshop.make(Design { age: Age { handled: 500 } })
   expect inner.all(cell => fresh[cell] > 9400 or workshop.worn.obverse.heights[cell] == fresh[cell])
+}
+
+test "a date changes nothing in the obverse's picture, or in the cut through it" {
+  set_time_limit(120s)
+  design = invented(each(0..4))
+  (plain, dated) = (Workshop(120, design), Workshop(120, Design { ..design, date: "MMCCXLIV" }))
+  expect pictures(dated)[0] == pictures(plain)[0] and dated.section() == plain.section()
+  expect pictures(dated)[1] != pictures(plain)[1]
+}
+
+// The most that the lettering has added to any cell of the reverse, in its upper and lower halves.
+fn lettering_heights(age: Age) -> List<Int> {
+  bare = Design { reverse_words: "", striking: Striking { shape: :round }, age }
+  field = Workshop(200, bare).worn.reverse.heights
+  heights =
+    Workshop(200, Design { ..bare, reverse_words: "ONE PENNY", date: "1906" }).worn.reverse.heights
+  added = List.filled_by(200 * 200, cell => Int(heights[cell]) - Int(field[cell]))
+  added.chunks(200 * 100).map(half => half.max() else 0)
+}
+
+test "after 500 years in hand, the date stands lower than when it was new, as the words do" {
+  set_time_limit(120s)
+  (new, spent) = (lettering_heights(Age {}), lettering_heights(Age { handled: 500 }))
+  for half in 0..2 { expect new[half] > 2000 and spent[half] < new[half] / 2 }
 }
 
 test "burial takes no metal" {

@@ -9,7 +9,7 @@ import ../rules/strike { Striking, strike }
 import ../scene { rough_size, sharp_size }
 import ./bust { each_feature }
 import ./punch { Dash, punch_for, stocked_characters }
-import ./rim { field_edge }
+import ./rim { Heads, field_edge }
 
 // One side of a struck coin, less what plain dies would leave. A letter stands 1 high.
 data Relief { size: Int, levels: List<F64>, middle: (F64, F64) }
@@ -17,7 +17,7 @@ data Relief { size: Int, levels: List<F64>, middle: (F64, F64) }
 fn reliefs_of(design: Design, size: GridSize) -> List<Relief> {
   coin = strike(
     obverse_die(design.portrait, design.obverse_words, size),
-    reverse_die(design.emblem, design.surround, design.reverse_words, size),
+    reverse_die(design.emblem, design.surround, design.reverse_words, design.date, size),
     design.striking,
   )
   plain = strike(Die(size), Die(size), design.striking)
@@ -118,14 +118,19 @@ fn distance_outside(dash: Dash, point: Vec2) -> F32 {
 }
 
 // Within its slot, the metal is raised wherever this letter's punch has ink, and nowhere else.
-fn Relief.has_letter(self, letter: Char, slot: Slot) -> Bool {
+fn Relief.has_letter(self, letter: Char, slot: Slot, heads: Heads = :outward) -> Bool {
   punch = punch_for(letter) else return false
   for x in 0..=punch.width by 3 {
     for y in -36..=122 by 3 {
       point = vec2(F32(x), F32(y))
       outside = punch.dashes.map(dash => distance_outside(dash, point))
-      place = F64(slot.start) + F64(x * (slot.end - slot.start)) / F64(punch.width)
-      is_raised = @at(place, 79.1 - 0.126 * F64(y)) > 0.4
+      along = F64(x * (slot.end - slot.start)) / F64(punch.width)
+      level = match heads {
+        :outward => @at(F64(slot.start) + along, 79.1 - 0.126 * F64(y))
+        :inward => @at(F64(slot.end) - along, 68.4 + 0.126 * F64(y))
+      }
+
+      is_raised = level > 0.4
       if outside.any(distance => distance < -4.0) and not is_raised { return false }
       if outside.all(distance => distance > 4.0) and is_raised { return false }
     }
@@ -158,6 +163,54 @@ test "the reader above can tell one letter from another" {
   for position, mistaken in "FOCè".chars.list() {
     expect not relief.has_letter(mistaken, slots[position])
   }
+}
+
+test "the foot of the struck coin reads as her date, even off center and beside crowded words" {
+  set_time_limit(240s)
+  (words, date) = each(
+    ("ONE PENNY", "1906"),
+    ("ONE PENNY", "1492 DR"),
+    ("ONE PENNY", "MMCCXLIV"),
+    ("I".repeat(60), "Año Ç 7"),
+  )
+  striking = Striking { shape: :round, right: 3, down: -2 }
+  design = Design { reverse_words: words, date, striking }
+  (relief, fitted) = (reliefs_of(design, sharp_size)[1], design.legend(:reverse))
+  for position, letter in date.chars.list() {
+    expect relief.has_letter(letter, fitted.date[position], heads: :inward)
+  }
+
+  for position, letter in words.chars.list() {
+    expect relief.has_letter(letter, fitted.slots[position])
+  }
+}
+
+// Upside down, 1906 would have its 1 on the right, and a 9 would be a 6.
+test "1906 isn't 9061, and is as far to the left of the middle as to the right" {
+  set_time_limit(120s)
+  design = Design { reverse_words: "ONE PENNY", date: "1906" }
+  (relief, slots) = (reliefs_of(design, sharp_size)[1], design.legend(:reverse).date)
+  for position, mistaken in "9061".chars.list() {
+    expect not relief.has_letter(mistaken, slots[position], heads: :inward)
+  }
+
+  raised = List
+    .filled_by(1201, step => F64(step - 600))
+    .filter(place => relief.highest_across(place) > 0.4)
+  expect raised[0] < -150.0 and (raised[0] + raised[raised.size - 1]).abs() <= 3.0
+}
+
+test "on the struck coin, there's bare field between the widest date and the words that just fit" {
+  set_time_limit(120s)
+  date = "W".repeat(8)
+  count = List.filled_by(110, index => index + 1).count(n => legend.fits("H".repeat(n), date))
+  design = Design { reverse_words: "H".repeat(count), date }
+  (relief, fitted) = (reliefs_of(design, rough_size)[1], design.legend(:reverse))
+  for side in [-1.0, 1.0] {
+    expect relief.highest_across(side * F64(fitted.date[0].end + 35)) < 0.01
+  }
+
+  expect (fitted.slots + fitted.date).all(slot => relief.peak_in(slot) > 0.35)
 }
 
 // The highest point on a circle round the middle of the die.
@@ -197,5 +250,20 @@ test "on the struck coin, no tail comes down to the picture, and no accent merge
     for relief in reliefs_of(design, rough_size) {
       expect relief.highest_round(field_edge) < 0.18 and relief.highest_round(84.2) < 0.5
     }
+  }
+}
+
+test "on the struck coin, no accent of a date comes up to the emblem, and no tail to the border" {
+  set_time_limit(240s)
+  for date in stocked_characters().chunks(8).map(batch => text_of(batch.filter(it => it != ' '))) {
+    design = Design {
+      reverse_words: "",
+      date,
+      surround: :wreath,
+      striking: Striking { shape: :round },
+    }
+
+    relief = reliefs_of(design, rough_size)[1]
+    expect relief.highest_round(field_edge) < 0.18 and relief.highest_round(84.2) < 0.5
   }
 }

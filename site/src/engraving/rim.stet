@@ -1,4 +1,4 @@
-// Engraves the inscription and the border round it.
+// Engraves the inscription, any date, and the border round them.
 import math { tau }
 import shading { Vec2, direction }
 import ../rules/legend { Legend, Slot, ring_length }
@@ -8,8 +8,13 @@ import ./punch { Dash, punch_for }
 
 const border_radius: F32 = 86.2
 
-// The letters stand on a circle, with their heads outward.
+// The words stand on a circle with their heads outward, and the date with its heads inward.
+pub type Heads = outward | inward
+
 const foot_radius: F32 = 66.5
+
+// An accent reaches further than a tail does, so the date is set a little out, clear of the emblem.
+const date_head_radius: F32 = 68.4
 const letter_height: F32 = 12.6
 const bead_radius: F32 = 1.9
 const bead_count = 116
@@ -25,18 +30,25 @@ pub fn engrave_border(edit die: Die) {
 }
 
 pub fn engrave_legend(edit die: Die, legend: Legend) {
-  for slot in legend.slots { engrave_letter(edit die, slot) }
+  for slot in legend.slots { engrave_letter(edit die, slot, :outward) }
+  for slot in legend.date { engrave_letter(edit die, slot, :inward) }
 }
 
-// The letter is bent to its wedge of the ring, and narrowed to fill just that.
-fn engrave_letter(edit die: Die, slot: Slot) {
+// The letter is bent to its wedge of the ring, and narrowed to fill just that. With its head
+// inward it's turned half round, so its left is at the wedge's end.
+fn engrave_letter(edit die: Die, slot: Slot, heads: Heads) {
   punch = punch_for(slot.letter) else panic("a legend has only letters that have punches")
   squeeze = F32(slot.end - slot.start) / F32(punch.width)
   for dash in punch.dashes {
     nodes = [dash.from, dash.to].map(point => {
-      distance = foot_radius + letter_height * (100.0 - point.y) / 100.0
+      distance = distance_at(point.y, heads)
+      place = match heads {
+        :outward => F32(slot.start) + point.x * squeeze
+        :inward => F32(slot.end) - point.x * squeeze
+      }
+
       Node {
-        at: on_ring(F32(slot.start) + point.x * squeeze, distance),
+        at: on_ring(place, distance),
         radius: dash.radius * squeeze * distance * F32(tau) / F32(ring_length),
       }
     })
@@ -45,8 +57,17 @@ fn engrave_letter(edit die: Die, slot: Slot) {
   }
 }
 
-pub fn middle_of(slot: Slot) -> Vec2 {
-  on_ring(F32(slot.start + slot.end) / 2.0, foot_radius + letter_height / 2.0)
+// How far a level of a punch is from the middle of the die. A capital's head is 0, and its
+// foot 100.
+fn distance_at(level: F32, heads: Heads) -> F32 {
+  match heads {
+    :outward => foot_radius + letter_height * (100.0 - level) / 100.0
+    :inward => date_head_radius + letter_height * level / 100.0
+  }
+}
+
+pub fn middle_of(slot: Slot, heads: Heads) -> Vec2 {
+  on_ring(F32(slot.start + slot.end) / 2.0, distance_at(50.0, heads))
 }
 
 // The point at a place on the legend's ring, and a distance from the middle.

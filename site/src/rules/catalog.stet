@@ -80,7 +80,7 @@ fn transcribe(design: Design, side: Side) -> Text {
 
 // Where the middle of a letter lands, as it's seen from the obverse, in coin units.
 fn middle_on_blank(slot: Slot, striking: Striking, side: Side) -> shading.Vec2 {
-  on_die = rim.middle_of(slot)
+  on_die = rim.middle_of(slot, :outward)
   across = if side == :obverse { on_die.x } else { -on_die.x }
   vec2(across + F32(striking.right), on_die.y + F32(striking.down)) * 0.01
 }

@@ -35,8 +35,11 @@ pub fn Coinage.of(design: Design) -> Coinage {
 pub fn Coinage.design(self, index: Int) -> Design {
   require 0 <= index < @coins.size
   claim result.portrait == @portrait and result.obverse_words == @obverse_words
-  claim Denomination.of(result)
-    == Denomination { ..@coins[index], name: "", worth: 1, refused_words: none }
+  spec own = @coins[index]
+  claim result.emblem == own.emblem and result.surround == own.surround
+  claim result.reverse_words == own.reverse_words and result.date == own.date
+  claim result.metal == own.metal and result.size == own.size
+  claim result.striking == own.striking and result.age == own.age
 
   coin = @coins[index]
   Design {
@@ -45,6 +48,7 @@ pub fn Coinage.design(self, index: Int) -> Design {
     surround: coin.surround,
     obverse_words: @obverse_words,
     reverse_words: coin.reverse_words,
+    date: coin.date,
     metal: coin.metal,
     striking: coin.striking,
     age: coin.age,
@@ -120,8 +124,11 @@ pub fn Coinage.coin_to_show(self, before: Coinage, chosen: Int) -> Int {
 // The first coin that doesn't say what she wrote. The words round the head are on every coin.
 pub fn Coinage.first_refused(self) -> Int? {
   claim (result is none)
-    == (@refused_words is none and every coin in @coins { coin.refused_words is none })
+    == (@refused_words is none
+      and every coin in @coins { coin.refused_words is none and coin.refused_date is none })
 
-  @order()
-    .first_where(index => @refused_words is not none or @coins[index].refused_words is not none)
+  @order().first_where(index => {
+    coin = @coins[index]
+    @refused_words is not none or coin.refused_words is not none or coin.refused_date is not none
+  })
 }

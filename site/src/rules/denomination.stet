@@ -2,7 +2,7 @@
 import json { Json }
 import unicode
 import ./age { Age }
-import ./design { Design, Inscription }
+import ./design { Date, Design, Inscription, share_rim }
 import ./emblem { Emblem, Surround }
 import ./metal { Metal }
 import ./sizing { CoinSize }
@@ -22,13 +22,15 @@ pub data Denomination {
   emblem: Emblem = opening.emblem,
   surround: Surround = opening.surround,
   reverse_words: Inscription = opening.reverse_words,
+  date: Date = opening.date,
 
-  // Words that were refused stay in their field to be mended, and never reach a design.
+  // What was refused stays in its field to be mended, and never reaches a design.
   refused_words: Text? = none,
+  refused_date: Text? = none,
   metal: Metal = opening.metal,
   striking: Striking = opening.striking,
   age: Age = opening.age,
-}
+} where share_rim(reverse_words, date)
 
 pub Denomination is Json
 
@@ -39,6 +41,7 @@ pub fn Denomination.of(design: Design) -> Denomination {
     emblem: design.emblem,
     surround: design.surround,
     reverse_words: design.reverse_words,
+    date: design.date,
     metal: design.metal,
     striking: design.striking,
     age: design.age,

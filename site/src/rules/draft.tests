@@ -10,7 +10,13 @@ test "an earlier coin from before there were coinages keeps its refused words" {
   expect Draft.of(draft.coinage()) == draft
 }
 
-test "a lone coin keeps its name and its worth" {
-  coinage = Coinage { coins: [each(Denomination { name: "Crown" }, Denomination { worth: 2 })] }
+test "a lone coin keeps its name, its worth, its date and a date that was refused" {
+  coin = each(
+    Denomination { name: "Crown" },
+    Denomination { worth: 2 },
+    Denomination { date: "1204" },
+    Denomination { refused_date: "12½" },
+  )
+  coinage = Coinage { coins: [coin] }
   expect json.decode<Draft>(json.encode(Draft.of(coinage))).coinage() == coinage
 }

@@ -30,3 +30,24 @@ test "no letter is changed to suit the period" {
 test "a whole page of pasted text is refused" {
   expect fit("long ".repeat(2000)) fails Refusal.too_long
 }
+
+test "a date is centered on the foot from left to right, and leaves short words where they were" {
+  fitted = fit("I I", "I I")
+  expect fitted.slots == fit("I I").slots
+  expect fitted.date == [
+    Slot { letter: 'I', start: 45, end: 82 },
+    Slot { letter: ' ', start: -15, end: 15 },
+    Slot { letter: 'I', start: -82, end: -45 },
+  ]
+}
+
+test "a date takes its room from the words, and is tightened with them" {
+  expect fit("I".repeat(48), "III").tightness == 0
+  expect fit("I".repeat(49), "III").tightness == 1
+  expect fit("I".repeat(102), "III").date.all(slot => slot.end - slot.start == 23)
+  expect fit("I".repeat(103), "III") fails Refusal.too_long
+}
+
+test "a date is refused for a character that the mint lacks" {
+  expect fit("REX", "12½") fails Refusal.no_punch('½')
+}

@@ -8,9 +8,15 @@ test "an old link is one unnamed coin of worth 1 and size 30" {
 }
 
 test "a link may go right up to the limits" {
-  coin = `{"name":"` + "W".repeat(24) + `","worth":10000,"size":45}`
+  coin = `{"name":"` + "W".repeat(24) + `","worth":10000,"size":45,"date":"WWWWWWWW"}`
   expect opened(`{"coins":[` + List.filled(6, coin).join(",") + "]}")?.coins
-    == List.filled(6, Denomination { name: "W".repeat(24), worth: 10_000, size: 45 })
+    == List.filled(6, Denomination {
+      name: "W".repeat(24),
+      worth: 10_000,
+      size: 45,
+      date: "WWWWWWWW",
+    })
+
   expect opened(`{"coins":[{"worth":1,"size":12}]}`) is not none
 }
 
@@ -28,6 +34,20 @@ test "a link with anything outside the limits is damaged, and isn't taken for an
     `[{"name":"` + "W".repeat(25) + `"}]`,
     `[{"reverse_words":"½"}]`,
     `[{"refused_words":"½"}]`,
+    `[{"date":"MMCCXLIII"}]`,
+    `[{"date":"12½"}]`,
+    `[{"date":"  "}]`,
+    `[{"date":"1204","reverse_words":"` + "I".repeat(105) + `"}]`,
+    `[{"refused_date":"12½"}]`,
   )
   expect opened(`{"coins":` + coins + "}") is none
+}
+
+test "a link to a single design can't bring in a date that runs into the words" {
+  expect opened(`{"date":"1204","reverse_words":"` + "I".repeat(105) + `"}`) is none
+}
+
+test "an old link with the longest words that fitted still opens, undated" {
+  coin = Denomination { reverse_words: "I".repeat(105), date: "" }
+  expect opened(`{"coins":[{"reverse_words":"` + "I".repeat(105) + `"}]}`)?.coins == [coin]
 }

@@ -23,7 +23,7 @@ test "a coinage's names, worths and sizes differ, and a dearer coin is never of 
   coins = invented_coinage(seed).coins
   expect 3 <= coins.size <= 5
   for index, one in coins {
-    expect not one.name.is_blank()
+    expect not one.name.is_blank() and one.date == ""
     for other in coins[..index] {
       expect one.name != other.name and one.worth != other.worth and one.size != other.size
       (dearer, cheaper) = if one.worth > other.worth { (one, other) } else { (other, one) }
