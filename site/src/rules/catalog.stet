@@ -1,6 +1,6 @@
 // Describes a coin as a dealer's catalog would.
 import shading { vec2 }
-import ../engraving/rim
+import ../engraving/rim { Heads }
 import ./assay { Assay }
 import ./coin { Side }
 import ./design { Design }
@@ -33,7 +33,9 @@ pub fn Entry.particulars(self) -> Text {
 }
 
 // The mint has no punch for a bracket, so one can only stand for lost letters.
-pub fn Entry.has_lost_letters(self) -> Bool { @obverse.legend.has('[') or @reverse.legend.has('[') }
+pub fn Entry.has_lost_letters(self) -> Bool {
+  @obverse.legend.has('[') or @reverse.legend.has('[') or @reverse.picture.has('[')
+}
 
 pub fn entry_for(design: Design, label: Label, assay: Assay) -> Entry {
   claim result.title == label.title and result.rate == label.rate
@@ -47,25 +49,35 @@ pub fn entry_for(design: Design, label: Label, assay: Assay) -> Entry {
     obverse: FaceEntry { legend: transcribe(design, :obverse), picture: describe(design.portrait) },
     reverse: FaceEntry {
       legend: transcribe(design, :reverse),
-      picture: "{design.emblem.blazon}{design.surround.blazon}.",
+      picture: "{design.emblem.blazon}{design.surround.blazon}.{dating(design)}",
     },
     grade: grade(design.handling()),
     history: history(design, assay),
   }
 }
 
-// The inscription, with square brackets round any letters that have missed the coin or been clipped
-// from it.
 fn transcribe(design: Design, side: Side) -> Text {
-  outline = design.striking.outline()
+  spell_out(design.legend(side).slots, :outward, design.striking, side)
+}
+
+// The sentence that follows the emblem's, if there's a date.
+fn dating(design: Design) -> Text {
+  if design.date.is_empty() { return "" }
+  date = spell_out(design.legend(:reverse).date, :inward, design.striking, :reverse)
+  if date.ends_with(".") { " Dated {date}" } else { " Dated {date}." }
+}
+
+// The letters, with square brackets round any that have missed the coin or been clipped from it.
+fn spell_out(slots: [Slot], heads: Heads, striking: Striking, side: Side) -> Text {
+  outline = striking.outline()
   var text = "", spaces = "", is_in_brackets = false
-  for slot in design.legend(side).slots {
+  for slot in slots {
     if slot.letter == ' ' {
       spaces.add(" ")
       continue
     }
 
-    middle = middle_on_blank(slot, design.striking, side)
+    middle = middle_on_blank(slot, heads, striking, side)
     is_lost = F64(middle.length()) > outline.radius_at(F64(middle.y.atan2(middle.x)))
     if is_in_brackets and not is_lost { text.add("]") }
     text.add(replace(edit spaces, ""))
@@ -79,8 +91,8 @@ fn transcribe(design: Design, side: Side) -> Text {
 }
 
 // Where the middle of a letter lands, as it's seen from the obverse, in coin units.
-fn middle_on_blank(slot: Slot, striking: Striking, side: Side) -> shading.Vec2 {
-  on_die = rim.middle_of(slot, :outward)
+fn middle_on_blank(slot: Slot, heads: Heads, striking: Striking, side: Side) -> shading.Vec2 {
+  on_die = rim.middle_of(slot, heads)
   across = if side == :obverse { on_die.x } else { -on_die.x }
   vec2(across + F32(striking.right), on_die.y + F32(striking.down)) * 0.01
 }

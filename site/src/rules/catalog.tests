@@ -91,19 +91,20 @@ fn bracketed(written: Str) -> List<Bool> {
 }
 
 // On this grid a cell is one hundredth wide. A letter that's right on the edge could go either way.
-test "a letter is bracketed just when the struck coin has no metal under its middle" (
+fn expect_brackets_off_metal(
+  written: Str,
+  slots: [Slot],
+  distance: F64,
   striking: Striking,
   side: Side,
 ) {
-  set_time_limit(120s)
-  design = Design { obverse_words: "I".repeat(50), reverse_words: "I".repeat(45), striking }
   cover = strike.strike(Die(200), Die(200), striking).face(side).cover.list()
-  marks = bracketed(transcribe(design, side))
+  marks = bracketed(written)
   right = if side == :obverse { striking.right } else { -striking.right }
-  for index, slot in design.legend(side).slots {
+  for index, slot in slots {
     angle = (F64(slot.start + slot.end) / 20.0).to_radians()
-    x = (99.5 + F64(right) - 72.8 * angle.sin()).floor().to_int_clamped()
-    y = (99.5 + F64(striking.down) + 72.8 * angle.cos()).floor().to_int_clamped()
+    x = (99.5 + F64(right) - distance * angle.sin()).floor().to_int_clamped()
+    y = (99.5 + F64(striking.down) + distance * angle.cos()).floor().to_int_clamped()
     if not (0 <= x < 199 and 0 <= y < 199) {
       expect marks[index]
       continue
@@ -113,6 +114,53 @@ test "a letter is bracketed just when the struck coin has no metal under its mid
     if around.all(level => level == 0) { expect marks[index] }
     if around.all(level => level == 255) { expect not marks[index] }
   }
+}
+
+test "a letter is bracketed just when the struck coin has no metal under its middle" (
+  striking: Striking,
+  side: Side,
+) {
+  set_time_limit(120s)
+  design = Design { obverse_words: "I".repeat(50), reverse_words: "I".repeat(45), striking }
+  expect_brackets_off_metal(
+    transcribe(design, side),
+    design.legend(side).slots,
+    72.8,
+    striking,
+    side,
+  )
+}
+
+test "and so is a character of the date" (striking: Striking) {
+  set_time_limit(120s)
+  design = Design { date: "MMCCXLIV", striking }
+  written = dating(design).replace(" Dated ", "").replace(".", "")
+  expect written.replace("[", "").replace("]", "") == "MMCCXLIV"
+  expect_brackets_off_metal(written, design.legend(:reverse).date, 74.7, striking, :reverse)
+}
+
+test "a date is a sentence after the emblem's, with one stop" {
+  pictures = ["", "1204", "1492 DR", "44 B.C."].map(date => {
+    design = Design { date }
+    entry_for(design, label.label_for(Coinage.of(design), 0), full_weight).reverse.picture
+  })
+
+  expect pictures == [
+    "A winged dragon within a ring.",
+    "A winged dragon within a ring. Dated 1204.",
+    "A winged dragon within a ring. Dated 1492 DR.",
+    "A winged dragon within a ring. Dated 44 B.C.",
+  ]
+}
+
+// A shift to the obverse's right is one to the reverse's left, where the date begins. It takes
+// what's more than 15 degrees from the foot, and the first C and the X are each about 12 from it.
+test "a date loses its start or its end, according to the way that the dies miss" {
+  sentences = [30, -30].map(right => {
+    dating(Design { date: "MMCCXLIV", striking: Striking { shape: :round, right, down: 5 } })
+  })
+
+  expect sentences == [" Dated [MM]CCXLIV.", " Dated MMCCX[LIV]."]
 }
 
 // A disk 30.2 mm across and 1.8 mm thick is 1.29 cubic centimeters, and the relief adds about a

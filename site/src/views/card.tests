@@ -1,4 +1,6 @@
 import test_tabs { css }
+import ../rules/coinage { Coinage }
+import ../rules/denomination { Denomination }
 import ./helpers {
   choose, four_coins, link_to, open_her_scene, open_mint, set_worth, settle, turn_dial,
 }
@@ -25,6 +27,20 @@ test "the entry describes the coin on the stage, and follows it" {
   expect tab.has_text(css(".entry h2"), "Hammered copper coin") and tab.is_visible(brackets_note)
   expect tab.texts(css(".entry dd"))[5]
     == "Struck 5.0 mm off center. Handled for 50 years. Of full weight."
+}
+
+test "a date that's struck off the edge is in brackets, with their note" {
+  set_time_limit(120s)
+  coin = Denomination { reverse_words: "ONE PENNY", date: "1906" }
+  tab = open_mint(link_to(Coinage { obverse_words: "REX", coins: [coin] }))
+  tab.click("Strike")
+  tab.click("Round")
+  for (down, date) in [(30, "[1906]"), (0, "1906")] {
+    turn_dial(tab, "Off center, up or down", down)
+    lines = tab.texts(css(".entry dd"))
+    expect lines[0] == "REX" and tab.is_visible(brackets_note) == (down == 30)
+    expect lines[2..4] == ["ONE PENNY", "A winged dragon within a ring. Dated {date}."]
+  }
 }
 
 // The round blank is 30.2 mm across and 1.8 mm thick, so in iron it's 10.2 g before its relief.
