@@ -4,6 +4,7 @@ import unicode
 import ./age { Age }
 import ./design { Date, Design, Inscription, share_rim }
 import ./emblem { Emblem, Surround }
+import ./legend
 import ./metal { Metal }
 import ./sizing { CoinSize }
 import ./strike { Striking }
@@ -46,6 +47,55 @@ pub fn Denomination.of(design: Design) -> Denomination {
     striking: design.striking,
     age: design.age,
   }
+}
+
+// Takes what's in the two fields of the reverse. Each is struck if it can be, so one that was
+// refused for want of room is struck as soon as the other has made way.
+pub fn Denomination.inscribe(edit self, words: Str, date: Str) {
+  // Each is either struck just as she typed it, or kept in its field while the coin keeps its own.
+  claim if @refused_words is some(refused) {
+    refused == words and @reverse_words == old @reverse_words
+  } else {
+    @reverse_words == words
+  }
+
+  claim if @refused_date is some(refused) {
+    refused == date and @date == old @date
+  } else {
+    @date == unicode.trim(date)
+  }
+
+  // Neither is refused if it could be struck beside what the coin now has.
+  claim if @refused_words is not none { not can_strike(words, @date) }
+  claim if @refused_date is not none { not can_strike(@reverse_words, unicode.trim(date)) }
+
+  // Nothing else about the coin changes.
+  claim @name == old @name and @worth == old @worth and @size == old @size
+  claim @emblem == old @emblem and @surround == old @surround and @metal == old @metal
+  claim @striking == old @striking and @age == old @age
+
+  trimmed = unicode.trim(date)
+  if can_strike(words, trimmed) {
+    (@reverse_words, @date) = (words, trimmed)
+  } else if can_strike(words, @date) {
+    @reverse_words = words
+  } else if can_strike(@reverse_words, trimmed) {
+    @date = trimmed
+  }
+
+  @refused_words = if @reverse_words == words { none } else { words }
+  @refused_date = if @date == trimmed { none } else { date }
+}
+
+fn can_strike(words: Str, date: Str) -> Bool {
+  claim result
+    == (legend.fits(words)
+      and date.char_count() <= 8
+      and date == unicode.trim(date)
+      and legend.fits(words, date))
+
+  inscription = Inscription.of(words) else return false
+  share_rim(inscription, Date.of(date) else return false)
 }
 
 // Commas are allowed only between thousands, since "2,5" may mean two and a half.
