@@ -10,7 +10,7 @@ import ./dials { AgeDials, StrikeDials }
 import ./gallery { Gallery }
 import ./section { SectionDrawing }
 import ./value { ValueChoices }
-import ./wording { WordsField }
+import ./wording { ObverseField, ReverseFields }
 
 pub table Step | title: Str {
   head         | "Head"
@@ -92,18 +92,8 @@ view EmblemChoices(edit coin: Denomination) {
 }
 
 view Words(edit obverse_words: Inscription, edit refused_words: Text?, edit coin: Denomination) {
-  <WordsField
-    id="obverse-words"
-    label="Round the head"
-    words={edit @obverse_words}
-    refused={edit @refused_words}
-  />
-  <WordsField
-    id="reverse-words"
-    label="Round the emblem"
-    words={edit @coin.reverse_words}
-    refused={edit @coin.refused_words}
-  />
+  <ObverseField words={edit @obverse_words} refused={edit @refused_words}/>
+  <ReverseFields coin={edit @coin}/>
   <p class="muted">
     "Every coin has the same head, and the same words round it. "
     "The mint has Latin letters with their accents, digits and a few stops. "

@@ -1,4 +1,5 @@
 import test_tabs { BrowserTab, TestColor, css }
+import ../rules/design { Design }
 import ./helpers { choose, color_on, copied_design, open_mint, settle }
 
 with test_tabs
@@ -13,9 +14,7 @@ fn open_words() -> BrowserTab {
 
 // The text arrives all at once, since it's pasted.
 fn verdict_on(tab: BrowserTab, text: Str) -> List<Text> {
-  tab.press_in(field, "ctrl+a")
-  if text.is_empty() { tab.press("backspace") } else { tab.paste(field, text) }
-  settle()
+  paste_over(tab, field, text)
   tab.texts(css("#obverse-words-fit"))
 }
 
@@ -146,4 +145,112 @@ test "a character is shown if it can be seen, and called unseen only if it can't
   for unseen in "\t\u{a0}\u{ad}\u{200b}\u{202e}\u{3164}\u{fe0f}".chars {
     expect verdict("{unseen}", "").contains("the unseen character U+")
   }
+}
+
+fn open_penny() -> BrowserTab {
+  tab = open_words()
+  tab.type("Round the emblem", "ONE PENNY")
+  settle()
+  tab
+}
+
+fn paste_over(tab: BrowserTab, label: Str, text: Str) {
+  tab.press_in(label, "ctrl+a")
+  if text.is_empty() { tab.press("backspace") } else { tab.paste(label, text) }
+  settle()
+}
+
+// What the entry says after the emblem.
+fn dating(tab: BrowserTab) -> Text {
+  tab.texts(css(".entry dd"))[3].replace("A winged dragon within a ring.", "").trim()
+}
+
+fn date_note(tab: BrowserTab) -> Text { tab.texts(css("#date-fit"))[0] }
+
+test "a date is typed key by key, spaces and all, and those at its ends are ignored" {
+  set_time_limit(120s)
+  tab = open_penny()
+  expect tab.value("Date") == "" and dating(tab) == ""
+  for (typed, date) in [
+    ("1492 DR", "1492 DR"), ("MMCCXLIV", "MMCCXLIV"), (" 1204 ", "1204"), ("   ", ""),
+  ] {
+    tab.press_in("Date", "ctrl+a")
+    for key in typed.chars {
+      tab.press(if key == ' ' { "space" } else { "{key}" })
+    }
+
+    settle()
+    expect tab.value("Date") == typed
+    expect dating(tab) == if date.is_empty() { "" } else { "Dated {date}." }
+    tab.click("Copy link")
+    expect copied_design(tab) == Design { reverse_words: "ONE PENNY", date }
+  }
+}
+
+test "a date's letter and its accent count as one character" {
+  set_time_limit(120s)
+  tab = open_penny()
+  paste_over(tab, "Date", "AN\u{303}O 1492")
+  expect dating(tab) == "Dated A\u{d1}O 1492."
+}
+
+test "a refused date stays in its field, and stops a photograph or a link until it's mended" {
+  set_time_limit(120s)
+  tab = open_penny()
+  tab.type("Date", "1204")
+  for (date, why) in [
+    ("MMCCXLIII", "Too long: a date can have up to 8 characters."),
+    ("W".repeat(most_characters), "Too long: a date can have up to 8 characters."),
+    ("12½", "The mint has no punch for “½”."),
+  ] {
+    paste_over(tab, "Date", date)
+    expect tab.value("Date") == date and tab.attribute("Date", "aria-invalid") == some("true")
+    expect date_note(tab) == "{why} The coin keeps “1204”." and dating(tab) == "Dated 1204."
+  }
+
+  for button in ["Photograph", "Copy link"] {
+    tab.reload()
+    tab.click(button)
+    settle()
+    expect tab.value("Date") == "12½" and dating(tab) == "Dated 1204."
+    expect tab.copied() is none and tab.count(css("dialog")) == 0
+  }
+
+  tab.type("Date", "1205")
+  for button in ["Copy link", "Photograph"] { tab.click(button) }
+  expect copied_design(tab).date == "1205" and tab.count(css("dialog")) == 1
+}
+
+test "after any detour the date's field has what she wrote" {
+  set_time_limit(120s)
+  detour = each(Detour.all)
+  tab = open_words()
+  tab.set_frame_rate(4)
+  for date in ["1204", "12½"] {
+    paste_over(tab, "Date", date)
+    take_detour(tab, detour)
+    expect tab.value("Date") == date
+  }
+}
+
+test "of words and a date that can't both fit, the later is refused until the other makes way" {
+  set_time_limit(120s)
+  crowded = "I".repeat(105)
+  tab = open_penny()
+  tab.type("Date", "1204")
+  paste_over(tab, "Round the emblem", crowded)
+  expect tab.texts(css("#reverse-words-fit"))
+    == ["Too long: the words would run into the date. The coin keeps “ONE PENNY”."]
+
+  paste_over(tab, "Date", "")
+  expect tab.texts(css(".entry dd"))[2] == crowded and tab.count(css("[aria-invalid=true]")) == 0
+
+  paste_over(tab, "Date", "1311")
+  expect date_note(tab)
+    == "No room: the date would run into the words round the emblem. The coin stays undated."
+  expect tab.texts(css(".entry dd"))[2] == crowded and dating(tab) == ""
+
+  paste_over(tab, "Round the emblem", "")
+  expect dating(tab) == "Dated 1311." and tab.count(css("[aria-invalid=true]")) == 0
+  expect tab.texts(css("#reverse-words-fit")) == ["The rim has only its date."]
 }
