@@ -2,10 +2,12 @@ import math { pi }
 import test_tabs { BrowserTab, css, wait }
 import ../rules/coinage { Coinage }
 import ../rules/denomination { Denomination }
+import ../rules/design { Design }
 import ../rules/label { label_for }
 import ../scene { Scene, expose }
 import ../views/helpers {
-  choose, four_coins, her_scene, is_metal, link_to, open_mint, printed, settle, widest_coinage,
+  Points, across_date, spiral, choose, four_coins, her_scene, is_metal, link_to, open_mint, printed,
+  settle, widest_coinage,
 }
 import ../workshop { Workshop }
 import ./pose { Pose }
@@ -78,12 +80,21 @@ test "coins of size 40 and 20 are 4.1 and 2.1 times the bar, whatever the stage'
   expect (large / bar).is_near(4.1, 0.05) and (small / bar).is_near(2.1, 0.05)
 }
 
+const inner_face = spiral(30, 0.36)
+
 // The average difference between a face on the plate and its picture. That's scaled down to `side`,
 // so each pixel is compared with the mean of 16 points within it.
-fn unlikeness(tab: BrowserTab, picture: Picture, x: F64, y: F64, side: F64) -> F64 {
+fn unlikeness(
+  tab: BrowserTab,
+  picture: Picture,
+  x: F64,
+  y: F64,
+  side: F64,
+  points: Points = inner_face,
+) -> F64 {
   var total = 0.0
-  for step in 0..30 {
-    (far, angle) = (0.36 * side * (F64(step) / 29.0).sqrt(), 2.4 * F64(step))
+  for (share, angle) in points {
+    far = share * side
     (left, top) = ((x + far * angle.cos()).floor(), (y + far * angle.sin()).floor())
     cells = List.filled_by(16, point => {
       column = (0.5 + (left + (F64(point % 4) + 0.5) / 4.0 - x) / side) * F64(picture.size)
@@ -99,7 +110,7 @@ fn unlikeness(tab: BrowserTab, picture: Picture, x: F64, y: F64, side: F64) -> F
     }
   }
 
-  total / 90.0
+  total / F64(3 * points.size)
 }
 
 test "the plate has her coins in order, obverse on the left, flat under her lamp" {
@@ -118,6 +129,19 @@ test "the plate has her coins in order, obverse on the left, flat under her lamp
       expect unlikeness(tab, workshop.picture(pose, her_scene.lamp), faces[side], y, size) < 4.0
       expect unlikeness(tab, workshop.picture(pose, Lamp {}), faces[side], y, size) > 4.0
     }
+  }
+}
+
+test "the plate shows each coin with its own date" {
+  set_time_limit(240s)
+  dates: List<Text> = ["1204", "1311"]
+  coins = [(40, dates[0]), (20, dates[1])].map(((size, date)) => Denomination { size, date })
+  tab = open_plate(Coinage { coins })
+  for date in dates {
+    back = Workshop(grid_size, Design { date }).picture(Pose { turn: 180 }, Lamp {})
+    large = unlikeness(tab, back, large_faces[1], large_y, 713.0, points: across_date)
+    small = unlikeness(tab, back, small_faces[1], small_y, 356.0, points: across_date)
+    expect [large < 8.0, small < 8.0] == dates.map(own => own == date)
   }
 }
 

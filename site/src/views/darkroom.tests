@@ -1,9 +1,11 @@
 import test_tabs { BrowserTab, css, role, wait }
+import ../picture/pose { Lamp, Pose }
 import ../rules/denomination { Denomination }
+import ../rules/design { Design }
 import ../workshop { Workshop }
 import ./helpers {
-  choose, expect_painted, four_coins, her_scene, is_metal, link_to, printed, open_her_scene,
-  open_mint, settle,
+  across_date, choose, expect_painted, four_coins, her_scene, is_metal, link_to, printed,
+  open_her_scene, open_mint, settle,
 }
 
 with test_tabs
@@ -153,4 +155,35 @@ test "the photograph of a named coin gives its metal" {
   set_time_limit(120s)
   lines = ["", " ", "Hammered gold coin"].map(name => inking(Denomination { name }, 1000.0, 1445.0))
   expect lines[0] == lines[1] and lines[0] != lines[2]
+}
+
+test "the date that she types is at the foot of the reverse, on the stage and in the photograph" {
+  set_time_limit(180s)
+  undated = Design { reverse_words: "ONE PENNY" }
+  tab = open_mint()
+  tab.click("Words")
+  tab.type("Round the emblem", "ONE PENNY")
+  tab.type("Date", "1906")
+  tab.click("Lay flat")
+  settle()
+  for (size, left, right, top) in [
+    (740, ("#left", 30), ("#right", 30), 30),
+    (1120, ("#photograph", 60), ("#photograph", 1220), 70),
+  ] {
+    front = Workshop(size, undated).picture(Pose {}, Lamp {})
+    back = Workshop(size, Design { ..undated, date: "1906" }).picture(Pose { turn: 180 }, Lamp {})
+    if size == 1120 {
+      tab.click("Photograph")
+      settle()
+    }
+
+    expect_painted(tab, left.0, front, left.1, top, points: across_date)
+    expect_painted(tab, right.0, back, right.1, top, points: across_date)
+  }
+}
+
+test "the photograph's line on the emblem goes on to the date" {
+  set_time_limit(120s)
+  lines = ["", "1906"].map(date => inking(Denomination { date }, 1580.0, 1333.0))
+  expect lines[0] != lines[1]
 }

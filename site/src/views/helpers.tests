@@ -101,15 +101,26 @@ pub fn open_her_scene() -> BrowserTab {
   tab
 }
 
+// Points on a face, each as a distance in widths of the picture, and an angle.
+pub type Points = List<(F64, F64)>
+
+pub fn spiral(count: Int, reach: F64) -> Points {
+  List.filled_by(count, step => (reach * (F64(step) / F64(count - 1)).sqrt(), 2.4 * F64(step)))
+}
+
+// These run through a date of four figures.
+pub const across_date: Points = List.filled_by(60, step => (0.385, 1.28 + 0.01 * F64(step)))
+
+const whole_face = spiral(60, 0.43)
+
 // Compares a canvas with the picture of a coin that's lying flat, whose top left corner should be
-// at `left` and `top` in the canvas's own pixels. The points spiral out to the border, and those on
-// the coin have to match to within the canvas's rounding.
-pub fn expect_painted(tab: BrowserTab, canvas: Str, picture: Picture, left: Int, top: Int) {
+// at `left` and `top` in the canvas's own pixels. The points that are on the coin
+// have to match to within the canvas's rounding.
+pub fn expect_painted(tab: BrowserTab, canvas: Str, picture: Picture, left: Int, top: Int, points: Points = whole_face) {
   pixels_across = (tab.attribute(css(canvas), "width") else "").to_float() else panic("no width")
   scale = tab.bounding_box(css(canvas)).width / pixels_across
   var compared = 0
-  for step in 0..60 {
-    (reach, angle) = (0.43 * (F64(step) / 59.0).sqrt(), 2.4 * F64(step))
+  for (reach, angle) in points {
     x = (F64(picture.size) * (0.5 + reach * angle.cos())).to_int_clamped()
     y = (F64(picture.size) * (0.5 + reach * angle.sin())).to_int_clamped()
     wanted = picture.pixels[4 * (y * picture.size + x)..][..4]

@@ -211,6 +211,8 @@ test "an old link opens one coin, which weighs what it did" {
   set_time_limit(120s)
   tab = open_mint("/?coin=eyJtZXRhbCI6InNpbHZlciJ9")
   expect entry(tab)[0] == "Hammered silver coin16.1 g, 31 mm"
+  tab.click("Words")
+  expect tab.value("Date") == ""
   tab.click("Copy link")
   expect copied_coinage(tab).coins.map(coin => (coin.name, coin.worth, coin.size)) == [("", 1, 30)]
 }
@@ -245,4 +247,22 @@ test "choosing among a friend's coins leaves hers saved, and a change puts hers 
   expect tab.texts(role(:menuitem)) == ["MAEVE · QUEEN OF THULE (Crown, Mark, Groat, Penny)"]
   tab.click(role(:menuitem))
   expect_her_four(tab)
+}
+
+test "a surprise is undated, and Earlier coins brings back her date" {
+  set_time_limit(120s)
+  tab = open_mint()
+  tab.click("Words")
+  tab.type("Date", "1204")
+  tab.click("Surprise me")
+  expect tab.value("Date") == ""
+  tab.reload()
+  for target in ["Words", "Earlier coins"] { tab.click(target) }
+  tab.click(role(:menuitem))
+  expect tab.value("Date") == "1204"
+}
+
+test "a saved coin's date is read only if it has room beside the words" {
+  texts = [100, 105].map(count => `{"date":"I","reverse_words":"` + "I".repeat(count) + `"}`)
+  expect texts.map(text => json.try_decode<Saved>(text) is not none) == [true, false]
 }

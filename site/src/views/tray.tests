@@ -196,6 +196,44 @@ test "a copy shares its original's ruler, and nothing else" {
   }
 }
 
+// The colors across the foot of a coin's small picture.
+fn foot(tab: BrowserTab, place: Int) -> List<TestColor> {
+  canvas = css(".tray label:nth-child({place + 1}) canvas")
+  width = tab.bounding_box(canvas).width
+  List.filled_by(9, step => tab.color_at(canvas, width * (0.38 + 0.03 * F64(step)), width * 0.87))
+}
+
+test "a copy has its original's date, and then its own, in a link and through Undo" {
+  set_time_limit(120s)
+  tab = open_mint()
+  name_coin(tab, "Penny", "1")
+  tab.click("Words")
+  tab.type("Round the emblem", "ONE PENNY")
+  tab.type("Date", "1204")
+  settle()
+  penny = looks(tab)
+  tab.click("Add a coin")
+  settle()
+  expect tab.value("Date") == "1204"
+  small = [foot(tab, 0), foot(tab, 1)]
+
+  tab.type("Date", "1311")
+  choose(tab, "Coin", "Penny")
+  expect tab.value("Date") == "1204" and looks(tab) == penny
+  expect foot(tab, 0) == small[0] and foot(tab, 1) != small[1]
+
+  tab.click("Copy link")
+  (_, query) = (tab.copied() else "").cut('?')
+  friend = test_tabs.open_tab("/?{query else ""}", browser: "friend")
+  for (name, date) in [("Hammered gold coin", "1311"), ("Penny", "1204")] {
+    choose(friend, "Coin", name)
+    expect friend.texts(css(".entry dd"))[3] == "A winged dragon within a ring. Dated {date}."
+  }
+
+  tab.click("Undo")
+  expect heading(tab) == "Hammered gold coin" and tab.value("Date") == "1204"
+}
+
 test "each button stops at its limit, and leaves the focus on the chosen coin" {
   set_time_limit(120s)
   tab = open_mint()
