@@ -116,7 +116,14 @@ const whole_face = spiral(60, 0.43)
 // Compares a canvas with the picture of a coin that's lying flat, whose top left corner should be
 // at `left` and `top` in the canvas's own pixels. The points that are on the coin
 // have to match to within the canvas's rounding.
-pub fn expect_painted(tab: BrowserTab, canvas: Str, picture: Picture, left: Int, top: Int, points: Points = whole_face) {
+pub fn expect_painted(
+  tab: BrowserTab,
+  canvas: Str,
+  picture: Picture,
+  left: Int,
+  top: Int,
+  points: Points = whole_face,
+) {
   pixels_across = (tab.attribute(css(canvas), "width") else "").to_float() else panic("no width")
   scale = tab.bounding_box(css(canvas)).width / pixels_across
   var compared = 0
