@@ -87,7 +87,7 @@ such as Ș or Đ, is refused by name, and is never dropped or swapped.
 side's words, in order. There's a gap of at least a degree between any two, and they all lie within
 one turn. Each is as wide as its punch, narrowed by the same percentage as the rest. Words are
 tightened no more than they need to be, and are refused only if a character has no punch or they're
-too long at their tightest. A refusal gives a reason that's true.
+too long at their tightest, along with any date. A refusal gives a reason that's true.
 
 **Only tested:** The proof stops at the wedges. That each punch is cut into its own wedge is tested
 for every character, and two inscriptions are read back from a struck coin. So are these, on the
@@ -115,7 +115,23 @@ obverse or on another coin, and an undated coin is just what it was before there
 
 The date shares the rim with the words round the emblem, and they never overlap. The two are
 tightened together, and if they can't both fit, whichever was typed last is refused. It's struck as
-soon as the other leaves it room. A refused date is treated as refused words are.
+soon as the other leaves it room. A refused date is treated as refused words are. The date is set a
+sixth of a letter further out than the words, so that an accent on it clears the emblem.
+
+**Proved** (rules/legend.stet, rules/design.stet, rules/denomination.stet, recipe.stet): The date's
+wedges hold exactly its characters, from left to right, centered on the foot. They're at least a
+degree apart, and six degrees from the words. Given what's in the two fields, the coin takes each as
+it was typed, less the spaces at the date's ends, or else keeps its own and marks that one refused.
+Neither is refused if it could be struck beside what the coin then has. A date changes no cell of
+the obverse, however it's struck and worn.
+
+**Only tested:** That each punch is cut upright in its wedge, as tall as the words and clear of the
+emblem and the beads, with four dates read back from a struck coin. So are the field, its reasons,
+which of the two gives way, and the entry's sentence. That undated coins are as they were was checked
+once, by comparing the pixels and weights of twelve with the build before.
+
+**Checked at run time:** A date becomes part of a design only if it's within its limits and fits
+beside the words, whether it's typed, saved or in a link.
 
 ### Wear only lowers the surface, and takes exposed high points first
 
@@ -157,8 +173,9 @@ your scene, and paints the answer, is tested by comparing pixels of the stage an
 
 Saving, links, Undo, Redo and Earlier coins take the whole coinage. Earlier coins holds 20, and
 drops the oldest without asking. Undo and Redo last only for a visit, and the tilt and the lamp
-aren't saved or linked. An old save, earlier coin or link opens as one unnamed coin of worth 1 and
-size 30. A link with anything outside the limits is damaged.
+aren't saved or linked. An old save, earlier coin or link from before there were coinages opens as
+one unnamed coin of worth 1 and size 30, and any from before there were dates opens undated. A link
+with anything outside the limits is damaged.
 
 **Proved** (rules/shelf.stet, rules/draft.stet): Putting a coinage aside pushes off no other, unless
 that's the oldest of a full 20. The record that's made to save a coinage gives all of it back.
@@ -209,10 +226,13 @@ recipe.stet is only for claims and tests, and has to change along with the works
 
 A saved design has to fit the rim, so a change that widens a letter could make someone's saved coin
 unreadable. `stet check` compares the alphabet with the copy in saved/ for that reason. A build from
-before there were coinages reads a new save as its oldest coin, and drops the rest if it saves.
+before there were coinages reads a new save as its oldest coin, and drops the rest if it saves. One
+from before there were dates shows each coin undated, and drops the dates if it saves.
 
-Of Stet's own parts, it uses the look, icons, tabs, dialog, menus, toasts, extra/undo and extra/gestures.
-It leaves extra/zoomable, since a drag on the coin tilts it where that would pan, and
-widgets/shortcuts, since the only keys are the arrows on whichever thing has the focus. The small
-pictures are radio buttons, like the other choices. They leave tabs, since they govern the stage as
-well as a panel, and extra/sortable, since worth sets their order.
+After any change to the code that `legend.fits` runs, that comparison takes five to ten minutes.
+
+Of Stet's own parts, it uses the look, icons, tabs, dialog, menus, toasts, extra/undo and
+extra/gestures. It leaves extra/zoomable, since a drag on the coin tilts it where that would pan,
+and widgets/shortcuts, since the only keys are the arrows on whichever thing has the focus. The
+small pictures are radio buttons, like the other choices. They leave tabs, since they govern the
+stage as well as a panel, and extra/sortable, since worth sets their order.
