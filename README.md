@@ -25,6 +25,10 @@ It's written in Stet, whose pages are experimental. It has only been tried in Ch
 
 ## Its rules
 
+The proofs are about the rules, and stop short of the page. That the controls pass on what you typed
+and chose, and that the page shows the answer, is only tested. No proof says that the code never
+panics, so each holds only for the calls that finish.
+
 ### Every coin bears the same ruler, and is otherwise its own
 
 A coinage has one to six coins, which share the portrait and the words round the head. Adding or
@@ -37,8 +41,8 @@ lettering, wear and the outline hold for every coin, at every size.
 
 **Proved** (rules/coinage.stet, recipe.stet): A coin's design is the one ruler and that coin's own
 choices, and nothing of any other coin. Adding and removing leave every other coin as it was, and a
-copy has all but the name. The order has every coin, by worth and then by age. A size changes no
-cell of either face.
+copy has all but the name. The order has every coin, by worth and then by when it was added. A size
+changes nothing of either face but its scale.
 
 **Only tested:** That the controls change just the chosen coin, that choosing isn't saved or undone,
 and that weights and measures follow the size.
@@ -59,24 +63,26 @@ shown next, its two sides are worth the same, and their numbers have no common f
 The plate has both faces of every coin, in order, flat under the stage's lamp, and as large as its
 layout allows. Nothing overlaps or is cut off.
 
-**Proved** (scene.stet, picture/layout.stet): The plate is given every coin, in order, with the
-recipe's pictures and entry (see below). The square that's set aside for each face is at the scale
-of the bar, to the nearest pixel, with the obverse's on the left.
+**Proved** (scene.stet, picture/layout.stet): The plate is given every coin, in order, with its own
+pictures and entry. Given the coins' sizes, the square that's set aside for each face is at the
+scale of the bar, to the nearest pixel, with the obverse's on the left.
 
 **Checked on every call:** The areas for the faces and the captions keep clear of each other, and
 within the room between the heading and the bar. The check is proved to mean that.
 
 **Only tested:** That a layout is always found, that it's in reading order, and that no other way of
-breaking the rows is larger. So are the captions' words, and painting into those areas. The bar and
-the coins are measured from the plate's pixels. That the captions can be read was checked by eye.
+breaking the rows is larger. So are the captions' words, and that each coin is painted in its own
+squares at its own size, which is measured from the plate's pixels. That the captions can be read
+was checked by eye.
 
 ### The inscription has exactly your letters, in order, and never overlaps itself
 
-Each letter gets its own wedge of the rim. If the words are long, the gaps close, then the letters
-narrow to as little as 60%, and then the words are refused.
+Each letter gets its own wedge of the rim, where its shape, or punch, is cut. If the words are long,
+the gaps close, then the letters narrow to as little as 60%, and then the words are refused.
 
-That's a rule about the die. The strike, the shears and wear may take letters off a coin, and the
-catalog entry puts a letter in [brackets] only if its middle is off the edge.
+That's a rule about the die that stamps the coin. The strike, the shears and wear may take letters
+off the coin itself, and the catalog entry puts a letter in [brackets] only if its middle is off the
+edge.
 
 The mint has its own alphabet: Latin letters, bare or with one common accent, Æ Œ Ø Þ Ð Ł ß, digits,
 and `. , : ' ’ - + ! ? & · ✠ ★`. Small letters are struck as small capitals, so ı is struck like i,
@@ -87,19 +93,20 @@ such as Ș or Đ, is refused by name, and is never dropped or swapped.
 side's words, in order. There's a gap of at least a degree between any two, and they all lie within
 one turn. Each is as wide as its punch, narrowed by the same percentage as the rest. Words are
 tightened no more than they need to be, and are refused only if a character has no punch or they're
-too long at their tightest, along with any date. A refusal gives a reason that's true.
+too long at their tightest, along with any date.
 
-**Only tested:** The proof stops at the wedges. That each punch is cut into its own wedge is tested
-for every character, and two inscriptions are read back from a struck coin. So are these, on the
-coin after it's been softened and struck (engraving/dies.tests):
+**Only tested:** Which characters have a punch, how wide each is, and the reason that's shown for a
+refusal. The proof also stops at the wedges, so it doesn't say what's on the coin. That each punch
+is cut into its own wedge is tested for every character, and two inscriptions are read back from a
+struck coin. These are tested on the struck coin too (engraving/dies.tests):
 
-- A valley runs between any two letters. On the rough picture that's shown during a drag, it's under
-  a quarter of a letter's height, with every punch tried. On the sharp picture it's under 5%, and in
-  the photograph under 1%, with the squarest letters tried.
+- Neighboring letters stay apart. On the rough picture that's shown during a drag, the metal between
+  them stands less than a quarter as high as they do, with every punch tried. On the sharp picture
+  it's under 5%, and in the photograph under 1%, with the squarest letters tried.
 - Every portrait feature and every emblem keeps inside one circle, and every letter's tail outside
-  it. The valley between them is under a third of a letter's height on the rough picture. Features
+  it. On the rough picture, the metal between them is under a third as high as a letter. Features
   are tried one at a time and in samples, and not in every combination.
-- An accent can come very near the beaded border, with a valley under half a letter's height.
+- An accent can come very near the beaded border, with the metal between them under half as high.
 
 That each punch looks like its letter was checked by eye.
 
@@ -122,30 +129,32 @@ sixth of a letter further out than the words, so that an accent on it clears the
 wedges hold exactly its characters, from left to right, centered on the foot. They're at least a
 degree apart, and six degrees from the words. Given what's in the two fields, the coin takes each as
 it was typed, less the spaces at the date's ends, or else keeps its own and marks that one refused.
-Neither is refused if it could be struck beside what the coin then has. A date changes no cell of
-the obverse, however it's struck and worn.
+Neither is refused if it could be struck beside what the coin then has. A date changes nothing in
+the shape of the obverse, however it's struck and worn.
 
-**Only tested:** That each punch is cut upright in its wedge, as tall as the words and clear of the
-emblem and the beads, with four dates read back from a struck coin. So are the field, its reasons,
-which of the two gives way, and the entry's sentence. That undated coins are as they were was checked
-once, by comparing the pixels and weights of twelve with the build before.
+**Only tested:** That the date is on the coin, the right way up. Each punch is tested to lie in its
+wedge, off the emblem and the beads, though a tail can come very near the beads. Four dates are read
+back from a struck coin. Also only tested are the date's height, whether it or the words give way,
+and the entry's sentence. That undated coins are as they were was checked once, by comparing the
+pixels and weights of twelve with the build before.
 
 **Checked at run time:** A date becomes part of a design only if it's within its limits and fits
 beside the words, whether it's typed, saved or in a link.
 
 ### Wear only lowers the surface, and takes exposed high points first
 
-A point's exposure is its height, less four fifths of the average height around it.
+A point's exposure is its height on the new coin, less four fifths of the average height around it.
 
 **Proved** (rules/wear.stet, rules/coin.stet, recipe.stet): Wear raises no point of either face,
 makes no hole and leaves the outline alone. A coin that was never handled has lost nothing, and more
 years never bring metal back, however long it was buried. Of two points on a face, the more exposed
-has always lost at least as much. In the same surroundings, a ridge is never worn below a furrow. A
-century's handling of silver does take something from any point that stands 0.4 mm above a level
-field, at size 30. The heights that are handed to the lamp are the worn ones (picture/finish.stet).
+has always lost at least as much. In the same surroundings, a ridge is never worn below a furrow. The
+heights that are handed to the lamp are the worn ones (picture/finish.stet).
 
-**Only tested:** Working out the average around each point, which is compared with plain sums. So is
-the look of it: worn points are polished, and tarnish and crust gather in hollows.
+**Only tested:** That handling does wear down a portrait and its letters. The proof shows this only
+for a lone spike on a flat field, which a portrait doesn't have. Also only tested are working out
+the average around each point, and the look of wear: worn points are polished, and tarnish and crust
+gather in hollows.
 
 ### Both faces share one outline, mirrored
 
@@ -153,21 +162,22 @@ the look of it: worn points are polished, and tarnish and crust gather in hollow
 outline is the obverse's with left and right swapped, and each face has metal exactly inside its
 outline. Clipping never makes the outline larger in any direction.
 
-**Only tested:** Turning the outline into cells, shifting both dies toward the same part of the
-blank, and painting the result. That includes the edge and the shadow, which follow each face.
+**Only tested:** That the coin has the outline of the blank and the cuts that you chose. So is
+shifting both dies toward the same part of the blank, and painting the result, with an edge and a
+shadow that follow each face.
 
 ### The coin that's pictured is the one that you designed
 
-recipe.stet says how a design becomes a picture, with no shortcuts: each side's own die and words,
-then the strike, the wear and the finish.
+To keep up with the dials, the page redoes only the work that a change has spoiled. recipe.stet
+makes the same coin from scratch: each side's own die and words, then the strike, the wear and the
+finish.
 
-**Proved** (workshop.stet, scene.stet): Whatever changes came before, the workshop's pictures of
-both sides, its weight and its cut through the portrait are the recipe's. The two pictures and the
-catalog entry that are made for a photograph are the recipe's too, for the scene that was asked for.
+**Proved** (workshop.stet, scene.stet): Whatever changes came before, the pictures of both sides,
+the weight and the cut through the portrait are the same as if they'd been made from scratch. So are
+the two pictures and the catalog entry that are made for a photograph.
 
-**Only tested:** The recipe calls the same engraving, striking and lighting as the page does, so
-this proves that they're put together rightly, and not what each one does. That the page asks for
-your scene, and paints the answer, is tested by comparing pixels of the stage and the photograph.
+**Only tested:** The engraving, striking, lighting, weighing and wording themselves. The page and
+recipe.stet share them, so a mistake in one would pass the proof.
 
 ### A saved coinage is put aside before another takes its place
 
@@ -181,14 +191,13 @@ with anything outside the limits is damaged.
 that's the oldest of a full 20. The record that's made to save a coinage gives all of it back.
 
 **Only tested:** Writing and reading that record, and that a coinage is put aside whenever it should
-be, on drawn series of acts in two tabs. A surprise that you haven't touched isn't put aside, and nor
+be, on random series of acts in two tabs. A surprise that you haven't touched isn't put aside, and nor
 is work that you undo.
 
 ### The rest
 
 Everything else is only tested, including the weights, what the catalog entry says, links, saving,
-Undo, and that refused words stop a link or a photograph. No proof says that the code never panics:
-many indexes and sums are checked at run time, and a claim is about the calls that return.
+Undo, and that refused words stop a link or a photograph.
 
 ## Where the brief was silent
 
