@@ -1,4 +1,4 @@
-import test_tabs { BrowserTab, css, role, wait }
+import test_tabs { BrowserTab, css, open_tab, role, wait }
 import ./helpers {
   choose, copied_coinage, copied_design, her_scene, link_to, open_her_scene, open_mint, settle,
   widest_coinage,
@@ -93,4 +93,54 @@ test "a surprise is a whole coinage, with its first coin chosen, and Undo brings
   expect tab.count(role(:menuitem)) == 1 and not tab.overflows_horizontally(role(:menu))
   menu = tab.bounding_box(role(:menu))
   expect 0.0 <= menu.x and menu.x + menu.width <= 320.0
+}
+
+// The words round the head of each coinage under Earlier coins.
+fn earlier_words(tab: BrowserTab) -> List<Text> {
+  if tab.is_disabled("Earlier coins") { return [] }
+  tab.click("Earlier coins")
+  items = tab.texts(role(:menuitem))
+  tab.press("escape")
+  items.map(item => item.cut_text(" (").0)
+}
+
+fn write(tab: BrowserTab, words: Str) {
+  tab.click("Words")
+  tab.press_in("Round the head", "ctrl+a")
+  tab.paste("Round the head", words)
+}
+
+test "taking a second look at each of 25 surprises puts none of them aside" {
+  set_time_limit(240s)
+  tab = open_tab("/")
+  write(tab, "MINE")
+  tab.click("Surprise me")
+  for _ in 0..25 {
+    for button in ["Surprise me", "Undo", "Surprise me"] { tab.click(button) }
+  }
+
+  expect earlier_words(tab) == ["MINE"]
+  tab.reload()
+  expect earlier_words(tab) == ["MINE"]
+}
+
+test "a surprise that she has changed is put aside, and one that Redo brings back isn't" {
+  set_time_limit(120s)
+  tab = open_tab("/")
+  write(tab, "MINE")
+  tab.click("Surprise me")
+  write(tab, "OURS")
+  for button in ["Surprise me", "Surprise me", "Undo", "Undo", "Redo", "Surprise me"] {
+    tab.click(button)
+  }
+
+  expect earlier_words(tab) == ["OURS", "MINE"]
+}
+
+test "comparing surprises in two tabs puts none of them aside" {
+  set_time_limit(120s)
+  tabs = [open_tab("/"), open_tab("/")]
+  write(tabs[0], "MINE")
+  for turn in 0..6 { tabs[turn % 2].click("Surprise me") }
+  for tab in tabs { expect earlier_words(tab) == ["MINE"] }
 }
