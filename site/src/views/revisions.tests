@@ -1,3 +1,4 @@
+import random
 import test_tabs { BrowserTab, css, open_tab, role, wait }
 import ./helpers {
   choose, copied_coinage, copied_design, her_scene, link_to, open_her_scene, open_mint, settle,
@@ -143,4 +144,50 @@ test "comparing surprises in two tabs puts none of them aside" {
   write(tabs[0], "MINE")
   for turn in 0..6 { tabs[turn % 2].click("Surprise me") }
   for tab in tabs { expect earlier_words(tab) == ["MINE"] }
+}
+
+type Act = surprise | undo | redo | write | take_earlier | reload
+
+// Surprises come up most, and Undo often enough to get back to them.
+const acts: List<Act> = Act.all + [:surprise, :surprise, :surprise, :undo, :undo]
+
+// A coinage is known by its words. It's hers if she wrote them, or found them there after a reload.
+// A series is too short to fill the shelf.
+test "whatever she does, Earlier coins has only her own coinages, and each that made way" {
+  set_time_limit(240s)
+  var dice = random.new(each(0..5)), hers: List<Text> = ["MINE"], made_way = List<Text>()
+  tabs = List.filled_by(each(1, 2), _ => open_tab("/"))
+  for tab in tabs { write(tab, "MINE") }
+  for number in 0..30 {
+    tab = tabs[dice.below(tabs.size)]
+    shown = tab.value("Round the head")
+    act = acts[dice.below(acts.size)]
+    match act {
+      :surprise => tab.click("Surprise me")
+      :undo => if tab.is_enabled("Undo") { tab.click("Undo") }
+      :redo => if tab.is_enabled("Redo") { tab.click("Redo") }
+      :write => write(tab, "COIN {number}")
+      :take_earlier => {
+        if tab.is_disabled("Earlier coins") { continue }
+        tab.click("Earlier coins")
+        tab.click(css("[role=menuitem]:last-child"))
+      }
+      :reload => {
+        tab.reload()
+        tab.click("Words")
+      }
+    }
+
+    // Undo can also take her back to the opening coin, which is then saved as hers.
+    now = tab.value("Round the head")
+    if act is :write | :reload or now.starts_with("ALDRIC") { hers.push(now) }
+    if act is :surprise | :take_earlier and hers.has(shown) { made_way.push(shown) }
+    earlier = earlier_words(tab)
+    expect earlier.filter(words => not hers.has(words)) == []
+
+    // With two tabs, what one shows may already have been rewritten in the other.
+    if tabs.size == 1 {
+      expect made_way.all(words => words == now or earlier.has(words))
+    }
+  }
 }
