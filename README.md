@@ -187,12 +187,15 @@ aren't saved or linked. An old save, earlier coin or link from before there were
 one unnamed coin of worth 1 and size 30, and any from before there were dates opens undated. A link
 with anything outside the limits is damaged.
 
+A surprise that you haven't changed is never put aside, however you came back to it and whichever
+tab replaces it. It becomes yours when you change it, or if it's still there when the page is next
+opened. Work that you undo isn't put aside either.
+
 **Proved** (rules/shelf.stet, rules/draft.stet): Putting a coinage aside pushes off no other, unless
 that's the oldest of a full 20. The record that's made to save a coinage gives all of it back.
 
 **Only tested:** Writing and reading that record, and that a coinage is put aside whenever it should
-be, on random series of acts in two tabs. A surprise that you haven't touched isn't put aside, and nor
-is work that you undo.
+be, on random series of acts in two tabs. So is that nothing but your own work is put aside.
 
 ### The rest
 

@@ -12,12 +12,20 @@ import ../rules/link
 import ../rules/shelf { Shelf }
 
 // A draft is saved as its design with more fields, so a plain design can be read as one too.
-data Saved { design: Flat<Design>, refused: Refused = Refused {}, coins: Coins? = none }
+data Saved {
+  design: Flat<Design>,
+  refused: Refused = Refused {},
+  coins: Coins? = none,
+
+  // This is false for a surprise that she hasn't changed, so that her other tabs can tell.
+  is_hers: Bool = true,
+}
+
 Saved is Json
 
-fn Saved.of(coinage: Coinage) -> Saved {
+fn Saved.of(coinage: Coinage, is_hers: Bool) -> Saved {
   Draft { design, refused, coins } = Draft.of(coinage)
-  Saved { design: Flat(design), refused, coins }
+  Saved { design: Flat(design), refused, coins, is_hers }
 }
 
 fn Saved.coinage(self) -> Coinage {
@@ -28,8 +36,14 @@ live saved = storage.slot("coin", Saved { design: Flat(Design {}) })
 live aside = storage.slot("earlier", Shelf.empty())
 pub live earlier_coinages = @aside.value.drafts.map(draft => draft.coinage())
 
-// The coinage that this tab is working on. No other may be overwritten without being put aside.
+// The coinage that this tab is working on. No other of hers may be overwritten without being put
+// aside.
 var in_hand: Coinage? = none
+
+// This visit's surprises, as they were invented. Putting those aside would crowd out her own coins.
+var surprises = List<Coinage>()
+
+pub fn note_surprise(coinage: Coinage) { @surprises.push(coinage) }
 
 // Says that the next coinage is another one, and not a change to this one.
 pub fn let_go() { @in_hand = none }
@@ -37,12 +51,13 @@ pub fn let_go() { @in_hand = none }
 fn save(coinage: Coinage) {
   @saved.read_again()
   before = @saved.value.coinage()
-  if @saved.found is not none and before != @in_hand and before != coinage {
+  was_hers = @saved.found is some(found) and found.is_hers and not @surprises.has(before)
+  if was_hers and before != @in_hand and before != coinage {
     @aside.change(it => it.put(Draft.of(before)))
     if @aside.has_failed { return }
   }
 
-  @saved.set(Saved.of(coinage))
+  @saved.set(Saved.of(coinage, not @surprises.has(coinage)))
   if not @saved.has_failed { @in_hand = coinage }
 }
 
@@ -58,6 +73,8 @@ pub view Keeper(coinage: Coinage) {
       toasts.show("That link is damaged, so its coin can't be shown.", kind: :error)
     }
 
+    // A surprise that's still saved when a visit begins has become hers.
+    if not @saved.value.is_hers { @saved.change(it => it.is_hers = true) }
     @in_hand = coinage
     loop {
       kept = coinage

@@ -12,7 +12,6 @@ import ./keeping
 const pause = 600ms
 
 pub view Revisions(edit desk: Desk) {
-  var latest_surprise: Coinage? = none
   live others = keeping.earlier_coinages.filter(other => other != @desk.coinage)
 
   task end_step_at_pause {
@@ -22,15 +21,15 @@ pub view Revisions(edit desk: Desk) {
     @desk.end_step()
   }
 
-  // A surprise that she hasn't touched isn't put aside, or a run of them would crowd out her coins.
   fn take_up(other: Coinage) {
-    if @desk.coinage != @latest_surprise { keeping.let_go() }
+    keeping.let_go()
     @desk.change_to(other)
   }
 
   fn invent() {
-    take_up(surprise.invented_coinage(Random.below(1_000_000_000)))
-    @latest_surprise = @desk.coinage
+    invented = surprise.invented_coinage(Random.below(1_000_000_000))
+    keeping.note_surprise(invented)
+    take_up(invented)
   }
 
   <button

@@ -146,6 +146,17 @@ test "comparing surprises in two tabs puts none of them aside" {
   for tab in tabs { expect earlier_words(tab) == ["MINE"] }
 }
 
+test "a surprise that's still there after a reload is put aside, whichever tab replaces it" {
+  set_time_limit(120s)
+  tabs = [open_tab("/"), open_tab("/")]
+  for target in ["Surprise me", "Words"] { tabs[0].click(target) }
+  words = tabs[0].value("Round the head")
+  tabs[0].reload()
+  tab = tabs[each(0, 1)]
+  tab.click("Surprise me")
+  expect earlier_words(tab) == [words]
+}
+
 type Act = surprise | undo | redo | write | take_earlier | reload
 
 // Surprises come up most, and Undo often enough to get back to them.
