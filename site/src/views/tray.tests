@@ -164,6 +164,29 @@ test "coins are added and removed, and Undo brings one back as it was" {
   expect names(tab) == ["Crown", "Groat", "Penny"] and heading(tab) == "Crown"
 }
 
+test "a double click on Remove takes one coin, and two presses a second apart take two" {
+  set_time_limit(120s)
+  tab = open_mint()
+  name_coin(tab, "One", "1")
+  for name in ["Two", "Three"] {
+    tab.click("Add a coin")
+    name_coin(tab, name, "1")
+  }
+
+  tab.double_click("Remove")
+  expect names(tab) == ["One", "Two"]
+  tab.click("Undo")
+  expect names(tab) == ["One", "Two", "Three"]
+
+  choose(tab, "Coin", "Three")
+  for _ in 0..2 {
+    tab.click("Remove")
+    settle()
+  }
+
+  expect names(tab) == ["Two"]
+}
+
 fn looks(tab: BrowserTab) -> (List<TestColor>, List<TestColor>, List<Text>) {
   (sample(tab, "#left"), sample(tab, "#right"), tab.texts(css(".entry :is(h2, dd)")))
 }
