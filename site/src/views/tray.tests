@@ -187,6 +187,24 @@ test "a double click on Remove takes one coin, and two presses a second apart ta
   expect names(tab) == ["Two"]
 }
 
+// Surprise me is left out, since it's meant to replace them all.
+test "whichever coin is chosen, a double click on any button takes no other" {
+  set_time_limit(240s)
+  (width, chosen) = each((1280, "Crown"), (1280, "Groat"), (320, "Mark"), (320, "Penny"))
+  tab = open_mint(link_to(four_coins))
+  tab.resize(width, 800)
+  others = names(tab).filter(name => name != chosen)
+  buttons = tab.texts(css("button:enabled")).filter(text => not text.is_empty())
+  expect buttons.has("Remove")
+  for button in buttons.filter(text => not text.starts_with("Surprise")) {
+    tab.visit(link_to(four_coins))
+    tab.click(css(".tray label", text: chosen))
+    tab.double_click(css("button", text: button))
+    left = names(tab)
+    expect others.all(name => left.has(name)) and left.has(chosen) == (button != "Remove")
+  }
+}
+
 fn looks(tab: BrowserTab) -> (List<TestColor>, List<TestColor>, List<Text>) {
   (sample(tab, "#left"), sample(tab, "#right"), tab.texts(css(".entry :is(h2, dd)")))
 }
