@@ -217,6 +217,7 @@ Undo, and that refused words stop a link or a photograph.
   is refused with a reason. A refused name or worth isn't saved, and doesn't stop a photograph.
 - A worth takes effect as it's typed, and goes back to what it was if the entry is then refused. It
   may have a comma between thousands.
+- A double click or a double tap on Remove takes one coin. Each press of a key takes one.
 - The small pictures show the reverse, since the heads are alike. A coin of any size fills the stage.
 - A coinage opens on its first coin. Undo and Redo choose the coin that they changed or brought back.
 - Tarnish, crust and hairline scratches only change how the surface takes the light, not its height.

@@ -12,7 +12,11 @@ import ../workshop { Workshop }
 
 const grid_size = 128
 
+// A browser counts the clicks of a double click, but not always the taps of a double tap.
+const double_tap_milliseconds = 500.0
+
 pub view Tray(edit desk: Desk) {
+  var last_press = -F64.infinity()
   live coinage = @desk.coinage
 
   // A button that has reached its limit is disabled, so it passes the focus to the chosen coin.
@@ -21,7 +25,10 @@ pub view Tray(edit desk: Desk) {
     if @coinage.coins.size == most_coins { Window.focus("chosen-coin") }
   }
 
-  fn remove() {
+  // Removing a coin chooses another, which the rest of a double click mustn't take too.
+  fn remove(click: PointerEvent) {
+    since_last = click.time_stamp - replace(edit @last_press, click.time_stamp)
+    if click.click_count > 1 or (click.touch and since_last < double_tap_milliseconds) { return }
     @desk.remove_coin()
     if @coinage.coins.size == 1 { Window.focus("chosen-coin") }
   }
@@ -46,7 +53,7 @@ pub view Tray(edit desk: Desk) {
       <button class="small" disabled={@coinage.coins.size == most_coins} on.click={add()}>
         <Icon name={icons.plus}/>"Add a coin"
       </button>
-      <button class="small" disabled={@coinage.coins.size == 1} on.click={remove()}>
+      <button class="small" disabled={@coinage.coins.size == 1} on.click={remove(event)}>
         <Icon name={icons.minus}/>"Remove"
       </button>
     </div>

@@ -187,6 +187,19 @@ test "a double click on Remove takes one coin, and two presses a second apart ta
   expect names(tab) == ["Two"]
 }
 
+test "a double tap on Remove takes one coin too" {
+  set_time_limit(120s)
+  tab = test_tabs.open_blank_tab()
+  tab.add_touch_screen()
+  tab.resize(390, 800)
+  tab.visit(link_to(four_coins))
+  for _ in 0..2 { tab.tap("Remove") }
+  expect names(tab) == ["Mark", "Groat", "Penny"]
+  settle()
+  tab.tap("Remove")
+  expect names(tab) == ["Groat", "Penny"]
+}
+
 // Surprise me is left out, since it's meant to replace them all.
 test "whichever coin is chosen, a double click on any button takes no other" {
   set_time_limit(240s)
