@@ -1,6 +1,9 @@
 import math { tau }
 import test_tabs { BrowserTab, css, wait }
-import ./helpers { color_on, open_mint, sample, settle, turn_dial }
+import ../rules/coinage { Coinage }
+import ../rules/denomination { Denomination }
+import ../rules/strike { Striking }
+import ./helpers { choose, color_on, link_to, open_mint, printed, sample, settle, turn_dial }
 
 with test_tabs
 
@@ -132,4 +135,47 @@ test "a coin that's edge on still has an obverse and a reverse" {
   tab.click("Lay flat")
   for _ in 0..15 { tab.press_in(css(".coins"), "left") }
   expect captions(tab).sorted() == ["Obverse", "Reverse"]
+}
+
+// Given which pixels are solid on a line out of a coin, whether they're one unbroken run.
+fn is_unbroken(are_solid: [Bool]) -> Bool {
+  end = are_solid.find(false) else return false
+  end > 0 and not are_solid[end..].has(true)
+}
+
+// The points on a line from the middle of a coin, a pixel apart.
+fn line_out(toward: (F64, F64), from: F64, to: F64, pixels_per_unit: F64) -> List<(F64, F64)> {
+  List.filled_by(((to - from) * pixels_per_unit).to_int_clamped(), step => {
+    reach = from + F64(step) / pixels_per_unit
+    (toward.0 * reach, toward.1 * reach)
+  })
+}
+
+test "where the edge cuts the portrait, neither the paper nor the cloth shows through" {
+  set_time_limit(240s)
+  (right, down, key) = each((0, -30, "down"), (0, 30, "up"), (-30, 0, "right"), (30, 0, "left"))
+  toward = (F64(right.sign()), F64(down.sign()))
+  coin = Denomination { striking: Striking { right, down, clipping: 100 } }
+  tab = open_mint(link_to(Coinage { coins: [coin] }))
+  if down == -30 { expect tab.has_text(css(".entry h2 small"), "22.2 g") }
+  tab.click("Lay flat")
+  for _ in 0..5 { tab.press_in(css(".coins"), key) }
+
+  // What's solid looks the same on any backdrop.
+  tab.click("Photograph")
+  [on_velvet, on_paper] = ["Velvet", "Paper"].map(backdrop => {
+    choose(tab, "Backdrop", backdrop)
+    line_out(toward, 0.5, 0.9, 560.0)
+      .map(((x, y)) => printed(tab, 620.0 + 560.0 * x, 630.0 + 560.0 * y))
+  }) else panic("there are two backdrops")
+
+  expect is_unbroken(List.filled_by(on_paper.size, step => on_paper[step] == on_velvet[step]))
+
+  tab.click("Close")
+  for _ in 0..5 { tab.press_in(css(".coins"), key) }
+  settle()
+  for canvas in ["#left", "#right"] {
+    points = line_out(toward, 0.25, 0.6, 370.0)
+    expect is_unbroken(points.map(((x, y)) => has_metal(tab, canvas, x, y)))
+  }
 }
