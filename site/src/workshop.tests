@@ -1,5 +1,8 @@
-import shading { vec2 }
+import random
+import shading { Vec3, vec2, vec3 }
 import ./rules/age { Age }
+import ./rules/grid { position_of }
+import ./rules/outline { Shape }
 import ./rules/surprise { invented }
 
 type Part =
@@ -202,4 +205,54 @@ test "on either side, the edge of a tilted coin meets the outline of its face" (
 
 test "the edge is whole even where the shears have left most of it facing away" {
   expect_edge_to_meet_face(Striking { shape: :round, seed: 9277, clipping: 99 })
+}
+
+// The point of a picture that's painted over a point of the coin, given in its face's frame.
+fn in_front_of(point: Vec3, frame: Frame) -> Vec2 {
+  to_eye = frame.from_room(vec3(0, 0, 1))
+  point.xy() - to_eye.xy() * ((point.z - 0.052) / to_eye.z)
+}
+
+// The edge's facets stop at 0.052, so the face has to hide whatever is behind the metal above that.
+// A cell stands for the lowest of those around it, which leaves out the picture's soft border.
+fn expect_solid(workshop: Workshop, pose: Pose) {
+  picture = workshop.picture(pose, Lamp {})
+  (size, spots) = (picture.size, workshop.bench(pose.side_showing()).spots)
+  var tried = 0
+  for cell in size + 1..size * size - size - 1 {
+    around = [-1, 0, 1].flat_map(row => spots[cell + row * size - 1..][..3].list())
+    if around.any(spot => spot.cover < 1.0) { continue }
+    top = around.map(spot => spot.height).min() else panic("there are nine")
+    place = vec2(position_of(cell % size, size), position_of(cell / size, size))
+
+    // Nearly edge on, the relief is drawn lower than it is.
+    for level in if picture.frame.out.z < 0.35 {
+      [F32(0.052)].list()
+    } else {
+      [0.052, 0.06, 0.07, top]
+    } {
+      if not (0.052 <= level <= top) { continue }
+      expect opacity_at(picture, in_front_of(Vec3.of(place, level), picture.frame)) == 255
+      tried += 1
+    }
+  }
+
+  expect tried > size * size / 10
+}
+
+test "however a coin is struck, clipped and tilted, nothing shows through its metal" {
+  set_time_limit(240s)
+  var dice = random.new(each(0..12))
+  striking = Striking {
+    shape: Shape.all[dice.below(Shape.all.size)],
+    seed: dice.below(10_000),
+    right: dice.below(61) - 30,
+    down: dice.below(61) - 30,
+    clipping: dice.below(101),
+  }
+
+  workshop = Workshop(200, Design { ..invented(dice.below(1000)), striking })
+  for _ in 0..6 {
+    expect_solid(workshop, Pose { turn: F32(dice.below(360)), lean: F32(dice.below(141) - 70) })
+  }
 }

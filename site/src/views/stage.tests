@@ -1,5 +1,6 @@
 import math { tau }
 import test_tabs { BrowserTab, css, wait }
+import ../picture/pose { Pose }
 import ../rules/coinage { Coinage }
 import ../rules/denomination { Denomination }
 import ../rules/strike { Striking }
@@ -177,5 +178,27 @@ test "where the edge cuts the portrait, neither the paper nor the cloth shows th
   for canvas in ["#left", "#right"] {
     points = line_out(toward, 0.25, 0.6, 370.0)
     expect is_unbroken(points.map(((x, y)) => has_metal(tab, canvas, x, y)))
+  }
+}
+
+// Each line runs from the face out across the near edge, over the joins between all that's painted.
+test "at any tilt, no join in the painted coin lets the cloth through" {
+  set_time_limit(240s)
+  tab = open_mint()
+  tab.click("Lay flat")
+  var pose = Pose {}
+  for (across, down) in [(1, 0), (1, 3), (4, 0), (0, 4), (4, 3)] {
+    for key in List.filled(across, "right") + List.filled(down, "down") {
+      tab.press_in(css(".coins"), key)
+    }
+
+    settle()
+    pose = pose.tilted(6.0 * F32(across), 6.0 * F32(down))
+    out = pose.frame(:obverse).out.to_f64()
+    toward = -out.xy().normalize_or_zero()
+    points = line_out((toward.x, toward.y), 0.75 * out.z, 0.95 * out.z + 0.1, 370.0)
+    for canvas in ["#left", "#right"] {
+      expect is_unbroken(points.map(((x, y)) => has_metal(tab, canvas, x, y)))
+    }
   }
 }
