@@ -166,6 +166,14 @@ outline. Clipping never makes the outline larger in any direction.
 shifting both dies toward the same part of the blank, and painting the result, with an edge and a
 shadow that follow each face.
 
+### A coin is solid from every angle
+
+Nothing behind a coin shows inside its outline, on either face and at any tilt, even where its edge
+cuts the portrait.
+
+**Only tested:** That a face hides what's behind its metal, for 12 random coins in six poses each,
+and that the stage and the photograph have no gap along lines across the edge.
+
 ### The coin that's pictured is the one that you designed
 
 To keep up with the dials, the page redoes only the work that a change has spoiled. recipe.stet

@@ -1,6 +1,6 @@
 // Paints a picture of the coin on a 2D canvas: its shadow, then its edge, and then its face.
 import browser
-import shading { Vec2 }
+import shading { Rgb, Vec2 }
 import ../workshop { Picture }
 import ./edge { half_thickness }
 import ./light { to_byte }
@@ -14,6 +14,7 @@ pub fn paint_coin(pen: CanvasRenderingContext2D, picture: Picture, lamp: Lamp, p
   pen.translate(place.x, place.y)
   pen.scale(place.scale, place.scale)
   paint_shadow(pen, picture, lamp, place)
+  if picture.frame.out.z < 1.0 { paint_core(pen, picture) }
   paint_edge(pen, picture)
   paint_face(pen, picture)
   pen.restore()
@@ -30,9 +31,19 @@ fn paint_shadow(pen: CanvasRenderingContext2D, picture: Picture, lamp: Lamp, pla
   pen.shadow_blur = 0.07 * scale
   pen.shadow_offset_x = (aside + 0.09 * F64(away.x)) * scale
   pen.shadow_offset_y = 0.09 * F64(away.y) * scale
-  trace_polygon(pen, picture.silhouette)
+  trace_polygons(pen, [picture.silhouette])
   pen.fill()
   pen.restore()
+}
+
+// Two soft borders that meet let a little through. So a tilted coin has plain metal behind the
+// joins between its facets, and between those and its face.
+fn paint_core(pen: CanvasRenderingContext2D, picture: Picture) {
+  pen.fill_style = css_color((picture.facets.first() else return).color)
+  trace_polygons(pen, [picture.silhouette])
+  pen.fill()
+  trace_polygons(pen, picture.facets.map(facet => facet.corners))
+  pen.fill()
 }
 
 // Each facet is outlined in its own color, or hairlines would show between them.
@@ -40,10 +51,11 @@ fn paint_edge(pen: CanvasRenderingContext2D, picture: Picture) {
   pen.line_width = 0.004
   pen.line_join = :round
   for facet in picture.facets {
-    color = "rgb({to_byte(facet.color.r)} {to_byte(facet.color.g)} {to_byte(facet.color.b)})"
+    color = css_color(facet.color)
     pen.fill_style = color
     pen.stroke_style = color
-    trace_polygon(pen, facet.corners)
+    trace_polygons(pen, [facet.corners])
+    pen.close_path()
     pen.fill()
     pen.stroke()
   }
@@ -60,8 +72,14 @@ fn paint_face(pen: CanvasRenderingContext2D, picture: Picture) {
   pen.draw_image(face, -1, -1, 2, 2)
 }
 
-fn trace_polygon(pen: CanvasRenderingContext2D, corners: [Vec2]) {
+fn css_color(color: Rgb) -> Text {
+  "rgb({to_byte(color.r)} {to_byte(color.g)} {to_byte(color.b)})"
+}
+
+fn trace_polygons(pen: CanvasRenderingContext2D, polygons: [List<Vec2>]) {
   pen.begin_path()
-  for corner in corners { pen.line_to(F64(corner.x), F64(corner.y)) }
-  pen.close_path()
+  for corners in polygons {
+    pen.move_to(F64(corners[0].x), F64(corners[0].y))
+    for corner in corners[1..] { pen.line_to(F64(corner.x), F64(corner.y)) }
+  }
 }

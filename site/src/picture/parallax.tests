@@ -36,3 +36,29 @@ test "the near side of the block leaves no gap" {
   seen = block_seen_from(vec3(0.707, 0, 0.707))
   expect seen[100 * size + 1..101 * size - 1].all(dot => dot.color >> 24 == 255)
 }
+
+// A flat reverse is seen from very nearly straight above, since its half turn is rounded.
+test "from straight above, a soft border stays as it is, however high it stands" {
+  row = [u32(0), 0x40ffffff, 0xffffffff, 0xc0ffffff]
+  dots = List.filled_by(16, cell => Dot { color: row[cell % 4], height: 0.1 })
+  seen = seen_from(vec3(each(0.0, 2e-7, -2e-7), 0, 1), dots, 4)
+  expect seen.map(dot => dot.color) == dots.map(dot => dot.color)
+}
+
+// A block stands alone, and its top is seen 16 cells further along the diagonal than its foot.
+test "seen from a corner, a block has solid sides, and leaves no smear beside them" {
+  dots = List.filled_by(size * size, cell => {
+    is_block = 90 <= cell % size < 110 and 90 <= cell / size < 110
+    if is_block {
+      Dot { color: 0xffffffff, height: lowest + 0.16 }
+    } else {
+      Dot { color: 0, height: 0 }
+    }
+  })
+
+  for cell, dot in seen_from(vec3(-0.577, -0.577, 0.577), dots, size) {
+    (x, y) = (cell % size, cell / size)
+    if (x - y).abs() > 21 { expect dot.color == 0 }
+    if (x - y).abs() < 19 and 90 <= min(x, y) and max(x, y) < 123 { expect is_opaque(dot.color) }
+  }
+}
