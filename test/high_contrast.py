@@ -1,5 +1,5 @@
 #!/usr/bin/env python3
-"""With forced colors on, sees that whatever is chosen is marked.
+"""With forced colors on, sees that whatever is chosen is marked by more than its color.
 
 A page test can't force colors, so this drives Chromium itself, on the site that $SITE names.
 """
@@ -67,7 +67,7 @@ class Tab:
     def shape(self, choice):
         """Which pixels in and around a choice stand out from its background, whatever their color."""
         clip = self.run(f"""{{
-          const box = ({choice}).closest("label, button").getBoundingClientRect()
+          const box = ({choice}).closest("label").getBoundingClientRect()
           const [x, y] = [Math.round(box.x + scrollX) - 3, Math.round(box.y + scrollY) - 3];
           ({{ x, y, width: Math.round(box.width) + 6, height: Math.round(box.height) + 6, scale: 1 }})
         }}""")
@@ -88,27 +88,43 @@ LEAST_MARK = 40
 
 
 def expect_mark(tab, row, place):
-    """Compares one choice of a row when it's chosen with itself when another is."""
+    """Compares a choice with itself, chosen and not, and with the focus and without."""
     choice = f"document.querySelectorAll({json.dumps(row)})[{place}]"
     other = f"document.querySelectorAll({json.dumps(row)})[{0 if place else 1}]"
-    shapes = {}
-    for is_chosen in False, True:
-        tab.run(f"{choice if is_chosen else other}.click(); document.activeElement.blur()")
-        shapes[is_chosen] = tab.shape(choice)
-    assert len(shapes[True] - shapes[False]) >= LEAST_MARK, f"nothing marks choice {place} of {row}"
+    shapes = []
+    for chosen in other, choice:
+        tab.run(f"{chosen}.click(); document.activeElement.blur()")
+        shapes.append(tab.shape(choice))
+        tab.run(f"{choice}.focus({{ focusVisible: true }})")
+        shapes.append(tab.shape(choice))
+    plain, focused, chosen, both = shapes
+    what = f"choice {place} of {row}"
+    assert len(chosen - plain) >= LEAST_MARK, f"nothing marks {what}"
+    assert len(chosen - focused) >= LEAST_MARK, f"the focus ring could pass for the mark on {what}"
+    assert len(both - focused) >= LEAST_MARK, f"the focus ring hides the mark on {what}"
+    assert len(both - chosen) >= LEAST_MARK, f"the mark hides the focus ring on {what}"
+
+
+def expect_marks(tab, within):
+    """Tries the last choice of every row that's there."""
+    names = tab.run(f"[...document.querySelectorAll('{within} [type=radio]')].map(it => it.name)")
+    for name in dict.fromkeys(names):
+        expect_mark(tab, f"[name={name}]", names.count(name) - 1)
+    return set(names)
 
 
 def check(tab):
     for _ in range(2):
         tab.press("Add a coin")
     expect_mark(tab, "[name=Coin]", 1)
-    for place in 3, 5:
-        expect_mark(tab, "[name=Headwear]", place)
-    for step, row in ("Emblem", "[name=Emblem]"), ("Strike", "[name=Metal]"):
+    expect_mark(tab, "[name=Headwear]", 3)
+    tried = expect_marks(tab, ".tray")
+    for step in tab.run("[...document.querySelectorAll('[role=tab]')].map(it => it.textContent)"):
         tab.press(step)
-        expect_mark(tab, row, 1)
+        tried |= expect_marks(tab, ".panel")
     tab.press("Photograph")
-    expect_mark(tab, "[name=Backdrop]", 2)
+    tried |= expect_marks(tab, "dialog")
+    assert tried >= {"Coin", "Headwear", "Emblem", "Metal", "Subject", "Backdrop"}, tried
 
 
 def main():
