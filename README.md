@@ -19,7 +19,7 @@ it, pass it from hand to hand for centuries, or bury it.
 It's written in Stet, whose pages are experimental. It has only been tried in Chromium.
 
     stet run --watch    # serves it at http://127.0.0.1:8080, and needs Node 22.15 or later
-    stet test           # the page's tests need Chromium
+    stet test --scripts # the page's tests need Chromium, and the script in test/ needs Python too
     stet prove
     stet release        # writes the site to site/dist, which works in any folder
 
@@ -227,6 +227,7 @@ Undo, and that refused words stop a link or a photograph.
   may have a comma between thousands.
 - A double click or a double tap on Remove takes one coin. Each press of a key takes one.
 - The small pictures show the reverse, since the heads are alike. A coin of any size fills the stage.
+- In high contrast, a bar along its foot marks each chosen coin or choice, and a ring marks the focus.
 - A coinage opens on its first coin. Undo and Redo choose the coin that they changed or brought back.
 - Tarnish, crust and hairline scratches only change how the surface takes the light, not its height.
 - The photograph has the lamp and the tilt of the stage, up to 30 degrees each way, and always has

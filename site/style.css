@@ -107,6 +107,18 @@ main > .panel { grid-area: 1 / 2 / 4 }
   outline-offset: 1px;
 }
 
+/* Forced colors take the gilt away, so there a bar marks what's chosen. A ring is the focus. */
+@media (forced-colors: active) {
+  .chips label:has(:checked)::after {
+    content: "";
+    position: absolute;
+    inset: auto 0 0;
+    border-bottom: 4px solid Highlight;
+    border-radius: 0 0 5px 5px;
+    pointer-events: none;
+  }
+}
+
 /* A tall window has room for the catalog entry under the choices. */
 @media (width >= 60rem) and (height >= 67.5rem) {
   main > .stage { grid-area: 2 / 1 / 4 }
