@@ -1,6 +1,6 @@
 import test_tabs { BrowserTab, css }
 import ../rules/denomination { Denomination }
-import ./helpers { copied_coinage, open_mint, sample, set_worth, settle, turn_dial }
+import ./helpers { choose, copied_coinage, open_mint, sample, set_worth, settle, turn_dial }
 
 with test_tabs
 
@@ -81,6 +81,27 @@ test "Undo puts back the name and the worth, even over what was refused" {
   set_worth(tab, "60")
   set_worth(tab, "0")
   tab.click("Undo")
+  expect tab.value("Name") == "" and tab.value("Worth") == "1"
+  expect tab.count(css("[aria-invalid=true]")) == 0
+}
+
+fn enter_refused(tab: BrowserTab) {
+  for (field, text) in [("Name", "The Great Golden Sovereign of Varn"), ("Worth", "20000")] {
+    tab.press_in(field, "ctrl+a")
+    tab.paste(field, text)
+  }
+
+  expect tab.count(css("[aria-invalid=true]")) == 2
+}
+
+test "a removed coin's refused name and worth go with it" {
+  set_time_limit(120s)
+  tab = open_mint()
+  for target in ["Add a coin", "Strike", "Iron", "Value"] { tab.click(target) }
+  choose(tab, "Coin", "Hammered gold coin")
+  enter_refused(tab)
+  tab.click("Remove")
+  expect tab.texts(css(".tray label")) == ["Hammered iron coin"]
   expect tab.value("Name") == "" and tab.value("Worth") == "1"
   expect tab.count(css("[aria-invalid=true]")) == 0
 }
