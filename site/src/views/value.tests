@@ -1,6 +1,11 @@
-import test_tabs { BrowserTab, css }
+import random
+import test_tabs { BrowserTab, css, open_tab, role }
+import ../rules/coinage { Coinage }
 import ../rules/denomination { Denomination }
-import ./helpers { choose, copied_coinage, open_mint, sample, set_worth, settle, turn_dial }
+import ../rules/metal { Metal }
+import ./helpers {
+  choose, copied_coinage, link_to, open_mint, sample, set_worth, settle, turn_dial,
+}
 
 with test_tabs
 
@@ -104,4 +109,45 @@ test "a removed coin's refused name and worth go with it" {
   expect tab.texts(css(".tray label")) == ["Hammered iron coin"]
   expect tab.value("Name") == "" and tab.value("Worth") == "1"
   expect tab.count(css("[aria-invalid=true]")) == 0
+}
+
+// Only their metals tell these apart, so nothing in the fields changes from one to the next.
+fn alike(metals: [Metal]) -> Coinage {
+  Coinage { coins: metals.map(metal => Denomination { metal }) }
+}
+
+fn chosen_title(tab: BrowserTab) -> List<Text> { tab.texts(css(".tray label:has(:checked)")) }
+
+test "however another coin comes to be chosen, its fields show just what's its own" {
+  set_time_limit(240s)
+  var dice = random.new(each(0..4))
+
+  // This leaves one coinage under Earlier coins.
+  tab = open_tab(link_to(alike([:copper, :bronze])))
+  tab.click("Add a coin")
+  tab.visit(link_to(alike([:gold, :iron, :silver, :electrum])))
+  for target in ["Add a coin", "Value"] { tab.click(target) }
+
+  buttons = ["Add a coin", "Remove", "Undo", "Undo", "Redo", "Earlier coins", "Surprise me", "Coin"]
+  for _ in 0..20 {
+    button = buttons[dice.below(buttons.size)]
+    if button != "Coin" and tab.is_disabled(button) { continue }
+    enter_refused(tab)
+    before = chosen_title(tab)
+    tab.click(if button == "Coin" { css(".tray label:first-child") } else { button })
+    if button == "Earlier coins" { tab.click(css("[role=menuitem]:last-child")) }
+    if chosen_title(tab) != before {
+      expect tab.count(css("[aria-invalid=true]")) == 0 and tab.value("Worth") != "20000"
+    }
+  }
+}
+
+test "a refused name and worth stay while Undo takes back another change to the same coin" {
+  set_time_limit(120s)
+  tab = open_mint()
+  tab.click("Value")
+  turn_dial(tab, "Size", 20)
+  enter_refused(tab)
+  tab.click("Undo")
+  expect tab.value("Size") == "30" and tab.count(css("[aria-invalid=true]")) == 2
 }
