@@ -222,7 +222,8 @@ Undo, and that refused words stop a link or a photograph.
 - Words that are refused round the head are on every coin, so they lead to the first. A copy of a
   coin has its refused words too, or it could leave the page with only the start of them.
 - A name's characters are counted as a reader would, so a letter with its marks is one. A longer name
-  is refused with a reason. A refused name or worth isn't saved, and doesn't stop a photograph.
+  is refused with a reason. A refused name or worth isn't saved, doesn't stop a photograph, and never
+  shows on another coin.
 - A worth takes effect as it's typed, and goes back to what it was if the entry is then refused. It
   may have a comma between thousands.
 - A double click or a double tap on Remove takes one coin. Each press of a key takes one.

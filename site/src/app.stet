@@ -59,7 +59,7 @@ view Page() {
       <Stage progress={@canvases.progress} pose={edit @pose} lamp={edit @lamp}/>
       // allow(old-index): No control waits before it writes, so no coin can move meanwhile.
       <Panel
-        key={@desk.chosen}
+        key={@desk.chosen_key()}
         portrait={edit @desk.coinage.portrait}
         obverse_words={edit @desk.coinage.obverse_words}
         refused_words={edit @desk.coinage.refused_words}

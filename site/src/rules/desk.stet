@@ -2,6 +2,10 @@
 import extra/undo
 import ./coinage { Coinage }
 
+// `lineup` goes up whenever coins are added, removed or replaced, since an index may then stand for
+// another coin.
+data Version { coinage: Coinage, lineup: Int = 0 }
+
 // The controls change `coinage` in place. Whatever adds, removes or replaces coins is a method
 // here, so that `chosen` is always one of them.
 pub type Desk {
@@ -9,17 +13,26 @@ pub type Desk {
   pub readonly chosen: Int,
 
   // The coinage as it was at the end of the latest step.
-  settled: Coinage,
-  steps: undo.History<Coinage>,
+  settled: Version,
+  steps: undo.History<Version>,
 }
 
 pub fn Desk.new(coinage: Coinage) -> Desk {
-  steps = undo.History<Coinage>.new(max_steps: 200)
-  Desk { coinage, chosen: coinage.first(), settled: coinage, steps }
+  steps = undo.History<Version>.new(max_steps: 200)
+  Desk { coinage, chosen: coinage.first(), settled: Version { coinage }, steps }
 }
 
-pub fn Desk.end_step(edit self) {
-  if @coinage != @settled { @steps.record(replace(edit @settled, @coinage)) }
+// This changes whenever another coin comes to be chosen, even at the same index.
+pub fn Desk.chosen_key(self) -> (Int, Int) { (@settled.lineup, @chosen) }
+
+pub fn Desk.end_step(edit self) { @settle(@settled.lineup) }
+
+fn Desk.end_step_with_new_lineup(edit self) { @settle(@settled.lineup + 1) }
+
+fn Desk.settle(edit self, lineup: Int) {
+  if @coinage != @settled.coinage {
+    @steps.record(replace(edit @settled, Version { coinage: @coinage, lineup }))
+  }
 }
 
 pub fn Desk.choose(edit self, index: Int) {
@@ -35,26 +48,26 @@ pub fn Desk.choose(edit self, index: Int) {
 pub fn Desk.add_coin(edit self) {
   @end_step()
   @chosen = @coinage.add_copy(@chosen)
-  @end_step()
+  @end_step_with_new_lineup()
 }
 
 pub fn Desk.remove_coin(edit self) {
   @end_step()
   @coinage.remove(@chosen)
   @chosen = @coinage.first()
-  @end_step()
+  @end_step_with_new_lineup()
 }
 
 pub fn Desk.change_to(edit self, coinage: Coinage) {
   @end_step()
   @coinage = coinage
   @chosen = coinage.first()
-  @end_step()
+  @end_step_with_new_lineup()
 }
 
-pub fn Desk.can_undo(self) -> Bool { @coinage != @settled or @steps.can_undo() }
+pub fn Desk.can_undo(self) -> Bool { @coinage != @settled.coinage or @steps.can_undo() }
 
-pub fn Desk.can_redo(self) -> Bool { @coinage == @settled and @steps.can_redo() }
+pub fn Desk.can_redo(self) -> Bool { @coinage == @settled.coinage and @steps.can_redo() }
 
 pub fn Desk.go_back(edit self) {
   @end_step()
@@ -68,6 +81,6 @@ pub fn Desk.go_forward(edit self) {
 }
 
 fn Desk.show_settled(edit self) {
-  @chosen = @settled.coin_to_show(@coinage, @chosen)
-  @coinage = @settled
+  @chosen = @settled.coinage.coin_to_show(@coinage, @chosen)
+  @coinage = @settled.coinage
 }
