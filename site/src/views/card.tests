@@ -133,3 +133,19 @@ test "names that read from right to left stay beside their own numbers" {
   names = tab.bounding_boxes(css(".rate bdi"))
   expect tab.texts(css(".rate")) == ["1 دينار = 6 درهم"] and names[0].x < names[1].x
 }
+
+test "the entry says Clipped only once the shears have reached this blank" {
+  set_time_limit(120s)
+  (blanks, clipping, ending) = each(
+    (6, 1, "0.1% under weight."),
+    (6, 20, "Clipped. 1.7% under weight."),
+    (0, 1, "Clipped. 0.4% under weight."),
+  )
+
+  tab = open_mint()
+  tab.click("Strike")
+  for _ in 0..blanks { tab.click("Take another blank") }
+  tab.click("Age")
+  turn_dial(tab, "Clipped at the edge", clipping)
+  expect tab.texts(css(".entry dd"))[5] == "Handled for 50 years. {ending}"
+}

@@ -2,6 +2,7 @@ import test_tabs { BrowserTab, css, role, wait }
 import ../picture/pose { Lamp, Pose }
 import ../rules/denomination { Denomination }
 import ../rules/design { Design }
+import ../rules/strike { Striking }
 import ../workshop { Workshop }
 import ./helpers {
   across_date, choose, expect_painted, four_coins, her_scene, is_metal, link_to, printed,
@@ -186,4 +187,13 @@ test "the photograph's line on the emblem goes on to the date" {
   set_time_limit(120s)
   lines = ["", "1906"].map(date => inking(Denomination { date }, 1580.0, 1333.0))
   expect lines[0] != lines[1]
+}
+
+test "the photograph's history is that of an unclipped coin until the shears reach the blank" {
+  set_time_limit(120s)
+  lines = [0, 1, 20].map(clipping => {
+    inking(Denomination { striking: Striking { seed: 13, clipping } }, 1000.0, 1512.0)
+  })
+
+  expect lines[0] == lines[1] and lines[0] != lines[2]
 }
