@@ -3,6 +3,7 @@ import ../workshop { Workshop }
 import ./age { Age }
 import ./coinage { Coinage }
 import ./denomination { Denomination }
+import ./outline { Outline }
 
 const full_weight = Assay { grams: 12.34, full_grams: 12.34, millimeters: 30.4 }
 
@@ -52,6 +53,20 @@ test "an old coin's history" {
 
   expect history(design, Assay { ..full_weight, grams: 9.0, full_grams: 12.0 })
     == "Struck 3.3 mm off center. Handled for 200 years. Clipped. Buried for 75 years. 25.0% under weight."
+}
+
+fn area(outline: Outline) -> F64 { outline.radii.sum(radius => radius * radius) }
+
+// Only a light cut can miss, so each blank is tried at those as well.
+test "any coin is called clipped just when there's less of it than of its blank" (
+  striking: Striking,
+) {
+  blank = Outline(striking.shape, striking.seed)
+  for clipping in [0, 1, 2, 3, 5, 8, striking.clipping] {
+    design = Design { striking: Striking { ..striking, clipping } }
+    is_smaller = area(design.striking.outline()) < area(blank)
+    expect history(design, full_weight).contains("Clipped.") == is_smaller
+  }
 }
 
 test "iron outlasts gold" {
