@@ -215,6 +215,8 @@ Undo, and that refused words stop a link or a photograph.
 - The catalog entry gives the coin's greatest width, and compares its weight with its own on the day
   that it was struck. A named coin's entry has its metal before its weight. A date that ends in a
   stop doesn't get a second one, as in "Dated 44 B.C."
+- The entry says "Clipped." just when the shears took something, however little. At the dial's first
+  few steps, they can miss a blank.
 - Refused words stay in their field, while the coin keeps the last words that fitted, and says so.
   Until they're mended, no coin can be photographed or linked to, and trying shows the first coin
   that has them. They're saved and undone along with their coin. A field takes 1,000 characters,

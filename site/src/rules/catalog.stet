@@ -142,7 +142,7 @@ fn history(design: Design, assay: Assay) -> Text {
   var sentences = List<Text>()
   if miss > 0.0 { sentences.push("Struck {miss.to_fixed(1)} mm off center.") }
   if age.handled > 0 { sentences.push("Handled for {age.handled} years.") }
-  if striking.clipping > 0 { sentences.push("Clipped.") }
+  if striking.is_clipped() { sentences.push("Clipped.") }
   if age.buried > 0 { sentences.push("Buried for {age.buried} years.") }
   short = assay.percent_short()
   sentences.push(

@@ -29,6 +29,9 @@ const die_radius: F32 = 0.895
 
 pub fn Striking.outline(self) -> Outline { Outline(@shape, @seed).clipped(@clipping, @seed) }
 
+// A light cut can miss a blank that's narrow there.
+pub fn Striking.is_clipped(self) -> Bool { @outline() != Outline(@shape, @seed) }
+
 pub fn strike(obverse: Die, reverse: Die, striking: Striking) -> Coin {
   require obverse.size == reverse.size
 
