@@ -82,12 +82,13 @@ the gaps close, then the letters narrow to as little as 60%, and then the words 
 
 That's a rule about the die that stamps the coin. The strike, the shears and wear may take letters
 off the coin itself, and the catalog entry puts a letter in [brackets] only if its middle is off the
-edge.
+edge. So a letter or a date that's rubbed out gets none.
 
 The mint has its own alphabet: Latin letters, bare or with one common accent, Æ Œ Ø Þ Ð Ł ß, digits,
 and `. , : ' ’ - + ! ? & · ✠ ★`. Small letters are struck as small capitals, so ı is struck like i,
 and ſ like s. An accent that arrives apart from its letter is joined to it. Any other character,
-such as Ș or Đ, is refused by name, and is never dropped or swapped.
+such as Ș or Đ, is refused by name, and is never dropped or swapped. The mint lacks a few accented
+letters, such as ǰ, and refuses those too.
 
 **Proved** (rules/legend.stet, rules/design.stet): The wedges hold exactly the characters of that
 side's words, in order. There's a gap of at least a degree between any two, and they all lie within
@@ -189,15 +190,17 @@ recipe.stet share them, so a mistake in one would pass the proof.
 
 ### A saved coinage is put aside before another takes its place
 
-Saving, links, Undo, Redo and Earlier coins take the whole coinage. Earlier coins holds 20, and
-drops the oldest without asking. Undo and Redo last only for a visit, and the tilt and the lamp
-aren't saved or linked. An old save, earlier coin or link from before there were coinages opens as
-one unnamed coin of worth 1 and size 30, and any from before there were dates opens undated. A link
-with anything outside the limits is damaged.
+Saving, links, Undo, Redo and Earlier coins take the whole coinage. Undo and Redo last only for a
+visit, and the tilt and the lamp aren't saved or linked. An old save, earlier coin or link from
+before there were coinages opens as one unnamed coin of worth 1 and size 30, and any from before
+there were dates opens undated. A link with anything outside the limits is damaged.
+
+Earlier coins holds 20, and drops the oldest without asking. Changes that are made by turns in two
+tabs each use a place, and so does taking up an earlier coinage, so either can drop the oldest.
 
 A surprise that you haven't changed is never put aside, however you came back to it and whichever
 tab replaces it. It becomes yours when you change it, or if it's still there when the page is next
-opened. Work that you undo isn't put aside either.
+opened. Photographing a surprise doesn't keep it. Work that you undo isn't put aside either.
 
 **Proved** (rules/shelf.stet, rules/draft.stet): Putting a coinage aside pushes off no other, unless
 that's the oldest of a full 20. The record that's made to save a coinage gives all of it back.
@@ -208,13 +211,14 @@ be, on random series of acts in two tabs. So is that nothing but your own work i
 ### The rest
 
 Everything else is only tested, including the weights, what the catalog entry says, links, saving,
-Undo, and that refused words stop a link or a photograph.
+Undo, the marks in high contrast, and that refused words stop a link or a photograph.
 
 ## Where the brief was silent
 
 - The catalog entry gives the coin's greatest width, and compares its weight with its own on the day
   that it was struck. A named coin's entry has its metal before its weight. A date that ends in a
-  stop doesn't get a second one, as in "Dated 44 B.C."
+  stop doesn't get a second one, as in "Dated 44 B.C." If its own stop is off the coin, the sentence
+  still needs one, as in "Dated [44 B.C.]."
 - The entry says "Clipped." just when the shears took something, however little. At the dial's first
   few steps, they can miss a blank.
 - Refused words stay in their field, while the coin keeps the last words that fitted, and says so.
@@ -226,6 +230,8 @@ Undo, and that refused words stop a link or a photograph.
 - A name's characters are counted as a reader would, so a letter with its marks is one. A longer name
   is refused with a reason. A refused name or worth isn't saved, doesn't stop a photograph, and never
   shows on another coin.
+- A name that's typed too long keeps its first 24 characters, and one with nothing that the page can
+  show is blank.
 - A worth takes effect as it's typed, and goes back to what it was if the entry is then refused. It
   may have a comma between thousands.
 - A double click or a double tap on Remove takes one coin. Each press of a key takes one.
@@ -252,7 +258,8 @@ recipe.stet is only for claims and tests, and has to change along with the works
 A saved design has to fit the rim, so a change that widens a letter could make someone's saved coin
 unreadable. `stet check` compares the alphabet with the copy in saved/ for that reason. A build from
 before there were coinages reads a new save as its oldest coin, and drops the rest if it saves. One
-from before there were dates shows each coin undated, and drops the dates if it saves.
+from before there were dates shows each coin undated, and drops the dates if it saves. The save says
+whether it's an unchanged surprise, for the sake of other tabs, and one that doesn't say is yours.
 
 After any change to the code that `legend.fits` runs, that comparison takes five to ten minutes.
 
