@@ -6,8 +6,8 @@ import ../rules/design { Design }
 import ../rules/label { label_for }
 import ../scene { Scene, expose }
 import ../views/helpers {
-  Points, across_date, spiral, choose, four_coins, her_scene, is_metal, link_to, open_mint, printed,
-  settle, widest_coinage,
+  Points, across_date, choose, four_coins, her_scene, is_metal, link_to, open_mint, printed, settle,
+  spiral, widest_coinage,
 }
 import ../workshop { Workshop }
 import ./pose { Pose }

@@ -2,7 +2,7 @@ import test_tabs { css }
 import ../rules/coinage { Coinage }
 import ../rules/denomination { Denomination }
 import ./helpers {
-  choose, four_coins, link_to, open_her_scene, open_mint, set_worth, settle, turn_dial,
+  choose, entry, four_coins, link_to, open_her_scene, open_mint, set_worth, turn_dial,
 }
 
 with test_tabs
@@ -12,21 +12,18 @@ const brackets_note = "Letters in [brackets] are on the die, but mostly off the 
 test "the entry describes the coin on the stage, and follows it" {
   set_time_limit(120s)
   tab = open_mint()
-  expect tab.texts(css(".entry dd"))[..5] == [
-    "ALDRIC THE BOLD · KING OF VARN",
-    "Crowned bust facing right, with a short beard.",
-    "✠ BY SALT AND STONE WE STAND ✠",
-    "A winged dragon within a ring.",
-    "Very fine",
-  ]
-  expect not tab.is_visible(brackets_note)
+  shown = entry(tab)
+  expect shown.obverse_words == "ALDRIC THE BOLD · KING OF VARN"
+  expect shown.portrait == "Crowned bust facing right, with a short beard."
+  expect shown.reverse_words == "✠ BY SALT AND STONE WE STAND ✠"
+  expect shown.emblem == "A winged dragon within a ring."
+  expect shown.grade == "Very fine" and not tab.is_visible(brackets_note)
 
   tab.click("Strike")
   choose(tab, "Metal", "Copper")
   turn_dial(tab, "Off center, up or down", -30)
-  expect tab.has_text(css(".entry h2"), "Hammered copper coin") and tab.is_visible(brackets_note)
-  expect tab.texts(css(".entry dd"))[5]
-    == "Struck 5.0 mm off center. Handled for 50 years. Of full weight."
+  expect entry(tab).title == "Hammered copper coin" and tab.is_visible(brackets_note)
+  expect entry(tab).history == "Struck 5.0 mm off center. Handled for 50 years. Of full weight."
 }
 
 test "a date that's struck off the edge is in brackets, with their note" {
@@ -37,9 +34,10 @@ test "a date that's struck off the edge is in brackets, with their note" {
   tab.click("Round")
   for (down, date) in [(30, "[1906]"), (0, "1906")] {
     turn_dial(tab, "Off center, up or down", down)
-    lines = tab.texts(css(".entry dd"))
-    expect lines[0] == "REX" and tab.is_visible(brackets_note) == (down == 30)
-    expect lines[2..4] == ["ONE PENNY", "A winged dragon within a ring. Dated {date}."]
+    shown = entry(tab)
+    expect shown.obverse_words == "REX" and tab.is_visible(brackets_note) == (down == 30)
+    expect shown.reverse_words == "ONE PENNY"
+    expect shown.emblem == "A winged dragon within a ring. Dated {date}."
   }
 }
 
@@ -51,7 +49,7 @@ test "the entry gives the weight and the width" {
   tab.click("Iron")
   choose(tab, "Blank", "Round")
   [grams, "g,", millimeters, "mm"] =
-    tab.texts(css(".entry h2 small"))[0].words().list() else panic("the measures have another form")
+    entry(tab).particulars.words().list() else panic("the measures have another form")
   expect 10.7 < (grams.to_float() else 0.0) < 12.2 and millimeters == "30"
 }
 
@@ -61,10 +59,10 @@ test "a clipped coin is under weight by as much as the shears took" {
   tab = open_mint()
   tab.click("Age")
   turn_dial(tab, "Passed from hand to hand", 0)
-  expect tab.has_text(css(".entry h2 small"), "29.7 g")
+  expect entry(tab).particulars.starts_with("29.7 g")
   turn_dial(tab, "Clipped at the edge", 100)
-  expect tab.has_text(css(".entry h2 small"), "21.9 g")
-  expect tab.texts(css(".entry dd"))[5] == "Clipped. 26.0% under weight."
+  expect entry(tab).particulars.starts_with("21.9 g")
+  expect entry(tab).history == "Clipped. 26.0% under weight."
 }
 
 test "on a phone, the note on brackets isn't printed over the coin's history" {
@@ -73,7 +71,8 @@ test "on a phone, the note on brackets isn't printed over the coin's history" {
   tab.resize(360, 700)
   tab.click("Age")
   turn_dial(tab, "Clipped at the edge", 100)
-  expect not tab.bounding_box(css(".entry p")).overlaps(tab.bounding_boxes(css(".entry dd"))[5])
+  history = tab.bounding_box(css(".entry dd", text: entry(tab).history))
+  expect not tab.bounding_box(css(".entry p")).overlaps(history)
 }
 
 test "in any window, each part of a long entry is on the card and clear of the others" {
@@ -98,30 +97,27 @@ test "a name heads the entry, and a lone coin has no rate" {
   tab.click("Value")
   for (name, title) in [("Гривна", "Гривна"), (" ", "Hammered gold coin")] {
     tab.type("Name", name)
-    settle()
-    expect tab.texts(css(".entry h2 bdi")) == [title] and tab.count(css(".rate")) == 0
+    expect entry(tab).title == title and tab.count(css(".rate")) == 0
   }
 }
 
 test "a named coin's entry gives its metal" {
   set_time_limit(120s)
   tab = open_mint("/?coin=eyJtZXRhbCI6InNpbHZlciJ9")
-  expect tab.texts(css(".entry h2 > *")) == ["Hammered silver coin", "16.1 g, 31 mm"]
+  expect entry(tab).title == "Hammered silver coin" and entry(tab).particulars == "16.1 g, 31 mm"
   tab.click("Value")
   tab.type("Name", "Groat")
-  settle()
-  expect tab.texts(css(".entry h2 > *")) == ["Groat", "Silver, 16.1 g, 31 mm"]
+  expect entry(tab).title == "Groat" and entry(tab).particulars == "Silver, 16.1 g, 31 mm"
 }
 
 test "the rate follows the coin's name and its worth" {
   set_time_limit(120s)
   tab = open_mint(link_to(four_coins))
-  expect tab.texts(css(".rate")) == ["1 Crown = 6 Mark"]
+  expect entry(tab).rate == "1 Crown = 6 Mark"
   tab.click("Value")
   tab.type("Name", "Noble")
   set_worth(tab, "6")
-  settle()
-  expect tab.texts(css(".rate")) == ["2 Noble = 3 Groat"]
+  expect entry(tab).rate == "2 Noble = 3 Groat"
 }
 
 test "names that read from right to left stay beside their own numbers" {
@@ -131,7 +127,7 @@ test "names that read from right to left stay beside their own numbers" {
   coinage.coins[3].name = "درهم"
   tab = open_mint(link_to(coinage))
   names = tab.bounding_boxes(css(".rate bdi"))
-  expect tab.texts(css(".rate")) == ["1 دينار = 6 درهم"] and names[0].x < names[1].x
+  expect entry(tab).rate == "1 دينار = 6 درهم" and names[0].x < names[1].x
 }
 
 test "the entry says Clipped only once the shears have reached this blank" {
@@ -147,5 +143,5 @@ test "the entry says Clipped only once the shears have reached this blank" {
   for _ in 0..blanks { tab.click("Take another blank") }
   tab.click("Age")
   turn_dial(tab, "Clipped at the edge", clipping)
-  expect tab.texts(css(".entry dd"))[5] == "Handled for 50 years. {ending}"
+  expect entry(tab).history == "Handled for 50 years. {ending}"
 }

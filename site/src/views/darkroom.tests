@@ -5,8 +5,8 @@ import ../rules/design { Design }
 import ../rules/strike { Striking }
 import ../workshop { Workshop }
 import ./helpers {
-  across_date, choose, expect_painted, four_coins, her_scene, is_metal, link_to, printed,
-  open_her_scene, open_mint, settle,
+  across_date, choose, expect_painted, four_coins, her_scene, is_metal, link_to, open_her_scene,
+  open_mint, printed, settle,
 }
 
 with test_tabs

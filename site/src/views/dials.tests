@@ -1,5 +1,5 @@
 import test_tabs { css }
-import ./helpers { choose, color_on, open_mint, sample, settle, turn_dial }
+import ./helpers { choose, color_on, entry, open_mint, sample, settle, turn_dial }
 
 with test_tabs
 
@@ -53,8 +53,8 @@ test "burial grows a green crust on bronze, and the entry tells the coin's story
   tab.type("Passed from hand to hand", "0")
   turn_dial(tab, "Buried in a hoard", 500)
   expect sample(tab, "#right").any(color => color.g > color.r)
-  expect tab.texts(css(".entry dd"))[4..]
-    == ["Uncirculated", "Buried for 500 years. Of full weight."]
+  expect entry(tab).grade == "Uncirculated"
+  expect entry(tab).history == "Buried for 500 years. Of full weight."
 }
 
 test "another blank is another coin" {

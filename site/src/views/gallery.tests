@@ -1,5 +1,5 @@
 import test_tabs { BrowserTab, TestColor, css }
-import ./helpers { open_mint, settle }
+import ./helpers { entry, open_mint, settle }
 
 with test_tabs
 
@@ -22,5 +22,5 @@ test "each emblem has a picture of its own, even if the gallery was left before 
   expect first.all(glimpse => glimpse.0.a == 255 and first.count(other => other == glimpse) == 1)
 
   tab.click("Kraken")
-  expect glimpses(tab) == first and tab.texts(css(".entry dd"))[3] == "A kraken within a ring."
+  expect glimpses(tab) == first and entry(tab).emblem == "A kraken within a ring."
 }

@@ -25,6 +25,38 @@ pub fn choose(tab: BrowserTab, group: Str, option: Str) {
   settle()
 }
 
+// The catalog entry, as it reads on the page. `rate` is empty if there's none.
+pub data ShownEntry {
+  title: Text,
+  particulars: Text,
+  rate: Text,
+  obverse_words: Text,
+  portrait: Text,
+  reverse_words: Text,
+  emblem: Text,
+  grade: Text,
+  history: Text,
+}
+
+// The entry follows a change only once the coin has been weighed, so this waits for that.
+pub fn entry(tab: BrowserTab) -> ShownEntry {
+  settle()
+  [title, particulars] = tab.texts(css(".entry h2 > *")) else panic("the heading has two parts")
+  [obverse_words, portrait, reverse_words, emblem, grade, history] =
+    tab.texts(css(".entry dd")) else panic("the entry has six lines")
+  ShownEntry {
+    title,
+    particulars,
+    rate: tab.texts(css(".rate")).join(""),
+    obverse_words,
+    portrait,
+    reverse_words,
+    emblem,
+    grade,
+    history,
+  }
+}
+
 // The color on a canvas at a point that's given in coin units.
 pub fn color_on(tab: BrowserTab, canvas: Str, x: F64, y: F64) -> TestColor {
   width = tab.bounding_box(css(canvas)).width

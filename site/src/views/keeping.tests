@@ -2,15 +2,11 @@ import codec
 import random
 import test_tabs { BrowserTab, css, open_blank_tab, open_tab, role }
 import ./helpers {
-  choose, copied_coinage, copied_design, four_coins, her_scene, link_to, open_her_scene, open_mint,
-  settle,
+  choose, copied_coinage, copied_design, entry, four_coins, her_scene, link_to, open_her_scene,
+  open_mint, settle,
 }
 
 with test_tabs
-
-fn entry(tab: BrowserTab) -> List<Text> { tab.texts(css(".entry h2, .entry dd")) }
-
-fn portrait(tab: BrowserTab) -> Text { tab.texts(css(".entry dd"))[1] }
 
 fn link_with(text: Str) -> Text { "/?coin={codec.base64_url(text.bytes)}" }
 
@@ -19,8 +15,7 @@ test "the coin is still there after a reload" {
   tab = open_mint()
   choose(tab, "Kin", "Orc")
   tab.reload()
-  settle()
-  expect portrait(tab) == "Crowned bust of an orc facing right, with a short beard."
+  expect entry(tab).portrait == "Crowned bust of an orc facing right, with a short beard."
 }
 
 test "a copied link shows the same coin in another browser" {
@@ -33,8 +28,7 @@ test "a copied link shows the same coin in another browser" {
   settle()
   (_, query) = (tab.copied() else "").cut('?')
   friend = open_tab("/?{query else ""}", browser: "friend")
-  settle()
-  expect entry(friend) == entry(tab) and entry(friend)[1] == "Þ&✠"
+  expect entry(friend) == entry(tab) and entry(friend).obverse_words == "Þ&✠"
 }
 
 test "a coin isn't linked to until the refused words on either side are mended" {
@@ -67,14 +61,14 @@ test "looking at a friend's coin leaves her own alone, and changing it makes it 
   choose(tab, "Kin", "Orc")
   own = tab.stored(:local, "coin")
   tab.visit(link_with(`{"portrait":{"kin":"elf"}}`))
-  settle()
-  expect portrait(tab).contains("elf") and own is not none and tab.stored(:local, "coin") == own
+  expect entry(tab).portrait.contains("elf")
+    and own is not none
+    and tab.stored(:local, "coin") == own
 
   choose(tab, "Facing", "Left")
   expect tab.address() == "/"
   tab.reload()
-  settle()
-  expect portrait(tab) == "Crowned bust of an elf facing left, with a short beard."
+  expect entry(tab).portrait == "Crowned bust of an elf facing left, with a short beard."
 }
 
 test "a link can't bring in words that don't fit, or a dial that's past its end" {
@@ -82,7 +76,8 @@ test "a link can't bring in words that don't fit, or a dial that's past its end"
   too_long = `{"obverse_words":"` + "W".repeat(60) + `"}`
   tab = open_mint(each(link_with(too_long), link_with(`{"age":{"handled":9000}}`), "/?coin=x"))
   expect tab.is_visible("That link is damaged, so its coin can't be shown.")
-  expect entry(tab)[1] == "ALDRIC THE BOLD · KING OF VARN" and entry(tab)[5] == "Very fine"
+  expect entry(tab).obverse_words == "ALDRIC THE BOLD · KING OF VARN"
+    and entry(tab).grade == "Very fine"
 }
 
 test "words that were refused are still in their field after a reload" {
@@ -184,8 +179,8 @@ fn open_her_four() -> BrowserTab {
 fn expect_her_four(tab: BrowserTab) {
   tab.click("Copy link")
   settle()
-  expect copied_coinage(tab).coins == four_coins.coins and portrait(tab).contains("orc")
-  expect tab.texts(css(".entry dd"))[3] == "A winged dragon within a ring."
+  expect copied_coinage(tab).coins == four_coins.coins and entry(tab).portrait.contains("orc")
+  expect entry(tab).emblem == "A winged dragon within a ring."
 }
 
 test "a whole coinage is saved, and an older page would find its oldest coin" {
@@ -210,7 +205,7 @@ test "a link with no coins, with seven, or with one of size 46 is damaged, and h
 test "an old link opens one coin, which weighs what it did" {
   set_time_limit(120s)
   tab = open_mint("/?coin=eyJtZXRhbCI6InNpbHZlciJ9")
-  expect entry(tab)[0] == "Hammered silver coin16.1 g, 31 mm"
+  expect entry(tab).title == "Hammered silver coin" and entry(tab).particulars == "16.1 g, 31 mm"
   tab.click("Words")
   expect tab.value("Date") == ""
   tab.click("Copy link")
@@ -224,9 +219,8 @@ test "a save and an earlier coin from before there were coinages still open" {
   tab.store(:local, "earlier", `{"drafts":[{"design":{"emblem":"owl"},"refused":{}}]}`)
   tab.visit("/")
   tab.click("Words")
-  settle()
-  expect entry(tab)[0] == "Hammered silver coin16.1 g, 31 mm"
-    and tab.value("Round the emblem") == "½"
+  expect entry(tab).title == "Hammered silver coin" and entry(tab).particulars == "16.1 g, 31 mm"
+  expect tab.value("Round the emblem") == "½"
   tab.click("Earlier coins")
   tab.click("ALDRIC THE BOLD · KING OF VARN (gold owl)")
   tab.click("Copy link")

@@ -1,16 +1,11 @@
 import random
 import test_tabs { BrowserTab, css, open_tab, role, wait }
 import ./helpers {
-  choose, copied_coinage, copied_design, her_scene, link_to, open_her_scene, open_mint, settle,
+  copied_coinage, copied_design, entry, her_scene, link_to, open_her_scene, open_mint, settle,
   widest_coinage,
 }
 
 with test_tabs
-
-fn entry(tab: BrowserTab) -> List<Text> {
-  settle()
-  tab.texts(css(".entry h2, .entry dd"))
-}
 
 test "a surprise can be undone, even straight after another change, and redone" {
   set_time_limit(120s)
@@ -20,7 +15,7 @@ test "a surprise can be undone, even straight after another change, and redone" 
   tab.click("Surprise me")
   surprising = entry(tab)
   tab.click("Undo")
-  expect entry(tab)[2] == "Crowned bust of an orc facing right, with a short beard."
+  expect entry(tab).portrait == "Crowned bust of an orc facing right, with a short beard."
   expect entry(tab) != surprising
   tab.click("Redo")
   expect entry(tab) == surprising and tab.is_disabled("Redo")

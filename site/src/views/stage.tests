@@ -4,7 +4,7 @@ import ../picture/pose { Pose }
 import ../rules/coinage { Coinage }
 import ../rules/denomination { Denomination }
 import ../rules/strike { Striking }
-import ./helpers { choose, color_on, link_to, open_mint, printed, sample, settle, turn_dial }
+import ./helpers { choose, color_on, entry, link_to, open_mint, printed, sample, settle, turn_dial }
 
 with test_tabs
 
@@ -158,7 +158,7 @@ test "where the edge cuts the portrait, neither the paper nor the cloth shows th
   toward = (F64(right.sign()), F64(down.sign()))
   coin = Denomination { striking: Striking { right, down, clipping: 100 } }
   tab = open_mint(link_to(Coinage { coins: [coin] }))
-  if down == -30 { expect tab.has_text(css(".entry h2 small"), "22.2 g") }
+  if down == -30 { expect entry(tab).particulars.starts_with("22.2 g") }
   tab.click("Lay flat")
   for _ in 0..5 { tab.press_in(css(".coins"), key) }
 

@@ -1,17 +1,13 @@
 import test_tabs { BrowserTab, TestColor, css }
 import ../rules/coinage { Coinage }
 import ./helpers {
-  choose, four_coins, link_to, open_mint, sample, set_worth, settle, widest_coinage,
+  ShownEntry, choose, entry, four_coins, link_to, open_mint, sample, set_worth, settle,
+  widest_coinage,
 }
 
 with test_tabs
 
 fn names(tab: BrowserTab) -> List<Text> { tab.texts(css(".tray label")) }
-
-fn heading(tab: BrowserTab) -> Text {
-  settle()
-  tab.texts(css(".entry h2 bdi"))[0]
-}
 
 // The color in the middle of a coin's small picture.
 fn tint(tab: BrowserTab, place: Int) -> TestColor {
@@ -44,7 +40,7 @@ test "the arrow keys choose the coin that fills the stage and the controls, whic
   tab.focus(css("[name=Coin]:checked"))
   for (name, worth, size) in [("Mark", "10", "32"), ("Groat", "4", "24"), ("Penny", "1", "16")] {
     tab.press("right")
-    expect heading(tab) == name and sample(tab, "#right") != crown
+    expect entry(tab).title == name and sample(tab, "#right") != crown
     expect ["Name", "Worth", "Size"].map(field => tab.value(field)) == [name, worth, size]
   }
 
@@ -56,7 +52,7 @@ test "a coin stays chosen as its worth moves it along, and a refused worth isn't
   tab = open_mint(link_to(four_coins))
   tab.click("Value")
   set_worth(tab, "4")
-  expect names(tab) == ["Mark", "Crown", "Groat", "Penny"] and heading(tab) == "Crown"
+  expect names(tab) == ["Mark", "Crown", "Groat", "Penny"] and entry(tab).title == "Crown"
   expect tab.is_focused("Worth")
   set_worth(tab, "0")
   choose(tab, "Coin", "Groat")
@@ -73,7 +69,7 @@ test "a click on a coin chooses it, even straight after typing a worth" {
   tab.pointer_down()
   settle()
   tab.pointer_up()
-  expect names(tab) == ["Mark", "Groat", "Crown", "Penny"] and heading(tab) == "Mark"
+  expect names(tab) == ["Mark", "Groat", "Crown", "Penny"] and entry(tab).title == "Mark"
   expect tab.value("Worth") == "10"
 }
 
@@ -86,7 +82,7 @@ test "so does a tap, on a phone" {
   tab.click("Value")
   tab.type("Worth", "2")
   tab.tap(css(".tray label", text: "Mark"))
-  expect names(tab) == ["Mark", "Groat", "Crown", "Penny"] and heading(tab) == "Mark"
+  expect names(tab) == ["Mark", "Groat", "Crown", "Penny"] and entry(tab).title == "Mark"
   expect tab.value("Worth") == "10"
 }
 
@@ -103,7 +99,7 @@ test "refused words stay with their coin, and a link or a photograph leads back 
     tab.reload()
     choose(tab, "Coin", "Penny")
     tab.click(button)
-    expect heading(tab) == "Groat" and tab.value("Round the emblem") == "½ MARK"
+    expect entry(tab).title == "Groat" and tab.value("Round the emblem") == "½ MARK"
     expect tab.copied() is none and tab.count(css("dialog")) == 0
   }
 
@@ -125,11 +121,6 @@ fn name_coin(tab: BrowserTab, name: Str, worth: Str) {
   set_worth(tab, worth)
 }
 
-fn rate(tab: BrowserTab) -> Text {
-  settle()
-  tab.texts(css(".rate")).join("")
-}
-
 test "coins are added and removed, and Undo brings one back as it was" {
   set_time_limit(120s)
   tab = open_mint()
@@ -148,20 +139,20 @@ test "coins are added and removed, and Undo brings one back as it was" {
     ("Mark", "2 Mark = 5 Groat"),
   ] {
     choose(tab, "Coin", name)
-    expect rate(tab) == reading
+    expect entry(tab).rate == reading
   }
 
   // Removing is a step of its own, even straight after another change.
   tab.type("Size", "20")
   tab.click("Remove")
-  expect heading(tab) == "Crown" and rate(tab) == "1 Crown = 15 Groat"
+  expect entry(tab).title == "Crown" and entry(tab).rate == "1 Crown = 15 Groat"
   tab.click("Undo")
-  expect rate(tab) == "2 Mark = 5 Groat" and tab.value("Size") == "20"
+  expect entry(tab).rate == "2 Mark = 5 Groat" and tab.value("Size") == "20"
 
   // Choosing doesn't end Redo.
   choose(tab, "Coin", "Penny")
   tab.click("Redo")
-  expect names(tab) == ["Crown", "Groat", "Penny"] and heading(tab) == "Crown"
+  expect names(tab) == ["Crown", "Groat", "Penny"] and entry(tab).title == "Crown"
 }
 
 test "a double click on Remove takes one coin, and two presses a second apart take two" {
@@ -218,20 +209,21 @@ test "whichever coin is chosen, a double click on any button takes no other" {
   }
 }
 
-fn looks(tab: BrowserTab) -> (List<TestColor>, List<TestColor>, List<Text>) {
-  (sample(tab, "#left"), sample(tab, "#right"), tab.texts(css(".entry :is(h2, dd)")))
+// The rate is left out, since it depends on the next coin too.
+fn looks(tab: BrowserTab) -> (List<TestColor>, List<TestColor>, ShownEntry) {
+  shown = ShownEntry { ..entry(tab), rate: "" }
+  (sample(tab, "#left"), sample(tab, "#right"), shown)
 }
 
 test "a copy shares its original's ruler, and nothing else" {
   set_time_limit(120s)
   tab = open_mint()
   name_coin(tab, "Crown", "1")
-  settle()
   crown = looks(tab)
   tab.click("Add a coin")
-  expect names(tab) == ["Crown", "Hammered gold coin"] and heading(tab) == "Hammered gold coin"
+  expect names(tab) == ["Crown", "Hammered gold coin"] and entry(tab).title == "Hammered gold coin"
   choose(tab, "Coin", "Crown")
-  expect rate(tab) == "1 Crown = 1 Hammered gold coin"
+  expect entry(tab).rate == "1 Crown = 1 Hammered gold coin"
 
   choose(tab, "Coin", "Hammered gold coin")
   for target in ["Strike", "Copper", "Emblem", "Ship", "Age"] { tab.click(target) }
@@ -244,9 +236,9 @@ test "a copy shares its original's ruler, and nothing else" {
   tab.type("Round the head", "QUEEN MAEVE")
   for name in ["Crown", "Hammered copper coin"] {
     choose(tab, "Coin", name)
-    lines = tab.texts(css(".entry dd"))
-    expect lines[0].replace("[", "").replace("]", "") == "QUEEN MAEVE"
-    expect lines[1].starts_with("Helmeted") and sample(tab, "#left") != crown.0
+    shown = entry(tab)
+    expect shown.obverse_words.replace("[", "").replace("]", "") == "QUEEN MAEVE"
+    expect shown.portrait.starts_with("Helmeted") and sample(tab, "#left") != crown.0
   }
 }
 
@@ -264,7 +256,6 @@ test "a copy has its original's date, and then its own, in a link and through Un
   tab.click("Words")
   tab.type("Round the emblem", "ONE PENNY")
   tab.type("Date", "1204")
-  settle()
   penny = looks(tab)
   tab.click("Add a coin")
   settle()
@@ -281,11 +272,11 @@ test "a copy has its original's date, and then its own, in a link and through Un
   friend = test_tabs.open_tab("/?{query else ""}", browser: "friend")
   for (name, date) in [("Hammered gold coin", "1311"), ("Penny", "1204")] {
     choose(friend, "Coin", name)
-    expect friend.texts(css(".entry dd"))[3] == "A winged dragon within a ring. Dated {date}."
+    expect entry(friend).emblem == "A winged dragon within a ring. Dated {date}."
   }
 
   tab.click("Undo")
-  expect heading(tab) == "Hammered gold coin" and tab.value("Date") == "1204"
+  expect entry(tab).title == "Hammered gold coin" and tab.value("Date") == "1204"
 }
 
 test "each button stops at its limit, and leaves the focus on the chosen coin" {
@@ -305,7 +296,7 @@ test "on a phone, each of six coins with the longest names can be chosen" {
   tab.resize(each(390, 320), 800)
   tab.click("Value")
   name = "W".repeat(24)
-  expect rate(tab) == "9999 {name} = 10000 {name}" and tab.is_disabled("Add a coin")
+  expect entry(tab).rate == "9999 {name} = 10000 {name}" and tab.is_disabled("Add a coin")
   for place in reverse 0..6 {
     tab.click(css(".tray label:nth-child({place + 1})"))
     settle()

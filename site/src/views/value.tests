@@ -4,7 +4,7 @@ import ../rules/coinage { Coinage }
 import ../rules/denomination { Denomination }
 import ../rules/metal { Metal }
 import ./helpers {
-  choose, copied_coinage, link_to, open_mint, sample, set_worth, settle, turn_dial,
+  choose, copied_coinage, entry, link_to, open_mint, sample, set_worth, settle, turn_dial,
 }
 
 with test_tabs
@@ -13,13 +13,14 @@ test "a size scales the weight and the width, and leaves the look and the grade 
   set_time_limit(120s)
   tab = open_mint()
   tab.click("Value")
-  expect tab.value("Size") == "30" and tab.texts(css(".entry h2 small")) == ["29.6 g, 31 mm"]
+  expect tab.value("Size") == "30" and entry(tab).particulars == "29.6 g, 31 mm"
   standard = sample(tab, "#left")
   for (size, measures) in [(15, "3.7 g, 15 mm"), (12, "1.9 g, 12 mm"), (45, "100.0 g, 46 mm")] {
     turn_dial(tab, "Size", size)
-    expect tab.texts(css(".entry h2 small")) == [measures] and sample(tab, "#left") == standard
-    expect tab.texts(css(".entry dd"))[4..]
-      == ["Very fine", "Handled for 50 years. 0.1% under weight."]
+    shown = entry(tab)
+    expect shown.particulars == measures and sample(tab, "#left") == standard
+    expect shown.grade == "Very fine"
+      and shown.history == "Handled for 50 years. 0.1% under weight."
   }
 }
 
@@ -33,7 +34,7 @@ test "how far the dies missed follows the size, on the dial and in the entry" {
     turn_dial(tab, "Size", size)
     tab.click("Strike")
     expect tab.texts(css(".dial output"))[0] == "{miss} right"
-    expect tab.texts(css(".entry dd"))[5].starts_with("Struck {miss} off center.")
+    expect entry(tab).history.starts_with("Struck {miss} off center.")
   }
 }
 

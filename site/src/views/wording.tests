@@ -1,6 +1,6 @@
 import test_tabs { BrowserTab, TestColor, css }
 import ../rules/design { Design }
-import ./helpers { choose, color_on, copied_design, open_mint, settle }
+import ./helpers { color_on, copied_design, entry, open_mint, settle }
 
 with test_tabs
 
@@ -133,7 +133,7 @@ test "a letter that arrives as a base and an accent is struck as that letter" {
   set_time_limit(120s)
   tab = open_words()
   expect verdict_on(tab, "E\u{301}owyn of A\u{30a}land") == ["It fits at its full spacing."]
-  expect tab.texts(css(".entry dd"))[0] == "\u{c9}owyn of \u{c5}land"
+  expect entry(tab).obverse_words == "\u{c9}owyn of \u{c5}land"
 }
 
 test "a character is shown if it can be seen, and called unseen only if it can't" {
@@ -162,7 +162,7 @@ fn paste_over(tab: BrowserTab, label: Str, text: Str) {
 
 // What the entry says after the emblem.
 fn dating(tab: BrowserTab) -> Text {
-  tab.texts(css(".entry dd"))[3].replace("A winged dragon within a ring.", "").trim()
+  entry(tab).emblem.replace("A winged dragon within a ring.", "").trim()
 }
 
 fn date_note(tab: BrowserTab) -> Text { tab.texts(css("#date-fit"))[0] }
@@ -243,12 +243,12 @@ test "of words and a date that can't both fit, the later is refused until the ot
     == ["Too long: the words would run into the date. The coin keeps “ONE PENNY”."]
 
   paste_over(tab, "Date", "")
-  expect tab.texts(css(".entry dd"))[2] == crowded and tab.count(css("[aria-invalid=true]")) == 0
+  expect entry(tab).reverse_words == crowded and tab.count(css("[aria-invalid=true]")) == 0
 
   paste_over(tab, "Date", "1311")
   expect date_note(tab)
     == "No room: the date would run into the words round the emblem. The coin stays undated."
-  expect tab.texts(css(".entry dd"))[2] == crowded and dating(tab) == ""
+  expect entry(tab).reverse_words == crowded and dating(tab) == ""
 
   paste_over(tab, "Round the emblem", "")
   expect dating(tab) == "Dated 1311." and tab.count(css("[aria-invalid=true]")) == 0
