@@ -5,10 +5,7 @@ import ../rules/denomination { Denomination }
 import ../rules/design { Design }
 import ../rules/label { label_for }
 import ../scene { Scene, expose }
-import ../views/helpers {
-  Points, across_date, choose, four_coins, her_scene, is_metal, link_to, open_mint, printed, settle,
-  spiral, widest_coinage,
-}
+import ../views/helpers { Points, across_date, choose, four_coins, her_scene, is_metal, link_to, open_mint, printed, settle, spiral, widest_coinage }
 import ../workshop { Workshop }
 import ./pose { Pose }
 

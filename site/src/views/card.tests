@@ -2,7 +2,7 @@ import test_tabs { css }
 import ../rules/coinage { Coinage }
 import ../rules/denomination { Denomination }
 import ./helpers {
-  choose, entry, four_coins, link_to, open_her_scene, open_mint, set_worth, turn_dial,
+  choose, entry, four_coins, link_to, old_link, open_her_scene, open_mint, set_worth, turn_dial,
 }
 
 with test_tabs
@@ -103,7 +103,7 @@ test "a name heads the entry, and a lone coin has no rate" {
 
 test "a named coin's entry gives its metal" {
   set_time_limit(120s)
-  tab = open_mint("/?coin=eyJtZXRhbCI6InNpbHZlciJ9")
+  tab = open_mint(old_link)
   expect entry(tab).title == "Hammered silver coin" and entry(tab).particulars == "16.1 g, 31 mm"
   tab.click("Value")
   tab.type("Name", "Groat")

@@ -5,8 +5,8 @@ import ../rules/design { Design }
 import ../rules/strike { Striking }
 import ../workshop { Workshop }
 import ./helpers {
-  across_date, choose, expect_painted, four_coins, her_scene, is_metal, link_to, open_her_scene,
-  open_mint, printed, settle,
+  across_date, choose, clear, expect_painted, four_coins, her_scene, is_metal, link_to,
+  open_her_scene, open_mint, printed, settle,
 }
 
 with test_tabs
@@ -109,8 +109,7 @@ test "the scale is true, and each inscription is written under its own side" {
   set_time_limit(120s)
   tab = open_mint()
   tab.click("Words")
-  tab.press_in("Round the emblem", "ctrl+a")
-  tab.press("backspace")
+  clear(tab, "Round the emblem")
   tab.click("Photograph")
   settle()
   expect [1022.0, 1038.0, 1081.0, 1318.0, 1352.0].map(x => printed(tab, x, 1165.0).g > 120)

@@ -73,15 +73,59 @@ pub fn turn_dial(tab: BrowserTab, label: Str, value: Int) {
   settle()
 }
 
+pub fn clear(tab: BrowserTab, field: Str) {
+  tab.press_in(field, "ctrl+a")
+  tab.press("backspace")
+}
+
+// Replaces a field's text all at once.
+pub fn paste_over(tab: BrowserTab, field: Str, text: Str) {
+  tab.press_in(field, "ctrl+a")
+  tab.paste(field, text)
+}
+
+// Replaces a field's text key by key, so the page sees each beginning of it too.
+pub fn type_over(tab: BrowserTab, field: Str, text: Str) {
+  tab.press_in(field, "ctrl+a")
+  for key in text.chars {
+    tab.press(if key == ' ' { "space" } else { "{key}" })
+  }
+}
+
+pub fn write_round_head(tab: BrowserTab, words: Str) {
+  tab.click("Words")
+  paste_over(tab, "Round the head", words)
+}
+
+// How many of the fields that are showing have been refused.
+pub fn refusals(tab: BrowserTab) -> Int { tab.count(css("[aria-invalid=true]")) }
+
 pub fn set_worth(tab: BrowserTab, worth: Str) {
   tab.type("Worth", worth)
   tab.press("enter")
 }
 
-// The coinage in the link that was last copied.
+// The address of a link that holds this JSON.
+pub fn link_with(text: Str) -> Text { "/?coin={codec.base64_url(text.bytes)}" }
+
+pub fn link_to(coinage: Coinage) -> Text { link_with(json.encode(coinage)) }
+
+// This was copied before there were coinages, and has a silver coin.
+pub const old_link = "/?coin=eyJtZXRhbCI6InNpbHZlciJ9"
+
+// What stands for the coinage in the link that was last copied.
+fn copied_code(tab: BrowserTab) -> Text {
+  (_, code) = (tab.copied() else "").cut_text("/?coin=")
+  code else panic("no link was copied")
+}
+
+// Opens the link that was last copied, in another browser.
+pub fn send_to_friend(tab: BrowserTab) -> BrowserTab {
+  open_tab("/?coin={copied_code(tab)}", browser: "friend")
+}
+
 pub fn copied_coinage(tab: BrowserTab) -> Coinage {
-  (_, coin) = (tab.copied() else "").cut('=')
-  bytes = codec.from_base64(coin else "") else panic("the link isn't base64")
+  bytes = codec.from_base64(copied_code(tab)) else panic("the link isn't base64")
   json.try_decode<Coinage>(bytes.utf8_lossy()) else panic("the link has no coinage")
 }
 
@@ -90,8 +134,6 @@ pub fn copied_design(tab: BrowserTab) -> Design {
   expect coinage.coins.size == 1
   coinage.design(0)
 }
-
-pub fn link_to(coinage: Coinage) -> Text { "/?coin={codec.base64_url(json.encode(coinage).bytes)}" }
 
 // They're shown as Crown, Mark, Groat and Penny.
 pub const four_coins = Coinage {
@@ -124,7 +166,7 @@ pub const her_scene = Scene {
 // She starts from a link, and sets the rest by hand, so the page has had to follow her.
 pub fn open_her_scene() -> BrowserTab {
   linked = Design { ..her_scene.design, age: Age { buried: 40 } }
-  tab = open_mint("/?coin={codec.base64_url(json.encode(linked).bytes)}")
+  tab = open_mint(link_with(json.encode(linked)))
   tab.click("Age")
   tab.type("Passed from hand to hand", "200")
   tab.click("Lay flat")

@@ -1,14 +1,11 @@
-import codec
 import random
 import test_tabs { BrowserTab, css, open_blank_tab, open_tab, role }
 import ./helpers {
-  choose, copied_coinage, copied_design, entry, four_coins, her_scene, link_to, open_her_scene,
-  open_mint, settle,
+  choose, copied_coinage, copied_design, entry, four_coins, her_scene, link_to, link_with, old_link,
+  open_her_scene, open_mint, paste_over, send_to_friend, settle,
 }
 
 with test_tabs
-
-fn link_with(text: Str) -> Text { "/?coin={codec.base64_url(text.bytes)}" }
 
 test "the coin is still there after a reload" {
   set_time_limit(120s)
@@ -26,8 +23,7 @@ test "a copied link shows the same coin in another browser" {
   tab.type("Round the head", "Þ&✠")
   tab.click("Copy link")
   settle()
-  (_, query) = (tab.copied() else "").cut('?')
-  friend = open_tab("/?{query else ""}", browser: "friend")
+  friend = send_to_friend(tab)
   expect entry(friend) == entry(tab) and entry(friend).obverse_words == "Þ&✠"
 }
 
@@ -134,8 +130,7 @@ test "in two tabs, whatever she does, a coin stays saved until she rewrites that
         shown = tab.value("Round the head")
         hers.retain(words => words != shown)
         hers.push("COIN {number}")
-        tab.press_in("Round the head", "ctrl+a")
-        tab.paste("Round the head", "COIN {number}")
+        paste_over(tab, "Round the head", "COIN {number}")
       }
       :restyle => for button in ["Strike", "Take another blank"] { tab.click(button) }
       :surprise => tab.click("Surprise me")
@@ -204,7 +199,7 @@ test "a link with no coins, with seven, or with one of size 46 is damaged, and h
 
 test "an old link opens one coin, which weighs what it did" {
   set_time_limit(120s)
-  tab = open_mint("/?coin=eyJtZXRhbCI6InNpbHZlciJ9")
+  tab = open_mint(old_link)
   expect entry(tab).title == "Hammered silver coin" and entry(tab).particulars == "16.1 g, 31 mm"
   tab.click("Words")
   expect tab.value("Date") == ""

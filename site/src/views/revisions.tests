@@ -1,8 +1,8 @@
 import random
 import test_tabs { BrowserTab, css, open_tab, role, wait }
 import ./helpers {
-  copied_coinage, copied_design, entry, her_scene, link_to, open_her_scene, open_mint, settle,
-  widest_coinage,
+  copied_coinage, copied_design, entry, her_scene, link_to, open_her_scene, open_mint, refusals,
+  settle, widest_coinage, write_round_head,
 }
 
 with test_tabs
@@ -46,7 +46,7 @@ test "a surprise clears away words that were refused" {
   tab.click("Words")
   tab.type("Round the head", "Ж")
   tab.click("Surprise me")
-  expect tab.value("Round the head").contains(" OF ") and tab.count(css("[aria-invalid=true]")) == 0
+  expect tab.value("Round the head").contains(" OF ") and refusals(tab) == 0
 }
 
 test "after a run of surprises and a reload, her coin is under Earlier coins" {
@@ -100,16 +100,10 @@ fn earlier_words(tab: BrowserTab) -> List<Text> {
   items.map(item => item.cut_text(" (").0)
 }
 
-fn write(tab: BrowserTab, words: Str) {
-  tab.click("Words")
-  tab.press_in("Round the head", "ctrl+a")
-  tab.paste("Round the head", words)
-}
-
 test "taking a second look at each of 25 surprises puts none of them aside" {
   set_time_limit(240s)
   tab = open_tab("/")
-  write(tab, "MINE")
+  write_round_head(tab, "MINE")
   tab.click("Surprise me")
   for _ in 0..25 {
     for button in ["Surprise me", "Undo", "Surprise me"] { tab.click(button) }
@@ -123,9 +117,9 @@ test "taking a second look at each of 25 surprises puts none of them aside" {
 test "a surprise that she has changed is put aside, and one that Redo brings back isn't" {
   set_time_limit(120s)
   tab = open_tab("/")
-  write(tab, "MINE")
+  write_round_head(tab, "MINE")
   tab.click("Surprise me")
-  write(tab, "OURS")
+  write_round_head(tab, "OURS")
   for button in ["Surprise me", "Surprise me", "Undo", "Undo", "Redo", "Surprise me"] {
     tab.click(button)
   }
@@ -136,7 +130,7 @@ test "a surprise that she has changed is put aside, and one that Redo brings bac
 test "comparing surprises in two tabs puts none of them aside" {
   set_time_limit(120s)
   tabs = [open_tab("/"), open_tab("/")]
-  write(tabs[0], "MINE")
+  write_round_head(tabs[0], "MINE")
   for turn in 0..6 { tabs[turn % 2].click("Surprise me") }
   for tab in tabs { expect earlier_words(tab) == ["MINE"] }
 }
@@ -163,7 +157,7 @@ test "whatever she does, Earlier coins has only her own coinages, and each that 
   set_time_limit(240s)
   var dice = random.new(each(0..5)), hers: List<Text> = ["MINE"], made_way = List<Text>()
   tabs = List.filled_by(each(1, 2), _ => open_tab("/"))
-  for tab in tabs { write(tab, "MINE") }
+  for tab in tabs { write_round_head(tab, "MINE") }
   for number in 0..30 {
     tab = tabs[dice.below(tabs.size)]
     shown = tab.value("Round the head")
@@ -172,7 +166,7 @@ test "whatever she does, Earlier coins has only her own coinages, and each that 
       :surprise => tab.click("Surprise me")
       :undo => if tab.is_enabled("Undo") { tab.click("Undo") }
       :redo => if tab.is_enabled("Redo") { tab.click("Redo") }
-      :write => write(tab, "COIN {number}")
+      :write => write_round_head(tab, "COIN {number}")
       :take_earlier => {
         if tab.is_disabled("Earlier coins") { continue }
         tab.click("Earlier coins")

@@ -1,8 +1,8 @@
 import test_tabs { BrowserTab, TestColor, css }
 import ../rules/coinage { Coinage }
 import ./helpers {
-  ShownEntry, choose, entry, four_coins, link_to, open_mint, sample, set_worth, settle,
-  widest_coinage,
+  ShownEntry, choose, entry, four_coins, link_to, open_mint, refusals, sample, send_to_friend,
+  set_worth, settle, widest_coinage,
 }
 
 with test_tabs
@@ -56,7 +56,7 @@ test "a coin stays chosen as its worth moves it along, and a refused worth isn't
   expect tab.is_focused("Worth")
   set_worth(tab, "0")
   choose(tab, "Coin", "Groat")
-  expect tab.value("Worth") == "4" and tab.count(css("[aria-invalid=true]")) == 0
+  expect tab.value("Worth") == "4" and refusals(tab) == 0
 }
 
 // If leaving the field set the worth, the pictures would move while the button was down.
@@ -105,8 +105,7 @@ test "refused words stay with their coin, and a link or a photograph leads back 
 
   tab.type("Round the emblem", "HALF MARK")
   tab.click("Copy link")
-  (_, query) = (tab.copied() else "").cut('?')
-  friend = test_tabs.open_tab("/?{query else ""}", browser: "friend")
+  friend = send_to_friend(tab)
   friend.click("Words")
   expect names(friend) == ["Crown", "Groat", "Penny"]
   for (name, words) in [("Penny", "ONE PENNY"), ("Groat", "HALF MARK"), ("Crown", "ONE CROWN")] {
@@ -268,8 +267,7 @@ test "a copy has its original's date, and then its own, in a link and through Un
   expect foot(tab, 0) == small[0] and foot(tab, 1) != small[1]
 
   tab.click("Copy link")
-  (_, query) = (tab.copied() else "").cut('?')
-  friend = test_tabs.open_tab("/?{query else ""}", browser: "friend")
+  friend = send_to_friend(tab)
   for (name, date) in [("Hammered gold coin", "1311"), ("Penny", "1204")] {
     choose(friend, "Coin", name)
     expect entry(friend).emblem == "A winged dragon within a ring. Dated {date}."

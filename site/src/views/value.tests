@@ -4,7 +4,8 @@ import ../rules/coinage { Coinage }
 import ../rules/denomination { Denomination }
 import ../rules/metal { Metal }
 import ./helpers {
-  choose, copied_coinage, entry, link_to, open_mint, sample, set_worth, settle, turn_dial,
+  choose, clear, copied_coinage, entry, link_to, open_mint, paste_over, refusals, sample, set_worth,
+  settle, turn_dial, type_over,
 }
 
 with test_tabs
@@ -49,9 +50,8 @@ test "a worth that's refused says why, and no part of it is taken" {
   tab.click("Value")
   set_worth(tab, "60")
   for keys in ["0", "2.5", "10001", ""] {
-    tab.press_in("Worth", "ctrl+a")
-    tab.press("backspace")
-    for key in keys.chars { tab.press("{key}") }
+    clear(tab, "Worth")
+    type_over(tab, "Worth", keys)
     tab.press("enter")
     expect tab.value("Worth") == keys and linked_coin(tab).worth == 60
     expect tab.texts(css("#worth-note"))
@@ -88,16 +88,13 @@ test "Undo puts back the name and the worth, even over what was refused" {
   set_worth(tab, "0")
   tab.click("Undo")
   expect tab.value("Name") == "" and tab.value("Worth") == "1"
-  expect tab.count(css("[aria-invalid=true]")) == 0
+  expect refusals(tab) == 0
 }
 
 fn enter_refused(tab: BrowserTab) {
-  for (field, text) in [("Name", "The Great Golden Sovereign of Varn"), ("Worth", "20000")] {
-    tab.press_in(field, "ctrl+a")
-    tab.paste(field, text)
-  }
-
-  expect tab.count(css("[aria-invalid=true]")) == 2
+  paste_over(tab, "Name", "The Great Golden Sovereign of Varn")
+  paste_over(tab, "Worth", "20000")
+  expect refusals(tab) == 2
 }
 
 test "a removed coin's refused name and worth go with it" {
@@ -109,7 +106,7 @@ test "a removed coin's refused name and worth go with it" {
   tab.click("Remove")
   expect tab.texts(css(".tray label")) == ["Hammered iron coin"]
   expect tab.value("Name") == "" and tab.value("Worth") == "1"
-  expect tab.count(css("[aria-invalid=true]")) == 0
+  expect refusals(tab) == 0
 }
 
 // Only their metals tell these apart, so nothing in the fields changes from one to the next.
@@ -137,9 +134,7 @@ test "however another coin comes to be chosen, its fields show just what's its o
     before = chosen_title(tab)
     tab.click(if button == "Coin" { css(".tray label:first-child") } else { button })
     if button == "Earlier coins" { tab.click(css("[role=menuitem]:last-child")) }
-    if chosen_title(tab) != before {
-      expect tab.count(css("[aria-invalid=true]")) == 0 and tab.value("Worth") != "20000"
-    }
+    if chosen_title(tab) != before { expect refusals(tab) == 0 and tab.value("Worth") != "20000" }
   }
 }
 
@@ -150,5 +145,5 @@ test "a refused name and worth stay while Undo takes back another change to the 
   turn_dial(tab, "Size", 20)
   enter_refused(tab)
   tab.click("Undo")
-  expect tab.value("Size") == "30" and tab.count(css("[aria-invalid=true]")) == 2
+  expect tab.value("Size") == "30" and refusals(tab) == 2
 }

@@ -1,6 +1,8 @@
 import test_tabs { BrowserTab, TestColor, css }
 import ../rules/design { Design }
-import ./helpers { color_on, copied_design, entry, open_mint, settle }
+import ./helpers {
+  clear, color_on, copied_design, entry, open_mint, paste_over, refusals, settle, type_over,
+}
 
 with test_tabs
 
@@ -14,7 +16,8 @@ fn open_words() -> BrowserTab {
 
 // The text arrives all at once, since it's pasted.
 fn verdict_on(tab: BrowserTab, text: Str) -> List<Text> {
-  paste_over(tab, field, text)
+  if text.is_empty() { clear(tab, field) } else { paste_over(tab, field, text) }
+  settle()
   tab.texts(css("#obverse-words-fit"))
 }
 
@@ -112,10 +115,7 @@ test "after any detour the fields have what she wrote, and a link has just that 
   tab.set_frame_rate(4)
   for (head, emblem) in [(0, 1), (2, 0), (1, 2), (0, 0)] {
     written = [wordings[head], wordings[emblem]]
-    for side, label in [field, "Round the emblem"] {
-      tab.press_in(label, "ctrl+a")
-      tab.paste(label, written[side])
-    }
+    for side, label in [field, "Round the emblem"] { paste_over(tab, label, written[side]) }
 
     settle()
     take_detour(tab, detour)
@@ -154,12 +154,6 @@ fn open_penny() -> BrowserTab {
   tab
 }
 
-fn paste_over(tab: BrowserTab, label: Str, text: Str) {
-  tab.press_in(label, "ctrl+a")
-  if text.is_empty() { tab.press("backspace") } else { tab.paste(label, text) }
-  settle()
-}
-
 // What the entry says after the emblem.
 fn dating(tab: BrowserTab) -> Text {
   entry(tab).emblem.replace("A winged dragon within a ring.", "").trim()
@@ -174,11 +168,7 @@ test "a date is typed key by key, spaces and all, and those at its ends are igno
   for (typed, date) in [
     ("1492 DR", "1492 DR"), ("MMCCXLIV", "MMCCXLIV"), (" 1204 ", "1204"), ("   ", ""),
   ] {
-    tab.press_in("Date", "ctrl+a")
-    for key in typed.chars {
-      tab.press(if key == ' ' { "space" } else { "{key}" })
-    }
-
+    type_over(tab, "Date", typed)
     settle()
     expect tab.value("Date") == typed
     expect dating(tab) == if date.is_empty() { "" } else { "Dated {date}." }
@@ -228,6 +218,7 @@ test "after any detour the date's field has what she wrote" {
   tab.set_frame_rate(4)
   for date in ["1204", "12½"] {
     paste_over(tab, "Date", date)
+    settle()
     take_detour(tab, detour)
     expect tab.value("Date") == date
   }
@@ -242,15 +233,15 @@ test "of words and a date that can't both fit, the later is refused until the ot
   expect tab.texts(css("#reverse-words-fit"))
     == ["Too long: the words would run into the date. The coin keeps “ONE PENNY”."]
 
-  paste_over(tab, "Date", "")
-  expect entry(tab).reverse_words == crowded and tab.count(css("[aria-invalid=true]")) == 0
+  clear(tab, "Date")
+  expect entry(tab).reverse_words == crowded and refusals(tab) == 0
 
   paste_over(tab, "Date", "1311")
   expect date_note(tab)
     == "No room: the date would run into the words round the emblem. The coin stays undated."
   expect entry(tab).reverse_words == crowded and dating(tab) == ""
 
-  paste_over(tab, "Round the emblem", "")
-  expect dating(tab) == "Dated 1311." and tab.count(css("[aria-invalid=true]")) == 0
+  clear(tab, "Round the emblem")
+  expect dating(tab) == "Dated 1311." and refusals(tab) == 0
   expect tab.texts(css("#reverse-words-fit")) == ["The rim has only its date."]
 }
