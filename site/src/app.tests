@@ -1,5 +1,6 @@
 import test_tabs { BrowserTab, css, role }
-import ./views/helpers { choose, color_on, open_mint, sample, settle }
+import ./views/canvases { color_on, sample }
+import ./views/helpers { choose, open_mint, settle }
 
 with test_tabs
 

@@ -1,11 +1,14 @@
 import math { pi }
-import test_tabs { BrowserTab, css, wait }
+import test_tabs { BrowserTab, css }
 import ../rules/coinage { Coinage }
 import ../rules/denomination { Denomination }
 import ../rules/design { Design }
 import ../rules/label { label_for }
 import ../scene { Scene, expose }
-import ../views/helpers { Points, across_date, choose, four_coins, her_scene, is_metal, link_to, open_mint, printed, settle, spiral, widest_coinage }
+import ../views/canvases { Points, across_date, is_metal, photo_middle, printed, saved_png, spiral }
+import ../views/helpers {
+  choose, four_coins, her_scene, link_to, open_mint, settle, widest_coinage,
+}
 import ../workshop { Workshop }
 import ./pose { Pose }
 
@@ -60,8 +63,10 @@ fn greatest_width(tab: BrowserTab, x: F64, y: F64, side: F64) -> F64 {
   greatest
 }
 
-// The two coins share a row of 2260, less a gap of 70, so their faces' areas are 713 and 356 wide.
-// They stand on a line at 1112.
+// The two coins share a row of 2260, less a gap of 70, and stand on a line at 1112. These are the
+// widths of their faces' areas, and the middles of those.
+const large_width = 713.0
+const small_width = 356.0
 const large_faces = [431.5, 1172.5]
 const small_faces = [1777.0, 2147.0]
 const large_y = 755.5
@@ -70,9 +75,9 @@ const small_y = 934.0
 test "coins of size 40 and 20 are 4.1 and 2.1 times the bar, whatever the stage's tilt" {
   set_time_limit(180s)
   tab = open_plate(Coinage { coins: [Denomination { size: 40 }, Denomination { size: 20 }] })
-  bar = [0.0, pi].sum(angle => reach(tab, 1200.0, 1511.5, angle, 30.0, 200.0))
-  large = greatest_width(tab, large_faces[0], large_y, 713.0)
-  small = greatest_width(tab, small_faces[1], small_y, 356.0)
+  bar = [0.0, pi].sum(angle => reach(tab, photo_middle, 1511.5, angle, 30.0, 200.0))
+  large = greatest_width(tab, large_faces[0], large_y, large_width)
+  small = greatest_width(tab, small_faces[1], small_y, small_width)
   expect (large / small).is_near(2.0, 0.02)
   expect (large / bar).is_near(4.1, 0.05) and (small / bar).is_near(2.1, 0.05)
 }
@@ -117,14 +122,15 @@ test "the plate has her coins in order, obverse on the left, flat under her lamp
   tab = open_mint(link_to(coinage))
   for _ in 0..2 { tab.press_in(css(".lamp"), "right") }
   show_plate(tab)
-  for (index, size, faces, y) in [
-    (1, 713.0, large_faces, large_y),
-    (0, 356.0, small_faces, small_y),
+  for (index, face_width, faces, y) in [
+    (1, large_width, large_faces, large_y),
+    (0, small_width, small_faces, small_y),
   ] {
     workshop = Workshop(grid_size, coinage.design(index))
     for side, pose in [Pose {}, Pose { turn: 180 }] {
-      expect unlikeness(tab, workshop.picture(pose, her_scene.lamp), faces[side], y, size) < 4.0
-      expect unlikeness(tab, workshop.picture(pose, Lamp {}), faces[side], y, size) > 4.0
+      expect unlikeness(tab, workshop.picture(pose, her_scene.lamp), faces[side], y, face_width)
+        < 4.0
+      expect unlikeness(tab, workshop.picture(pose, Lamp {}), faces[side], y, face_width) > 4.0
     }
   }
 }
@@ -136,8 +142,8 @@ test "the plate shows each coin with its own date" {
   tab = open_plate(Coinage { coins })
   for date in dates {
     back = Workshop(grid_size, Design { date }).picture(Pose { turn: 180 }, Lamp {})
-    large = unlikeness(tab, back, large_faces[1], large_y, 713.0, points: across_date)
-    small = unlikeness(tab, back, small_faces[1], small_y, 356.0, points: across_date)
+    large = unlikeness(tab, back, large_faces[1], large_y, large_width, points: across_date)
+    small = unlikeness(tab, back, small_faces[1], small_y, small_width, points: across_date)
     expect [large < 8.0, small < 8.0] == dates.map(own => own == date)
   }
 }
@@ -155,7 +161,7 @@ test "the widest coinage has twelve whole faces, and captions that are clear of 
   tab = open_plate(widest_coinage)
   expect is_marked(tab, 700.0, 1700.0, 110.0)
   for line in [603.0, 1207.0] {
-    for x in [430.0, 1200.0, 1970.0] {
+    for x in [430.0, photo_middle, 1970.0] {
       for face in [x - 178.0, x + 178.0] {
         for turn in 0..4 {
           (across, down) = ((pi * F64(turn) / 2.0).cos(), (pi * F64(turn) / 2.0).sin())
@@ -195,8 +201,5 @@ test "the plate is offered only for several coins, and only what's asked for is 
   expect printed(tab, 60.0, 1540.0).g > 200
 
   tab.click("Save as PNG")
-  while tab.downloads().is_empty() { wait(20ms) }
-  file = tab.downloads()[0]
-  expect file.name == "coinage-aldric-the-bold.png" and file.body[1..4] == "PNG".bytes
-  expect file.body.be32(16) == some(2400) and file.body.be32(20) == some(1600)
+  expect saved_png(tab).name == "coinage-aldric-the-bold.png"
 }

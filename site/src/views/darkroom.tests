@@ -1,12 +1,15 @@
-import test_tabs { BrowserTab, css, role, wait }
+import test_tabs { BrowserTab, TestColor, css, role }
 import ../picture/pose { Lamp, Pose }
 import ../rules/denomination { Denomination }
 import ../rules/design { Design }
 import ../rules/strike { Striking }
 import ../workshop { Workshop }
+import ./canvases {
+  across_date, expect_painted, is_metal, obverse_x, photo_left, photo_right, printed, printed_on,
+  reverse_x, saved_png, scale_y, stage_left, stage_right,
+}
 import ./helpers {
-  across_date, choose, clear, expect_painted, four_coins, her_scene, is_metal, link_to,
-  open_her_scene, open_mint, printed, settle,
+  choose, clear, four_coins, her_scene, link_to, open_her_scene, open_mint, settle,
 }
 
 with test_tabs
@@ -23,13 +26,7 @@ test "the photograph is saved as a large PNG, on the backdrop that's chosen" {
 
   tab.click("Save as PNG")
   tab.click("Close")
-
-  // The browser encodes in real time, which a test's clock would race past in one long wait.
-  while tab.downloads().is_empty() { wait(20ms) }
-  expect tab.downloads().size == 1
-  file = tab.downloads()[0]
-  expect file.name == "coin-aldric-the-bold.png" and file.body[1..4] == "PNG".bytes
-  expect file.body.be32(16) == some(2400) and file.body.be32(20) == some(1600)
+  expect saved_png(tab).name == "coin-aldric-the-bold.png"
 }
 
 test "the photograph shows both sides of her coin, under her lamp" {
@@ -37,10 +34,10 @@ test "the photograph shows both sides of her coin, under her lamp" {
   tab = open_her_scene()
   tab.click("Photograph")
   settle()
-  workshop = Workshop(1120, her_scene.design)
-  expect_painted(tab, "#photograph", workshop.picture(her_scene.pose, her_scene.lamp), 60, 70)
+  workshop = Workshop(photo_left.grid_size, her_scene.design)
+  expect_painted(tab, photo_left, workshop.picture(her_scene.pose, her_scene.lamp))
   back = workshop.picture(her_scene.pose.turned_over(), her_scene.lamp)
-  expect_painted(tab, "#photograph", back, 1220, 70)
+  expect_painted(tab, photo_right, back)
 }
 
 // A round blank reaches 0.915 from its middle. Turned by 30 degrees, it reaches 0.82 with its edge,
@@ -54,8 +51,8 @@ test "the photograph has the stage's tilt, up to 30 degrees" {
   for _ in 0..10 { tab.press_in(css(".coins"), "left") }
   tab.click("Photograph")
   settle()
-  for middle in [620.0, 1780.0] {
-    expect [-0.87, -0.7, 0.7, 0.87].map(x => is_metal(printed(tab, middle + x * 560.0, 630.0)))
+  for side_x in [obverse_x, reverse_x] {
+    expect [-0.87, -0.7, 0.7, 0.87].map(x => is_metal(printed_on(tab, side_x, x, 0.0)))
       == [false, true, true, false]
   }
 }
@@ -71,9 +68,9 @@ test "the obverse is on the left, even if the coin has been turned over" {
   tab.click("Lay flat")
   tab.click("Photograph")
   settle()
-  (across, y) = (0.66 * 560.0, 630.0 + 0.56 * 560.0)
-  spots = [620.0 - across, 620.0 + across, 1780.0 - across, 1780.0 + across]
-  expect spots.map(x => is_metal(printed(tab, x, y))) == [true, false, false, true]
+  spots = [(obverse_x, -0.66), (obverse_x, 0.66), (reverse_x, -0.66), (reverse_x, 0.66)]
+  expect spots.map(((side_x, x)) => is_metal(printed_on(tab, side_x, x, 0.56)))
+    == [true, false, false, true]
 }
 
 test "it can be closed while it's developing" {
@@ -97,11 +94,12 @@ test "a coin isn't photographed while its words are refused" {
   expect tab.value(field) == "Ж"
 }
 
-// Whether any of the backdrop's pale ink crosses a level, between two places.
+// The ink is pale, and the velvet is dark.
+fn is_ink(color: TestColor) -> Bool { color.g > 120 }
+
+// Whether any ink crosses a level, between two places.
 fn has_ink(tab: BrowserTab, left: F64, right: F64, y: F64) -> Bool {
-  List
-    .filled_by(12, step => printed(tab, left + (right - left) * F64(step) / 11.0, y))
-    .any(color => color.g > 120)
+  List.filled_by(12, step => printed(tab, left + (right - left) * F64(step) / 11.0, y)).any(is_ink)
 }
 
 // Ten millimeters are 560 / 1.65 = 339 pixels, so the bar runs from 1030 to 1370.
@@ -112,7 +110,7 @@ test "the scale is true, and each inscription is written under its own side" {
   clear(tab, "Round the emblem")
   tab.click("Photograph")
   settle()
-  expect [1022.0, 1038.0, 1081.0, 1318.0, 1352.0].map(x => printed(tab, x, 1165.0).g > 120)
+  expect [1022.0, 1038.0, 1081.0, 1318.0, 1352.0].map(x => is_ink(printed(tab, x, scale_y)))
     == [false, true, false, true, false]
   expect [1270.0, 1283.0].any(y => has_ink(tab, 400.0, 840.0, y))
   expect not [1270.0, 1283.0].any(y => has_ink(tab, 1560.0, 2000.0, y))
@@ -129,7 +127,7 @@ test "the scale follows the size" {
   tab.click("Photograph")
   settle()
   ninth = right - 0.15 * (right - left)
-  expect [left - 6.0, left + 6.0, ninth, right + 6.0].map(x => printed(tab, x, 1165.0).g > 120)
+  expect [left - 6.0, left + 6.0, ninth, right + 6.0].map(x => is_ink(printed(tab, x, scale_y)))
     == [false, true, true, false]
 }
 
@@ -147,7 +145,7 @@ fn inking(coin: Denomination, left: F64, y: F64) -> List<Bool> {
   tab = open_mint(link_to(Coinage { coins: [coin] }))
   tab.click("Photograph")
   settle()
-  List.filled_by(40, step => printed(tab, left + 10.0 * F64(step), y).g > 120)
+  List.filled_by(40, step => is_ink(printed(tab, left + 10.0 * F64(step), y)))
 }
 
 // The name is the same as the title that it replaces, so only the metal can change the line.
@@ -160,25 +158,23 @@ test "the photograph of a named coin gives its metal" {
 test "the date that she types is at the foot of the reverse, on the stage and in the photograph" {
   set_time_limit(180s)
   undated = Design { reverse_words: "ONE PENNY" }
+  dated = Design { ..undated, date: "1906" }
   tab = open_mint()
   tab.click("Words")
   tab.type("Round the emblem", "ONE PENNY")
   tab.type("Date", "1906")
   tab.click("Lay flat")
   settle()
-  for (size, left, right, top) in [
-    (740, ("#left", 30), ("#right", 30), 30),
-    (1120, ("#photograph", 60), ("#photograph", 1220), 70),
-  ] {
-    front = Workshop(size, undated).picture(Pose {}, Lamp {})
-    back = Workshop(size, Design { ..undated, date: "1906" }).picture(Pose { turn: 180 }, Lamp {})
-    if size == 1120 {
+  for (left, right) in [(stage_left, stage_right), (photo_left, photo_right)] {
+    front = Workshop(left.grid_size, undated).picture(Pose {}, Lamp {})
+    back = Workshop(right.grid_size, dated).picture(Pose { turn: 180 }, Lamp {})
+    if left == photo_left {
       tab.click("Photograph")
       settle()
     }
 
-    expect_painted(tab, left.0, front, left.1, top, points: across_date)
-    expect_painted(tab, right.0, back, right.1, top, points: across_date)
+    expect_painted(tab, left, front, points: across_date)
+    expect_painted(tab, right, back, points: across_date)
   }
 }
 

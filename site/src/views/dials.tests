@@ -1,5 +1,6 @@
 import test_tabs { css }
-import ./helpers { choose, color_on, entry, open_mint, sample, settle, turn_dial }
+import ./canvases { color_on, sample }
+import ./helpers { choose, entry, open_mint, settle, turn_dial }
 
 with test_tabs
 

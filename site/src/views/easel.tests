@@ -1,5 +1,6 @@
 import test_tabs { css, open_tab, wait }
-import ./helpers { expect_painted, her_scene, open_her_scene, open_mint, sample, settle }
+import ./canvases { expect_painted, sample, stage_left, stage_right }
+import ./helpers { her_scene, open_her_scene, open_mint, settle }
 
 with test_tabs
 
@@ -28,8 +29,8 @@ test "a change that's taken back before it's sharp leaves the first picture" {
 test "the stage shows both sides of her coin, under her lamp" {
   set_time_limit(180s)
   tab = open_her_scene()
-  workshop = Workshop(740, her_scene.design)
-  expect_painted(tab, "#left", workshop.picture(her_scene.pose, her_scene.lamp), 30, 30)
+  workshop = Workshop(stage_left.grid_size, her_scene.design)
+  expect_painted(tab, stage_left, workshop.picture(her_scene.pose, her_scene.lamp))
   back = workshop.picture(her_scene.pose.turned_over(), her_scene.lamp)
-  expect_painted(tab, "#right", back, 30, 30)
+  expect_painted(tab, stage_right, back)
 }

@@ -1,6 +1,6 @@
 import codec
 import json
-import test_tabs { BrowserTab, TestColor, css, open_tab, wait }
+import test_tabs { BrowserTab, css, open_tab, wait }
 import ../picture/pose { Lamp, Pose }
 import ../rules/age { Age }
 import ../rules/coinage { Coinage }
@@ -9,7 +9,6 @@ import ../rules/design { Design }
 import ../rules/portrait { Portrait }
 import ../rules/strike { Striking }
 import ../scene { Scene }
-import ../workshop { Picture }
 
 // Opens the page, and waits for the coin to be drawn.
 pub fn open_mint(address: Str = "/") -> BrowserTab {
@@ -55,17 +54,6 @@ pub fn entry(tab: BrowserTab) -> ShownEntry {
     grade,
     history,
   }
-}
-
-// The color on a canvas at a point that's given in coin units.
-pub fn color_on(tab: BrowserTab, canvas: Str, x: F64, y: F64) -> TestColor {
-  width = tab.bounding_box(css(canvas)).width
-  tab.color_at(css(canvas), width * (0.5 + x * 370.0 / 800.0), width * (0.5 + y * 370.0 / 800.0))
-}
-
-// The colors along a line through the middle of a canvas, to tell whether its picture has changed.
-pub fn sample(tab: BrowserTab, canvas: Str) -> List<TestColor> {
-  List.filled_by(9, step => color_on(tab, canvas, 0.03 * F64(step - 4), 0.13 * F64(step - 4)))
 }
 
 pub fn turn_dial(tab: BrowserTab, label: Str, value: Int) {
@@ -175,48 +163,6 @@ pub fn open_her_scene() -> BrowserTab {
   tab
 }
 
-// Points on a face, each as a distance in widths of the picture, and an angle.
-pub type Points = List<(F64, F64)>
-
-pub fn spiral(count: Int, reach: F64) -> Points {
-  List.filled_by(count, step => (reach * (F64(step) / F64(count - 1)).sqrt(), 2.4 * F64(step)))
-}
-
-// These run through a date of four figures.
-pub const across_date: Points = List.filled_by(60, step => (0.385, 1.28 + 0.01 * F64(step)))
-
-const whole_face = spiral(60, 0.43)
-
-// Compares a canvas with the picture of a coin that's lying flat, whose top left corner should be
-// at `left` and `top` in the canvas's own pixels. The points that are on the coin
-// have to match to within the canvas's rounding.
-pub fn expect_painted(
-  tab: BrowserTab,
-  canvas: Str,
-  picture: Picture,
-  left: Int,
-  top: Int,
-  points: Points = whole_face,
-) {
-  pixels_across = (tab.attribute(css(canvas), "width") else "").to_float() else panic("no width")
-  scale = tab.bounding_box(css(canvas)).width / pixels_across
-  var compared = 0
-  for (reach, angle) in points {
-    x = (F64(picture.size) * (0.5 + reach * angle.cos())).to_int_clamped()
-    y = (F64(picture.size) * (0.5 + reach * angle.sin())).to_int_clamped()
-    wanted = picture.pixels[4 * (y * picture.size + x)..][..4]
-    if wanted[3] < 255 { continue }
-    seen = tab.color_at(css(canvas), (F64(left + x) + 0.5) * scale, (F64(top + y) + 0.5) * scale)
-    for channel, level in [seen.r, seen.g, seen.b, seen.a] {
-      expect (level - wanted[channel]).abs() <= 1
-    }
-
-    compared += 1
-  }
-
-  expect compared >= 50
-}
-
 // This takes all the room that a coinage can.
 pub const widest_coinage = Coinage {
   coins: [10_000, 9999, 9998, 9997, 9996, 1].map(worth => Denomination {
@@ -225,12 +171,3 @@ pub const widest_coinage = Coinage {
     size: 45,
   }),
 }
-
-// The color at a point that's given in the photograph's own pixels.
-pub fn printed(tab: BrowserTab, x: F64, y: F64) -> TestColor {
-  scale = tab.bounding_box(css("#photograph")).width / 2400.0
-  tab.color_at(css("#photograph"), x * scale, y * scale)
-}
-
-// Gold has more green than blue, even in shade, and the velvet has less.
-pub fn is_metal(color: TestColor) -> Bool { color.g > color.b + 20 }

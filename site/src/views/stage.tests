@@ -4,7 +4,10 @@ import ../picture/pose { Pose }
 import ../rules/coinage { Coinage }
 import ../rules/denomination { Denomination }
 import ../rules/strike { Striking }
-import ./helpers { choose, color_on, entry, link_to, open_mint, printed, sample, settle, turn_dial }
+import ./canvases {
+  color_on, obverse_x, photo_pixels_per_unit, printed_on, sample, stage_pixels_per_unit,
+}
+import ./helpers { choose, entry, link_to, open_mint, settle, turn_dial }
 
 with test_tabs
 
@@ -166,8 +169,8 @@ test "where the edge cuts the portrait, neither the paper nor the cloth shows th
   tab.click("Photograph")
   [on_velvet, on_paper] = ["Velvet", "Paper"].map(backdrop => {
     choose(tab, "Backdrop", backdrop)
-    line_out(toward, 0.5, 0.9, 560.0)
-      .map(((x, y)) => printed(tab, 620.0 + 560.0 * x, 630.0 + 560.0 * y))
+    line_out(toward, 0.5, 0.9, photo_pixels_per_unit)
+      .map(((x, y)) => printed_on(tab, obverse_x, x, y))
   }) else panic("there are two backdrops")
 
   expect is_unbroken(List.filled_by(on_paper.size, step => on_paper[step] == on_velvet[step]))
@@ -176,7 +179,7 @@ test "where the edge cuts the portrait, neither the paper nor the cloth shows th
   for _ in 0..5 { tab.press_in(css(".coins"), key) }
   settle()
   for canvas in ["#left", "#right"] {
-    points = line_out(toward, 0.25, 0.6, 370.0)
+    points = line_out(toward, 0.25, 0.6, stage_pixels_per_unit)
     expect is_unbroken(points.map(((x, y)) => has_metal(tab, canvas, x, y)))
   }
 }
@@ -196,7 +199,7 @@ test "at any tilt, no join in the painted coin lets the cloth through" {
     pose = pose.tilted(6.0 * F32(across), 6.0 * F32(down))
     out = pose.frame(:obverse).out.to_f64()
     toward = -out.xy().normalize_or_zero()
-    points = line_out((toward.x, toward.y), 0.75 * out.z, 0.95 * out.z + 0.1, 370.0)
+    points = line_out((toward.x, toward.y), 0.75 * out.z, 0.95 * out.z + 0.1, stage_pixels_per_unit)
     for canvas in ["#left", "#right"] {
       expect is_unbroken(points.map(((x, y)) => has_metal(tab, canvas, x, y)))
     }

@@ -1,8 +1,9 @@
 import test_tabs { BrowserTab, TestColor, css }
 import ../rules/coinage { Coinage }
+import ./canvases { sample }
 import ./helpers {
-  ShownEntry, choose, entry, four_coins, link_to, open_mint, refusals, sample, send_to_friend,
-  set_worth, settle, widest_coinage,
+  ShownEntry, choose, entry, four_coins, link_to, open_mint, refusals, send_to_friend, set_worth,
+  settle, widest_coinage,
 }
 
 with test_tabs

@@ -1,8 +1,7 @@
 import test_tabs { BrowserTab, TestColor, css }
 import ../rules/design { Design }
-import ./helpers {
-  clear, color_on, copied_design, entry, open_mint, paste_over, refusals, settle, type_over,
-}
+import ./canvases { color_on }
+import ./helpers { clear, copied_design, entry, open_mint, paste_over, refusals, settle, type_over }
 
 with test_tabs
 
