@@ -41,6 +41,17 @@ test "a date that's struck off the edge is in brackets, with their note" {
   }
 }
 
+test "a date whose own stop is off the edge gets another, after the bracket" {
+  set_time_limit(120s)
+  tab = open_mint()
+  tab.click("Words")
+  tab.type("Date", "44 B.C.")
+  for target in ["Strike", "Round"] { tab.click(target) }
+  turn_dial(tab, "Off center, up or down", 30)
+  expect tab.texts(css("output[for=upright]")) == ["5.0 mm down"]
+  expect entry(tab).emblem == "A winged dragon within a ring. Dated [44 B.C.]."
+}
+
 // The round blank is 30.2 mm across and 1.8 mm thick, so in iron it's 10.2 g before its relief.
 test "the entry gives the weight and the width" {
   set_time_limit(120s)

@@ -82,6 +82,22 @@ test "it can be closed while it's developing" {
   expect tab.count(role(:dialog)) == 0 and tab.downloads().is_empty()
 }
 
+test "the dialog always opens on This coin, and keeps its backdrop only for a visit" {
+  set_time_limit(120s)
+  chosen = css("dialog label:has(:checked)")
+  tab = open_mint()
+  for target in ["Add a coin", "Add a coin", "Photograph", "Whole coinage", "Slate"] {
+    tab.click(target)
+  }
+
+  expect tab.texts(chosen) == ["Whole coinage", "Slate"]
+  for button in ["Close", "Photograph"] { tab.click(button) }
+  expect tab.texts(chosen) == ["This coin", "Slate"]
+  tab.reload()
+  tab.click("Photograph")
+  expect tab.texts(chosen) == ["This coin", "Velvet"]
+}
+
 test "a coin isn't photographed while its words are refused" {
   set_time_limit(120s)
   field = each("Round the head", "Round the emblem")

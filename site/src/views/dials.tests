@@ -67,3 +67,35 @@ test "another blank is another coin" {
   settle()
   expect sample(tab, "#left") != first
 }
+
+test "a silver coin's grade follows its years in hand" {
+  set_time_limit(120s)
+  tab = open_mint()
+  for target in ["Strike", "Silver", "Age"] { tab.click(target) }
+  for (years, grade) in [
+    (5, "Extremely fine"), (45, "Extremely fine"),
+    (50, "Very fine"), (115, "Very fine"),
+    (120, "Fine"), (195, "Fine"),
+    (200, "Good"), (315, "Good"),
+    (320, "Fair"), (475, "Fair"),
+    (480, "Poor"),
+  ] {
+    turn_dial(tab, "Passed from hand to hand", years)
+    expect entry(tab).grade == grade
+  }
+}
+
+test "the clipping dial says how greedy the shears were" {
+  set_time_limit(120s)
+  tab = open_mint()
+  tab.click("Age")
+  for (clipping, reading) in [
+    (1, "A sly shaving"), (15, "A sly shaving"),
+    (16, "More than once"), (45, "More than once"),
+    (46, "Greedily"), (75, "Greedily"),
+    (76, "A hanging matter"),
+  ] {
+    turn_dial(tab, "Clipped at the edge", clipping)
+    expect tab.texts(css("output[for=clipping]")) == [reading]
+  }
+}

@@ -1,6 +1,6 @@
 import codec
 import json
-import test_tabs { BrowserTab, css, open_tab, wait }
+import test_tabs { BrowserTab, css, open_tab, role, wait }
 import ../picture/pose { Lamp, Pose }
 import ../rules/age { Age }
 import ../rules/coinage { Coinage }
@@ -87,6 +87,15 @@ pub fn write_round_head(tab: BrowserTab, words: Str) {
 
 // How many of the fields that are showing have been refused.
 pub fn refusals(tab: BrowserTab) -> Int { tab.count(css("[aria-invalid=true]")) }
+
+// What's listed under Earlier coins.
+pub fn earlier_coins(tab: BrowserTab) -> List<Text> {
+  if tab.is_disabled("Earlier coins") { return [] }
+  tab.click("Earlier coins")
+  items = tab.texts(role(:menuitem))
+  tab.press("escape")
+  items
+}
 
 pub fn set_worth(tab: BrowserTab, worth: Str) {
   tab.type("Worth", worth)

@@ -1,8 +1,9 @@
 import random
 import test_tabs { BrowserTab, css, open_blank_tab, open_tab, role }
 import ./helpers {
-  choose, copied_coinage, copied_design, entry, four_coins, her_scene, link_to, link_with, old_link,
-  open_her_scene, open_mint, paste_over, send_to_friend, settle,
+  choose, copied_coinage, copied_design, earlier_coins, entry, four_coins, her_scene, link_to,
+  link_with, old_link, open_her_scene, open_mint, paste_over, send_to_friend, settle,
+  write_round_head,
 }
 
 with test_tabs
@@ -162,6 +163,33 @@ test "a coin that couldn't be put aside while storage was full is put aside at t
   tab.set_storage_full(false)
   tab.click("Helmet")
   expect is_stored(tab, "Queen of the Fens") and is_stored(tab, "orc")
+}
+
+// Chromium has room for this many characters, in keys and values together.
+const quota = 5 * 1024 * 1024
+
+// `set_storage_full` would refuse every save, even one that's smaller than what it replaces. Stet
+// keeps a little of its own there, unlisted, which comes out of `spare`.
+fn fill_storage(tab: BrowserTab, spare: Int) {
+  used = tab.stored_keys(:local).sum(key => (key + (tab.stored(:local, key) else "")).char_count())
+  tab.store(:local, "filler", "x".repeat(quota - used - "filler".size - spare))
+}
+
+test "her coinage isn't overwritten while there's no room to put it aside, even if that would fit" {
+  set_time_limit(120s)
+  tab = open_mint()
+  for _ in 0..5 { tab.click("Add a coin") }
+  write_round_head(tab, "MINE")
+  own = tab.stored(:local, "coin") else ""
+  fill_storage(tab, own.size / 2)
+  tab.visit(link_to(Coinage {}))
+  choose(tab, "Kin", "Orc")
+  expect is_stored(tab, "MINE") and tab.stored(:local, "coin") == own
+  expect tab.is_visible("Your changes couldn't be saved on this device.")
+
+  tab.store(:local, "filler", none)
+  choose(tab, "Headwear", "Helmet")
+  expect earlier_coins(tab) == ["MINE ({List.filled(6, "gold dragon").join(", ")})"]
 }
 
 // Saves four coins as her own, whose ruler is an orc.

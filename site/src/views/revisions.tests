@@ -1,8 +1,10 @@
 import random
 import test_tabs { BrowserTab, css, open_tab, role, wait }
+import ../rules/design { Design }
+import ../rules/strike { Striking }
 import ./helpers {
-  copied_coinage, copied_design, entry, her_scene, link_to, open_her_scene, open_mint, refusals,
-  settle, widest_coinage, write_round_head,
+  clear, copied_coinage, copied_design, earlier_coins, entry, her_scene, link_to, open_her_scene,
+  open_mint, refusals, settle, widest_coinage, write_round_head,
 }
 
 with test_tabs
@@ -38,6 +40,24 @@ test "a drag of a dial is one step, and a new change ends Redo" {
   expect tab.is_disabled("Redo")
   settle()
   expect tab.is_disabled("Redo")
+}
+
+test "Undo goes back just 200 steps" {
+  set_time_limit(480s)
+  tab = open_mint()
+  tab.set_frame_rate(4)
+  tab.click("Strike")
+  for _ in 0..205 {
+    tab.click("Take another blank")
+    wait(1s)
+  }
+
+  for _ in 0..200 { tab.click("Undo") }
+  expect tab.is_disabled("Undo")
+
+  // Each blank is the next after the last, so this is the one that the fifth press gave.
+  tab.click("Copy link")
+  expect copied_design(tab) == Design { striking: Striking { seed: Striking {}.seed + 5 } }
 }
 
 test "a surprise clears away words that were refused" {
@@ -93,11 +113,17 @@ test "a surprise is a whole coinage, with its first coin chosen, and Undo brings
 
 // The words round the head of each coinage under Earlier coins.
 fn earlier_words(tab: BrowserTab) -> List<Text> {
-  if tab.is_disabled("Earlier coins") { return [] }
-  tab.click("Earlier coins")
-  items = tab.texts(role(:menuitem))
-  tab.press("escape")
-  items.map(item => item.cut_text(" (").0)
+  earlier_coins(tab).map(item => item.cut_text(" (").0)
+}
+
+test "a coinage with no words round the head is listed as No inscription" {
+  set_time_limit(120s)
+  tab = open_mint()
+  tab.click("Words")
+  clear(tab, "Round the head")
+  expect entry(tab).obverse_words == "No inscription"
+  tab.click("Surprise me")
+  expect earlier_coins(tab) == ["No inscription (gold dragon)"]
 }
 
 test "taking a second look at each of 25 surprises puts none of them aside" {

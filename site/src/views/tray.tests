@@ -2,8 +2,8 @@ import test_tabs { BrowserTab, TestColor, css }
 import ../rules/coinage { Coinage }
 import ./canvases { sample }
 import ./helpers {
-  ShownEntry, choose, entry, four_coins, link_to, open_mint, refusals, send_to_friend, set_worth,
-  settle, widest_coinage,
+  ShownEntry, choose, entry, four_coins, link_to, open_mint, paste_over, refusals, send_to_friend,
+  set_worth, settle, widest_coinage,
 }
 
 with test_tabs
@@ -276,6 +276,23 @@ test "a copy has its original's date, and then its own, in a link and through Un
 
   tab.click("Undo")
   expect entry(tab).title == "Hammered gold coin" and tab.value("Date") == "1204"
+}
+
+test "a copy has its original's refused date, and mending the copy's doesn't mend that" {
+  set_time_limit(120s)
+  tab = open_mint()
+  tab.click("Words")
+  tab.type("Date", "1204")
+  paste_over(tab, "Date", "12½")
+  tab.click("Add a coin")
+  expect tab.is_checked(css(".tray label:last-child input")) and tab.value("Date") == "12½"
+  expect tab.texts(css("#date-fit")) == ["The mint has no punch for “½”. The coin keeps “1204”."]
+
+  tab.type("Date", "1311")
+  tab.click("Copy link")
+  settle()
+  expect tab.copied() is none
+  expect tab.is_checked(css(".tray label:first-child input")) and tab.value("Date") == "12½"
 }
 
 test "each button stops at its limit, and leaves the focus on the chosen coin" {

@@ -79,6 +79,28 @@ test "a name has up to 24 characters in any script, and isn't struck" {
   expect (sample(tab, "#left"), sample(tab, "#right")) == faces
 }
 
+const long_name = "The Great Golden Sovereign of Varn"
+
+test "a refused name says what the coin keeps, doesn't stop a photograph, and isn't saved" {
+  set_time_limit(120s)
+  tab = open_mint()
+  tab.click("Value")
+  paste_over(tab, "Name", long_name)
+  expect tab.texts(css("#name-note"))
+    == ["A name can have up to 24 characters. The coin stays unnamed."]
+
+  tab.type("Name", "Crown")
+  paste_over(tab, "Name", long_name)
+  expect tab.texts(css("#name-note"))
+    == ["A name can have up to 24 characters. The coin keeps “Crown”."]
+  tab.click("Photograph")
+  expect tab.count(role(:dialog)) == 1
+
+  tab.reload()
+  tab.click("Value")
+  expect tab.value("Name") == "Crown"
+}
+
 test "Undo puts back the name and the worth, even over what was refused" {
   set_time_limit(120s)
   tab = open_mint()
@@ -93,7 +115,7 @@ test "Undo puts back the name and the worth, even over what was refused" {
 }
 
 fn enter_refused(tab: BrowserTab) {
-  paste_over(tab, "Name", "The Great Golden Sovereign of Varn")
+  paste_over(tab, "Name", long_name)
   paste_over(tab, "Worth", "20000")
   expect refusals(tab) == 2
 }
