@@ -9,6 +9,7 @@ import ./views/card { Card }
 import ./views/darkroom { Darkroom }
 import ./views/easel { easel }
 import ./views/keeping
+import ./views/links
 import ./views/panel { Panel, Step }
 import ./views/revisions { Revisions }
 import ./views/stage { Stage }
@@ -45,7 +46,7 @@ view Page() {
         <button
           class="ghost"
           aria-label="Copy link"
-          on.click={if is_ready() { keeping.copy_link(@desk.coinage) }}
+          on.click={if is_ready() { links.copy_link(@desk.coinage) }}
         >
           <Icon name={icons.link}/><span class="optional">"Copy link"</span>
         </button>

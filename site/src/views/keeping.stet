@@ -1,15 +1,12 @@
-// Keeps her coinage in the browser, and passes it on in a link.
-import browser
+// Keeps her coinage in the browser.
 import format { Flat }
 import json { Json }
-import router
 import storage
-import widgets/toasts
 import ../rules/coinage { Coinage, Coins }
 import ../rules/design { Design }
 import ../rules/draft { Draft, Refused }
-import ../rules/link
 import ../rules/shelf { Shelf }
+import ./links
 
 // A draft is saved as its design with more fields, so a plain design can be read as one too.
 data Saved {
@@ -61,17 +58,12 @@ fn save(coinage: Coinage) {
   if not @saved.has_failed { @in_hand = coinage }
 }
 
-// The coinage in the address, if there's one that can be read.
-fn linked() -> Coinage? { link.decode(try router.query("coin")) }
-
-pub fn first_coinage() -> Coinage { linked() else @saved.value.coinage() }
+pub fn first_coinage() -> Coinage { links.linked() else @saved.value.coinage() }
 
 // Only a change is saved, so just looking at a friend's coins doesn't replace her own.
 pub view Keeper(coinage: Coinage) {
   task keep {
-    if router.query("coin") is not none and linked() is none {
-      toasts.show("That link is damaged, so its coin can't be shown.", kind: :error)
-    }
+    links.warn_if_damaged()
 
     // A surprise that's still saved when a visit begins has become hers.
     if not @saved.value.is_hers { @saved.change(it => it.is_hers = true) }
@@ -80,19 +72,7 @@ pub view Keeper(coinage: Coinage) {
       kept = coinage
       await until coinage != kept
       save(coinage)
-      if router.query("coin") is not none { router.replace("./") }
+      links.leave_link()
     }
-  }
-}
-
-pub action copy_link(coinage: Coinage) {
-  skip if running
-
-  place = window.location
-  subject = if coinage.coins.size == 1 { "coin" } else { "coinage" }
-  if await Clipboard.write("{place.origin}{place.pathname}?coin={link.encode(coinage)}") {
-    toasts.show("The link to this {subject} is copied.", kind: :success)
-  } else {
-    toasts.show("This browser wouldn't copy the link.", kind: :error)
   }
 }
