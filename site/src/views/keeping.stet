@@ -1,35 +1,13 @@
 // Keeps her coinage in the browser.
-import format { Flat }
-import json { Json }
 import storage
-import ../rules/coinage { Coinage, Coins }
-import ../rules/design { Design }
-import ../rules/draft { Draft, Refused }
+import ../rules/coinage { Coinage }
+import ../rules/draft { Draft, Saved }
 import ../rules/shelf { Shelf }
 import ./links
 
-// A draft is saved as its design with more fields, so a plain design can be read as one too.
-data Saved {
-  design: Flat<Design>,
-  refused: Refused = Refused {},
-  coins: Coins? = none,
+const opening = Saved.of(Coinage {}, true)
 
-  // This is false for a surprise that she hasn't changed, so that her other tabs can tell.
-  is_hers: Bool = true,
-}
-
-Saved is Json
-
-fn Saved.of(coinage: Coinage, is_hers: Bool) -> Saved {
-  Draft { design, refused, coins } = Draft.of(coinage)
-  Saved { design: Flat(design), refused, coins, is_hers }
-}
-
-fn Saved.coinage(self) -> Coinage {
-  Draft { design: @design.value, refused: @refused, coins: @coins }.coinage()
-}
-
-live saved = storage.slot("coin", Saved { design: Flat(Design {}) })
+live saved = storage.slot("coin", opening)
 live aside = storage.slot("earlier", Shelf.empty())
 pub live earlier_coinages = @aside.value.drafts.map(draft => draft.coinage())
 

@@ -1,5 +1,7 @@
+import json
 import random
 import test_tabs { BrowserTab, css, open_blank_tab, open_tab, role }
+import ../rules/design { Design }
 import ./helpers {
   choose, copied_coinage, copied_design, earlier_coins, entry, four_coins, her_scene, link_to,
   link_with, old_link, open_her_scene, open_mint, paste_over, send_to_friend, settle,
@@ -277,9 +279,4 @@ test "a surprise is undated, and Earlier coins brings back her date" {
   for target in ["Words", "Earlier coins"] { tab.click(target) }
   tab.click(role(:menuitem))
   expect tab.value("Date") == "1204"
-}
-
-test "a saved coin's date is read only if it has room beside the words" {
-  texts = [100, 105].map(count => `{"date":"I","reverse_words":"` + "I".repeat(count) + `"}`)
-  expect texts.map(text => json.try_decode<Saved>(text) is not none) == [true, false]
 }
