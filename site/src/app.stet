@@ -78,7 +78,7 @@ view Page() {
         on.close={@is_photographing = false}
       />
     }
-    <keeping.Keeper coinage={@desk.coinage}/>
+    <keeping.Keeper desk={edit @desk}/>
     <toasts.ToastList/>
   </div>
 }

@@ -1,6 +1,7 @@
 // The coinage that she's working on, the coin that's chosen, and the steps that Undo takes back.
 import extra/undo
 import ./coinage { Coinage }
+import ./custody { Custody, Origin }
 
 // `lineup` goes up whenever coins are added, removed or replaced, since an index may then stand for
 // another coin.
@@ -11,6 +12,7 @@ data Version { coinage: Coinage, lineup: Int = 0 }
 pub type Desk {
   pub coinage: Coinage,
   pub readonly chosen: Int,
+  pub custody: Custody,
 
   // The coinage as it was at the end of the latest step.
   settled: Version,
@@ -19,7 +21,13 @@ pub type Desk {
 
 pub fn Desk.new(coinage: Coinage) -> Desk {
   steps = undo.History<Version>.new(max_steps: 200)
-  Desk { coinage, chosen: coinage.first(), settled: Version { coinage }, steps }
+  Desk {
+    coinage,
+    chosen: coinage.first(),
+    custody: Custody(coinage),
+    settled: Version { coinage },
+    steps,
+  }
 }
 
 // This changes whenever another coin comes to be chosen, even at the same index.
@@ -58,7 +66,9 @@ pub fn Desk.remove_coin(edit self) {
   @end_step_with_new_lineup()
 }
 
-pub fn Desk.change_to(edit self, coinage: Coinage) {
+// Replaces the whole coinage with another.
+pub fn Desk.take_up(edit self, coinage: Coinage, origin: Origin) {
+  @custody.take_up(coinage, origin)
   @end_step()
   @coinage = coinage
   @chosen = coinage.first()

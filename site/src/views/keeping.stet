@@ -1,6 +1,8 @@
-// Keeps her coinage in the browser.
+// Keeps her coinage in the browser. What has to be put aside is decided in rules/custody.stet.
 import storage
 import ../rules/coinage { Coinage }
+import ../rules/custody { adopt }
+import ../rules/desk { Desk }
 import ../rules/draft { Draft, Saved }
 import ../rules/shelf { Shelf }
 import ./links
@@ -11,46 +13,30 @@ live saved = storage.slot("coin", opening)
 live aside = storage.slot("earlier", Shelf.empty())
 pub live earlier_coinages = @aside.value.drafts.map(draft => draft.coinage())
 
-// The coinage that this tab is working on. No other of hers may be overwritten without being put
-// aside.
-var in_hand: Coinage? = none
-
-// This visit's surprises, as they were invented. Putting those aside would crowd out her own coins.
-var surprises = List<Coinage>()
-
-pub fn note_surprise(coinage: Coinage) { @surprises.push(coinage) }
-
-// Says that the next coinage is another one, and not a change to this one.
-pub fn let_go() { @in_hand = none }
-
-fn save(coinage: Coinage) {
-  @saved.read_again()
-  before = @saved.value.coinage()
-  was_hers = @saved.found is some(found) and found.is_hers and not @surprises.has(before)
-  if was_hers and before != @in_hand and before != coinage {
-    @aside.change(it => it.put(Draft.of(before)))
-    if @aside.has_failed { return }
-  }
-
-  @saved.set(Saved.of(coinage, not @surprises.has(coinage)))
-  if not @saved.has_failed { @in_hand = coinage }
-}
-
 pub fn first_coinage() -> Coinage { links.linked() else @saved.value.coinage() }
 
-// Only a change is saved, so just looking at a friend's coins doesn't replace her own.
-pub view Keeper(coinage: Coinage) {
+pub view Keeper(edit desk: Desk) {
+  // Only a change is saved, so just looking at a friend's coins doesn't replace her own.
   task keep {
     links.warn_if_damaged()
-
-    // A surprise that's still saved when a visit begins has become hers.
-    if not @saved.value.is_hers { @saved.change(it => it.is_hers = true) }
-    @in_hand = coinage
+    if not @saved.value.is_hers { @saved.change(it => adopt(edit it)) }
     loop {
-      kept = coinage
-      await until coinage != kept
-      save(coinage)
+      kept = @desk.coinage
+      await until @desk.coinage != kept
+      save(@desk.coinage)
       links.leave_link()
     }
+  }
+
+  // If there's no room to put a coinage aside, it stays saved, and the next change tries again.
+  fn save(coinage: Coinage) {
+    @saved.read_again()
+    if @desk.custody.to_put_aside(@saved.found, coinage) is some(before) {
+      @aside.change(it => it.put(Draft.of(before)))
+      if @aside.has_failed { return }
+    }
+
+    @saved.set(@desk.custody.to_save(coinage))
+    if not @saved.has_failed { @desk.custody.note_saved(coinage) }
   }
 }

@@ -21,15 +21,8 @@ pub view Revisions(edit desk: Desk) {
     @desk.end_step()
   }
 
-  fn take_up(other: Coinage) {
-    keeping.let_go()
-    @desk.change_to(other)
-  }
-
   fn invent() {
-    invented = surprise.invented_coinage(Random.below(1_000_000_000))
-    keeping.note_surprise(invented)
-    take_up(invented)
+    @desk.take_up(surprise.invented_coinage(Random.below(1_000_000_000)), :surprise)
   }
 
   <button
@@ -53,7 +46,9 @@ pub view Revisions(edit desk: Desk) {
       <Icon name={icons.coins}/><span class="optional">"Earlier coins"</span>
     }
     for place, other in @others key place {
-      <menus.MenuItem on.click={take_up(other)}>{name_of(other)}</menus.MenuItem>
+      <menus.MenuItem on.click={@desk.take_up(other, :earlier_coins)}>
+        {name_of(other)}
+      </menus.MenuItem>
     }
   </menus.Menu>
   <button class="ghost" aria-label="Surprise me" on.click={invent()}>
