@@ -61,9 +61,7 @@ view Page() {
       // allow(old-index): No control waits before it writes, so no coin can move meanwhile.
       <Panel
         key={@desk.chosen_key()}
-        portrait={edit @desk.coinage.portrait}
-        obverse_words={edit @desk.coinage.obverse_words}
-        refused_words={edit @desk.coinage.refused_words}
+        ruler={edit @desk.coinage.ruler}
         coin={edit @desk.coinage.coins[@desk.chosen]}
         step={edit @step}
         section={@canvases.section}

@@ -38,7 +38,7 @@ pub fn expose(scene: Scene, label: Label, size: GridSize) -> Negative {
 }
 
 pub fn expose_plate(coinage: Coinage, lamp: Lamp) -> Plate {
-  claim result.heading == coinage.obverse_words and result.coins.size == coinage.coins.size
+  claim result.heading == coinage.ruler.obverse_words and result.coins.size == coinage.coins.size
 
   // Each coin is hers, in its place, with its own name, weight and rate.
   claim every place, index in coinage.order() {
@@ -56,7 +56,7 @@ pub fn expose_plate(coinage: Coinage, lamp: Lamp) -> Plate {
     coins.push(expose(scene, label_for(coinage, index), plate.grid_size))
   }
 
-  Plate { heading: coinage.obverse_words, lamp, coins }
+  Plate { heading: coinage.ruler.obverse_words, lamp, coins }
 }
 
 spec fn is_negative_of(negative: Negative, scene: Scene, label: Label, size: GridSize) -> Bool {

@@ -1,40 +1,26 @@
 // The coins of one ruler. A coin is known by its index in `coins`, where the oldest comes first.
-import json { Json }
 import ./denomination { Denomination }
-import ./design { Design, Inscription }
-import ./portrait { Portrait }
+import ./design { Design }
+import ./ruler { Ruler }
 
 pub const most_coins = 6
 
 pub type Coins = List<Denomination> where 1 <= it.size <= most_coins
 
-const opening = Design {}
-
 // The ruler is kept just once, so no coin can bear another.
-pub data Coinage {
-  portrait: Portrait = opening.portrait,
-  obverse_words: Inscription = opening.obverse_words,
-  refused_words: Text? = none,
-  coins: Coins = [Denomination {}],
-}
-
-pub Coinage is Json
+pub data Coinage { ruler: Ruler = Ruler {}, coins: Coins = [Denomination {}] }
 
 pub fn Coinage.of(design: Design) -> Coinage {
   claim result.coins.size == 1 and result.design(0) == design
   claim result.coins[0].name == "" and result.coins[0].worth == 1
 
-  Coinage {
-    portrait: design.portrait,
-    obverse_words: design.obverse_words,
-    coins: [Denomination.of(design)],
-  }
+  Coinage { ruler: Ruler.of(design), coins: [Denomination.of(design)] }
 }
 
 // All that a coin's faces and its weight are made from.
 pub fn Coinage.design(self, index: Int) -> Design {
   require 0 <= index < @coins.size
-  claim result.portrait == @portrait and result.obverse_words == @obverse_words
+  claim result.portrait == @ruler.portrait and result.obverse_words == @ruler.obverse_words
   spec own = @coins[index]
   claim result.emblem == own.emblem and result.surround == own.surround
   claim result.reverse_words == own.reverse_words and result.date == own.date
@@ -43,10 +29,10 @@ pub fn Coinage.design(self, index: Int) -> Design {
 
   coin = @coins[index]
   Design {
-    portrait: @portrait,
+    portrait: @ruler.portrait,
     emblem: coin.emblem,
     surround: coin.surround,
-    obverse_words: @obverse_words,
+    obverse_words: @ruler.obverse_words,
     reverse_words: coin.reverse_words,
     date: coin.date,
     metal: coin.metal,
@@ -124,11 +110,13 @@ pub fn Coinage.coin_to_show(self, before: Coinage, chosen: Int) -> Int {
 // The first coin that doesn't say what she wrote. The words round the head are on every coin.
 pub fn Coinage.first_refused(self) -> Int? {
   claim (result is none)
-    == (@refused_words is none
+    == (@ruler.refused_obverse_words is none
       and every coin in @coins { coin.refused_words is none and coin.refused_date is none })
 
   @order().first_where(index => {
     coin = @coins[index]
-    @refused_words is not none or coin.refused_words is not none or coin.refused_date is not none
+    @ruler.refused_obverse_words is not none
+      or coin.refused_words is not none
+      or coin.refused_date is not none
   })
 }

@@ -35,7 +35,7 @@ test "the first coin with refused words is the first that's shown, and not the o
   expect coinage.first_refused() is none
   for index in [0, 1] { coinage.coins[index].refused_words = "½" }
   expect coinage.first_refused() == some(1)
-  coinage.refused_words = "Ж"
+  coinage.ruler.refused_obverse_words = "Ж"
   expect coinage.first_refused() == some(2)
 }
 
@@ -51,5 +51,5 @@ test "Undo shows the coin that it changed or brought back, or else the first" {
   expect with_worths([1, 60, 4, 4]).coin_to_show(before, 0) == 3
   expect with_worths([1, 60]).coin_to_show(before, 2) == 1
   expect with_worths([2, 3, 30, 9]).coin_to_show(before, 0) == 2
-  expect Coinage { ..before, obverse_words: "REX" }.coin_to_show(before, 2) == 2
+  expect Coinage { ..before, ruler: Ruler { obverse_words: "REX" } }.coin_to_show(before, 2) == 2
 }

@@ -1,8 +1,9 @@
 import ./desk { Desk }
+import ./ruler { Ruler }
 
-const mine = Coinage { obverse_words: "MINE" }
-const changed = Coinage { obverse_words: "MINE TOO" }
-const other = Coinage { obverse_words: "OTHER" }
+const mine = Coinage { ruler: Ruler { obverse_words: "MINE" } }
+const changed = Coinage { ruler: Ruler { obverse_words: "MINE TOO" } }
+const other = Coinage { ruler: Ruler { obverse_words: "OTHER" } }
 const her_save = Saved.of(mine, true)
 
 test "a change to the coinage in hand puts nothing aside, and a change to a friend's puts hers" {

@@ -5,6 +5,7 @@ import json { Json }
 import ./coinage { Coinage, Coins }
 import ./denomination { Denomination }
 import ./design { Design }
+import ./ruler { Ruler }
 
 // Words that were refused are kept too, since the design may hold only their first few letters.
 pub data Refused { obverse: Text? = none, reverse: Text? = none }
@@ -34,7 +35,11 @@ pub fn Draft.of(coinage: Coinage) -> Draft {
   // Nothing is lost by saving.
   claim result.coinage() == coinage
 
-  refused = Refused { obverse: coinage.refused_words, reverse: coinage.coins[0].refused_words }
+  refused = Refused {
+    obverse: coinage.ruler.refused_obverse_words,
+    reverse: coinage.coins[0].refused_words,
+  }
+
   oldest = Draft { design: coinage.design(0), rest: Flat(Rest { refused, coins: none }) }
   if oldest.coinage() == coinage { return oldest }
   Draft { ..oldest, rest: Flat(Rest { refused, coins: coinage.coins }) }
@@ -50,9 +55,7 @@ pub fn Draft.coinage(self) -> Coinage {
 
   Rest { refused, coins } = @rest.value
   Coinage {
-    portrait: @design.portrait,
-    obverse_words: @design.obverse_words,
-    refused_words: refused.obverse,
+    ruler: Ruler { ..Ruler.of(@design), refused_obverse_words: refused.obverse },
     coins: coins else [Denomination { ..Denomination.of(@design), refused_words: refused.reverse }],
   }
 }

@@ -2,7 +2,7 @@ test "an earlier coin from before there were coinages keeps its refused words" {
   old_text = `{"design":{"metal":"iron"},"refused":{"obverse":"Ж","reverse":"½"}}`
   draft = json.decode<Draft>(old_text)
   expect draft.coinage() == Coinage {
-    refused_words: "Ж",
+    ruler: Ruler { refused_obverse_words: "Ж" },
     coins: [Denomination { name: "", worth: 1, size: 30, metal: :iron, refused_words: "½" }],
   }
 
@@ -46,7 +46,7 @@ const other_fields = """
 
 test "the save and an earlier coin are written as they always were" {
   coin = Denomination { name: "Crown", refused_words: "½", refused_date: "¼" }
-  coinage = Coinage { refused_words: "Ж", coins: [coin] }
+  coinage = Coinage { ruler: Ruler { refused_obverse_words: "Ж" }, coins: [coin] }
   (first, others) = (design_fields.replace("\n", ""), other_fields.replace("\n", ""))
   expect json.encode(Saved.of(coinage, false)) == "\{{first},{others},\"is_hers\":false\}"
   expect json.encode(Draft.of(coinage)) == "\{\"design\":\{{first}\},{others}\}"

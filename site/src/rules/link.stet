@@ -1,8 +1,13 @@
 // A coinage as it's written in an address.
 import codec
+import format { Flat }
 import json { Json }
-import ./coinage { Coinage }
+import ./coinage { Coinage, Coins }
 import ./design { Design }
+import ./ruler { Ruler }
+
+data Linked { ruler: Flat<Ruler>, coins: Coins }
+Linked is Json
 
 // An old link is a single design. What tells it from a coinage is that it doesn't mention coins.
 data Glance { coins: json.RawJson? = none }
@@ -11,7 +16,7 @@ Glance is Json
 pub fn encode(coinage: Coinage) -> Text {
   require coinage.first_refused() is none
 
-  codec.base64_url(json.encode(coinage).bytes)
+  codec.base64_url(json.encode(Linked { ruler: Flat(coinage.ruler), coins: coinage.coins }).bytes)
 }
 
 // Gives none if the link is damaged.
@@ -22,6 +27,7 @@ pub fn decode(link: Str) -> Coinage? {
     return Coinage.of(try json.try_decode<Design>(text))
   }
 
-  coinage = try json.try_decode<Coinage>(text)
+  Linked { ruler, coins } = try json.try_decode<Linked>(text)
+  coinage = Coinage { ruler: ruler.value, coins }
   if coinage.first_refused() is none { coinage } else { none }
 }

@@ -43,6 +43,11 @@ test "a link with anything outside the limits is damaged, and isn't taken for an
   expect opened(`{"coins":` + coins + "}") is none
 }
 
+test "a link can't bring in words round the head that don't fit, or that were refused" {
+  field = each(`"obverse_words":"Ж"`, `"refused_words":"Ж"`)
+  expect opened(`{"coins":[{}],` + field + "}") is none
+}
+
 test "a link to a single design can't bring in a date that runs into the words" {
   expect opened(`{"date":"1204","reverse_words":"` + "I".repeat(105) + `"}`) is none
 }

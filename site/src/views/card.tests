@@ -1,6 +1,7 @@
 import test_tabs { css }
 import ../rules/coinage { Coinage }
 import ../rules/denomination { Denomination }
+import ../rules/ruler { Ruler }
 import ./helpers {
   choose, entry, four_coins, link_to, old_link, open_her_scene, open_mint, set_worth, turn_dial,
 }
@@ -29,7 +30,7 @@ test "the entry describes the coin on the stage, and follows it" {
 test "a date that's struck off the edge is in brackets, with their note" {
   set_time_limit(120s)
   coin = Denomination { reverse_words: "ONE PENNY", date: "1906" }
-  tab = open_mint(link_to(Coinage { obverse_words: "REX", coins: [coin] }))
+  tab = open_mint(link_to(Coinage { ruler: Ruler { obverse_words: "REX" }, coins: [coin] }))
   tab.click("Strike")
   tab.click("Round")
   for (down, date) in [(30, "[1906]"), (0, "1906")] {

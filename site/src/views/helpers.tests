@@ -1,12 +1,13 @@
 import codec
-import json
+import json { Json }
 import test_tabs { BrowserTab, css, open_tab, role, wait }
 import ../picture/pose { Lamp, Pose }
 import ../rules/age { Age }
-import ../rules/coinage { Coinage }
+import ../rules/coinage { Coinage, Coins }
 import ../rules/denomination { Denomination }
-import ../rules/design { Design }
+import ../rules/design { Design, Inscription }
 import ../rules/portrait { Portrait }
+import ../rules/ruler { Ruler }
 import ../rules/strike { Striking }
 import ../scene { Scene }
 
@@ -105,7 +106,14 @@ pub fn set_worth(tab: BrowserTab, worth: Str) {
 // The address of a link that holds this JSON.
 pub fn link_with(text: Str) -> Text { "/?coin={codec.base64_url(text.bytes)}" }
 
-pub fn link_to(coinage: Coinage) -> Text { link_with(json.encode(coinage)) }
+// What a link holds. It's spelled out here, so that it checks rules/link.stet.
+data LinkFields { portrait: Portrait, obverse_words: Inscription, coins: Coins }
+LinkFields is Json
+
+pub fn link_to(coinage: Coinage) -> Text {
+  (portrait, obverse_words) = (coinage.ruler.portrait, coinage.ruler.obverse_words)
+  link_with(json.encode(LinkFields { portrait, obverse_words, coins: coinage.coins }))
+}
 
 // This was copied before there were coinages, and has a silver coin.
 pub const old_link = "/?coin=eyJtZXRhbCI6InNpbHZlciJ9"
@@ -123,7 +131,13 @@ pub fn send_to_friend(tab: BrowserTab) -> BrowserTab {
 
 pub fn copied_coinage(tab: BrowserTab) -> Coinage {
   bytes = codec.from_base64(copied_code(tab)) else panic("the link isn't base64")
-  json.try_decode<Coinage>(bytes.utf8_lossy()) else panic("the link has no coinage")
+  LinkFields { portrait, obverse_words, coins } =
+    json.try_decode<LinkFields>(bytes.utf8_lossy()) else panic("the link has no coinage")
+  coinage = Coinage { ruler: Ruler { portrait, obverse_words }, coins }
+
+  // The link has nothing else in it, such as words that were refused.
+  expect link_to(coinage) == "/?coin={copied_code(tab)}"
+  coinage
 }
 
 pub fn copied_design(tab: BrowserTab) -> Design {
@@ -134,7 +148,7 @@ pub fn copied_design(tab: BrowserTab) -> Design {
 
 // They're shown as Crown, Mark, Groat and Penny.
 pub const four_coins = Coinage {
-  obverse_words: "MAEVE · QUEEN OF THULE",
+  ruler: Ruler { obverse_words: "MAEVE · QUEEN OF THULE" },
   coins: [
     Denomination { name: "Penny", worth: 1, size: 16, metal: :copper, emblem: :keys },
     Denomination { name: "Crown", worth: 60, size: 40 },

@@ -2,9 +2,9 @@
 import widgets/tabs
 import ../rules/assay { Section }
 import ../rules/denomination { Denomination }
-import ../rules/design { Inscription }
 import ../rules/emblem { Emblem, Surround }
 import ../rules/portrait { Beard, Chin, Collar, Facing, Hair, Headwear, Kin, Look, Nose, Portrait }
+import ../rules/ruler { Ruler }
 import ./controls { Choice }
 import ./dials { AgeDials, StrikeDials }
 import ./gallery { Gallery }
@@ -22,14 +22,7 @@ pub table Step | title: Str {
 }
 
 // It's given the ruler and the chosen coin, so no control can reach another coin.
-pub view Panel(
-  edit portrait: Portrait,
-  edit obverse_words: Inscription,
-  edit refused_words: Text?,
-  edit coin: Denomination,
-  edit step: Step,
-  section: Section?,
-) {
+pub view Panel(edit ruler: Ruler, edit coin: Denomination, edit step: Step, section: Section?) {
   <aside class="panel" aria-label="Choices">
     <tabs.Tabs
       id="steps"
@@ -42,13 +35,9 @@ pub view Panel(
     </tabs.Tabs>
     <tabs.Panel id="steps" class="choices">
       match @step {
-        :head => <HeadChoices head={edit @portrait}/>
+        :head => <HeadChoices head={edit @ruler.portrait}/>
         :emblem => <EmblemChoices coin={edit @coin}/>
-        :words => <Words
-          obverse_words={edit @obverse_words}
-          refused_words={edit @refused_words}
-          coin={edit @coin}
-        />
+        :words => <Words ruler={edit @ruler} coin={edit @coin}/>
         :value => <ValueChoices coin={edit @coin}/>
         :strike => <StrikeDials
           metal={edit @coin.metal}
@@ -91,8 +80,8 @@ view EmblemChoices(edit coin: Denomination) {
   />
 }
 
-view Words(edit obverse_words: Inscription, edit refused_words: Text?, edit coin: Denomination) {
-  <ObverseField words={edit @obverse_words} refused={edit @refused_words}/>
+view Words(edit ruler: Ruler, edit coin: Denomination) {
+  <ObverseField ruler={edit @ruler}/>
   <ReverseFields coin={edit @coin}/>
   <p class="muted">
     "Every coin has the same head, and the same words round it. "

@@ -57,7 +57,7 @@ pub view Revisions(edit desk: Desk) {
 }
 
 fn name_of(coinage: Coinage) -> Text {
-  words = coinage.obverse_words.trim()
+  words = coinage.ruler.obverse_words.trim()
   coins = coinage.order().map(index => kind_of(coinage.coins[index])).join(", ")
   "{if words.is_empty() { "No inscription" } else { words }} ({coins})"
 }

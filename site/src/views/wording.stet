@@ -1,33 +1,25 @@
 // The fields for the two inscriptions and the date.
 import unicode
 import ../rules/denomination { Denomination }
-import ../rules/design { Inscription, longest_date }
+import ../rules/design { longest_date }
 import ../rules/legend { Legend, Refusal }
+import ../rules/ruler { Ruler }
 
 // Refused words are saved, so a stray paste is cut off here. That's still far too long to fit.
 pub const most_characters = 1000
 
 const ornaments: List<(Text, Text)> = [("✠", "cross"), ("★", "star"), ("·", "dot")]
 
-pub view ObverseField(edit words: Inscription, edit refused: Text?) {
-  live typed = @refused else @words
-
-  fn enter(text: Str) {
-    if Inscription.of(text) is some(accepted) {
-      @words = accepted
-      @refused = none
-    } else {
-      @refused = text
-    }
-  }
+pub view ObverseField(edit ruler: Ruler) {
+  live words = @ruler.refused_obverse_words else @ruler.obverse_words
 
   <Field
     id="obverse-words"
     label="Round the head"
-    typed={@typed}
-    note={verdict(@typed, @words)}
-    is_refused={@refused is not none}
-    on.enter={enter(value)}
+    typed={@words}
+    note={verdict(@words, @ruler.obverse_words)}
+    is_refused={@ruler.refused_obverse_words is not none}
+    on.enter={@ruler.inscribe(value)}
   />
 }
 
