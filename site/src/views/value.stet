@@ -1,5 +1,6 @@
 // What sets a coin apart as money: its name, its worth and its size.
 import ../rules/denomination { Denomination, Name, Worth, read_worth }
+import ../rules/verdicts { name_verdict, worth_verdict }
 import ./controls { Dial }
 import ./wording { most_characters }
 
@@ -50,13 +51,7 @@ view NameField(edit name: Name) {
       on.input={enter(value)}
     />
     <p id="name-note" role="status" class.danger={@refused is not none}>
-      if @refused is none {
-        "It heads the catalog entry, and isn't struck."
-      } else if @name.is_empty() {
-        "A name can have up to 24 characters. The coin stays unnamed."
-      } else {
-        "A name can have up to 24 characters. The coin keeps “{@name}”."
-      }
+      {name_verdict(@refused is not none, @name)}
     </p>
   </div>
 }
@@ -95,11 +90,7 @@ view WorthField(edit worth: Worth) {
       on.change={if not @is_refused { @typing = none }}
     />
     <p id="worth-note" role="status" class.danger={@is_refused}>
-      if @is_refused {
-        "A worth must be a whole number from 1 to 10,000. The coin keeps its worth of {@worth}."
-      } else {
-        "From 1 to 10,000. It sets the coin's place and its rate."
-      }
+      {worth_verdict(@is_refused, @worth)}
     </p>
   </div>
 }

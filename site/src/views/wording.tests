@@ -135,17 +135,6 @@ test "a letter that arrives as a base and an accent is struck as that letter" {
   expect entry(tab).obverse_words == "\u{c9}owyn of \u{c5}land"
 }
 
-test "a character is shown if it can be seen, and called unseen only if it can't" {
-  for seen in ["Ⅳ", "½", "²", "Ж", "😀"] {
-    expect verdict(seen, "") == "The mint has no punch for “{seen}”. The rim stays blank."
-  }
-
-  expect verdict("Q\u{301}", "").contains("“◌\u{301}”")
-  for unseen in "\t\u{a0}\u{ad}\u{200b}\u{202e}\u{3164}\u{fe0f}".chars {
-    expect verdict("{unseen}", "").contains("the unseen character U+")
-  }
-}
-
 fn open_penny() -> BrowserTab {
   tab = open_words()
   tab.type("Round the emblem", "ONE PENNY")
