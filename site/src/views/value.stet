@@ -2,7 +2,7 @@
 import ../rules/denomination { Denomination, Name, Worth, read_worth }
 import ../rules/verdicts { name_verdict, worth_verdict }
 import ./controls { Dial }
-import ./wording { most_characters }
+import ./field { Field, most_characters }
 
 pub view ValueChoices(edit coin: Denomination) {
   <NameField name={edit @coin.name}/>
@@ -37,23 +37,18 @@ view NameField(edit name: Name) {
     }
   }
 
-  <div class="field">
-    <label for="name">"Name"</label>
-    <input
-      id="name"
-      dir="auto"
-      autocomplete="off"
-      spellcheck="false"
-      maxlength={most_characters}
-      aria-invalid={@refused is not none}
-      aria-describedby="name-note"
-      value={@refused else @name}
-      on.input={enter(value)}
-    />
-    <p id="name-note" role="status" class.danger={@refused is not none}>
-      {name_verdict(@refused is not none, @name)}
-    </p>
-  </div>
+  <Field
+    id="name"
+    note_id="name-note"
+    label="Name"
+    typed={@refused else @name}
+    note={name_verdict(@refused is not none, @name)}
+    is_refused={@refused is not none}
+    dir="auto"
+    spellcheck="false"
+    maxlength={most_characters}
+    on.enter={enter(value)}
+  />
 }
 
 // 2.5 is typed by way of 2, so a refusal puts back the worth from `before` she began.
@@ -77,20 +72,15 @@ view WorthField(edit worth: Worth) {
     @worth = entry.worth()
   }
 
-  <div class="field">
-    <label for="worth">"Worth"</label>
-    <input
-      id="worth"
-      inputmode="numeric"
-      autocomplete="off"
-      aria-invalid={@is_refused}
-      aria-describedby="worth-note"
-      value={@typing?.text else "{@worth}"}
-      on.input={enter(value)}
-      on.change={if not @is_refused { @typing = none }}
-    />
-    <p id="worth-note" role="status" class.danger={@is_refused}>
-      {worth_verdict(@is_refused, @worth)}
-    </p>
-  </div>
+  <Field
+    id="worth"
+    note_id="worth-note"
+    label="Worth"
+    typed={@typing?.text else "{@worth}"}
+    note={worth_verdict(@is_refused, @worth)}
+    is_refused={@is_refused}
+    inputmode="numeric"
+    on.enter={enter(value)}
+    on.change={if not @is_refused { @typing = none }}
+  />
 }

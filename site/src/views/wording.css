@@ -1,28 +1,4 @@
-.wording {
-  display: grid;
-  gap: 0.3rem;
-}
+.wording :global(input) { letter-spacing: 0.03em }
 
-label {
-  color: var(--muted-foreground);
-  font-size: 0.8rem;
-}
-
-input {
-  font: 1rem var(--font-heading);
-  letter-spacing: 0.03em;
-}
-
-.beneath {
-  display: flex;
-  align-items: start;
-  gap: 0.25rem;
-}
-
-.beneath p {
-  flex: 1;
-  min-width: 0;
-  padding-top: 0.25rem;
-  font-size: 0.82rem;
-  overflow-wrap: anywhere;
-}
+/* This brings the note level with the ornaments. */
+.wording :global(p) { padding-top: 0.25rem }

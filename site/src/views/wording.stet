@@ -3,16 +3,14 @@ import unicode
 import ../rules/denomination { Denomination }
 import ../rules/ruler { Ruler }
 import ../rules/verdicts { date_verdict, words_verdict }
-
-// Refused words are saved, so a stray paste is cut off here. That's still far too long to fit.
-pub const most_characters = 1000
+import ./field { Field, most_characters }
 
 const ornaments: List<(Text, Text)> = [("✠", "cross"), ("★", "star"), ("·", "dot")]
 
 pub view ObverseField(edit ruler: Ruler) {
   live words = @ruler.refused_obverse_words else @ruler.obverse_words
 
-  <Field
+  <RimField
     id="obverse-words"
     label="Round the head"
     typed={@words}
@@ -41,7 +39,7 @@ pub view ReverseFields(edit coin: Denomination) {
     @coin.inscribe(other, text)
   }
 
-  <Field
+  <RimField
     id="reverse-words"
     label="Round the emblem"
     typed={@words}
@@ -49,7 +47,7 @@ pub view ReverseFields(edit coin: Denomination) {
     is_refused={@coin.refused_words is not none}
     on.enter={enter_words(value)}
   />
-  <Field
+  <RimField
     id="date"
     label="Date"
     typed={@date}
@@ -60,7 +58,8 @@ pub view ReverseFields(edit coin: Denomination) {
   />
 }
 
-view Field(
+// A field for letters that are struck round the rim.
+view RimField(
   id: HtmlName,
   label: Str,
   typed: Str,
@@ -78,20 +77,18 @@ view Field(
   }
 
   <div class="wording">
-    <label for={id}>{label}</label>
-    <input
+    <Field
       id={id}
-      autocomplete="off"
+      note_id="{id}-fit"
+      label={label}
+      typed={typed}
+      note={note}
+      is_refused={is_refused}
       autocapitalize="characters"
       spellcheck="false"
       maxlength={most_characters}
-      aria-invalid={is_refused}
-      aria-describedby="{id}-fit"
-      value={typed}
-      on.input={enter(value)}
-    />
-    <div class="beneath">
-      <p id="{id}-fit" role="status" class.danger={is_refused}>{note}</p>
+      on.enter={enter(value)}
+    >
       if has_ornaments {
         for (ornament, name) in ornaments key name {
           <button
@@ -103,6 +100,6 @@ view Field(
           </button>
         }
       }
-    </div>
+    </Field>
   </div>
 }

@@ -5,7 +5,7 @@ import ./helpers { clear, copied_design, entry, open_mint, paste_over, refusals,
 
 with test_tabs
 
-const field = "Round the head"
+const head_field = "Round the head"
 
 fn open_words() -> BrowserTab {
   tab = open_mint()
@@ -15,7 +15,7 @@ fn open_words() -> BrowserTab {
 
 // The text arrives all at once, since it's pasted.
 fn verdict_on(tab: BrowserTab, text: Str) -> List<Text> {
-  if text.is_empty() { clear(tab, field) } else { paste_over(tab, field, text) }
+  if text.is_empty() { clear(tab, head_field) } else { paste_over(tab, head_field, text) }
   settle()
   tab.texts(css("#obverse-words-fit"))
 }
@@ -38,7 +38,7 @@ test "her words reach the design just as she typed them" {
   set_time_limit(120s)
   (head, emblem) = ("  Éowyn  iv, Queen’s ", " julius & Þór. ")
   tab = open_words()
-  tab.type(field, head)
+  tab.type(head_field, head)
   tab.type("Round the emblem", emblem)
   tab.click("Copy link")
   settle()
@@ -67,7 +67,8 @@ test "refused words stay in the field, even across steps, while the coin keeps i
   expect verdict_on(tab, "REX Ж") == ["The mint has no punch for “Ж”. The coin keeps “REX”."]
   tab.click("Head")
   tab.click("Words")
-  expect tab.value(field) == "REX Ж" and tab.attribute(field, "aria-invalid") == some("true")
+  expect tab.value(head_field) == "REX Ж"
+    and tab.attribute(head_field, "aria-invalid") == some("true")
   expect lettering(tab, "#left") == before
 
   expect verdict_on(tab, "REGINA") == ["It fits at its full spacing."]
@@ -78,15 +79,15 @@ test "a whole page that's pasted is cut short, and what's left is still refused"
   set_time_limit(120s)
   tab = open_words()
   expect verdict_on(tab, ".".repeat(50_000))[0].starts_with("Too long")
-  expect tab.value(field).size == most_characters
+  expect tab.value(head_field).size == most_characters
 }
 
 test "an ornament is added after the words, and typing can go on" {
   set_time_limit(120s)
   tab = open_words()
-  tab.type(field, "REX ")
+  tab.type(head_field, "REX ")
   tab.click("Round the head: add a star")
-  expect tab.value(field) == "REX ★" and tab.is_focused(field)
+  expect tab.value(head_field) == "REX ★" and tab.is_focused(head_field)
 }
 
 // The ways to leave her words, and come back to them.
@@ -114,11 +115,11 @@ test "after any detour the fields have what she wrote, and a link has just that 
   tab.set_frame_rate(4)
   for (head, emblem) in [(0, 1), (2, 0), (1, 2), (0, 0)] {
     written = [wordings[head], wordings[emblem]]
-    for side, label in [field, "Round the emblem"] { paste_over(tab, label, written[side]) }
+    for side, label in [head_field, "Round the emblem"] { paste_over(tab, label, written[side]) }
 
     settle()
     take_detour(tab, detour)
-    expect [tab.value(field), tab.value("Round the emblem")] == written
+    expect [tab.value(head_field), tab.value("Round the emblem")] == written
 
     tab.click("Copy link")
     expect (tab.copied() is not none) == (head == 0 and emblem == 0)

@@ -10,8 +10,15 @@ label {
 
 input { font: 1rem var(--font-heading) }
 
-.field p {
-  margin: 0;
+.beneath {
+  display: flex;
+  align-items: start;
+  gap: 0.25rem;
+}
+
+.beneath p {
+  flex: 1;
+  min-width: 0;
   font-size: 0.82rem;
   overflow-wrap: anywhere;
 }
