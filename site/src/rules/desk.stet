@@ -3,8 +3,8 @@ import extra/undo
 import ./coinage { Coinage }
 import ./custody { Custody, Origin }
 
-// `lineup` goes up whenever coins are added, removed or replaced, since an index may then stand for
-// another coin.
+// Within one `lineup`, an index always stands for the same coin. Each step keeps its own, so Undo
+// and Redo change it just when they add, remove or replace coins.
 data Version { coinage: Coinage, lineup: Int = 0 }
 
 // The controls change `coinage` in place. Whatever adds, removes or replaces coins is a method
@@ -30,12 +30,11 @@ pub fn Desk.new(coinage: Coinage) -> Desk {
   }
 }
 
-// This changes whenever another coin comes to be chosen, even at the same index.
+// This changes whenever another coin comes to be chosen, even at the same index. It's what keeps a
+// refused name or worth from passing to that coin (views/typing.stet).
 pub fn Desk.chosen_key(self) -> (Int, Int) { (@settled.lineup, @chosen) }
 
 pub fn Desk.end_step(edit self) { @settle(@settled.lineup) }
-
-fn Desk.end_step_with_new_lineup(edit self) { @settle(@settled.lineup + 1) }
 
 fn Desk.settle(edit self, lineup: Int) {
   if @coinage != @settled.coinage {
@@ -54,25 +53,28 @@ pub fn Desk.choose(edit self, index: Int) {
 }
 
 pub fn Desk.add_coin(edit self) {
-  @end_step()
-  @chosen = @coinage.add_copy(@chosen)
-  @end_step_with_new_lineup()
+  var coinage = copy @coinage
+  added = coinage.add_copy(@chosen)
+  @change_lineup(coinage, added)
 }
 
 pub fn Desk.remove_coin(edit self) {
-  @end_step()
-  @coinage.remove(@chosen)
-  @chosen = @coinage.first()
-  @end_step_with_new_lineup()
+  var coinage = copy @coinage
+  coinage.remove(@chosen)
+  @change_lineup(coinage, coinage.first())
 }
 
 // Replaces the whole coinage with another.
 pub fn Desk.take_up(edit self, coinage: Coinage, origin: Origin) {
   @custody.take_up(coinage, origin)
+  @change_lineup(coinage, coinage.first())
+}
+
+// Adding, removing or replacing coins is always a step of its own.
+fn Desk.change_lineup(edit self, coinage: Coinage, chosen: Int) {
   @end_step()
-  @coinage = coinage
-  @chosen = coinage.first()
-  @end_step_with_new_lineup()
+  (@coinage, @chosen) = (coinage, chosen)
+  @settle(@settled.lineup + 1)
 }
 
 pub fn Desk.can_undo(self) -> Bool { @coinage != @settled.coinage or @steps.can_undo() }

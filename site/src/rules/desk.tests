@@ -1,5 +1,5 @@
 import ./coinage { most_coins }
-import ./denomination { Worth }
+import ./denomination { Denomination, Worth }
 
 type Act = choose(u8) | add | remove | revalue(Worth) | undo | redo
 
@@ -36,4 +36,20 @@ test "whatever she does, a coin is chosen, and Undo and Redo go through just her
     expect desk.coinage == versions[at] and 0 <= desk.chosen < desk.coinage.coins.size
     expect desk.can_undo() == (at > 0) and desk.can_redo() == (at < versions.size - 1)
   }
+}
+
+// The chosen coin is always at index 0.
+test "the chosen coin's key changes when another takes its index, and not when it's changed" {
+  var desk = Desk(Coinage { coins: List.filled(2, Denomination {}) })
+  first = desk.chosen_key()
+  desk.coinage.coins[0].size = 20
+  desk.go_back()
+  expect desk.chosen_key() == first
+
+  desk.remove_coin()
+  second = desk.chosen_key()
+  desk.take_up(Coinage { coins: [Denomination { size: 20 }] }, :earlier_coins)
+  expect desk.chosen == 0 and second != first and not [first, second].has(desk.chosen_key())
+  desk.go_back()
+  expect desk.chosen_key() == second
 }

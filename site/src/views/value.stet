@@ -3,6 +3,7 @@ import ../rules/denomination { Denomination, Name, Worth, read_worth }
 import ../rules/verdicts { name_verdict, worth_verdict }
 import ./controls { Dial }
 import ./field { Field, most_characters }
+import ./typing { typing }
 
 pub view ValueChoices(edit coin: Denomination) {
   <NameField name={edit @coin.name}/>
@@ -20,30 +21,21 @@ pub view ValueChoices(edit coin: Denomination) {
 }
 
 view NameField(edit name: Name) {
-  var refused: Text? = none
-
-  task follow_undo {
-    restart on @name
-
-    @refused = none
-  }
+  live typed = typing(@name)
+  live is_refused = @typed.text is some(text) and Name.of(text) is none
 
   fn enter(text: Str) {
-    if Name.of(text) is some(accepted) {
-      @name = accepted
-      @refused = none
-    } else {
-      @refused = text
-    }
+    if Name.of(text) is some(accepted) { @name = accepted }
+    @typed.hold(text, @name)
   }
 
   <Field
     id="name"
     note_id="name-note"
     label="Name"
-    typed={@refused else @name}
-    note={name_verdict(@refused is not none, @name)}
-    is_refused={@refused is not none}
+    typed={@typed.text else @name}
+    note={name_verdict(@is_refused, @name)}
+    is_refused={@is_refused}
     dir="auto"
     spellcheck="false"
     maxlength={most_characters}
@@ -51,36 +43,28 @@ view NameField(edit name: Name) {
   />
 }
 
-// 2.5 is typed by way of 2, so a refusal puts back the worth from `before` she began.
-data Typing { text: Text, before: Worth }
-
-fn Typing.worth(self) -> Worth { read_worth(@text) else @before }
-
 view WorthField(edit worth: Worth) {
-  var typing: Typing? = none
-  live is_refused = @typing is some(entry) and read_worth(entry.text) is none
+  live typed = typing(@worth)
+  live is_refused = @typed.text is some(text) and read_worth(text) is none
 
-  task follow_undo {
-    restart on @worth
-
-    if @typing?.worth() != @worth { @typing = none }
-  }
+  // 2.5 is typed by way of 2, so a refusal puts back the worth from before she began.
+  var before: Worth = @worth
 
   fn enter(text: Str) {
-    entry = Typing { text, before: @typing?.before else @worth }
-    @typing = entry
-    @worth = entry.worth()
+    if @typed.text is none { @before = @worth }
+    @worth = read_worth(text) else @before
+    @typed.hold(text, @worth)
   }
 
   <Field
     id="worth"
     note_id="worth-note"
     label="Worth"
-    typed={@typing?.text else "{@worth}"}
+    typed={@typed.text else "{@worth}"}
     note={worth_verdict(@is_refused, @worth)}
     is_refused={@is_refused}
     inputmode="numeric"
     on.enter={enter(value)}
-    on.change={if not @is_refused { @typing = none }}
+    on.change={if not @is_refused { @typed.drop() }}
   />
 }

@@ -170,3 +170,15 @@ test "a refused name and worth stay while Undo takes back another change to the 
   tab.click("Undo")
   expect tab.value("Size") == "30" and refusals(tab) == 2
 }
+
+test "Undo of a name drops only the refused name, and Redo doesn't bring it back" {
+  set_time_limit(120s)
+  tab = open_mint()
+  tab.click("Value")
+  tab.type("Name", "Crown")
+  enter_refused(tab)
+  for (button, name) in [("Undo", ""), ("Redo", "Crown")] {
+    tab.click(button)
+    expect tab.value("Name") == name and tab.value("Worth") == "20000" and refusals(tab) == 1
+  }
+}
