@@ -1,4 +1,5 @@
-// Paints a picture of the coin on a 2D canvas: its shadow, then its edge, and then its face.
+// Paints a picture of the coin on a 2D canvas: its shadow, then a core of plain metal if it's
+// tilted, then its edge, and then its face.
 import browser
 import shading { Rgb, Vec2 }
 import ../workshop { Picture }
@@ -14,7 +15,7 @@ pub fn paint_coin(pen: CanvasRenderingContext2D, picture: Picture, lamp: Lamp, p
   pen.translate(place.x, place.y)
   pen.scale(place.scale, place.scale)
   paint_shadow(pen, picture, lamp, place)
-  if picture.frame.out.z < 1.0 { paint_core(pen, picture) }
+  if picture.frame.is_tilted() { paint_core(pen, picture) }
   paint_edge(pen, picture)
   paint_face(pen, picture)
   pen.restore()

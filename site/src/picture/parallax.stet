@@ -8,13 +8,29 @@ pub data Dot { color: u32, height: F32 }
 
 inline fn is_opaque(color: u32) -> Bool { color >> 24 == 255 }
 
-// What's outside the outline is shifted as the foot of the coin's rounded edge is.
+// Alpha is the high byte, so the greater number is the more opaque color.
+inline fn more_opaque(one: u32, other: u32) -> u32 { max(one, other) }
+
+// The height of the foot of the coin's rounded edge.
 const lowest: F32 = 0.036
+
+// What's outside the outline has no height, so it's shifted as the foot beside it is.
+inline fn Dot.standing_height(self) -> F32 {
+  if @height > lowest { @height } else { lowest }
+}
+
+// The shift would grow without limit as a face turns edge on. So it stops growing at about 70
+// degrees, whose cosine this is, and beyond that the relief is drawn lower than it is.
+const steepest_view: F32 = 0.35
+
+// A row's walk starts this far before its first cell. That's further than any dot can lean, so the
+// cells up to the first dot are blended almost wholly from that dot.
+const far_before_row: F32 = -1e6
 
 // `to_eye` is in the face's own frame.
 pub fn seen_from(to_eye: Vec3, dots: [Dot], size: Int) -> List<Dot> {
   // This is how many cells a point leans away from the eye for each unit of its height.
-  lean = to_eye.xy() * (-F32(size) / 2.0 / max(to_eye.z, 0.35))
+  lean = to_eye.xy() * (-F32(size) / 2.0 / max(to_eye.z, steepest_view))
   var seen = leaned_rows(leaned_rows(dots, size, lean.x), size, lean.y)
 
   // Leaning stretches the outline's soft border up any wall that stands there, as where the shears
@@ -40,7 +56,7 @@ fn color_behind(cell: Int, top: F32, lean: Vec2, dots: [Dot], size: Int) -> u32 
     (x, y) = (place.x.floor().to_int_clamped(), place.y.floor().to_int_clamped())
     if not (0 <= x < size and 0 <= y < size) { continue }
     dot = dots[y * size + x]
-    if max(dot.height, lowest) >= level { color = max(color, dot.color) }
+    if dot.standing_height() >= level { color = more_opaque(color, dot.color) }
     if is_opaque(color) { break }
   }
 
@@ -56,13 +72,14 @@ fn leaned_rows(dots: [Dot], size: Int, lean: F32) -> List<Dot> {
   for y in 0..size {
     row = dots[y * size..(y + 1) * size]
     var walked = 0, before = row[first], dot = row[first]
-    var place_before: F32 = -2e6, place: F32 = -1e6
+    var place_before = far_before_row, place = far_before_row
     for filling in 0..size {
+      // This finds the two neighbors that land on either side of the cell that's being filled.
       while place < F32(filling) and walked < size {
         before = dot
         place_before = place
         dot = row[first + step * walked]
-        dot.height = if dot.height > lowest { dot.height } else { lowest }
+        dot.height = dot.standing_height()
         place = F32(walked) + lean.abs() * (dot.height - half_thickness)
         walked += 1
       }

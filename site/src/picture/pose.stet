@@ -47,6 +47,9 @@ pub fn Pose.side_showing(self) -> Side {
   if (F64(@turn) + 90.0).floor_mod(360.0) < 180.0 { :obverse } else { :reverse }
 }
 
+// `out` has length 1, so its z is 1 only when the face looks straight out of the screen.
+pub fn Frame.is_tilted(self) -> Bool { @out.z < 1.0 }
+
 pub fn Frame.to_room(self, point: Vec3) -> Vec3 {
   @across * point.x + @down * point.y + @out * point.z
 }
@@ -70,6 +73,13 @@ expect Pose { turn: 80 }.side_showing() == :obverse
 
 expect Pose { turn: 20, lean: 30 }.frame(:obverse).out.x > 0.0
 expect Pose { turn: 20, lean: 30 }.frame(:obverse).out.y > 0.0
+
+expect not Pose {}.frame(:obverse).is_tilted()
+  and not Pose { turn: 180 }.frame(:reverse).is_tilted()
+
+expect Pose { turn: 1 }.frame(:obverse).is_tilted()
+  and Pose { lean: -1 }.frame(:obverse).is_tilted()
+
 expect Pose { turn: 170 }.tilted(20, 500) == Pose { turn: -170, lean: 70 }
 expect Lamp(0, 0).direction() == vec3(0, 0, 1)
 expect 0.2 < Lamp(9, -9).direction().z < 0.25
