@@ -1,7 +1,7 @@
 // These look at the lettering as it ends up: softened, struck, and on the grids that the page uses.
 import math { tau }
 import shading { Vec2, saturate, vec2 }
-import ../picture/print
+import ../picture/photograph
 import ../rules/coin { Side }
 import ../rules/design { Design }
 import ../rules/legend { Slot }
@@ -106,7 +106,7 @@ test "on the struck coin, every punch is apart from its neighbors" {
 
 test "the squarest letters are apart, and on the finer grids there's bare field between them" {
   set_time_limit(240s)
-  (size, floor) = each((rough_size, 0.25), (sharp_size, 0.05), (print.grid_size, 0.01))
+  (size, floor) = each((rough_size, 0.25), (sharp_size, 0.05), (photograph.grid_size, 0.01))
   expect_letters_apart("✠✠II::--..HH", size, floor)
 }
 

@@ -4,6 +4,7 @@ import unicode
 import worker
 import widgets/dialog
 import widgets/toasts
+import ../picture/photograph { print_photograph }
 import ../picture/plate { Plate, print_plate }
 import ../picture/print { Backdrop, Negative }
 import ../rules/coinage { Coinage }
@@ -36,7 +37,7 @@ pub view Darkroom(coinage: Coinage, scene: Scene, label: Label, on.close) {
     @printed = none
     @problem = none
     film = await worker.run(() => match asked {
-      :coin => Film.coin(expose(taken, labeled, print.grid_size))
+      :coin => Film.coin(expose(taken, labeled, photograph.grid_size))
       :coinage => Film.coinage(expose_plate(coins, taken.lamp))
     }) else {
       @problem = "The photograph couldn't be developed. Try reloading the page."
@@ -45,9 +46,9 @@ pub view Darkroom(coinage: Coinage, scene: Scene, label: Label, on.close) {
 
     loop {
       wanted = @backdrop
-      pen = photograph()?.get_context("2d") else return
+      pen = find_canvas()?.get_context("2d") else return
       match film {
-        :coin(negative) => print.print(pen, negative, wanted)
+        :coin(negative) => print_photograph(pen, negative, wanted)
         :coinage(plate) => print_plate(pen, plate, wanted)
       }
 
@@ -98,7 +99,7 @@ pub view Darkroom(coinage: Coinage, scene: Scene, label: Label, on.close) {
 action save(name: Text) {
   skip if running
 
-  canvas = photograph() else return
+  canvas = find_canvas() else return
   png = await canvas.blob("image/png") else {
     toasts.show("This browser wouldn't make the file.", kind: :error)
     return
@@ -107,7 +108,7 @@ action save(name: Text) {
   Files.download(Files.from_bytes(name, "image/png", (await png.array_buffer()).list()))
 }
 
-fn photograph() -> HTMLCanvasElement? {
+fn find_canvas() -> HTMLCanvasElement? {
   document.get_element_by_id("photograph")?.as<HTMLCanvasElement>()
 }
 
