@@ -17,7 +17,7 @@ import ./rules/strike { Striking, strike }
 
 // The coin in one pose. `pixels` are the lit face that's showing, which `frame` puts in the room.
 pub data Picture {
-  size: Int,
+  grid_size: Int,
   pixels: List<u8>,
   frame: Frame,
   facets: List<Facet>,
@@ -30,7 +30,7 @@ data Bench { grain: List<Grain>, die: Die, spots: List<Spot> = [] }
 // A workshop keeps each stage of its work, and redoes only those that a change has spoiled. So
 // moving the lamp doesn't age the coin again, and aging it doesn't cut new dies.
 pub unique type Workshop {
-  pub readonly size: GridSize,
+  pub readonly grid_size: GridSize,
   pub readonly design: Design,
   obverse: Bench,
   reverse: Bench,
@@ -38,13 +38,13 @@ pub unique type Workshop {
   worn: Coin,
 }
   // No stage is ever out of date, whatever changes have led here.
-  claim identical(@obverse.die, obverse_die(@design.portrait, @design.obverse_words, @size))
+  claim identical(@obverse.die, obverse_die(@design.portrait, @design.obverse_words, @grid_size))
   claim identical(
     @reverse.die,
-    reverse_die(@design.emblem, @design.surround, @design.reverse_words, @design.date, @size),
+    reverse_die(@design.emblem, @design.surround, @design.reverse_words, @design.date, @grid_size),
   )
-  claim identical(@obverse.grain, grain_of(@size, 1))
-  claim identical(@reverse.grain, grain_of(@size, 2))
+  claim identical(@obverse.grain, grain_of(@grid_size, 1))
+  claim identical(@reverse.grain, grain_of(@grid_size, 2))
   claim identical(@fresh, strike(@obverse.die, @reverse.die, @design.striking))
   claim identical(@worn, @fresh.worn(@design.handling()))
   claim identical(
@@ -52,7 +52,7 @@ pub unique type Workshop {
     finish(
       @fresh.obverse,
       @worn.obverse,
-      @size,
+      @grid_size,
       @obverse.grain,
       aging_of(@design.metal, @design.age),
     ),
@@ -62,24 +62,24 @@ pub unique type Workshop {
     finish(
       @fresh.reverse,
       @worn.reverse,
-      @size,
+      @grid_size,
       @reverse.grain,
       aging_of(@design.metal, @design.age),
     ),
   )
 
-export fn Workshop.new(size: GridSize, design: Design) -> Workshop {
-  claim result.size == size and result.design == design
+export fn Workshop.new(grid_size: GridSize, design: Design) -> Workshop {
+  claim result.grid_size == grid_size and result.design == design
 
-  var obverse = Bench { grain: grain_of(size, 1), die: cut_die(design, :obverse, size) }
-  var reverse = Bench { grain: grain_of(size, 2), die: cut_die(design, :reverse, size) }
+  var obverse = Bench { grain: grain_of(grid_size, 1), die: cut_die(design, :obverse, grid_size) }
+  var reverse = Bench { grain: grain_of(grid_size, 2), die: cut_die(design, :reverse, grid_size) }
   fresh = strike(obverse.die, reverse.die, design.striking)
-  worn = age(fresh, design, size, edit obverse, edit reverse)
-  Workshop { size, design, obverse, reverse, fresh, worn }
+  worn = age(fresh, design, grid_size, edit obverse, edit reverse)
+  Workshop { grid_size, design, obverse, reverse, fresh, worn }
 }
 
 export fn Workshop.make(edit self, design: Design) {
-  claim @size == old @size and @design == design
+  claim @grid_size == old @grid_size and @design == design
 
   before = replace(edit @design, design)
   is_new_obverse =
@@ -88,21 +88,22 @@ export fn Workshop.make(edit self, design: Design) {
     or design.surround != before.surround
     or design.reverse_words != before.reverse_words
     or design.date != before.date
-  if is_new_obverse { @obverse.die = cut_die(design, :obverse, @size) }
-  if is_new_reverse { @reverse.die = cut_die(design, :reverse, @size) }
+  if is_new_obverse { @obverse.die = cut_die(design, :obverse, @grid_size) }
+  if is_new_reverse { @reverse.die = cut_die(design, :reverse, @grid_size) }
   if is_new_obverse or is_new_reverse or design.striking != before.striking {
     @fresh = strike(@obverse.die, @reverse.die, design.striking)
   }
 
   if design != before {
-    @worn = age(@fresh, design, @size, edit @obverse, edit @reverse)
+    @worn = age(@fresh, design, @grid_size, edit @obverse, edit @reverse)
   }
 }
 
-fn cut_die(design: Design, side: Side, size: GridSize) -> Die {
+fn cut_die(design: Design, side: Side, grid_size: GridSize) -> Die {
   match side {
-    :obverse => obverse_die(design.portrait, design.obverse_words, size)
-    :reverse => reverse_die(design.emblem, design.surround, design.reverse_words, design.date, size)
+    :obverse => obverse_die(design.portrait, design.obverse_words, grid_size)
+    :reverse =>
+      reverse_die(design.emblem, design.surround, design.reverse_words, design.date, grid_size)
   }
 }
 
@@ -110,14 +111,14 @@ fn cut_die(design: Design, side: Side, size: GridSize) -> Die {
 fn age(
   fresh: Coin,
   design: Design,
-  size: GridSize,
+  grid_size: GridSize,
   edit obverse: Bench,
   edit reverse: Bench,
 ) -> Coin {
   worn = fresh.worn(design.handling())
   aging = aging_of(design.metal, design.age)
-  obverse.spots = finish(fresh.obverse, worn.obverse, size, obverse.grain, aging)
-  reverse.spots = finish(fresh.reverse, worn.reverse, size, reverse.grain, aging)
+  obverse.spots = finish(fresh.obverse, worn.obverse, grid_size, obverse.grain, aging)
+  reverse.spots = finish(fresh.reverse, worn.reverse, grid_size, reverse.grain, aging)
   worn
 }
 
@@ -126,7 +127,9 @@ fn Workshop.bench(self, side: Side) -> read Bench {
 }
 
 export fn Workshop.picture(self, pose: Pose, lamp: Lamp) -> Picture {
-  claim if recipe.picture(@design, @size, pose, lamp) returns plain { identical(result, plain) }
+  claim if recipe.picture(@design, @grid_size, pose, lamp) returns plain {
+    identical(result, plain)
+  }
 
   side = pose.side_showing()
   frame = pose.frame(side)
@@ -134,8 +137,8 @@ export fn Workshop.picture(self, pose: Pose, lamp: Lamp) -> Picture {
   outline = @design.striking.outline()
   aging = aging_of(@design.metal, @design.age)
   Picture {
-    size: @size,
-    pixels: light.lit_face(@bench(side).spots, @size, colors, light.room_for(frame, lamp)),
+    grid_size: @grid_size,
+    pixels: light.lit_face(@bench(side).spots, @grid_size, colors, light.room_for(frame, lamp)),
     frame,
     facets: edge.facets(outline, pose.frame(:obverse), lamp, colors, aging),
     silhouette: edge.silhouette(outline, pose.frame(:obverse)),
@@ -143,7 +146,7 @@ export fn Workshop.picture(self, pose: Pose, lamp: Lamp) -> Picture {
 }
 
 export fn Workshop.assay(self) -> Assay {
-  claim if recipe.weighed(@design, @size) returns plain { identical(result, plain) }
+  claim if recipe.weighed(@design, @grid_size) returns plain { identical(result, plain) }
 
   if @design.striking.clipping == 0 {
     return assay(@fresh, @worn, @design.metal, @design.striking, @design.size)
@@ -154,7 +157,7 @@ export fn Workshop.assay(self) -> Assay {
 }
 
 export fn Workshop.section(self) -> Section {
-  claim if recipe.cut_through(@design, @size) returns plain { result == plain }
+  claim if recipe.cut_through(@design, @grid_size) returns plain { result == plain }
 
   section(@fresh, @worn, @design.striking, @design.size)
 }

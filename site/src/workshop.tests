@@ -153,9 +153,12 @@ test "lying flat, the two pictures have mirrored outlines" (striking: Striking) 
 
 // The alpha of a picture at a point of its own face, in coin units.
 fn opacity_at(picture: Picture, point: Vec2) -> u8 {
-  cell = (point + vec2(1, 1)) * (F32(picture.size) / 2.0)
-  (x, y) = (cell.x.to_int_clamped(0, picture.size - 1), cell.y.to_int_clamped(0, picture.size - 1))
-  picture.pixels[4 * (y * picture.size + x) + 3]
+  cell = (point + vec2(1, 1)) * (F32(picture.grid_size) / 2.0)
+  (x, y) = (
+    cell.x.to_int_clamped(0, picture.grid_size - 1),
+    cell.y.to_int_clamped(0, picture.grid_size - 1),
+  )
+  picture.pixels[4 * (y * picture.grid_size + x) + 3]
 }
 
 test "on either side, the shadow is cast by the outline of the face" (striking: Striking) {
@@ -217,13 +220,13 @@ fn in_front_of(point: Vec3, frame: Frame) -> Vec2 {
 // A cell stands for the lowest of those around it, which leaves out the picture's soft border.
 fn expect_solid(workshop: Workshop, pose: Pose) {
   picture = workshop.picture(pose, Lamp {})
-  (size, spots) = (picture.size, workshop.bench(pose.side_showing()).spots)
+  (grid_size, spots) = (picture.grid_size, workshop.bench(pose.side_showing()).spots)
   var tried = 0
-  for cell in size + 1..size * size - size - 1 {
-    around = [-1, 0, 1].flat_map(row => spots[cell + row * size - 1..][..3].list())
+  for cell in grid_size + 1..grid_size * grid_size - grid_size - 1 {
+    around = [-1, 0, 1].flat_map(row => spots[cell + row * grid_size - 1..][..3].list())
     if around.any(spot => spot.cover < 1.0) { continue }
     top = around.map(spot => spot.height).min() else panic("there are nine")
-    place = vec2(position_of(cell % size, size), position_of(cell / size, size))
+    place = vec2(position_of(cell % grid_size, grid_size), position_of(cell / grid_size, grid_size))
 
     // Nearly edge on, the relief is drawn lower than it is.
     for level in if picture.frame.out.z < 0.35 {
@@ -237,7 +240,7 @@ fn expect_solid(workshop: Workshop, pose: Pose) {
     }
   }
 
-  expect tried > size * size / 10
+  expect tried > grid_size * grid_size / 10
 }
 
 test "however a coin is struck, clipped and tilted, nothing shows through its metal" {

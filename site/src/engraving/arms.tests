@@ -1,9 +1,9 @@
 import ./bust { expect_to_fill_the_field }
 
-const size = 120
+const grid_size = 120
 
 fn engraved(emblem: Emblem, surround: Surround) -> List<F32> {
-  var die = Die(size)
+  var die = Die(grid_size)
   engrave_arms(edit die, emblem, surround)
   die.heights
 }

@@ -2,10 +2,10 @@ import ../rules/grid { mirrored }
 import ../rules/portrait { Beard, Chin, Collar, Hair, Headwear, Kin, Look, Nose }
 import ./rim { field_edge, raised_distances }
 
-const size = 120
+const grid_size = 120
 
 fn engraved(portrait: Portrait) -> List<F32> {
-  var die = Die(size)
+  var die = Die(grid_size)
   engrave_bust(edit die, portrait)
   die.heights
 }
@@ -59,11 +59,11 @@ test "every choice of a feature shows" {
 }
 
 test "the nose points the way that the portrait faces" {
-  (nose_on_right, nose_on_left) = (60 * size + 81, 60 * size + 38)
+  (nose_on_right, nose_on_left) = (60 * grid_size + 81, 60 * grid_size + 38)
   facing_right = engraved(Portrait { facing: :right, nose: :hooked })
   facing_left = engraved(Portrait { facing: :left, nose: :hooked })
   expect facing_right[nose_on_right] > 1.0 and facing_left[nose_on_left] > 1.0
-  for cell, height in mirrored(facing_right, size) {
+  for cell, height in mirrored(facing_right, grid_size) {
     expect height.is_near(facing_left[cell], 0.05)
   }
 }

@@ -17,7 +17,7 @@ pub type Blend =
   | cut
 
 pub type Die {
-  pub readonly size: GridSize,
+  pub readonly grid_size: GridSize,
   pub readonly heights: List<F32>,
 
   // The smooth form that details are laid on, as hair is on a skull.
@@ -25,9 +25,9 @@ pub type Die {
   place: Placement,
 }
 
-pub fn Die.new(size: GridSize) -> Die {
-  flat = List.filled(size * size, F32(0))
-  Die { size, heights: flat, ground: flat, place: placement.at(0, 0, scale: 0.01) }
+pub fn Die.new(grid_size: GridSize) -> Die {
+  flat = List.filled(grid_size * grid_size, F32(0))
+  Die { grid_size, heights: flat, ground: flat, place: placement.at(0, 0, scale: 0.01) }
 }
 
 // Engraves a part in its own coordinates.
@@ -58,7 +58,7 @@ pub fn Die.settle(edit self, smoothing: F32) { @ground = @softened(@heights, smo
 pub fn Die.soften(edit self, radius: F32) { @heights = @softened(@heights, radius) }
 
 fn Die.softened(self, cells: [F32], radius: F32) -> List<F32> {
-  blurred(cells, @size, radius * @place.scale() * F32(@size) / 2.0)
+  blurred(cells, @grid_size, radius * @place.scale() * F32(@grid_size) / 2.0)
 }
 
 // A flat shape, with its edge rounded over the width `bevel`.
@@ -71,7 +71,7 @@ pub fn Die.plate(edit self, drawing: Str, height: F32, bevel: F32 = 1.5, blend: 
 pub fn Die.mound(edit self, drawing: Str, height: F32, dome: F32, spread: F32, bevel: F32 = 2.5) {
   width = bevel * @place.scale()
   shape = @patch_of(drawing, width)
-  var mask = Die(@size)
+  var mask = Die(@grid_size)
   mask.apply(shape, :over(1.0), (_, _) => 0.0)
   fullness = @softened(mask.heights, spread)
   @apply(
@@ -90,13 +90,13 @@ pub fn Die.hollow(edit self, drawing: Str, depth: F32, bevel: F32) {
   for y in shape.top..shape.bottom {
     for x in shape.left..shape.right {
       easing = shading.smoothstep(0.0, width, shape.depths[shape.cell(x, y)])
-      @heights[y * @size + x] *= 1.0 - easing * depth / tallest
+      @heights[y * @grid_size + x] *= 1.0 - easing * depth / tallest
     }
   }
 }
 
 fn Die.patch_of(self, drawing: Str, bevel: F32) -> Patch {
-  filled(lines_of(drawing).map(line => line.map(point => @place.of(point))), bevel, @size)
+  filled(lines_of(drawing).map(line => line.map(point => @place.of(point))), bevel, @grid_size)
 }
 
 inline fn rounded(fraction: F32) -> F32 { saturate(fraction) * (2.0 - saturate(fraction)) }
@@ -138,7 +138,7 @@ pub fn Die.bar(edit self, nodes: [Node], height: F32) {
 fn Die.patch_along(self, nodes: [Node]) -> Patch {
   stroked(
     nodes.map(node => Node { at: @place.of(node.at), radius: node.radius * @place.scale() }),
-    @size,
+    @grid_size,
   )
 }
 
@@ -156,13 +156,13 @@ pub fn Die.swell(edit self, oval: Placement, radii: Vec2, height: F32) {
   (wide, tall) =
     (across / (across.length_squared() * radii.x), down / (down.length_squared() * radii.y))
   reach = max(radii.x, radii.y) * across.length()
-  (left, right) = span(origin.x - reach, origin.x + reach, @size)
-  (top, bottom) = span(origin.y - reach, origin.y + reach, @size)
+  (left, right) = span(origin.x - reach, origin.x + reach, @grid_size)
+  (top, bottom) = span(origin.y - reach, origin.y + reach, @grid_size)
   for y in top..bottom {
     for x in left..right {
-      offset = vec2(position_of(x, @size), position_of(y, @size)) - origin
+      offset = vec2(position_of(x, @grid_size), position_of(y, @grid_size)) - origin
       inside = saturate(1.0 - vec2(offset.dot(wide), offset.dot(tall)).length_squared())
-      edit level = @heights[y * @size + x]
+      edit level = @heights[y * @grid_size + x]
       level = max(level + height * inside * inside * saturate(level / 2.0), 0.0)
     }
   }
@@ -172,9 +172,9 @@ inline fn Die.apply(edit self, shape: Patch, blend: Blend, rise_at: fn(F32, Int)
   for y in shape.top..shape.bottom {
     for x in shape.left..shape.right {
       depth = shape.depths[shape.cell(x, y)]
-      cover = saturate(0.5 + depth * F32(@size) / 2.0)
+      cover = saturate(0.5 + depth * F32(@grid_size) / 2.0)
       if cover == 0.0 { continue }
-      cell = y * @size + x
+      cell = y * @grid_size + x
       (level, rise) = (@heights[cell], rise_at(depth, cell))
       @heights[cell] = match blend {
         :merge => shading.mix(level, max(level, @ground[cell] + rise), cover)

@@ -9,8 +9,8 @@ import ./bust { engrave_bust }
 import ./die { Die }
 import ./rim
 
-pub fn obverse_die(portrait: Portrait, words: Inscription, size: GridSize) -> Die {
-  var die = Die(size)
+pub fn obverse_die(portrait: Portrait, words: Inscription, grid_size: GridSize) -> Die {
+  var die = Die(grid_size)
   engrave_bust(edit die, portrait)
   finish_die(edit die, legend_of(words, ""))
   die
@@ -21,9 +21,9 @@ pub fn reverse_die(
   surround: Surround,
   words: Inscription,
   date: Date,
-  size: GridSize,
+  grid_size: GridSize,
 ) -> Die {
-  var die = Die(size)
+  var die = Die(grid_size)
   engrave_arms(edit die, emblem, surround)
   finish_die(edit die, legend_of(words, date))
   die

@@ -6,27 +6,30 @@ import ../rules/coin { Side }
 import ../rules/design { Design }
 import ../rules/legend { Slot }
 import ../rules/strike { Striking, strike }
-import ../scene { rough_size, sharp_size }
+import ../scene { rough_grid_size, sharp_grid_size }
 import ./bust { each_feature }
 import ./punch { Dash, punch_for, stocked_characters }
 import ./rim { Heads, field_edge }
 
 // One side of a struck coin, less what plain dies would leave. A letter stands 1 high.
-data Relief { size: Int, levels: List<F64>, middle: (F64, F64) }
+data Relief { grid_size: Int, levels: List<F64>, middle: (F64, F64) }
 
-fn reliefs_of(design: Design, size: GridSize) -> List<Relief> {
+fn reliefs_of(design: Design, grid_size: GridSize) -> List<Relief> {
   coin = strike(
-    obverse_die(design.portrait, design.obverse_words, size),
-    reverse_die(design.emblem, design.surround, design.reverse_words, design.date, size),
+    obverse_die(design.portrait, design.obverse_words, grid_size),
+    reverse_die(design.emblem, design.surround, design.reverse_words, design.date, grid_size),
     design.striking,
   )
-  plain = strike(Die(size), Die(size), design.striking)
+  plain = strike(Die(grid_size), Die(grid_size), design.striking)
   Side.all.map(side => {
     (heights, field) = (coin.face(side).heights, plain.face(side).heights)
     right = if side == :obverse { design.striking.right } else { -design.striking.right }
     Relief {
-      size,
-      levels: List.filled_by(size * size, cell => (F64(heights[cell]) - F64(field[cell])) / 2475.0),
+      grid_size,
+      levels: List.filled_by(
+        grid_size * grid_size,
+        cell => (F64(heights[cell]) - F64(field[cell])) / 2475.0,
+      ),
       middle: (F64(right), F64(design.striking.down)),
     }
   })
@@ -35,12 +38,12 @@ fn reliefs_of(design: Design, size: GridSize) -> List<Relief> {
 // The level at a place on the ring, and a distance in hundredths from the middle of the die.
 fn Relief.at(self, place: F64, distance: F64) -> F64 {
   angle = tau * place / 3600.0
-  x = (100.0 + @middle.0 - distance * angle.sin()) * F64(@size) / 200.0 - 0.5
-  y = (100.0 + @middle.1 + distance * angle.cos()) * F64(@size) / 200.0 - 0.5
-  cell = y.floor().to_int_clamped() * @size + x.floor().to_int_clamped()
+  x = (100.0 + @middle.0 - distance * angle.sin()) * F64(@grid_size) / 200.0 - 0.5
+  y = (100.0 + @middle.1 + distance * angle.cos()) * F64(@grid_size) / 200.0 - 0.5
+  cell = y.floor().to_int_clamped() * @grid_size + x.floor().to_int_clamped()
   (across, down) = (x - x.floor(), y - y.floor())
   upper = @levels[cell] * (1.0 - across) + @levels[cell + 1] * across
-  lower = @levels[cell + @size] * (1.0 - across) + @levels[cell + @size + 1] * across
+  lower = @levels[cell + @grid_size] * (1.0 - across) + @levels[cell + @grid_size + 1] * across
   upper * (1.0 - down) + lower * down
 }
 
@@ -76,14 +79,14 @@ fn crowded(words: Str, percent: Int) -> Inscription {
 // The obverse has the gaps closed up, and the reverse has the letters narrowed too. Between any two
 // letters, a valley runs right across the ring and stays below `floor`, and every letter stands
 // above that.
-fn expect_letters_apart(words: Str, size: GridSize, floor: F64) {
+fn expect_letters_apart(words: Str, grid_size: GridSize, floor: F64) {
   design = Design {
     obverse_words: crowded(words, 100),
     reverse_words: crowded(words, 60),
     striking: Striking { shape: :round },
   }
 
-  for index, relief in reliefs_of(design, size) {
+  for index, relief in reliefs_of(design, grid_size) {
     slots = design.legend(Side.all[index]).slots
     expect slots.size >= words.char_count()
     for before, slot in slots[1..] {
@@ -100,14 +103,15 @@ fn text_of(characters: [Char]) -> Text { characters.map(character => "{character
 test "on the struck coin, every punch is apart from its neighbors" {
   set_time_limit(240s)
   for batch in stocked_characters().chunks(20) {
-    expect_letters_apart(text_of(batch), rough_size, 0.25)
+    expect_letters_apart(text_of(batch), rough_grid_size, 0.25)
   }
 }
 
 test "the squarest letters are apart, and on the finer grids there's bare field between them" {
   set_time_limit(240s)
-  (size, floor) = each((rough_size, 0.25), (sharp_size, 0.05), (photograph.grid_size, 0.01))
-  expect_letters_apart("✠✠II::--..HH", size, floor)
+  (grid_size, floor) =
+    each((rough_grid_size, 0.25), (sharp_grid_size, 0.05), (photograph.grid_size, 0.01))
+  expect_letters_apart("✠✠II::--..HH", grid_size, floor)
 }
 
 // How far a point is outside a dash of ink, in a punch's units.
@@ -148,7 +152,7 @@ test "each side of the struck coin reads as her words, letter by letter, even of
     striking: Striking { shape: :round, right: 3, down: -2 },
   }
 
-  for index, relief in reliefs_of(design, sharp_size) {
+  for index, relief in reliefs_of(design, sharp_grid_size) {
     slots = design.legend(Side.all[index]).slots
     for position, letter in words[index].chars.list() {
       expect relief.has_letter(letter, slots[position])
@@ -159,7 +163,7 @@ test "each side of the struck coin reads as her words, letter by letter, even of
 test "the reader above can tell one letter from another" {
   set_time_limit(120s)
   design = Design { obverse_words: "EQcé" }
-  (relief, slots) = (reliefs_of(design, sharp_size)[0], design.legend(:obverse).slots)
+  (relief, slots) = (reliefs_of(design, sharp_grid_size)[0], design.legend(:obverse).slots)
   for position, mistaken in "FOCè".chars.list() {
     expect not relief.has_letter(mistaken, slots[position])
   }
@@ -175,7 +179,7 @@ test "the foot of the struck coin reads as her date, even off center and beside 
   )
   striking = Striking { shape: :round, right: 3, down: -2 }
   design = Design { reverse_words: words, date, striking }
-  (relief, fitted) = (reliefs_of(design, sharp_size)[1], design.legend(:reverse))
+  (relief, fitted) = (reliefs_of(design, sharp_grid_size)[1], design.legend(:reverse))
   for position, letter in date.chars.list() {
     expect relief.has_letter(letter, fitted.date[position], heads: :inward)
   }
@@ -189,7 +193,7 @@ test "the foot of the struck coin reads as her date, even off center and beside 
 test "1906 isn't 9061, and is as far to the left of the middle as to the right" {
   set_time_limit(120s)
   design = Design { reverse_words: "ONE PENNY", date: "1906" }
-  (relief, slots) = (reliefs_of(design, sharp_size)[1], design.legend(:reverse).date)
+  (relief, slots) = (reliefs_of(design, sharp_grid_size)[1], design.legend(:reverse).date)
   for position, mistaken in "9061".chars.list() {
     expect not relief.has_letter(mistaken, slots[position], heads: :inward)
   }
@@ -205,7 +209,7 @@ test "on the struck coin, there's bare field between the widest date and the wor
   date = "W".repeat(8)
   count = List.filled_by(110, index => index + 1).count(n => legend.fits("H".repeat(n), date))
   design = Design { reverse_words: "H".repeat(count), date }
-  (relief, fitted) = (reliefs_of(design, rough_size)[1], design.legend(:reverse))
+  (relief, fitted) = (reliefs_of(design, rough_grid_size)[1], design.legend(:reverse))
   for side in [-1.0, 1.0] {
     expect relief.highest_across(side * F64(fitted.date[0].end + 35)) < 0.01
   }
@@ -232,7 +236,8 @@ test "on the struck coin, no portrait or emblem comes up to the letters" {
       reverse_words: "",
     }
 
-    expect reliefs_of(design, rough_size).all(relief => relief.highest_round(field_edge) < 0.15)
+    expect reliefs_of(design, rough_grid_size)
+      .all(relief => relief.highest_round(field_edge) < 0.15)
   }
 }
 
@@ -247,7 +252,7 @@ test "on the struck coin, no tail comes down to the picture, and no accent merge
       striking: Striking { shape: :round },
     }
 
-    for relief in reliefs_of(design, rough_size) {
+    for relief in reliefs_of(design, rough_grid_size) {
       expect relief.highest_round(field_edge) < 0.18 and relief.highest_round(84.2) < 0.5
     }
   }
@@ -263,7 +268,7 @@ test "on the struck coin, no accent of a date comes up to the emblem, and no tai
       striking: Striking { shape: :round },
     }
 
-    relief = reliefs_of(design, rough_size)[1]
+    relief = reliefs_of(design, rough_grid_size)[1]
     expect relief.highest_round(field_edge) < 0.18 and relief.highest_round(84.2) < 0.5
   }
 }

@@ -9,7 +9,10 @@ pub fn raised_distances(die: Die) -> List<F64> {
   var distances = List<F64>()
   for cell, height in die.heights {
     if height == 0.0 { continue }
-    (x, y) = (position_of(cell % die.size, die.size), position_of(cell / die.size, die.size))
+    (x, y) = (
+      position_of(cell % die.grid_size, die.grid_size),
+      position_of(cell / die.grid_size, die.grid_size),
+    )
     distances.push(100.0 * F64(x).hypot(F64(y)))
   }
 
@@ -21,7 +24,10 @@ fn inked_places(die: Die) -> List<F64> {
   var places = List<F64>()
   for cell, height in die.heights {
     if height == 0.0 { continue }
-    (x, y) = (position_of(cell % die.size, die.size), position_of(cell / die.size, die.size))
+    (x, y) = (
+      position_of(cell % die.grid_size, die.grid_size),
+      position_of(cell / die.grid_size, die.grid_size),
+    )
     places.push((F64(-x).atan2(F64(y)).to_degrees() * 10.0).floor_mod(3600.0))
   }
 

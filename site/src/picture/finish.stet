@@ -36,9 +36,9 @@ pub fn aging_of(metal: Metal, age: Age) -> Aging {
 }
 
 // `fresh` is the face as it was struck, and `worn` is the same one now.
-pub fn finish(fresh: Face, worn: Face, size: Int, grain: [Grain], aging: Aging) -> List<Spot> {
+pub fn finish(fresh: Face, worn: Face, grid_size: Int, grain: [Grain], aging: Aging) -> List<Spot> {
   // What's lit is the worn surface and its outline. No tarnish, crust or scratch adds to either.
-  claim result.size == size * size
+  claim result.size == grid_size * grid_size
   claim every cell, spot in result {
     if worn.cover[cell] == 0 {
       identical(spot.cover, 0.0)
@@ -49,8 +49,8 @@ pub fn finish(fresh: Face, worn: Face, size: Int, grain: [Grain], aging: Aging) 
   }
 
   heights = worn.heights.map(height => F32(height))
-  nearby = blurred(heights, size, 0.011 * F32(size) / 2.0)
-  var spots = List.filled_by(size * size, cell => {
+  nearby = blurred(heights, grid_size, 0.011 * F32(grid_size) / 2.0)
+  var spots = List.filled_by(grid_size * grid_size, cell => {
     if worn.cover[cell] == 0 { return Spot {} }
     struck = F32(fresh.heights[cell])
     hollowness = hollowness_of(nearby[cell] - heights[cell], F32(worn.surroundings[cell]) - struck)
@@ -65,7 +65,7 @@ pub fn finish(fresh: Face, worn: Face, size: Int, grain: [Grain], aging: Aging) 
     }
   })
 
-  add_normals(edit spots, size, grain, aging)
+  add_normals(edit spots, grid_size, grain, aging)
   spots
 }
 
@@ -89,7 +89,7 @@ pub inline fn Aging.crust(self, hollowness: F32, polish: F32, marks: Grain) -> F
 }
 
 // The light catches the grain as well as the relief, and less so where the metal is polished.
-fn add_normals(edit spots: [Spot], size: Int, grain: [Grain], aging: Aging) {
+fn add_normals(edit spots: [Spot], grid_size: Int, grain: [Grain], aging: Aging) {
   claim spots.size == old spots.size
   claim every cell, spot in spots {
     identical(spot, Spot { ..(old spots)[cell], normal: spot.normal })
@@ -101,11 +101,11 @@ fn add_normals(edit spots: [Spot], size: Int, grain: [Grain], aging: Aging) {
     spots[cell].height + 0.0009 * bumps
   })
 
-  per_width = 0.8 * F32(size) / 4.0
-  for cell in size..spots.size - size {
+  per_width = 0.8 * F32(grid_size) / 4.0
+  for cell in grid_size..spots.size - grid_size {
     if spots[cell].cover == 0.0 { continue }
     across = (skin[cell + 1] - skin[cell - 1]) * per_width
-    down = (skin[cell + size] - skin[cell - size]) * per_width
+    down = (skin[cell + grid_size] - skin[cell - grid_size]) * per_width
     spots[cell].normal =
       vec3(-across.clamp(-2.0, 2.0), -down.clamp(-2.0, 2.0), 1.0).normalize_or_zero()
   }

@@ -11,9 +11,12 @@ pub data Grain { blotch: F32, speckle: F32, scratch: F32 }
 
 const scratch_count = 260
 
-pub fn grain_of(size: Int, seed: Int) -> List<Grain> {
-  var grain = List.filled_by(size * size, cell => {
-    point = vec2(position_of(cell % size, size) + F32(seed) * 5.0, position_of(cell / size, size))
+pub fn grain_of(grid_size: Int, seed: Int) -> List<Grain> {
+  var grain = List.filled_by(grid_size * grid_size, cell => {
+    point = vec2(
+      position_of(cell % grid_size, grid_size) + F32(seed) * 5.0,
+      position_of(cell / grid_size, grid_size),
+    )
     Grain {
       blotch: 0.5 * noise(point * 4.3)
         + 0.3 * noise(point * 11.7)
@@ -25,11 +28,11 @@ pub fn grain_of(size: Int, seed: Int) -> List<Grain> {
   })
 
   var dice = random.new(seed)
-  for _ in 0..scratch_count { add_scratch(edit grain, size, edit dice) }
+  for _ in 0..scratch_count { add_scratch(edit grain, grid_size, edit dice) }
   grain
 }
 
-fn add_scratch(edit grain: [Grain], size: Int, edit dice: random.Rng) {
+fn add_scratch(edit grain: [Grain], grid_size: Int, edit dice: random.Rng) {
   middle = vec2(F32(dice.float()) * 2.0 - 1.0, F32(dice.float()) * 2.0 - 1.0)
   half = direction(F32(dice.float() * tau)) * F32(0.006 + 0.16 * dice.float().powi(4))
   strength = F32(0.25 + 0.75 * dice.float().powi(2))
@@ -38,11 +41,11 @@ fn add_scratch(edit grain: [Grain], size: Int, edit dice: random.Rng) {
     Node { at: middle, radius: 0.0025 },
     Node { at: middle + half, radius: 0.0005 },
   ]
-  mark = stroked(nodes, size)
+  mark = stroked(nodes, grid_size)
   for y in mark.top..mark.bottom {
     for x in mark.left..mark.right {
-      cover = saturate(0.3 + mark.depths[mark.cell(x, y)] * F32(size) / 2.0)
-      grain[y * size + x].scratch += strength * cover
+      cover = saturate(0.3 + mark.depths[mark.cell(x, y)] * F32(grid_size) / 2.0)
+      grain[y * grid_size + x].scratch += strength * cover
     }
   }
 }

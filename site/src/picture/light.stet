@@ -27,23 +27,23 @@ pub fn room_for(frame: Frame, lamp: Lamp) -> Room {
 }
 
 // Four bytes for each cell, which are red, green, blue and alpha.
-pub fn lit_face(spots: [Spot], size: Int, colors: Colors, room: Room) -> List<u8> {
+pub fn lit_face(spots: [Spot], grid_size: Int, colors: Colors, room: Room) -> List<u8> {
   heights = spots.map(spot => spot.height)
-  shadows = Shadows(heights, size, room)
-  var dots = List.filled(size * size, Dot { color: 0, height: 0 })
-  for y in 0..size {
-    for x in 0..size {
-      cell = y * size + x
+  shadows = Shadows(heights, grid_size, room)
+  var dots = List.filled(grid_size * grid_size, Dot { color: 0, height: 0 })
+  for y in 0..grid_size {
+    for x in 0..grid_size {
+      cell = y * grid_size + x
       spot = spots[cell]
       if spot.cover == 0.0 { continue }
-      point = vec3(position_of(x, size), position_of(y, size), 0)
+      point = vec3(position_of(x, grid_size), position_of(y, grid_size), 0)
       color = shade(spot, point, shadows.light_at(cell), colors, room)
       dots[cell] = Dot { color: packed(color, spot.cover), height: spot.height }
     }
   }
 
   var pixels = List<u8>()
-  for dot in parallax.seen_from(unit(room.eye), dots, size) { pixels.put_le32(dot.color) }
+  for dot in parallax.seen_from(unit(room.eye), dots, grid_size) { pixels.put_le32(dot.color) }
   pixels
 }
 
@@ -60,15 +60,16 @@ type Shadows { heights: [F32], probes: [Probe; 4] }
 // `step` is from one cell to another, and `rise` is how far the ray has climbed by then.
 data Probe { step: Int, rise: F32, sharpness: F32 }
 
-fn Shadows.new(heights: [F32], size: Int, room: Room) -> Shadows {
-  toward = room.lamp.xy().normalize_or_zero() * (F32(size) / 2.0)
+fn Shadows.new(heights: [F32], grid_size: Int, room: Room) -> Shadows {
+  toward = room.lamp.xy().normalize_or_zero() * (F32(grid_size) / 2.0)
   climb = room.lamp.z / max(room.lamp.xy().length(), 0.01)
   distances: [F32; 4] = [0.008, 0.018, 0.034, 0.06]
   var probes = [Probe { step: 0, rise: 0, sharpness: 0 }; 4]
   for index, distance in distances {
     offset = (toward * distance).map(F32.round)
     probes[index] = Probe {
-      step: offset.y.to_int_clamped(-size, size) * size + offset.x.to_int_clamped(-size, size),
+      step: offset.y.to_int_clamped(-grid_size, grid_size) * grid_size
+        + offset.x.to_int_clamped(-grid_size, grid_size),
       rise: distance * (0.8 * climb - 0.15),
       sharpness: 1.0 / (0.5 * distance + 0.002),
     }

@@ -63,9 +63,9 @@ fn paint_edge(pen: CanvasRenderingContext2D, picture: Picture) {
 }
 
 fn paint_face(pen: CanvasRenderingContext2D, picture: Picture) {
-  face = OffscreenCanvas(picture.size, picture.size)
+  face = OffscreenCanvas(picture.grid_size, picture.grid_size)
   face_pen = face.get_context("2d") else panic("a new canvas has a 2D context")
-  face_pen.put_image_data(ImageData(Uint8ClampedArray(picture.pixels), picture.size), 0, 0)
+  face_pen.put_image_data(ImageData(Uint8ClampedArray(picture.pixels), picture.grid_size), 0, 0)
   across = picture.frame.across.to_f64()
   down = picture.frame.down.to_f64()
   middle = (picture.frame.out * half_thickness).to_f64()

@@ -1,26 +1,28 @@
 import shading { vec3 }
 
-const size = 200
+const grid_size = 200
 
 // A white block, 0.05 high, stands on a black field, from cell 90 to cell 109 each way.
 fn block_seen_from(to_eye: Vec3) -> List<Dot> {
-  dots = List.filled_by(size * size, cell => {
-    if 90 <= cell % size < 110 and 90 <= cell / size < 110 {
+  dots = List.filled_by(grid_size * grid_size, cell => {
+    if 90 <= cell % grid_size < 110 and 90 <= cell / grid_size < 110 {
       Dot { color: 0xffffffff, height: half_thickness + 0.05 }
     } else {
       Dot { color: 0xff000000, height: half_thickness }
     }
   })
 
-  seen_from(to_eye, dots, size)
+  seen_from(to_eye, dots, grid_size)
 }
 
 // The first and the last of the columns and rows in which the block's top is seen.
 fn top_seen_from(to_eye: Vec3) -> (Int, Int, Int, Int) {
   seen = block_seen_from(to_eye)
-  white = List.filled_by(size * size, cell => cell).filter(cell => seen[cell].color >= 0xfff00000)
+  white = List
+    .filled_by(grid_size * grid_size, cell => cell)
+    .filter(cell => seen[cell].color >= 0xfff00000)
   (first, last) = (white[0], white[white.size - 1])
-  (first % size, last % size, first / size, last / size)
+  (first % grid_size, last % grid_size, first / grid_size, last / grid_size)
 }
 
 test "from straight above, nothing moves" {
@@ -34,7 +36,7 @@ test "at 45 degrees, the top of a block leans away from the eye by its height" {
 
 test "the near side of the block leaves no gap" {
   seen = block_seen_from(vec3(0.707, 0, 0.707))
-  expect seen[100 * size + 1..101 * size - 1].all(dot => dot.color >> 24 == 255)
+  expect seen[100 * grid_size + 1..101 * grid_size - 1].all(dot => dot.color >> 24 == 255)
 }
 
 // A flat reverse is seen from very nearly straight above, since its half turn is rounded.
@@ -47,8 +49,8 @@ test "from straight above, a soft border stays as it is, however high it stands"
 
 // A block stands alone, and its top is seen 16 cells further along the diagonal than its foot.
 test "seen from a corner, a block has solid sides, and leaves no smear beside them" {
-  dots = List.filled_by(size * size, cell => {
-    is_block = 90 <= cell % size < 110 and 90 <= cell / size < 110
+  dots = List.filled_by(grid_size * grid_size, cell => {
+    is_block = 90 <= cell % grid_size < 110 and 90 <= cell / grid_size < 110
     if is_block {
       Dot { color: 0xffffffff, height: lowest + 0.16 }
     } else {
@@ -56,8 +58,8 @@ test "seen from a corner, a block has solid sides, and leaves no smear beside th
     }
   })
 
-  for cell, dot in seen_from(vec3(-0.577, -0.577, 0.577), dots, size) {
-    (x, y) = (cell % size, cell / size)
+  for cell, dot in seen_from(vec3(-0.577, -0.577, 0.577), dots, grid_size) {
+    (x, y) = (cell % grid_size, cell / grid_size)
     if (x - y).abs() > 21 { expect dot.color == 0 }
     if (x - y).abs() < 19 and 90 <= min(x, y) and max(x, y) < 123 { expect is_opaque(dot.color) }
   }

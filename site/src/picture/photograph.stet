@@ -42,4 +42,3 @@ fn paint_side(
   write(pen, face.legend, "40px", x, 1285.0, 1080.0)
   write(pen, face.picture, "italic 34px", x, 1340.0, 1080.0)
 }
-

@@ -14,11 +14,11 @@ pub const grid_size = 900
 
 pub data Plate { heading: Text, lamp: Lamp, coins: List<Negative> }
 
-// A line of a caption. `size` is its font's, in pixels.
-data Line { text: Text, style: Text, size: F64 }
+// A line of a caption. `font_size` is in pixels.
+data Line { text: Text, style: Text, font_size: F64 }
 
 // A line that's too long is set smaller, down to this size, and after that it's narrowed.
-const smallest_size = 26.0
+const smallest_font_size = 26.0
 const line_spacing = 1.35
 
 // The room inside a caption's edges, for the letters that lean or stand out of their lines.
@@ -72,12 +72,16 @@ fn paint_heading(pen: CanvasRenderingContext2D, heading: Str) {
 // A rate that's too long for one line is broken before its equals sign.
 fn caption_of(coin: Negative, measure: fn(Line) -> F64) -> List<Line> {
   lines = [
-    Line { text: isolated(coin.entry.title), style: "bold", size: 40.0 },
-    Line { text: "{coin.design.metal.title}  ·  {coin.entry.measures}", style: "", size: 31.0 },
+    Line { text: isolated(coin.entry.title), style: "bold", font_size: 40.0 },
+    Line {
+      text: "{coin.design.metal.title}  ·  {coin.entry.measures}",
+      style: "",
+      font_size: 31.0,
+    },
   ]
 
   (these, those) = coin.entry.rate?.halves() else return lines
-  rate = Line { text: "{these} {those}", style: "italic", size: 31.0 }
+  rate = Line { text: "{these} {those}", style: "italic", font_size: 31.0 }
   if measure(rate) <= F64(widest_caption) - 2.0 * padding { return lines + [rate] }
   lines + [Line { ..rate, text: these }, Line { ..rate, text: those }]
 }
@@ -88,13 +92,13 @@ fn needs_of(pen: CanvasRenderingContext2D, coin: Negative, caption: [Line]) -> N
   Needs {
     size: coin.design.size,
     caption_width: min((widest + 2.0 * padding).ceil().to_int_clamped(), widest_caption),
-    caption_height: (caption.sum(line => line.size) * line_spacing + padding).ceil()
+    caption_height: (caption.sum(line => line.font_size) * line_spacing + padding).ceil()
       .to_int_clamped(),
   }
 }
 
 fn width_of(pen: CanvasRenderingContext2D, line: Line) -> F64 {
-  pen.font = "{line.style} {line.size}px {serif}"
+  pen.font = "{line.style} {line.font_size}px {serif}"
   pen.measure_text(line.text).width
 }
 
@@ -105,11 +109,12 @@ fn paint_caption(pen: CanvasRenderingContext2D, caption: [Line], area: Area) {
   for line in caption {
     pen.save()
     pen.begin_path()
-    pen.rect(F64(area.left), top, F64(area.width), padding + line.size * line_spacing)
+    pen.rect(F64(area.left), top, F64(area.width), padding + line.font_size * line_spacing)
     pen.clip()
-    size = (line.size * room / width_of(pen, line)).clamp(smallest_size, line.size)
-    write(pen, line.text, "{line.style} {size}px", x, top + padding + line.size, room)
+    font_size =
+      (line.font_size * room / width_of(pen, line)).clamp(smallest_font_size, line.font_size)
+    write(pen, line.text, "{line.style} {font_size}px", x, top + padding + line.font_size, room)
     pen.restore()
-    top += line.size * line_spacing
+    top += line.font_size * line_spacing
   }
 }

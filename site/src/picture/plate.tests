@@ -99,9 +99,9 @@ fn unlikeness(
     far = share * side
     (left, top) = ((x + far * angle.cos()).floor(), (y + far * angle.sin()).floor())
     cells = List.filled_by(16, point => {
-      column = (0.5 + (left + (F64(point % 4) + 0.5) / 4.0 - x) / side) * F64(picture.size)
-      row = (0.5 + (top + (F64(point / 4) + 0.5) / 4.0 - y) / side) * F64(picture.size)
-      row.to_int_clamped() * picture.size + column.to_int_clamped()
+      column = (0.5 + (left + (F64(point % 4) + 0.5) / 4.0 - x) / side) * F64(picture.grid_size)
+      row = (0.5 + (top + (F64(point / 4) + 0.5) / 4.0 - y) / side) * F64(picture.grid_size)
+      row.to_int_clamped() * picture.grid_size + column.to_int_clamped()
     })
 
     seen = printed(tab, left + 0.5, top + 0.5)

@@ -45,10 +45,10 @@ pub fn Assay.percent_short(self) -> F64 { 100.0 * (1.0 - @grams / @full_grams) }
 
 // The cut is at the level of the portrait's ear, wherever the dies have put that.
 pub fn section(fresh: Coin, worn: Coin, striking: Striking, size: CoinSize) -> Section {
-  start = fresh.size * (100 + striking.down) / 200 * fresh.size
+  start = fresh.grid_size * (100 + striking.down) / 200 * fresh.grid_size
   Section {
-    fresh: fresh.obverse.heights[start..start + fresh.size],
-    worn: worn.obverse.heights[start..start + fresh.size],
+    fresh: fresh.obverse.heights[start..start + fresh.grid_size],
+    worn: worn.obverse.heights[start..start + fresh.grid_size],
     size,
   }
 }

@@ -1,5 +1,9 @@
-fn spike(size: Int) -> List<F32> {
-  List.filled_by(size * size, cell => if cell == size * size / 2 { F32(81) } else { 0.0 })
+fn spike(grid_size: Int) -> List<F32> {
+  List.filled_by(grid_size * grid_size, cell => if cell == grid_size * grid_size / 2 {
+    F32(81)
+  } else {
+    0.0
+  })
 }
 
 test "a spike spreads into a tent, which holds as much as it did" {
@@ -17,12 +21,12 @@ test "a radius that isn't whole loses nothing either" {
 test "a radius of 0 changes nothing" { expect blurred(spike(3), 3, 0.0) == spike(3) }
 
 // One box filter, summed the slow way. A cell counts by how much of it is within the radius.
-fn boxed(cells: [F64], size: Int, radius: F64) -> List<F64> {
+fn boxed(cells: [F64], grid_size: Int, radius: F64) -> List<F64> {
   List.filled_by(cells.size, cell => {
     var total = 0.0
     for other, value in cells {
-      across = (radius + 1.0 - F64((other % size - cell % size).abs())).clamp(0.0, 1.0)
-      down = (radius + 1.0 - F64((other / size - cell / size).abs())).clamp(0.0, 1.0)
+      across = (radius + 1.0 - F64((other % grid_size - cell % grid_size).abs())).clamp(0.0, 1.0)
+      down = (radius + 1.0 - F64((other / grid_size - cell / grid_size).abs())).clamp(0.0, 1.0)
       total += value * across * down
     }
 

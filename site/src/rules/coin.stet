@@ -26,31 +26,34 @@ pub type Face {
   claim every cell in 0..@cover.size { (@heights[cell] > 0) == (@cover[cell] > 0) }
 
 pub type Coin {
-  pub readonly size: GridSize,
+  pub readonly grid_size: GridSize,
   pub readonly obverse: Face,
   pub readonly reverse: Face,
 }
-  claim @obverse.cover.size == @size * @size and @reverse.cover.size == @size * @size
+  claim @obverse.cover.size == @grid_size * @grid_size
+    and @reverse.cover.size == @grid_size * @grid_size
   // Both faces share one outline, mirrored.
-  claim every y in 0..@size {
-    every x in 0..@size {
-      @reverse.cover[y * @size + x] == @obverse.cover[y * @size + @size - 1 - x]
+  claim every y in 0..@grid_size {
+    every x in 0..@grid_size {
+      @reverse.cover[y * @grid_size + x] == @obverse.cover[y * @grid_size + @grid_size - 1 - x]
     }
   }
 
 // Cuts two surfaces to one outline, which is given as it's seen from the obverse.
-pub fn Coin.new(size: GridSize, cover: [u8], obverse: [F32], reverse: [F32]) -> Coin {
-  require cover.size == size * size, obverse.size == cover.size, reverse.size == cover.size
-  claim result.size == size and result.obverse.cover == cover
+pub fn Coin.new(grid_size: GridSize, cover: [u8], obverse: [F32], reverse: [F32]) -> Coin {
+  require cover.size == grid_size * grid_size,
+    obverse.size == cover.size,
+    reverse.size == cover.size
+  claim result.grid_size == grid_size and result.obverse.cover == cover
 
   Coin {
-    size,
-    obverse: cut_face(size, cover, obverse),
-    reverse: cut_face(size, mirrored(cover, size), reverse),
+    grid_size,
+    obverse: cut_face(grid_size, cover, obverse),
+    reverse: cut_face(grid_size, mirrored(cover, grid_size), reverse),
   }
 }
 
-fn cut_face(size: GridSize, cover: [u8], surface: [F32]) -> Face {
+fn cut_face(grid_size: GridSize, cover: [u8], surface: [F32]) -> Face {
   require surface.size == cover.size
   claim result.cover == cover
 
@@ -60,7 +63,8 @@ fn cut_face(size: GridSize, cover: [u8], surface: [F32]) -> Face {
     0
   })
 
-  averages = blurred(heights.map(height => F32(height)), size, shelter_radius * F32(size) / 2.0)
+  averages =
+    blurred(heights.map(height => F32(height)), grid_size, shelter_radius * F32(grid_size) / 2.0)
   Face { cover, heights, surroundings: averages.map(to_height) }
 }
 
@@ -72,7 +76,7 @@ pub fn Coin.face(self, side: Side) -> read Face {
 
 // The coin after it has been handled.
 pub fn Coin.worn(self, handling: Handling) -> Coin {
-  claim result.size == @size
+  claim result.grid_size == @grid_size
   claim is_worn_from(result.obverse, @obverse, handling)
   claim is_worn_from(result.reverse, @reverse, handling)
 
@@ -80,7 +84,7 @@ pub fn Coin.worn(self, handling: Handling) -> Coin {
   claim every cell, height in result.obverse.heights { height <= @obverse.heights[cell] }
   claim every cell, height in result.reverse.heights { height <= @reverse.heights[cell] }
 
-  Coin { size: @size, obverse: @obverse.worn(handling), reverse: @reverse.worn(handling) }
+  Coin { grid_size: @grid_size, obverse: @obverse.worn(handling), reverse: @reverse.worn(handling) }
 }
 
 // More handling brings no metal back, at any point of either side.
@@ -91,7 +95,7 @@ pub proof fn handling_only_lowers(
   sooner: Handling,
   later: Handling,
 ) {
-  require 0 <= cell < coin.size * coin.size, sooner <= later
+  require 0 <= cell < coin.grid_size * coin.grid_size, sooner <= later
   claim coin.worn(later).face(side).heights[cell] <= coin.worn(sooner).face(side).heights[cell]
 
   spec face = coin.face(side)
@@ -106,7 +110,7 @@ pub proof fn exposed_points_go_first(
   other: Int,
   handling: Handling,
 ) {
-  require 0 <= one < coin.size * coin.size, 0 <= other < coin.size * coin.size
+  require 0 <= one < coin.grid_size * coin.grid_size, 0 <= other < coin.grid_size * coin.grid_size
 
   spec (fresh, around) = (coin.face(side).heights, coin.face(side).surroundings)
   spec worn = coin.worn(handling).face(side).heights
@@ -136,7 +140,7 @@ fn Face.worn(self, handling: Handling) -> Face {
 
 // In cubic millimeters, at the standard size.
 pub fn Coin.volume(self) -> F64 {
-  cell_width = 2.0 * grid.standard_millimeters_per_unit / F64(@size)
+  cell_width = 2.0 * grid.standard_millimeters_per_unit / F64(@grid_size)
   total = @obverse.heights.sum(height => Int(height)) + @reverse.heights.sum(height => Int(height))
   F64(total) / 10_000.0 * cell_width * cell_width
 }

@@ -1,22 +1,21 @@
 import random
 
-const size = 100
+const grid_size = 100
 
 // A square slab 1.8 mm thick, with a stud on the obverse, and its top left quarter cut away.
 fn notched_slab() -> Coin {
-  cover = List.filled_by(size * size, cell => if cell / size < 50 and cell % size < 50 {
-    u8(0)
-  } else {
-    255
-  })
+  cover = List.filled_by(
+    grid_size * grid_size,
+    cell => if cell / grid_size < 50 and cell % grid_size < 50 { u8(0) } else { 255 },
+  )
 
-  field = List.filled(size * size, F32(9000))
+  field = List.filled(grid_size * grid_size, F32(9000))
   var studded = copy field
   studded[at(75, 75)] = 19_000.0
-  Coin(size, cover, studded, field)
+  Coin(grid_size, cover, studded, field)
 }
 
-fn at(x: Int, y: Int) -> Int { y * size + x }
+fn at(x: Int, y: Int) -> Int { y * grid_size + x }
 
 test "a notch at the top left of the obverse is at the top right of the reverse" {
   coin = notched_slab()

@@ -63,9 +63,9 @@ pub fn expect_painted(
   scale = tab.bounding_box(css(canvas)).width / pixels_across
   var compared = 0
   for (reach, angle) in points {
-    x = (F64(picture.size) * (0.5 + reach * angle.cos())).to_int_clamped()
-    y = (F64(picture.size) * (0.5 + reach * angle.sin())).to_int_clamped()
-    wanted = picture.pixels[4 * (y * picture.size + x)..][..4]
+    x = (F64(picture.grid_size) * (0.5 + reach * angle.cos())).to_int_clamped()
+    y = (F64(picture.grid_size) * (0.5 + reach * angle.sin())).to_int_clamped()
+    wanted = picture.pixels[4 * (y * picture.grid_size + x)..][..4]
     if wanted[3] < 255 { continue }
     seen = tab.color_at(css(canvas), (F64(left + x) + 0.5) * scale, (F64(top + y) + 0.5) * scale)
     for channel, level in [seen.r, seen.g, seen.b, seen.a] {

@@ -6,12 +6,12 @@ import ../picture/pose { Lamp }
 import ../rules/assay { Assay, Section }
 import ../rules/catalog { Entry, entry_for }
 import ../rules/label { Label }
-import ../scene { Scene, both_sides, rough_size, sharp_size }
+import ../scene { Scene, both_sides, rough_grid_size, sharp_grid_size }
 import ../workshop { Picture, Workshop }
 
 pub type Progress = starting | rough | sharp | failed
 
-pub const canvas_size = 800
+pub const canvas_width = 800
 
 // A canvas is a little larger than the coin's grid, to leave room for its shadow.
 const pixels_per_unit = 370.0
@@ -27,7 +27,7 @@ pub helper easel(scene: Scene, label: Label) {
 
   task paint_roughly {
     first = scene.design
-    var workshop = await worker.keep(() => Workshop(rough_size, first)) else {
+    var workshop = await worker.keep(() => Workshop(rough_grid_size, first)) else {
       @progress = :failed
       return
     }
@@ -63,7 +63,7 @@ pub helper easel(scene: Scene, label: Label) {
 
   task paint_sharply {
     first = scene.design
-    var workshop = await worker.keep(() => Workshop(sharp_size, first)) else return
+    var workshop = await worker.keep(() => Workshop(sharp_grid_size, first)) else return
     loop {
       await until @painted == scene and @progress == :rough
       wanted = scene
@@ -86,7 +86,7 @@ fn paint(pictures: (Picture, Picture), lamp: Lamp) {
 fn paint_canvas(id: Str, picture: Picture, lamp: Lamp) {
   canvas = document.get_element_by_id(id)?.as<HTMLCanvasElement>() else return
   pen = canvas.get_context("2d") else return
-  middle = F64(canvas_size) / 2.0
-  pen.clear_rect(0, 0, canvas_size, canvas_size)
+  middle = F64(canvas_width) / 2.0
+  pen.clear_rect(0, 0, canvas_width, canvas_width)
   paint_coin(pen, picture, lamp, Spotlight { x: middle, y: middle, scale: pixels_per_unit })
 }

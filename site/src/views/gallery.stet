@@ -6,16 +6,16 @@ import ../rules/design { Design }
 import ../rules/emblem { Emblem }
 import ../workshop { Workshop }
 
-// A sample is the middle of a small coin, without its rim.
-const coin_size = 200
-const sample_size = 132
+// A sample is the middle of a small coin, without its rim. It has a pixel for each cell.
+const grid_size = 200
+const sample_width = 132
 
 // The pixels of each emblem's coin, which are made the first time that the gallery is shown.
 var samples = List<List<u8>>()
 
 fn strike_samples() -> List<List<u8>> {
   plain = Design { surround: :open, obverse_words: "", reverse_words: "" }
-  var workshop = Workshop(coin_size, plain), struck = List<List<u8>>()
+  var workshop = Workshop(grid_size, plain), struck = List<List<u8>>()
   for emblem in Emblem.all {
     workshop.make(Design { ..plain, emblem })
     struck.push(workshop.picture(Pose { turn: 174, lean: -4 }, Lamp {}).pixels)
@@ -27,8 +27,8 @@ fn strike_samples() -> List<List<u8>> {
 fn paint_sample(canvas: HTMLCanvasElement, emblem: Emblem) {
   await until not @samples.is_empty()
   pen = canvas.get_context("2d") else return
-  corner = (sample_size - coin_size) / 2
-  pen.put_image_data(ImageData(Uint8ClampedArray(@samples[Int(emblem)]), coin_size), corner, corner)
+  corner = (sample_width - grid_size) / 2
+  pen.put_image_data(ImageData(Uint8ClampedArray(@samples[Int(emblem)]), grid_size), corner, corner)
 }
 
 pub view Gallery(edit chosen: Emblem) {
@@ -50,8 +50,8 @@ pub view Gallery(edit chosen: Emblem) {
             on.change={@chosen = emblem}
           />
           <canvas
-            width={sample_size}
-            height={sample_size}
+            width={sample_width}
+            height={sample_width}
             aria-hidden="true"
             on.mount={await paint_sample(element, emblem)}
           ></canvas>

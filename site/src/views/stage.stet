@@ -5,7 +5,7 @@ import shading { Vec2, smoothstep, vec2 }
 import extra/gestures
 import ../picture/pose { Lamp, Pose }
 import ../rules/design { Design }
-import ./easel { Progress, canvas_size }
+import ./easel { Progress, canvas_width }
 
 // A drag across the whole stage turns the coin this many degrees.
 const degrees_per_width = 300.0
@@ -90,7 +90,13 @@ view CoinView(id: HtmlName, pose: Pose) {
   title = pose.side_showing().title
 
   <figure>
-    <canvas id={id} width={canvas_size} height={canvas_size} role="img" aria-label={title}></canvas>
+    <canvas
+      id={id}
+      width={canvas_width}
+      height={canvas_width}
+      role="img"
+      aria-label={title}
+    ></canvas>
     <figcaption>{title}</figcaption>
   </figure>
 }

@@ -3,8 +3,8 @@
 //
 // - The same coin gets another name or worth, by Undo or Redo. The helper here sees that, and drops
 //   just that field's text.
-// - Another coin is chosen. It may have the same name and worth, so the helper can't tell. For that,
-//   app.stet keys the panel by `Desk.chosen_key`, which starts both fields afresh.
+// - Another coin is chosen. It may have the same name and worth, so the helper can't tell. For
+//   that, app.stet keys the panel by `Desk.chosen_key`, which starts both fields afresh.
 
 // `kept` is what the coin has.
 pub helper typing<T: Equal + Copy + Owned>(kept: T) {
