@@ -58,8 +58,7 @@ view Page() {
     <main>
       <Tray desk={edit @desk}/>
       <Stage progress={@canvases.progress} pose={edit @pose} lamp={edit @lamp}/>
-      // The key keeps one coin's refused name and worth from showing on another
-      // (views/typing.stet).
+      // The key keeps a refused name or worth from passing to another coin (views/typing.stet).
       // allow(old-index): No control waits before it writes, so no coin can move meanwhile.
       <Panel
         key={@desk.chosen_key()}

@@ -8,9 +8,9 @@ import ./light { to_byte }
 import ./pose { Lamp }
 
 // The middle of the coin on the canvas, and how many pixels make a coin unit.
-pub data Spotlight { x: F64, y: F64, scale: F64 }
+pub data CanvasPlace { x: F64, y: F64, scale: F64 }
 
-pub fn paint_coin(pen: CanvasRenderingContext2D, picture: Picture, lamp: Lamp, place: Spotlight) {
+pub fn paint_coin(pen: CanvasRenderingContext2D, picture: Picture, lamp: Lamp, place: CanvasPlace) {
   pen.save()
   pen.translate(place.x, place.y)
   pen.scale(place.scale, place.scale)
@@ -22,7 +22,7 @@ pub fn paint_coin(pen: CanvasRenderingContext2D, picture: Picture, lamp: Lamp, p
 }
 
 // A canvas blurs only a shape's shadow, so the shape itself is drawn beyond the canvas's left edge.
-fn paint_shadow(pen: CanvasRenderingContext2D, picture: Picture, lamp: Lamp, place: Spotlight) {
+fn paint_shadow(pen: CanvasRenderingContext2D, picture: Picture, lamp: Lamp, place: CanvasPlace) {
   scale = place.scale
   aside = place.x / scale + 2.0
   away = -lamp.direction().xy()

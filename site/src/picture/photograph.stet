@@ -4,7 +4,7 @@ import ../rules/catalog { FaceEntry }
 import ../rules/label { isolated }
 import ../rules/sizing { millimeters_per_unit }
 import ../workshop { Picture }
-import ./paint { Spotlight, paint_coin }
+import ./paint { CanvasPlace, paint_coin }
 import ./pose { Lamp }
 import ./print { Backdrop, Negative, middle, paint_backdrop, paint_scale, write }
 
@@ -38,7 +38,7 @@ fn paint_side(
   face: FaceEntry,
   x: F64,
 ) {
-  paint_coin(pen, picture, lamp, Spotlight { x, y: coin_y, scale: pixels_per_unit })
+  paint_coin(pen, picture, lamp, CanvasPlace { x, y: coin_y, scale: pixels_per_unit })
   write(pen, face.legend, "40px", x, 1285.0, 1080.0)
   write(pen, face.picture, "italic 34px", x, 1340.0, 1080.0)
 }

@@ -2,7 +2,7 @@
 import browser
 import ../rules/label { isolated }
 import ./layout { Area, Needs, field, lay_out, widest_caption }
-import ./paint { Spotlight, paint_coin }
+import ./paint { CanvasPlace, paint_coin }
 import ./pose { Lamp }
 import ./print {
   Backdrop, Negative, height, middle, paint_backdrop, paint_scale, serif, width, write,
@@ -35,8 +35,8 @@ pub fn print_plate(pen: CanvasRenderingContext2D, plate: Plate, backdrop: Backdr
   pen.image_smoothing_quality = :high
   for place, berth in layout.berths {
     coin = plate.coins[place]
-    paint_face(pen, coin.obverse, coin.lamp, berth.obverse)
-    paint_face(pen, coin.reverse, coin.lamp, berth.reverse)
+    paint_coin_in(pen, coin.obverse, coin.lamp, berth.obverse)
+    paint_coin_in(pen, coin.reverse, coin.lamp, berth.reverse)
   }
 
   // The ink comes last, so that no shadow dims it.
@@ -49,9 +49,9 @@ pub fn print_plate(pen: CanvasRenderingContext2D, plate: Plate, backdrop: Backdr
   pen.restore()
 }
 
-fn paint_face(pen: CanvasRenderingContext2D, picture: Picture, lamp: Lamp, area: Area) {
+fn paint_coin_in(pen: CanvasRenderingContext2D, picture: Picture, lamp: Lamp, area: Area) {
   half = F64(area.width) / 2.0
-  paint_coin(pen, picture, lamp, Spotlight {
+  paint_coin(pen, picture, lamp, CanvasPlace {
     x: F64(area.left) + half,
     y: F64(area.top) + half,
     scale: half,

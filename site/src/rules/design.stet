@@ -1,4 +1,5 @@
-// Everything that a person chooses about a coin. The same design always makes the same coin.
+// All that a coin's faces and its weight are made from. The same design always makes the same coin.
+// Its name and its worth aren't struck, so only its Denomination has those.
 import json { Json }
 import unicode
 import ./age { Age }

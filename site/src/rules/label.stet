@@ -11,7 +11,7 @@ pub data Label { title: Text, is_named: Bool, rate: Rate? }
 pub fn label_for(coinage: Coinage, index: Int) -> Label {
   require 0 <= index < coinage.coins.size
   claim result.title == title_of(coinage.coins[index])
-  claim result.is_named == (name_of(coinage.coins[index]) is not none)
+  claim result.is_named == (visible_name(coinage.coins[index]) is not none)
 
   // Every coin but the last has a rate, which is against the coin that's shown next.
   spec order = coinage.order()
@@ -27,7 +27,7 @@ pub fn label_for(coinage: Coinage, index: Int) -> Label {
   coin = coinage.coins[index]
   Label {
     title: title_of(coin),
-    is_named: name_of(coin) is not none,
+    is_named: visible_name(coin) is not none,
     rate: shown.get(place + 1).map(next => rate_between(coin, coinage.coins[next])),
   }
 }
@@ -74,11 +74,11 @@ proof fn no_factor_is_left(one: Worth, other: Worth, factor: Int) {
 }
 
 pub fn title_of(coin: Denomination) -> Text {
-  name_of(coin) else "{coin.striking.shape.title} {coin.metal.name} coin"
+  visible_name(coin) else "{coin.striking.shape.title} {coin.metal.name} coin"
 }
 
 // Gives none if there's nothing in the name to see.
-pub fn name_of(coin: Denomination) -> Text? {
+pub fn visible_name(coin: Denomination) -> Text? {
   name = unicode.trim(coin.name)
   if name.chars.list().all(is_unseen) { none } else { name }
 }

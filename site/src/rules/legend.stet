@@ -54,8 +54,6 @@ pub type Legend {
     }
   }
 
-pub fn Legend.empty() -> Legend { Legend { slots: [], date: [], tightness: 0 } }
-
 // How wide the letters are, as a percentage of their natural width.
 pub fn Legend.letter_percent(self) -> Int {
   claim 60 <= result <= 100

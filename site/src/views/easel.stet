@@ -1,7 +1,7 @@
 // Keeps the stage's two canvases painted.
 import browser
 import worker
-import ../picture/paint { Spotlight, paint_coin }
+import ../picture/paint { CanvasPlace, paint_coin }
 import ../picture/pose { Lamp }
 import ../rules/assay { Assay, Section }
 import ../rules/catalog { Entry, entry_for }
@@ -88,5 +88,5 @@ fn paint_canvas(id: Str, picture: Picture, lamp: Lamp) {
   pen = canvas.get_context("2d") else return
   middle = F64(canvas_width) / 2.0
   pen.clear_rect(0, 0, canvas_width, canvas_width)
-  paint_coin(pen, picture, lamp, Spotlight { x: middle, y: middle, scale: pixels_per_unit })
+  paint_coin(pen, picture, lamp, CanvasPlace { x: middle, y: middle, scale: pixels_per_unit })
 }

@@ -47,7 +47,7 @@ pub view Revisions(edit desk: Desk) {
     }
     for place, other in @others key place {
       <menus.MenuItem on.click={@desk.take_up(other, :earlier_coins)}>
-        {name_of(other)}
+        {summary_of(other)}
       </menus.MenuItem>
     }
   </menus.Menu>
@@ -56,12 +56,13 @@ pub view Revisions(edit desk: Desk) {
   </button>
 }
 
-fn name_of(coinage: Coinage) -> Text {
+// How a coinage is listed under Earlier coins.
+fn summary_of(coinage: Coinage) -> Text {
   words = coinage.ruler.obverse_words.trim()
   coins = coinage.order().map(index => kind_of(coinage.coins[index])).join(", ")
   "{if words.is_empty() { "No inscription" } else { words }} ({coins})"
 }
 
 fn kind_of(coin: Denomination) -> Text {
-  label.name_of(coin) else "{coin.metal.name} {coin.emblem.name}"
+  label.visible_name(coin) else "{coin.metal.name} {coin.emblem.name}"
 }
