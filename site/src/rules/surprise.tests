@@ -36,3 +36,42 @@ test "there may be three, four or five coins" {
   counts = List.filled_by(20, seed => invented_coinage(seed).coins.size)
   expect [3, 4, 5].all(count => counts.has(count))
 }
+
+fn expect_odds<T>(samples: [T], odds: F64, is_met: fn(T) -> Bool) {
+  expect (F64(samples.count(is_met)) / F64(samples.size)).is_near(odds, 0.035)
+}
+
+test "each part of a surprise comes up as often as it should, and each coin has its own luck" {
+  set_time_limit(120s)
+  coinages = List.filled_by(2000, invented_coinage)
+  for count in 3..=5 {
+    expect_odds(coinages, 1.0 / 3.0, it => it.coins.size == count)
+  }
+
+  rulers = coinages.map(it => it.ruler)
+  expect_odds(rulers, 1.0 / 6.0, it => it.obverse_words.contains("QUEEN"))
+  expect_odds(rulers, 0.6, it => it.portrait.kin == :human)
+  expect_odds(rulers, 0.6, it => it.portrait.beard == :shaven)
+  expect not rulers.any(it => it.obverse_words.contains("QUEEN") and it.portrait.beard != :shaven)
+
+  coins = coinages.flat_map(it => it.coins)
+  expect_odds(
+    coins,
+    1.0 / 3.0,
+    it => it.reverse_words.starts_with("★") and it.reverse_words.ends_with("★"),
+  )
+  expect_odds(coins, 3.0 / 7.0, it => it.striking.shape == :hammered)
+  expect_odds(coins, 0.5, it => it.striking.right != 0 or it.striking.down != 0)
+  expect_odds(coins, 0.3, it => it.striking.clipping > 0)
+  expect_odds(coins, 0.5, it => it.age.handled < 80)
+  expect_odds(coins, 0.3, it => it.age.buried > 0)
+  for metal in Metal.all {
+    expect_odds(coins, 1.0 / F64(Metal.all.size), it => it.metal == metal)
+  }
+
+  expect_odds(
+    coinages,
+    1.0 / F64(Surround.all.size),
+    it => it.coins[0].surround == it.coins[1].surround,
+  )
+}
