@@ -3,7 +3,7 @@ import shading { Vec3, vec2, vec3 }
 import ./rules/age { Age }
 import ./rules/grid { position_of }
 import ./rules/outline { Shape }
-import ./rules/surprise { invented }
+import ./rules/samples { sample_design }
 
 type Part =
   | portrait
@@ -38,7 +38,14 @@ fn pictures(workshop: Workshop) -> List<Picture> {
 
 test "whichever part is changed, a workshop makes the same coin as a new workshop would" {
   set_time_limit(120s)
-  other = Design { ..invented(3), emblem: :keys, surround: :shield, date: "1204", metal: :iron }
+  other = Design {
+    ..sample_design(3),
+    emblem: :keys,
+    surround: :shield,
+    date: "1204",
+    metal: :iron,
+  }
+
   changed = with_part(Design {}, each(Part.all), other)
   var workshop = Workshop(64, Design {})
   before = pictures(workshop)
@@ -49,7 +56,7 @@ test "whichever part is changed, a workshop makes the same coin as a new worksho
 // The claims say nothing about a recipe that panics, so this sees that it doesn't.
 test "the recipe can be followed, and gives what the workshop does" {
   set_time_limit(120s)
-  design = invented(each(0..3))
+  design = sample_design(each(0..3))
   workshop = Workshop(64, design)
   expect pictures(workshop) == poses.map(pose => recipe.picture(design, 64, pose, Lamp {}))
   expect workshop.assay() == recipe.weighed(design, 64)
@@ -74,7 +81,7 @@ test "each side is pictured at its worn height, and polished just where it has w
 
 test "on a real coin, each century only lowers both faces" {
   set_time_limit(120s)
-  design = invented(each(0..4))
+  design = sample_design(each(0..4))
   var workshop = Workshop(120, Design { ..design, age: Age {} })
   expect workshop.worn == workshop.fresh
   for century in 1..=5 {
@@ -111,7 +118,7 @@ test "the first wear on a portrait is on its high points, and the field is never
 
 test "a date changes nothing in the obverse's picture, or in the cut through it" {
   set_time_limit(120s)
-  design = invented(each(0..4))
+  design = sample_design(each(0..4))
   (plain, dated) = (Workshop(120, design), Workshop(120, Design { ..design, date: "MMCCXLIV" }))
   expect pictures(dated)[0] == pictures(plain)[0] and dated.section() == plain.section()
   expect pictures(dated)[1] != pictures(plain)[1]
@@ -254,7 +261,7 @@ test "however a coin is struck, clipped and tilted, nothing shows through its me
     clipping: dice.below(101),
   }
 
-  workshop = Workshop(200, Design { ..invented(dice.below(1000)), striking })
+  workshop = Workshop(200, Design { ..sample_design(dice.below(1000)), striking })
   for _ in 0..6 {
     expect_solid(workshop, Pose { turn: F32(dice.below(360)), lean: F32(dice.below(141) - 70) })
   }

@@ -1,5 +1,5 @@
 import ./denomination { Name, Worth }
-import ./surprise { invented }
+import ./samples { sample_design }
 
 fn with_worths(worths: [Worth]) -> Coinage {
   Coinage { coins: worths.map(worth => Denomination { name: "Worth {worth}", worth }) }
@@ -12,7 +12,7 @@ test "coins run from highest worth to lowest, oldest first on a tie" {
 }
 
 test "a design makes a coinage of just that coin" (seed: u32) {
-  design = Design { ..invented(seed), size: 17 }
+  design = Design { ..sample_design(seed), size: 17 }
   expect Coinage.of(design).design(0) == design and Coinage.of(Design {}) == Coinage {}
 }
 

@@ -3,11 +3,12 @@ import random { Rng }
 import ./age { Age }
 import ./coinage { Coinage }
 import ./denomination { Denomination }
-import ./design { Design }
+import ./design { Inscription }
 import ./emblem { Emblem, Surround }
 import ./metal { Metal }
 import ./outline { Shape }
 import ./portrait { Beard, Chin, Collar, Facing, Hair, Headwear, Kin, Look, Nose, Portrait }
+import ./ruler { Ruler }
 import ./strike { Striking }
 
 const kings =
@@ -28,7 +29,7 @@ const names =
   "Mite,Farthing,Obol,Penny,Denier,Groat,Shilling,Mark,Thaler,Florin,Ducat,Noble,Crown,Sovereign"
 
 pub fn invented_coinage(seed: Int) -> Coinage {
-  var dice = random.stream(seed, 1)
+  var dice = random.new(seed)
   count = 3 + dice.below(3)
 
   // Each of these runs from the cheapest coin to the dearest.
@@ -41,36 +42,28 @@ pub fn invented_coinage(seed: Int) -> Coinage {
   var coins = List<Denomination>(), worth = 1
   for place in 0..count {
     coins.push(Denomination {
-      ..Denomination.of(invented(dice.below(1_000_000_000))),
       name: all_names[ranks[place]],
       worth,
       size: sizes[place],
       emblem: emblems[place],
+      surround: pick(edit dice, Surround.all),
+      reverse_words: invented_motto(edit dice),
       metal: Metal.all[metals[place]],
+      striking: invented_striking(edit dice),
+      age: invented_age(edit dice),
     })
 
     worth *= pick(edit dice, [2, 3, 4, 5, 6, 10])
   }
 
-  Coinage { ..Coinage.of(invented(seed)), coins }
+  Coinage { ruler: invented_ruler(edit dice), coins }
 }
 
-pub fn invented(seed: Int) -> Design {
-  var dice = random.new(seed)
+fn invented_ruler(edit dice: Rng) -> Ruler {
   is_queen = dice.chance(0.5)
-  ornament = one_of(edit dice, "✠,★,·")
-  Design {
+  Ruler {
     portrait: invented_portrait(edit dice, is_queen),
-    emblem: pick(edit dice, Emblem.all),
-    surround: pick(edit dice, Surround.all),
     obverse_words: invented_style(edit dice, is_queen),
-    reverse_words: "{ornament} {one_of(edit dice, mottoes)} {ornament}",
-    metal: pick(edit dice, Metal.all),
-    striking: invented_striking(edit dice),
-    age: Age {
-      handled: 5 * dice.below(32),
-      buried: if dice.chance(0.3) { 5 * dice.below(60) } else { 0 },
-    },
   }
 }
 
@@ -102,6 +95,11 @@ fn invented_style(edit dice: Rng, is_queen: Bool) -> Text {
   "{name} {byname} · {title} OF {one_of(edit dice, realms)}"
 }
 
+fn invented_motto(edit dice: Rng) -> Inscription {
+  ornament = one_of(edit dice, "✠,★,·")
+  "{ornament} {one_of(edit dice, mottoes)} {ornament}"
+}
+
 fn invented_striking(edit dice: Rng) -> Striking {
   miss = if dice.chance(0.5) { 9 } else { 0 }
   Striking {
@@ -119,6 +117,10 @@ fn invented_striking(edit dice: Rng) -> Striking {
     down: dice.below(2 * miss + 1) - miss,
     clipping: if dice.chance(0.3) { dice.below(35) } else { 0 },
   }
+}
+
+fn invented_age(edit dice: Rng) -> Age {
+  Age { handled: 5 * dice.below(32), buried: if dice.chance(0.3) { 5 * dice.below(60) } else { 0 } }
 }
 
 fn pick<T: Copy>(edit dice: Rng, options: [T]) -> T { options[dice.below(options.size)] }

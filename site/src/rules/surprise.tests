@@ -13,8 +13,9 @@ test "every word that could be invented has its punches" {
   }
 }
 
-test "one seed always invents the same coin, and the next invents another" (seed: u32) {
-  expect invented(seed) == invented(seed) and invented(seed) != invented(Int(seed) + 1)
+test "one seed always invents the same coinage, and the next invents another" (seed: u32) {
+  expect invented_coinage(seed) == invented_coinage(seed)
+    and invented_coinage(seed) != invented_coinage(Int(seed) + 1)
 }
 
 test "a coinage's names, worths and sizes differ, and a dearer coin is never of baser metal" (
