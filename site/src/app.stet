@@ -77,7 +77,7 @@ view Page() {
         on.close={@is_photographing = false}
       />
     }
-    <keeping.Keeper desk={edit @desk}/>
+    <keeping.Keeper coinage={@desk.coinage} custody={@desk.custody}/>
     <toasts.ToastList/>
   </div>
 }

@@ -10,31 +10,33 @@ import ./draft { Saved }
 // Where a coinage that replaces hers has come from.
 pub type Origin = surprise | earlier_coins
 
-// What one tab knows, during one visit.
+// What one tab has taken up during one visit. The desk keeps this, since it does the taking up.
 pub type Custody {
-  // The coinage that it opened on or last saved, or none if it has since taken up another.
-  in_hand: Coinage?,
+  taken_up: Int,
 
-  // As they were invented, so one is known again however she comes back to it.
+  // These are as they were invented, so one is known again however she comes back to it.
   surprises: List<Coinage>,
 }
 
-pub fn Custody.new(opening: Coinage) -> Custody { Custody { in_hand: opening, surprises: [] } }
+// The coinage that a tab opened on or last saved. It's in hand only until another is taken up.
+pub type Held { coinage: Coinage, taken_up: Int }
 
-// The next coinage to be saved is another one, and not a change to the last.
+pub fn Custody.new() -> Custody { Custody { taken_up: 0, surprises: [] } }
+
 pub fn Custody.take_up(edit self, coinage: Coinage, origin: Origin) {
-  @in_hand = none
+  @taken_up += 1
   if origin == :surprise { @surprises.push(coinage) }
 }
 
-pub fn Custody.note_saved(edit self, coinage: Coinage) { @in_hand = coinage }
+pub fn Custody.hold(self, coinage: Coinage) -> Held { Held { coinage, taken_up: @taken_up } }
 
 // What has to be put aside before `next` overwrites the save that's `found`.
-pub fn Custody.to_put_aside(self, found: Saved?, next: Coinage) -> Coinage? {
+pub fn Custody.to_put_aside(self, held: Held, found: Saved?, next: Coinage) -> Coinage? {
   saved = try found
   before = saved.coinage()
   is_hers = saved.is_hers and not @surprises.has(before)
-  if is_hers and before != @in_hand and before != next { before } else { none }
+  is_in_hand = held.coinage == before and held.taken_up == @taken_up
+  if is_hers and not is_in_hand and before != next { before } else { none }
 }
 
 // Her other tabs don't know this one's surprises, so the save says whether it's one.

@@ -12,7 +12,7 @@ data Version { coinage: Coinage, lineup: Int = 0 }
 pub type Desk {
   pub coinage: Coinage,
   pub readonly chosen: Int,
-  pub custody: Custody,
+  pub readonly custody: Custody,
 
   // The coinage as it was at the end of the latest step.
   settled: Version,
@@ -21,13 +21,7 @@ pub type Desk {
 
 pub fn Desk.new(coinage: Coinage) -> Desk {
   steps = undo.History<Version>.new(max_steps: 200)
-  Desk {
-    coinage,
-    chosen: coinage.first(),
-    custody: Custody(coinage),
-    settled: Version { coinage },
-    steps,
-  }
+  Desk { coinage, chosen: coinage.first(), custody: Custody(), settled: Version { coinage }, steps }
 }
 
 // This changes whenever another coin comes to be chosen, even at the same index. It's what keeps a
