@@ -1,6 +1,6 @@
 import test_tabs { BrowserTab, css, role }
-import ./views/canvases { color_on, sample }
-import ./views/helpers { choose, open_mint, settle }
+import ./views/canvases { color_on, sample, saved_png }
+import ./views/helpers { ShownEntry, choose, entry, open_mint, settle, turn_dial, type_over }
 
 with test_tabs
 
@@ -12,6 +12,38 @@ test "the page opens on both sides of a gold coin" {
     expect field.a == 255 and field.r > field.b + 30
     expect color_on(tab, side, -1.0, -1.0).a == 0
   }
+}
+
+test "the example in README.md runs as shown" {
+  set_time_limit(120s)
+  tab = open_mint()
+  choose(tab, "Hair", "Braid")
+  choose(tab, "Beard", "None")
+  for target in ["Emblem", "Ship", "Words"] { tab.click(target) }
+  type_over(tab, "Round the head", "QUEEN MAEVE")
+  type_over(tab, "Round the emblem", "ONE GROAT")
+  type_over(tab, "Date", "1204")
+  tab.click("Value")
+  type_over(tab, "Name", "Groat")
+  turn_dial(tab, "Size", 24)
+  for target in ["Strike", "Silver", "Age"] { tab.click(target) }
+  turn_dial(tab, "Passed from hand to hand", 150)
+  expect entry(tab) == ShownEntry {
+    title: "Groat",
+    particulars: "Silver, 8.1 g, 25 mm",
+    rate: "",
+    obverse_words: "QUEEN MAEVE",
+    portrait: "Crowned bust facing right.",
+    reverse_words: "ONE GROAT",
+    emblem: "A ship under sail within a ring. Dated 1204.",
+    grade: "Fine",
+    history: "Handled for 150 years. 0.6% under weight.",
+  }
+
+  tab.click("Photograph")
+  choose(tab, "Backdrop", "Paper")
+  tab.click("Save as PNG")
+  expect saved_png(tab).name == "coin-queen-maeve.png"
 }
 
 test "a feature changes the obverse alone, and an emblem the reverse alone" {
