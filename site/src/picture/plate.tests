@@ -6,7 +6,9 @@ import ../rules/design { Design }
 import ../rules/label { label_for }
 import ../scene { Scene, expose }
 import ../views/canvases { Points, across_date, is_metal, photo_middle, printed, saved_png, spiral }
-import ../views/helpers { choose, four_coins, her_scene, link_to, open_mint, settle, widest_coinage }
+import ../views/helpers {
+  choose, four_coins, her_scene, link_to, open_mint, settle, widest_coinage,
+}
 import ../workshop { Workshop }
 import ./pose { Pose }
 

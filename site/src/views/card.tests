@@ -2,7 +2,9 @@ import test_tabs { css }
 import ../rules/coinage { Coinage }
 import ../rules/denomination { Denomination }
 import ../rules/ruler { Ruler }
-import ./helpers { choose, entry, four_coins, link_to, old_link, open_her_scene, open_mint, set_worth, turn_dial }
+import ./helpers {
+  choose, entry, four_coins, link_to, old_link, open_her_scene, open_mint, set_worth, turn_dial,
+}
 
 with test_tabs
 

@@ -4,8 +4,13 @@ import ../rules/denomination { Denomination }
 import ../rules/design { Design }
 import ../rules/strike { Striking }
 import ../workshop { Workshop }
-import ./canvases { across_date, expect_painted, is_metal, obverse_x, photo_left, photo_right, printed, printed_on, reverse_x, saved_png, scale_y, stage_left, stage_right }
-import ./helpers { choose, clear, four_coins, her_scene, link_to, open_her_scene, open_mint, settle }
+import ./canvases {
+  across_date, expect_painted, is_metal, obverse_x, photo_left, photo_right, printed, printed_on,
+  reverse_x, saved_png, scale_y, stage_left, stage_right,
+}
+import ./helpers {
+  choose, clear, four_coins, her_scene, link_to, open_her_scene, open_mint, settle,
+}
 
 with test_tabs
 

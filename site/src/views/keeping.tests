@@ -2,7 +2,11 @@ import json
 import random
 import test_tabs { BrowserTab, css, open_blank_tab, open_tab, role }
 import ../rules/design { Design }
-import ./helpers { choose, copied_coinage, copied_design, earlier_coins, entry, four_coins, her_scene, link_to, link_with, old_link, open_her_scene, open_mint, paste_over, send_to_friend, settle, write_round_head }
+import ./helpers {
+  choose, copied_coinage, copied_design, earlier_coins, entry, four_coins, her_scene, link_to,
+  link_with, old_link, open_her_scene, open_mint, paste_over, send_to_friend, settle,
+  write_round_head,
+}
 
 with test_tabs
 

@@ -2,7 +2,10 @@ import random
 import test_tabs { BrowserTab, css, open_tab, role, wait }
 import ../rules/design { Design }
 import ../rules/strike { Striking }
-import ./helpers { clear, copied_coinage, copied_design, earlier_coins, entry, her_scene, link_to, open_her_scene, open_mint, refusals, settle, widest_coinage, write_round_head }
+import ./helpers {
+  clear, copied_coinage, copied_design, earlier_coins, entry, her_scene, link_to, open_her_scene,
+  open_mint, refusals, settle, widest_coinage, write_round_head,
+}
 
 with test_tabs
 

@@ -4,7 +4,9 @@ import ../picture/pose { Pose }
 import ../rules/coinage { Coinage }
 import ../rules/denomination { Denomination }
 import ../rules/strike { Striking }
-import ./canvases { color_on, obverse_x, photo_pixels_per_unit, printed_on, sample, stage_pixels_per_unit }
+import ./canvases {
+  color_on, obverse_x, photo_pixels_per_unit, printed_on, sample, stage_pixels_per_unit,
+}
 import ./helpers { choose, entry, link_to, open_mint, settle, turn_dial }
 
 with test_tabs

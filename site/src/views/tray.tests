@@ -1,7 +1,10 @@
 import test_tabs { BrowserTab, TestColor, css }
 import ../rules/coinage { Coinage }
 import ./canvases { sample }
-import ./helpers { ShownEntry, choose, entry, four_coins, link_to, open_mint, paste_over, refusals, send_to_friend, set_worth, settle, widest_coinage }
+import ./helpers {
+  ShownEntry, choose, entry, four_coins, link_to, open_mint, paste_over, refusals, send_to_friend,
+  set_worth, settle, widest_coinage,
+}
 
 with test_tabs
 

@@ -4,7 +4,10 @@ import ../rules/coinage { Coinage }
 import ../rules/denomination { Denomination }
 import ../rules/metal { Metal }
 import ./canvases { sample }
-import ./helpers { choose, clear, copied_coinage, entry, link_to, open_mint, paste_over, refusals, set_worth, settle, turn_dial, type_over }
+import ./helpers {
+  choose, clear, copied_coinage, entry, link_to, open_mint, paste_over, refusals, set_worth, settle,
+  turn_dial, type_over,
+}
 
 with test_tabs
 
